@@ -1,0 +1,12 @@
+# Notes
+
+## Open questions
+- How long is "a short message"? The framing gives a clue's size one byte, so a clue is at most 255 bytes of UTF-8. A longer one is refused, and never cut.
+- The spec names no audio format. Both birds use 16-bit mono samples, 16,000 a second.
+
+## Rules that must always hold
+1. Without noise, every clue comes back exactly as it was sent.
+2. A child is never given a garbled clue: a message that fails its checksum is reported as lost.
+3. The SIMD decoder chooses the same bits as a plain one that updates one score at a time, even on ties.
+4. However long or noisy the song is, the decoder's 16-bit scores never overflow into a wrong choice.
+5. No sound crashes the listening bird, and sound with no song in it gives no clue.

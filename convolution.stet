@@ -1,0 +1,49 @@
+// The convolutional code: rate 1/2 and constraint length 7, with the generators 171 and 133 (octal)
+// that Voyager and Wi-Fi use.
+
+// The encoder remembers this many bits. As many zeros follow a message, so that it ends in state 0.
+pub const memory = 6
+pub const state_count = 64
+
+// The last six bits of input, with the newest lowest.
+pub type State = Int where 0 <= it < state_count
+
+// What a listener believes about one coded bit. Above zero means 1 and below zero means 0, the more
+// surely the further from zero.
+pub type Rating = i8
+
+// The generators are written backward here, because the newest bit is the lowest.
+const first_taps = 0b100_1111
+const second_taps = 0b110_1101
+
+// The two coded bits that the encoder sends when it's given `bit` in `state`.
+pub fn outputs(state: State, bit: Bool) -> (Bool, Bool) {
+  register = state * 2 + Int(bit)
+  (is_odd(register & first_taps), is_odd(register & second_taps))
+}
+
+fn is_odd(bits: Int) -> Bool { u8(bits).count_ones() % 2 == 1 }
+
+// How many coded bits a message of `size` bytes becomes.
+pub fn coded_size(size: Size) -> Int { 2 * (8 * size + memory) }
+
+// Whether some message becomes exactly `count` coded bits.
+pub fn is_coded_size(count: Size) -> Bool { count % 16 == 2 * memory }
+
+// Encodes a message, taking each byte's highest bit first.
+pub fn encode(message: [u8]) -> List<Bool> {
+  claim result.size == coded_size(message.size)
+
+  var coded = List<Bool>(), state: State = 0
+  for step in 0..8 * message.size + memory {
+    invariant coded.size == 2 * step
+
+    bit = step < 8 * message.size and ((message[step / 8] >> (7 - step % 8)) & 1) == 1
+    (first, second) = outputs(state, bit)
+    coded.push(first)
+    coded.push(second)
+    state = (state * 2 + Int(bit)) % state_count
+  }
+
+  coded
+}

@@ -1,0 +1,65 @@
+fn sure_of(note: Note) -> NoteRatings {
+  var ratings = no_ratings
+  ratings[note] = 127
+  ratings
+}
+
+fn heard_clearly(clue: Str) -> List<NoteRatings> { compose(clue).map(sure_of) }
+
+test "a tune of any size gives back its size and its clue" {
+  longest = "Under the slide. ".repeat(15)
+  for size in 0..=frame.max_clue_size {
+    clue = longest.first_bytes(size)
+    ratings = heard_clearly(clue)
+    expect ratings.size == header_size + body_size(u8(size))
+    expect read_size(ratings[..header_size]) == size
+    expect read_clue(ratings[header_size..]) == clue
+  }
+}
+
+test "every coded bit has a slot of its own, at every size" {
+  for bytes in 1..=frame.max_clue_size + frame.checksum_size {
+    count = coded_size(bytes)
+    var is_taken = List.filled(count, false)
+    for slot in slots(count) { is_taken[slot] = true }
+    expect not is_taken.has(false)
+  }
+}
+
+test "a clue survives the loss of any quarter of its body in one piece" {
+  clue = "Look behind the third tyre swing"
+  body = copy heard_clearly(clue)[header_size..]
+  gap = body.size / 4
+  for start in 0..=body.size - gap {
+    var damaged = copy body
+    damaged[start..start + gap].fill(no_ratings)
+    expect read_clue(damaged) == clue
+  }
+}
+
+test "one copy of the header is enough" {
+  kept = each(0..header_repeats)
+  var header = copy heard_clearly("By the gate")[..header_size]
+  for at in 0..header_size {
+    if at / size_notes != kept { header[at] = no_ratings }
+  }
+
+  expect read_size(header) == 11
+}
+
+test "a few sure notes outweigh many doubtful wrong ones" {
+  var body = copy heard_clearly("By the gate")[header_size..]
+  for at in 0..body.size by 3 {
+    note = body[at].find(127) else panic("one pitch is sure")
+    body[at] = no_ratings
+    body[at][note ^ 15] = 10
+  }
+
+  expect read_clue(body) == "By the gate"
+}
+
+test "ratings of no tune give no clue" (body: [NoteRatings; 23]) { expect read_clue(body) is none }
+
+test "a clue of one repeated byte still uses every pitch" {
+  expect Set.of(compose("\0".repeat(30))).size == pitch_count
+}

@@ -1,0 +1,147 @@
+// What the bird sounds like. A song opens with a call, which is always the same, and then sings a
+// tune's notes in phrases of chirps and trills. Only a note's pitch carries the clue: its voice and
+// its time depend on its place alone, so the listener knows them in advance.
+
+import math { pi, tau }
+import ./tune { Note }
+
+pub const sample_rate = 16_000
+
+// Every chirp and note lasts 32 ms. All times here are counted in samples.
+pub const note_length = 512
+
+// In hertz. Pitches this far apart don't leak into each other over the length of a note.
+pub const pitch_step = 125
+
+const peak = 30_000.0
+
+// A voice has the frequency of its lowest pitch, and the time from one note to the next. The voices
+// lie in different ranges, so that a squeak at one frequency can't cover all of a song.
+pub table Voice | lowest: Int | beat: Int {
+  rise          | 2600        | 800
+  trill         | 3400        | 512
+  fall          | 3000        | 736
+  arch          | 2200        | 896
+}
+
+// The phase of a voice's lowest pitch, in cycles, at a sample of a note.
+pub fn Voice.phase(self, sample: Int) -> F64 {
+  time = from_middle(F64(sample))
+
+  // Each is the integral of a bend in frequency, whose size in hertz comes first.
+  bend = match self {
+    :rise => 800.0 * time * time / 2.0
+    :trill => 200.0 * (2.0 * tau * time).sin() / (2.0 * tau)
+    :fall => -1000.0 * time * time / 2.0
+    :arch => 500.0 * (tau * time).sin() / tau
+  }
+
+  cycles(F64(@lowest) * time + bend)
+}
+
+// A chirp of the call sweeps much further than a note does, which lets a listener time it to within
+// a few samples.
+pub const call_center = 4000
+const call_sweep = 2400.0
+
+pub data Chirp { start: Size, is_rising: Bool }
+
+// The call speeds up like a wood warbler's. No two of its gaps are alike, so it matches itself only
+// when it's lined up exactly.
+pub const call: List<Chirp> =
+  List.filled_by(16, n => Chirp { start: 1536 * n - 32 * n * (n - 1), is_rising: n % 3 != 2 })
+
+pub const call_length = call[call.size - 1].start + note_length
+
+// How many cycles a rising chirp is ahead of a steady tone at the call's center.
+pub fn chirp_bend(sample: F64) -> F64 {
+  time = from_middle(sample)
+  cycles(call_sweep * time * time / 2.0)
+}
+
+// Each sound swells and fades, so that it doesn't click.
+pub fn loudness(sample: F64) -> F64 { (pi * from_middle(sample)).cos() }
+
+// Runs from -0.5 to 0.5 over a note.
+fn from_middle(sample: F64) -> F64 { (sample + 0.5) / F64(note_length) - 0.5 }
+
+// The cycles that a frequency makes in the length of a note.
+fn cycles(hertz: F64) -> F64 { hertz * F64(note_length) / F64(sample_rate) }
+
+// The phrases of a verse, each a voice and a count of notes. The verse repeats until the tune ends.
+const phrases: List<(Voice, Int)> = [
+  (:fall, 6),
+  (:trill, 14),
+  (:arch, 4),
+  (:rise, 7),
+  (:trill, 10),
+  (:fall, 9),
+  (:rise, 5),
+  (:arch, 6),
+]
+
+const breath = 1280
+
+// How and when a note is sung. Its start is counted from the start of the song.
+pub data Place { voice: Voice, start: Size }
+
+data Verse { places: List<Place>, length: Size }
+
+const verse = lay_out_verse()
+
+fn lay_out_verse() -> Verse {
+  var places = List<Place>(), time = 0
+  for (voice, count) in phrases {
+    time += breath
+    for _ in 0..count {
+      places.push(Place { voice, start: time })
+      time += voice.beat
+    }
+  }
+
+  Verse { places, length: time }
+}
+
+// The place of the note that has this index in a tune.
+pub fn place(index: Size) -> Place {
+  within = verse.places[index % verse.places.size]
+  Place { ..within, start: call_length + index / verse.places.size * verse.length + within.start }
+}
+
+// How long a song is, with the breath that follows its last note.
+pub fn length(note_count: Size) -> Size {
+  require note_count > 0
+
+  place(note_count - 1).start + note_length + breath
+}
+
+pub fn render(notes: [Note]) -> List<i16> {
+  require notes.size > 0
+
+  var samples = List.filled(length(notes.size), i16(0))
+  for chirp in call {
+    direction = if chirp.is_rising { 1.0 } else { -1.0 }
+    whistle(edit samples[chirp.start..][..note_length], sample => {
+      tone(call_center, sample) + direction * chirp_bend(F64(sample))
+    })
+  }
+
+  for index, note in notes {
+    Place { voice, start } = place(index)
+    whistle(edit samples[start..][..note_length], sample => {
+      voice.phase(sample) + tone(note * pitch_step, sample)
+    })
+  }
+
+  samples
+}
+
+// The phase of a steady tone, in cycles.
+pub fn tone(hertz: Int, sample: Int) -> F64 { F64(hertz * sample) / F64(sample_rate) }
+
+fn whistle(edit samples: [i16], phase: fn(Int) -> F64) {
+  for sample in 0..samples.size {
+    level = peak * loudness(F64(sample)) * (tau * phase(sample)).sin()
+    samples[sample] = i16(level.round().to_int() else panic("a sine is finite"))
+  }
+}

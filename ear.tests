@@ -1,0 +1,41 @@
+import random
+import ./tune { Note }
+
+// One verse has every voice.
+const verse_size = 61
+
+test "every pitch is rated far above the rest, in every voice, loud or faint" {
+  note = each(0..pitch_count)
+  divisor = each(1, 1000)
+  samples = song.render(List<Note>.filled(verse_size, note)).map(level => level / i16(divisor))
+  for ratings in rate_notes(samples, 0, 0, verse_size) {
+    for pitch, likelihood in ratings {
+      expect if pitch == note { likelihood > 120 } else { likelihood < 20 }
+    }
+  }
+}
+
+// Correlates with one pitch at a time, straight from the song's own description.
+fn plain_energy(samples: [i16], voice: Voice, note: Note) -> F64 {
+  var along = 0.0, across = 0.0
+  for at, level in samples {
+    angle = tau * (voice.phase(at) + F64(125 * note * at) / 16_000.0)
+    along += F64(level) * song.loudness(F64(at)) * angle.cos()
+    across += F64(level) * song.loudness(F64(at)) * angle.sin()
+  }
+
+  along * along + across * across
+}
+
+test "the spectrum of any sound is what plain correlation gives" (seed: u32, voice: Voice) {
+  var rng = random.new(seed)
+  samples = List.filled_by(note_length, _ => i16.wrap(rng.next()))
+  for note, energy in spectrum_at(samples, 0, voice) {
+    expect (F64(energy).sqrt() - plain_energy(samples, voice, note).sqrt()).abs() < 2.0
+  }
+}
+
+test "silence, and notes outside the recording, are rated as unheard" {
+  silence = List.filled(song.length(1), i16(0))
+  expect rate_notes(silence, each(-100_000, 0, 100_000), 0, 1) == [tune.no_ratings]
+}

@@ -2,6 +2,8 @@
 
 pub module
 
+import ./ear
+import ./finder
 import ./frame
 import ./song
 import ./tune
@@ -26,4 +28,20 @@ pub fn sing(clue: Str) -> List<i16> fails ClueTooLong {
 
   if clue.size > max_clue_size { fail ClueTooLong { size: clue.size } }
   song.render(tune.compose(clue))
+}
+
+// What became of one song.
+pub type Heard =
+  | clue(Text)
+  | lost  // There was a song, but it failed its checksum.
+
+// Returns what was heard of each song in a recording, in order. It's empty if no song was found.
+pub fn listen(samples: [i16]) -> List<Heard> {
+  finder.find_songs(samples).map(start => hear_song(samples, start))
+}
+
+fn hear_song(samples: [i16], start: Int) -> Heard {
+  size = tune.read_size(ear.rate_notes(samples, start, 0, tune.header_size))
+  body = ear.rate_notes(samples, start, tune.header_size, tune.body_size(size))
+  if tune.read_clue(body) is some(clue) { :clue(clue) } else { :lost }
 }

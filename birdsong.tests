@@ -1,8 +1,72 @@
+import random
+
+const bench_clue = "Look under the bench beside the red slide."
+
+fn silence(size: Size) -> List<i16> { List.filled(size, i16(0)) }
+
 test "a sentence takes about twelve seconds to sing" {
-  expect sing("Look under the bench beside the red slide.").size / sample_rate == 12
+  expect sing(bench_clue).size / sample_rate == 12
 }
 
 test "a clue that doesn't fit is refused, and its size is counted in bytes" {
   expect sing("a".repeat(256)) fails ClueTooLong { size: 256 }
   expect sing("é".repeat(128)) fails ClueTooLong { size: 256 }
+}
+
+test "without noise, a clue comes back exactly" (text: Text, delay: u8) {
+  clue = text.first_bytes(max_clue_size)
+  expect listen(silence(delay) + sing(clue)) == [:clue(clue)]
+}
+
+test "odd clues come back exactly too" {
+  clue = each("", " ", "\0\0\0\0", "a\r\nb ", "宝は木の下 🐦", "~".repeat(max_clue_size))
+  expect listen(sing(clue)) == [:clue(clue)]
+}
+
+test "songs that follow each other with no pause are heard in order" {
+  expect listen(sing("one") + sing("two") + sing("")) == [:clue("one"), :clue("two"), :clue("")]
+}
+
+test "a faint, a clipped or an upside-down song is heard" {
+  gain = each(0.001, 20.0, -1.0)
+  samples = sing("Dig").map(level => i16((F64(level) * gain).to_int_clamped(-32_768, 32_767)))
+  expect listen(samples) == [:clue("Dig")]
+}
+
+test "a song that's cut short is lost, and doesn't spoil the next" {
+  whole = sing(bench_clue)
+  cut = whole[..each(song.call_length, whole.size / 3)] + silence(song.call_length)
+  expect listen(cut) == [:lost]
+  expect listen(cut + sing("Dig")) == [:lost, :clue("Dig")]
+}
+
+test "a song that switches to another clue halfway is lost" {
+  // Every note is clear, so only the checksum can tell.
+  first = sing("Go to the north gate and turn left")
+  second = sing("Hop past the sandpit, then look up")
+  expect listen(first[..first.size * 3 / 5] + second[first.size * 3 / 5..]) == [:lost]
+}
+
+test "however much of a song is drowned, it's heard right or lost" (
+  seed: u32,
+  from: u16,
+  size: u16,
+) {
+  var rng = random.new(seed), samples = sing("Dig by the oak")
+  start = song.call_length + from
+  for at in start..min(start + size, samples.size) { samples[at] = i16.wrap(rng.next()) }
+
+  heard = listen(samples)
+  expect heard == [:clue("Dig by the oak")] or heard == [:lost]
+}
+
+test "sound with no song in it gives nothing" (samples: List<i16>) {
+  expect listen(samples).is_empty()
+}
+
+test "the harshest sounds give nothing" {
+  period = each(1, 2, 3, 400, 100_000)
+  square =
+    List.filled_by(40_000, at => if at / period % 2 == 0 { i16(-32_768) } else { i16(32_767) })
+  expect listen(square).is_empty()
 }

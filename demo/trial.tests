@@ -1,0 +1,15 @@
+test "a clue survives with no noise, and with noise that's louder than the song" {
+  trial = Trial.new(1, each(0..3))
+  expect birdsong.listen(trial.recording(each(none, 6))) == [:clue(trial.clue)]
+}
+
+test "noise alone gives nothing" {
+  expect birdsong.listen(Trial.new(1, each(0..3)).recording(100)).is_empty()
+}
+
+test outcome {
+  "a", [:lost, :clue("a")]      => :survived
+  "a", [:clue("a"), :clue("b")] => :garbled
+  "a", [:lost]                  => :lost
+  "a", []                       => :missed
+}

@@ -2,7 +2,7 @@
 
 pub module
 
-import ./ear
+import ./ear { Ear }
 import ./finder
 import ./frame
 import ./song
@@ -41,7 +41,8 @@ pub fn listen(samples: [i16]) -> List<Heard> {
 }
 
 fn hear_song(samples: [i16], start: Int) -> Heard {
-  size = tune.read_size(ear.rate_notes(samples, start, 0, tune.header_size))
-  body = ear.rate_notes(samples, start, tune.header_size, tune.body_size(size))
+  var ear = Ear.new(samples, start)
+  size = tune.read_size(ear.rate_notes(tune.header_size))
+  body = ear.rate_notes(tune.body_size(size))
   if tune.read_clue(body) is some(clue) { :clue(clue) } else { :lost }
 }

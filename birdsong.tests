@@ -70,3 +70,14 @@ test "the harshest sounds give nothing" {
     List.filled_by(40_000, at => if at / period % 2 == 0 { i16(-32_768) } else { i16(32_767) })
   expect listen(square).is_empty()
 }
+
+// The song as it's recorded by a bird whose clock runs this many parts in a million fast.
+fn drifted(samples: [i16], parts_per_million: Int) -> List<i16> {
+  rate = 1_000_000 + parts_per_million
+  List.filled_by(samples.size * rate / 1_000_000, at => samples[at * 1_000_000 / rate])
+}
+
+test "the longest clue is heard though the two birds' clocks differ by 0.1%" {
+  clue = "Follow the fence. ".repeat(14) + "Dig"
+  expect listen(drifted(sing(clue), each(-1000, 1000))) == [:clue(clue)]
+}

@@ -3,18 +3,60 @@
 import arrays
 import math { tau }
 import ./song { Voice, note_length }
-import ./tune { NoteRatings, pitch_count }
+import ./tune { Note, NoteRatings, pitch_count }
 
 // The energy at each pitch.
 type Spectrum = [F32; pitch_count]
 
-// Rates the notes from `first` on, of a song that starts at sample `start`. A note that lies
-// outside the recording is rated as unheard.
-pub fn rate_notes(samples: [i16], start: Int, first: Size, count: Size) -> List<NoteRatings> {
-  List.filled_by(count, n => {
-    place = song.place(first + n)
-    rate(spectrum_at(samples, start + place.start, place.voice))
-  })
+// Follows one song through a recording, a note at a time.
+//
+// No two toys' clocks agree exactly, and over a long song they'd drift apart by much of a note. So
+// `delay` is how many samples late the notes have lately been.
+pub type Ear { samples: [i16], start: Int, next_note: Size = 0, delay: F32 = 0.0 }
+
+// `start` is the sample at which the song's call begins.
+pub fn Ear.new(samples: [i16], start: Int) -> Ear { Ear { samples, start } }
+
+// Rates the next `count` notes. One that lies outside the recording is rated as unheard.
+pub fn Ear.rate_notes(edit self, count: Size) -> List<NoteRatings> {
+  claim result.size == count
+
+  var ratings = List<NoteRatings>()
+  for _ in 0..count { ratings.push(@rate_note()) }
+  ratings
+}
+
+fn Ear.rate_note(edit self) -> NoteRatings {
+  place = song.place(@next_note)
+  at = @start + place.start + (@delay.round().to_int() else panic("a delay moves by small steps"))
+  spectrum = spectrum_at(@samples, at, place.voice)
+  early = spectrum_at(@samples, at - probe, place.voice)
+  late = spectrum_at(@samples, at + probe, place.voice)
+  @delay += agility * lateness(early, late, loudest(spectrum))
+  @next_note += 1
+  rate(spectrum)
+}
+
+// Each note is also measured this many samples early and late, where it has about half its energy.
+const probe = 16
+
+// The most samples by which one note can move the delay. More would follow a worse clock, but would
+// wander further in noise.
+const agility: F32 = 4.0
+
+// From -1, if a note of this pitch fits only the early measurement, to 1. Noise brings it toward 0.
+fn lateness(early: Spectrum, late: Spectrum, pitch: Note) -> F32 {
+  total = math.sum(early) + math.sum(late)
+  if total == 0.0 { 0.0 } else { (late[pitch] - early[pitch]) / total }
+}
+
+fn loudest(spectrum: Spectrum) -> Note {
+  var best: Note = 0
+  for pitch, energy in spectrum {
+    if energy > spectrum[best] { best = pitch }
+  }
+
+  best
 }
 
 // Rates a pitch by its share of the note's sound. How loud the song is then doesn't matter, and a

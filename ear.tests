@@ -1,5 +1,4 @@
 import random
-import ./tune { Note }
 
 // One verse has every voice.
 const verse_size = 61
@@ -8,7 +7,8 @@ test "every pitch is rated far above the rest, in every voice, loud or faint" {
   note = each(0..pitch_count)
   divisor = each(1, 1000)
   samples = song.render(List<Note>.filled(verse_size, note)).map(level => level / i16(divisor))
-  for ratings in rate_notes(samples, 0, 0, verse_size) {
+  var ear = Ear.new(samples, 0)
+  for ratings in ear.rate_notes(verse_size) {
     for pitch, likelihood in ratings {
       expect if pitch == note { likelihood > 120 } else { likelihood < 20 }
     }
@@ -37,5 +37,14 @@ test "the spectrum of any sound is what plain correlation gives" (seed: u32, voi
 
 test "silence, and notes outside the recording, are rated as unheard" {
   silence = List.filled(song.length(1), i16(0))
-  expect rate_notes(silence, each(-100_000, 0, 100_000), 0, 1) == [tune.no_ratings]
+  var ear = Ear.new(silence, each(-100_000, 0, 100_000))
+  expect ear.rate_notes(1) == [tune.no_ratings]
+}
+
+test "an ear that starts off the beat finds it within a verse" {
+  error = each(-20, 20)
+  samples = song.render(List<Note>.filled_by(verse_size, index => index * 7 % pitch_count))
+  var ear = Ear.new(samples, error)
+  _ = ear.rate_notes(verse_size)
+  expect ear.delay.is_near(F32(-error), 1.0)
 }

@@ -10,3 +10,7 @@
 3. The SIMD decoder chooses the same bits as a plain one that updates one score at a time, even on ties.
 4. However long or noisy the song is, the decoder's 16-bit scores never overflow into a wrong choice.
 5. No sound crashes the listening bird, and sound with no song in it gives no clue.
+
+## Other rules
+- A call that starts inside a song whose clue was heard is reported only if it gives a clue too, and never as lost. Some tunes sound like a call in places.
+- Of two calls that start within about a second of each other, only the clearer is followed. The other is taken for its echo.

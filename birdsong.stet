@@ -37,12 +37,23 @@ pub type Heard =
 
 // Returns what was heard of each song in a recording, in order. It's empty if no song was found.
 pub fn listen(samples: [i16]) -> List<Heard> {
-  finder.find_songs(samples).map(start => hear_song(samples, start))
+  var heard = List<Heard>(), explained_until = Int.min_value()
+  for start in finder.find_songs(samples) {
+    if read_song(samples, start) is some(clue) {
+      last_note = tune.header_size + tune.body_size(u8(clue.size)) - 1
+      explained_until = max(explained_until, start + song.place(last_note).start)
+      heard.push(:clue(clue))
+    } else if start > explained_until {
+      // A few tunes sound like a call in places, so one inside a good song isn't a lost song.
+      heard.push(:lost)
+    }
+  }
+
+  heard
 }
 
-fn hear_song(samples: [i16], start: Int) -> Heard {
+fn read_song(samples: [i16], start: Int) -> Text? {
   var ear = Ear.new(samples, start)
   size = tune.read_size(ear.rate_notes(tune.header_size))
-  body = ear.rate_notes(tune.body_size(size))
-  if tune.read_clue(body) is some(clue) { :clue(clue) } else { :lost }
+  tune.read_clue(ear.rate_notes(tune.body_size(size)))
 }

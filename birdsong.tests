@@ -81,3 +81,20 @@ test "the longest clue is heard though the two birds' clocks differ by 0.1%" {
   clue = "Follow the fence. ".repeat(14) + "Dig"
   expect listen(drifted(sing(clue), each(-1000, 1000))) == [:clue(clue)]
 }
+
+test "notes that happen to sound like a call aren't reported as a lost song" {
+  // A search for the worst case found this.
+  clue = "ezmqrdkjfjevnrpxqaprfjpycrqwtrcwlhgxvvrmsxzqdkno"
+  samples = sing(clue)
+  expect finder.find_songs(samples).size > 1
+  expect listen(samples) == [:clue(clue)]
+}
+
+test "a lost song is reported even straight after a good one" {
+  expect listen(sing("one") + sing("two")[..song.call_length]) == [:clue("one"), :lost]
+}
+
+test "a song that starts before another has ended is heard too" {
+  first = sing("one")
+  expect listen(first[..first.size - 6000] + sing("two")) == [:clue("one"), :clue("two")]
+}

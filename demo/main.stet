@@ -2,24 +2,41 @@
 
 import birdsong
 import cli
+import io
 import parallel
 import ./trial { Outcome, Trial }
+import ./wav
 
 // Sings clues through made-up shouts, wind and squeaking swings.
 data Options {
   clues: ClueCount = 300,  // how many clues to send at each level of noise
-  seed: Int = 1,           // another seed gives other clues and other noise
+  seed: Int = 1,  // another seed gives other clues and other noise
+  wav: cli.File?,  // save the first song here, alone and then in noise, in place of the report
 }
 
 type ClueCount = Int where it >= 1
 
-Options is cli.Cli { clues as "--clues N", seed as "--seed N" }
+Options is cli.Cli {
+  clues as "--clues N", seed as "--seed N", wav as "--wav FILE"
+}
 
 // How many decibels louder the noise is than the song.
 const levels: List<Int?> = [none, 0, 6, 9, 12, 15, 18, 21, 24, 27, 30]
 
 fn main() -> u8 {
   options = cli.read<Options>("demo") catch e { return cli.report(e) }
+  if options.wav is some(file) {
+    first = Trial.new(options.seed, 0)
+    io.save(file.path(), wav.encode(first.recording(none) + first.recording(12)))
+    Console.print("Saved this clue, alone and then under +12 dB of noise:\n  {first.clue}")
+  } else {
+    report(options)
+  }
+
+  0
+}
+
+fn report(options: Options) {
   Console.print(
     "Singing {options.clues.with_noun("clue", "clues")} across the playground, such as:"
   )
@@ -32,7 +49,6 @@ fn main() -> u8 {
   }
 
   Console.print("\nA lost song failed its checksum. A missed one was never noticed.")
-  0
 }
 
 fn send(sent: Trial) -> List<Outcome> {

@@ -108,7 +108,9 @@ fn rate_bit(ratings: NoteRatings, bit: Int) -> Rating {
 // neighbors go far apart. A stride of the golden ratio spreads any run of bits evenly over the
 // tune.
 fn slots(count: Size) -> List<Size> {
-  var stride = count * 618 / 1000
-  while stride.gcd(count) != 1 { stride += 1 }
-  List.filled_by(count, at => at * stride % count)
+  for stride in count * 618 / 1000..count {
+    if stride.gcd(count) == 1 { return List.filled_by(count, at => at * stride % count) }
+  }
+
+  panic("count - 1 shares no factor with count")
 }

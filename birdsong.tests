@@ -98,3 +98,11 @@ test "a song that starts before another has ended is heard too" {
   first = sing("one")
   expect listen(first[..first.size - 6000] + sing("two")) == [:clue("one"), :clue("two")]
 }
+
+test "a song is heard over its echo from a wall" {
+  delay = each(40, 512, 800, 4000)
+  direct = sing("Dig by the oak") + silence(delay)
+  echo = silence(delay) + direct
+  both = List.filled_by(direct.size, at => direct[at] / 2 + echo[at] / 4)
+  expect listen(both) == [:clue("Dig by the oak")]
+}

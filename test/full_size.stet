@@ -1,0 +1,34 @@
+// Tries the package at full size: both decoders on long messages, and a clue of every size.
+
+import random { Rng }
+import ../birdsong
+import ../convolution
+import ../plain_viterbi
+import ../viterbi
+
+fn main() {
+  var rng = random.new(1)
+  decoders_agree(edit rng)
+  every_size_comes_back(edit rng)
+}
+
+// Small ratings make ties, and large ones make the scores wrap.
+fn decoders_agree(edit rng: Rng) {
+  for (low, high) in [(0, 1), (-1, 1), (-8, 8), (-128, 127), (-128, -127), (126, 127)] {
+    for size in [0, 1, 2, 259, 5000] {
+      ratings = List.filled_by(convolution.coded_size(size), _ => i8(rng.between(low, high)))
+      if viterbi.decode(ratings) != plain_viterbi.decode(ratings) {
+        panic("the decoders differ on {size} bytes with ratings from {low} to {high}")
+      }
+    }
+  }
+}
+
+fn every_size_comes_back(edit rng: Rng) {
+  for size in 0..=birdsong.max_clue_size {
+    var clue = ""
+    for _ in 0..size { clue.push_char(Char(u8(rng.below(128)))) }
+    recording = List.filled(rng.below(1000), i16(0)) + birdsong.sing(clue)
+    if birdsong.listen(recording) != [:clue(clue)] { panic("a clue of {size} bytes didn't return") }
+  }
+}

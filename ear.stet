@@ -1,6 +1,5 @@
 // Rates how likely each note of a song is to have been each pitch.
 
-import arrays
 import math { tau }
 import ./song { Voice, note_length }
 import ./tune { Note, NoteRatings, pitch_count }
@@ -64,7 +63,13 @@ fn loudest(spectrum: Spectrum) -> Note {
 fn rate(spectrum: Spectrum) -> NoteRatings {
   total = math.sum(spectrum)
   if total == 0.0 { return tune.no_ratings }
-  arrays.map(spectrum, energy => u8((127.0 * (energy / total).sqrt()).to_int_clamped(0, 127)))
+  var ratings = tune.no_ratings
+  for pitch, energy in spectrum {
+    share = (energy / total).sqrt()
+    ratings[pitch] = u8((127.0 * share).to_int(0, 127) else panic("a share is from 0 to 1"))
+  }
+
+  ratings
 }
 
 fn spectrum_at(samples: [i16], at: Int, voice: Voice) -> Spectrum {

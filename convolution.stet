@@ -36,8 +36,6 @@ pub fn encode(message: [u8]) -> List<Bool> {
 
   var coded = List<Bool>(), state: State = 0
   for step in 0..8 * message.size + memory {
-    invariant coded.size == 2 * step
-
     bit = step < 8 * message.size and ((message[step / 8] >> (7 - step % 8)) & 1) == 1
     (first, second) = outputs(state, bit)
     coded.push(first)

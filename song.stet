@@ -3,7 +3,8 @@
 // its time depend on its place alone, so the listener knows them in advance.
 
 import math { pi, tau }
-import ./tune { Note }
+import ./plain_song
+import ./tune { Note, pitch_count }
 
 pub const sample_rate = 16_000
 
@@ -117,31 +118,48 @@ pub fn length(note_count: Size) -> Size {
 
 pub fn render(notes: [Note]) -> List<i16> {
   require notes.size > 0
+  tested claim same as plain_song.render
 
-  var samples = List.filled(length(notes.size), i16(0))
+  // The song grows from its start, so that no sample is written twice.
+  var samples = List<i16>()
+  samples.reserve_exact(length(notes.size))
   for chirp in call {
-    direction = if chirp.is_rising { 1.0 } else { -1.0 }
-    whistle(edit samples[chirp.start..][..note_length], sample => {
-      tone(call_center, sample) + direction * chirp_bend(F64(sample))
-    })
+    samples.grow_to(chirp.start, 0)
+    samples.extend(if chirp.is_rising { rising_chirp[..] } else { falling_chirp[..] })
   }
 
   for index, note in notes {
     Place { voice, start } = place(index)
-    whistle(edit samples[start..][..note_length], sample => {
-      voice.phase(sample) + tone(note * pitch_step, sample)
-    })
+    samples.grow_to(start, 0)
+    samples.extend(note_sounds[Int(voice)][note])
   }
 
+  samples.grow_by(breath, 0)
   samples
 }
 
 // The phase of a steady tone, in cycles.
 pub fn tone(hertz: Int, sample: Int) -> F64 { F64(hertz * sample) / F64(sample_rate) }
 
-fn whistle(edit samples: [i16], phase: fn(Int) -> F64) {
-  for sample in 0..samples.size {
+// The bird makes only 66 different sounds, so they're all worked out when the program is built.
+type Sound = [i16; note_length]
+
+const rising_chirp = whistle(sample => tone(call_center, sample) + chirp_bend(F64(sample)))
+const falling_chirp = whistle(sample => tone(call_center, sample) - chirp_bend(F64(sample)))
+
+// For each voice, the sound of each pitch.
+const note_sounds: List<List<Sound>> = Voice.all.map(voice => {
+  List.filled_by(pitch_count, note => {
+    whistle(sample => voice.phase(sample) + tone(note * pitch_step, sample))
+  })
+})
+
+fn whistle(phase: fn(Int) -> F64) -> Sound {
+  var sound: Sound = [0; note_length]
+  for sample in 0..note_length {
     level = peak * loudness(F64(sample)) * (tau * phase(sample)).sin()
-    samples[sample] = i16(level.round().to_int() else panic("a sine is finite"))
+    sound[sample] = i16(level.round().to_int() else panic("a sine is finite"))
   }
+
+  sound
 }

@@ -27,3 +27,8 @@ test "a note starts and ends without a click" {
   start = place(0).start
   expect samples[start].abs() < 100 and samples[start + note_length - 1].abs() < 100
 }
+
+test "every pitch in every voice has the samples that its sine gives" {
+  notes = List<Note>.filled(verse.places.size + 1, each(0..pitch_count))
+  expect render(notes) == plain_song.render(notes)
+}

@@ -1,6 +1,8 @@
 // Rates how likely each note of a song is to have been each pitch.
 
+import masks
 import math { tau }
+import cpu/simd512
 import ./song { Voice, note_length }
 import ./tune { Note, NoteRatings, pitch_count }
 
@@ -17,64 +19,84 @@ pub type Ear { samples: [i16], start: Int, next_note: Size = 0, delay: F32 = 0.0
 pub fn Ear.new(samples: [i16], start: Int) -> Ear { Ear { samples, start } }
 
 // Rates the next `count` notes. One that lies outside the recording is rated as unheard.
-pub fn Ear.rate_notes(edit self, count: Size) -> List<NoteRatings> {
+pub simd fn Ear.rate_notes(edit self, count: Size) -> List<NoteRatings> {
   claim result.size == count
 
-  var ratings = List<NoteRatings>()
-  for _ in 0..count { ratings.push(@rate_note()) }
+  simd512.enable()
+  var ratings = List.filled(count, tune.no_ratings)
+  for edit rating in ratings { rating = @rate_note() }
   ratings
 }
 
-fn Ear.rate_note(edit self) -> NoteRatings {
+inline fn Ear.rate_note(edit self) -> NoteRatings {
   place = song.place(@next_note)
   at = @start + place.start + (@delay.round().to_int() else panic("a delay moves by small steps"))
-  spectrum = spectrum_at(@samples, at, place.voice)
-  early = spectrum_at(@samples, at - probe, place.voice)
-  late = spectrum_at(@samples, at + probe, place.voice)
-  @delay += agility * lateness(early, late, loudest(spectrum))
   @next_note += 1
-  rate(spectrum)
+  prefetch_note(@samples, at + song.place(@next_note).start - place.start)
+
+  spectra = spectra_around(@samples, at, place.voice)
+  @delay += agility * lateness(spectra[0], spectra[2], loudest(spectra[1]))
+  rate(spectra[1])
 }
 
 // Each note is also measured this many samples early and late, where it has about half its energy.
 const probe = 16
+
+// The pauses between notes hide from the processor where the next one will be read.
+inline fn prefetch_note(samples: [i16], at: Int) {
+  samples_per_cache_line = 32
+  for offset in 0..note_length + 4 * probe by samples_per_cache_line {
+    samples.prefetch(at - probe + offset)
+  }
+}
 
 // The most samples by which one note can move the delay. More would follow a worse clock, but would
 // wander further in noise.
 const agility: F32 = 4.0
 
 // From -1, if a note of this pitch fits only the early measurement, to 1. Noise brings it toward 0.
-fn lateness(early: Spectrum, late: Spectrum, pitch: Note) -> F32 {
+inline fn lateness(early: Spectrum, late: Spectrum, pitch: Note) -> F32 {
   total = math.sum(early) + math.sum(late)
   if total == 0.0 { 0.0 } else { (late[pitch] - early[pitch]) / total }
 }
 
-fn loudest(spectrum: Spectrum) -> Note {
-  var best: Note = 0
-  for pitch, energy in spectrum {
-    if energy > spectrum[best] { best = pitch }
-  }
-
-  best
+inline fn loudest(spectrum: Spectrum) -> Note {
+  // Energies are never negative, so their bits are in the same order as they are.
+  var most: u32 = 0
+  for k in 0..pitch_count { most = max(most, spectrum[k].bits()) }
+  masks.bitmask_x16(k => spectrum[k].bits() == most).trailing_zeros()
 }
 
 // Rates a pitch by its share of the note's sound. How loud the song is then doesn't matter, and a
 // shout, which is loud at many pitches, makes a note doubtful instead of surely wrong.
-fn rate(spectrum: Spectrum) -> NoteRatings {
+inline fn rate(spectrum: Spectrum) -> NoteRatings {
   total = math.sum(spectrum)
   if total == 0.0 { return tune.no_ratings }
-  var ratings = tune.no_ratings
-  for pitch, energy in spectrum {
-    share = (energy / total).sqrt()
-    ratings[pitch] = u8((127.0 * share).to_int(0, 127) else panic("a share is from 0 to 1"))
+  var shares = [F32(0); pitch_count], ratings = tune.no_ratings
+  for k in 0..pitch_count { shares[k] = 127.0 * (spectrum[k] / total).sqrt() }
+  for k in 0..pitch_count {
+    ratings[k] = u8(shares[k].to_int(0, 127) else panic("a share is from 0 to 1"))
   }
 
   ratings
 }
 
-fn spectrum_at(samples: [i16], at: Int, voice: Voice) -> Spectrum {
+// Returns a note's spectrum early, on time and late.
+inline fn spectra_around(samples: [i16], at: Int, voice: Voice) -> [Spectrum; 3] {
+  if probe <= at <= samples.size - note_length - probe {
+    return measure<3>(samples[at - probe..at + note_length + probe], voices[Int(voice)])
+  }
+
+  [
+    spectrum_at(samples, at - probe, voice),
+    spectrum_at(samples, at, voice),
+    spectrum_at(samples, at + probe, voice),
+  ]
+}
+
+simd fn spectrum_at(samples: [i16], at: Int, voice: Voice) -> Spectrum {
   if at < 0 or at > samples.size - note_length { return [0.0; pitch_count] }
-  measure(samples[at..at + note_length], voices[Int(voice)])
+  measure<1>(samples[at..at + note_length], voices[Int(voice)])[0]
 }
 
 // A complex wave, with its two parts apart so that each fills vectors.
@@ -106,29 +128,45 @@ fn wave<n>(polar: fn(Int) -> (F64, F64)) -> Wave<n> {
   Wave { real, imaginary }
 }
 
-// Correlates a note with all 16 pitches of a voice, one in each lane. Adding up the note's periods
-// first leaves a quarter of the work.
-simd fn measure(note: [i16], voice: Wave<note_length>) -> Spectrum {
-  require note.size == note_length
+// Correlates a note with all 16 pitches of a voice, one in each lane, at n starts that are `probe`
+// apart. Adding up the note's periods first leaves a quarter of the work.
+//
+// An FFT would take fewer steps, but would round differently. The ear's delay adds up every note's
+// rounding, so sooner or later that would change what's heard.
+inline fn measure<n>(sound: [i16], voice: Wave<note_length>) -> [Spectrum; n] {
+  require sound.size == note_length + (n - 1) * probe
 
-  var real = [F32(0); period], imaginary = [F32(0); period]
-  for lap in 0..note_length / period {
+  var real = [[F32(0); period]; n], imaginary = [[F32(0); period]; n]
+  for start in 0..n {
+    note = sound[start * probe..][..note_length]
     for at in 0..period {
-      sample = F32(note[lap * period + at])
-      real[at] += sample * voice.real[lap * period + at]
-      imaginary[at] += sample * voice.imaginary[lap * period + at]
+      var x = F32(note[at]) * voice.real[at], y = F32(note[at]) * voice.imaginary[at]
+      for later in period..note_length by period {
+        x += F32(note[later + at]) * voice.real[later + at]
+        y += F32(note[later + at]) * voice.imaginary[later + at]
+      }
+
+      (real[start][at], imaginary[start][at]) = (x, y)
     }
   }
 
-  var along = [F32(0); pitch_count], across = [F32(0); pitch_count]
+  var along = [[F32(0); pitch_count]; n], across = [[F32(0); pitch_count]; n]
   for at, pitch in pitches[..period] {
-    for k in 0..pitch_count {
-      along[k] += real[at] * pitch.real[k] - imaginary[at] * pitch.imaginary[k]
-      across[k] += real[at] * pitch.imaginary[k] + imaginary[at] * pitch.real[k]
+    for start in 0..n {
+      (x, y) = (real[start][at], imaginary[start][at])
+      for k in 0..pitch_count {
+        along[start][k] += x * pitch.real[k] - y * pitch.imaginary[k]
+        across[start][k] += x * pitch.imaginary[k] + y * pitch.real[k]
+      }
     }
   }
 
-  var spectrum = [F32(0); pitch_count]
-  for k in 0..pitch_count { spectrum[k] = along[k] * along[k] + across[k] * across[k] }
-  spectrum
+  var spectra = [[F32(0); pitch_count]; n]
+  for start in 0..n {
+    for k in 0..pitch_count {
+      spectra[start][k] = along[start][k] * along[start][k] + across[start][k] * across[start][k]
+    }
+  }
+
+  spectra
 }

@@ -1,4 +1,5 @@
 import random
+import ./plain_ear
 
 // One verse has every voice.
 const verse_size = 61
@@ -47,4 +48,36 @@ test "an ear that starts off the beat finds it within a verse" {
   var ear = Ear.new(samples, error)
   _ = ear.rate_notes(verse_size)
   expect ear.delay.is_near(F32(-error), 1.0)
+}
+
+fn agrees_with_plain(samples: [i16], start: Int, count: Size) -> Bool {
+  var ear = Ear.new(samples, start), plain = plain_ear.Ear.new(samples, start)
+  ear.rate_notes(count) == plain.rate_notes(count) and ear.delay == plain.delay
+}
+
+test "a noisy verse gets the plain ear's ratings, and its delay to the last bit" (
+  seed: u32,
+  loudness: u8,
+  error: i8,
+) {
+  var rng = random.new(seed)
+  notes = List<Note>.filled_by(verse_size, _ => rng.below(pitch_count))
+  hiss = 100 * Int(loudness)
+  samples = song.render(notes).map(level => level / 8 + i16(rng.between(-hiss, hiss)))
+  expect agrees_with_plain(samples, error, verse_size)
+}
+
+test "a note at either end of the recording gets the plain ear's ratings" {
+  var rng = random.new(1)
+  samples = List.filled_by(note_length + each(0, 20, 40), _ => i16.wrap(rng.next()))
+  for at in -2 * probe..4 * probe {
+    expect agrees_with_plain(samples, at - song.place(0).start, 1)
+  }
+}
+
+test "the lowest of equally loud pitches is the loudest" {
+  var spectrum: Spectrum = [0.0; pitch_count]
+  expect loudest(spectrum) == 0
+  (spectrum[5], spectrum[9], spectrum[12]) = (1.5, 2.5, 2.5)
+  expect loudest(spectrum) == 9
 }

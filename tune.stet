@@ -5,6 +5,7 @@
 
 import ./convolution { Rating, coded_size }
 import ./frame
+import ./plain_tune
 import ./viterbi
 
 const bits_per_note = 4
@@ -30,6 +31,7 @@ pub fn body_size(clue_size: u8) -> Size { note_count(Int(clue_size) + frame.chec
 
 pub fn compose(clue: Str) -> List<Note> {
   require clue.size <= frame.max_clue_size
+  tested claim same as plain_tune.compose
 
   var notes = List<Note>()
   size = to_notes([u8(clue.size)])
@@ -41,6 +43,7 @@ pub fn compose(clue: Str) -> List<Note> {
 // Returns the likeliest size. A wrong one is caught later, by the frame's checksum.
 pub fn read_size(header: [NoteRatings]) -> u8 {
   require header.size == header_size
+  tested claim same as plain_tune.read_size
 
   var means = List.filled(size_notes, no_ratings)
   for at in 0..size_notes {
@@ -51,19 +54,20 @@ pub fn read_size(header: [NoteRatings]) -> u8 {
     }
   }
 
-  from_ratings(means)[0]
+  decode(means.flat_map(mean => rate_bits(mean, 0).list()))[0]
 }
 
 // Returns the clue, or none if the likeliest frame fails its checksum.
 pub fn read_clue(body: [NoteRatings]) -> Text? {
   require convolution.is_coded_size(body.size * bits_per_note)
+  tested claim same as plain_tune.read_clue
 
-  var ratings = List.filled(body.size, no_ratings)
-  for at in 0..body.size {
-    for note in 0..pitch_count { ratings[at][note] = body[at][vary(note, header_size + at)] }
+  var ratings = List<Rating>.filled(body.size * bits_per_note, 0)
+  for at, note in body {
+    ratings.chunk(at, bits_per_note).copy_from(rate_bits(note, vary(0, header_size + at)))
   }
 
-  bytes = from_ratings(ratings)
+  bytes = decode(ratings)
   copy try frame.unpack(bytes)
 }
 
@@ -86,30 +90,55 @@ fn to_notes(message: [u8]) -> List<Note> {
   notes
 }
 
-fn from_ratings(notes: [NoteRatings]) -> List<u8> {
-  order = slots(notes.size * bits_per_note)
-  viterbi.decode(order.map(slot => rate_bit(notes[slot / bits_per_note], slot % bits_per_note)))
+// Decodes ratings that are in the order they were sung in.
+fn decode(ratings: [Rating]) -> List<u8> {
+  viterbi.decode(slots(ratings.size).map(slot => ratings[slot]))
 }
 
-// Compares the likeliest pitch that has this bit set with the likeliest that doesn't.
-fn rate_bit(ratings: NoteRatings, bit: Int) -> Rating {
-  require 0 <= bit < bits_per_note
-
-  var best = [0, 0]
-  for note, likelihood in ratings {
-    side = (note >> bit) & 1
-    best[side] = max(best[side], likelihood)
+// For each bit, compares the likeliest pitch that has it set with the likeliest that doesn't.
+// `flipped` has the bits that `vary` flipped, whose two sides have changed places.
+inline fn rate_bits(ratings: NoteRatings, flipped: Note) -> [Rating; bits_per_note] {
+  // With the pitches in a square, the column gives a pitch's low two bits and the row its high two.
+  var columns = [0; 4], rows = [0; 4]
+  for row in 0..4 {
+    for column in 0..4 {
+      columns[column] = max(columns[column], ratings[4 * row + column])
+      rows[row] = max(rows[row], ratings[4 * row + column])
+    }
   }
 
-  i8(best[1] - best[0])
+  leads = [
+    max(columns[1], columns[3]) - max(columns[0], columns[2]),
+    max(columns[2], columns[3]) - max(columns[0], columns[1]),
+    max(rows[1], rows[3]) - max(rows[0], rows[2]),
+    max(rows[2], rows[3]) - max(rows[0], rows[1]),
+  ]
+
+  var bits = [i8(0); bits_per_note]
+  for bit in 0..bits_per_note {
+    bits[bit] = i8(leads[bit] * (1 - 2 * ((flipped >> bit) & 1)))
+  }
+
+  bits
 }
 
 // Where each coded bit is sung. The decoder mends scattered errors but not runs of them, so
 // neighbors go far apart. A stride of the golden ratio spreads any run of bits evenly over the
 // tune.
 fn slots(count: Size) -> List<Size> {
-  for stride in count * 618 / 1000..count {
-    if stride.gcd(count) == 1 { return List.filled_by(count, at => at * stride % count) }
+  step = stride(count)
+  var order = List<Size>.filled(count, 0), next = 0
+  for edit slot in order {
+    slot = next
+    next = if next >= count - step { next + step - count } else { next + step }
+  }
+
+  order
+}
+
+fn stride(count: Size) -> Size {
+  for step in count * 618 / 1000..count {
+    if step.gcd(count) == 1 { return step }
   }
 
   panic("count - 1 shares no factor with count")

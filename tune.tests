@@ -1,3 +1,5 @@
+import random
+
 fn sure_of(note: Note) -> NoteRatings {
   var ratings = no_ratings
   ratings[note] = 127
@@ -62,4 +64,30 @@ test "ratings of no tune give no clue" (body: [NoteRatings; 23]) { expect read_c
 
 test "a clue of one repeated byte still uses every pitch" {
   expect Set.of(compose("\0".repeat(30))).size == pitch_count
+}
+
+test "a tune that's barely heard is read as the plain code reads it" (seed: u32, size: u8) {
+  // The right pitch has about the lead that a clue needs, so a slip in any rating tends to show.
+  var rng = random.new(seed), ratings = List<NoteRatings>()
+  for note in compose("?".repeat(size % 40)) {
+    var heard = no_ratings
+    for edit likelihood in heard { likelihood = u8(rng.below(64)) }
+    heard[note] = u8(rng.between(47, 75))
+    ratings.push(heard)
+  }
+
+  expect read_size(ratings[..header_size]) == plain_tune.read_size(ratings[..header_size])
+  expect read_clue(ratings[header_size..]) == plain_tune.read_clue(ratings[header_size..])
+}
+
+test "a bit is rated by the likeliest pitch on each side" (ratings: NoteRatings, flipped: Note) {
+  for bit, rating in rate_bits(ratings, flipped) {
+    var best = [0, 0]
+    for pitch, likelihood in ratings {
+      side = ((pitch ^ flipped) >> bit) & 1
+      best[side] = max(best[side], likelihood)
+    }
+
+    expect rating == best[1] - best[0]
+  }
 }

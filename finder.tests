@@ -1,4 +1,5 @@
 import random
+import ./recordings
 
 fn short_song() -> List<i16> { song.render([3, 14, 15, 9]) }
 
@@ -33,3 +34,25 @@ test "one chirp, however loud, isn't a call" {
 }
 
 test "silence has no song" { expect find_songs(silence(each(0, 1, 5000))).is_empty() }
+
+test "it finds what the plain finder does" (seed: u32) {
+  set_time_limit(120s)
+  var rng = random.new(seed)
+  samples = recordings.scene(rng.between(0, 50_000), edit rng)
+  expect find_songs(samples) == plain_finder.find_songs(samples)
+}
+
+test "a song is found once where two stretches meet" {
+  start = shortest_stretch * block_length + each(-4, 0)
+  expect find_songs(silence(start) + short_song()) == [start]
+}
+
+test "the stretches cover a recording with no gap" (size: u32) {
+  var covered = -song.call_length / block_length
+  for (first, end) in stretches(size) {
+    expect first == covered and end > first
+    covered = end
+  }
+
+  expect covered * block_length >= size
+}

@@ -1,0 +1,192 @@
+// Finds where songs start, by working out the evidence at every tick of the whole recording. It
+// says what finder.stet has to find, so it's slow and obvious. No toy runs it.
+//
+// It moves the call's band down to zero hertz, where a quarter as many samples describe it, and
+// slides a rising and a falling chirp along that. A call is where its 16 chirps together stand out
+// from the sound around them.
+
+import math { pi, tau }
+import ./song
+
+// The search works in ticks of this many samples. The call's center makes one whole cycle in a
+// tick.
+const tick = song.sample_rate / song.call_center
+const chirp_ticks = song.note_length / tick
+const call_ticks = song.call_length / tick
+
+// Ticks are worked on side by side, a block at a time.
+const block = 16
+type Block = [F32; block]
+
+// A chirp is compared with this many blocks on each side of its own.
+const neighbors = 4
+
+// The most evidence that one chirp can give, so that a clap or a clang can't pass for a call.
+const most_evidence: F32 = 10.0
+
+// Noise gives a call about 14, give or take 3, and a clear call gets about 135.
+const enough_evidence: F32 = 38.0
+
+// Returns the sample at which each song starts, in order. It's negative if the recording began
+// during the call.
+pub fn find_songs(samples: [i16]) -> List<Int> {
+  peaks(evidence_in(samples)).map(at => (at - call_ticks) * tick)
+}
+
+// Returns the evidence for a call at each tick, from a call's length before the recording.
+pub fn evidence_in(samples: [i16]) -> List<F32> {
+  // There's a call's worth of silence at each end, so that part of a call counts too.
+  ticks = (call_ticks + samples.size / tick + call_ticks).round_up(block)
+  var matches = match_chirps(shift_down(samples, ticks + chirp_ticks), ticks)
+  weigh(edit matches.rising)
+  weigh(edit matches.falling)
+  add_up_calls(matches)
+}
+
+// Complex numbers, with their two parts apart so that each fills vectors.
+data Wave { real: List<F32>, imaginary: List<F32> }
+
+fn wave(size: Size, amplitude: fn(Int) -> F64, cycles: fn(Int) -> F64) -> Wave {
+  Wave {
+    real: List.filled_by(size, at => F32(amplitude(at) * (tau * cycles(at)).cos())),
+    imaginary: List.filled_by(size, at => F32(amplitude(at) * (tau * cycles(at)).sin())),
+  }
+}
+
+// A windowed sinc that keeps 2 kHz on each side of the call's center, and so drops the wind and
+// most of a voice.
+const filter_size = 32
+const band_filter = wave(filter_size, low_pass, at => -song.tone(song.call_center, at))
+
+fn low_pass(at: Int) -> F64 {
+  offset = F64(at) + 0.5 - F64(filter_size / 2)
+  angle = pi * offset / F64(tick)
+  (pi * offset / F64(filter_size)).cos().powi(2) * angle.sin() / angle
+}
+
+// Returns the call's band, for `count` ticks that begin a call's length before the recording.
+simd fn shift_down(samples: [i16], count: Size) -> Wave {
+  // This centers the filter on its tick.
+  lead = call_ticks * tick + (filter_size - tick) / 2
+
+  var real = List.filled(count, F32(0)), imaginary = List.filled(count, F32(0))
+
+  // A block's samples, dealt into one row for each position in a tick.
+  var rows = [[F32(0); block + filter_size / tick]; tick]
+  var window = [i16(0); block * tick + filter_size]
+  for first in 0..count by block {
+    read_padded(samples, first * tick - lead, edit window)
+    for k in 0..block + filter_size / tick {
+      for row in 0..tick { rows[row][k] = F32(window[k * tick + row]) }
+    }
+
+    // The filter's real part is zero at odd taps, and its imaginary part at even ones.
+    var along: Block = [0.0; block], across: Block = [0.0; block]
+    for tap in 0..filter_size by 2 {
+      for k in 0..block {
+        along[k] += band_filter.real[tap] * rows[tap % tick][k + tap / tick]
+        across[k] += band_filter.imaginary[tap + 1] * rows[tap % tick + 1][k + tap / tick]
+      }
+    }
+
+    real[first..first + block].copy_from(along)
+    imaginary[first..first + block].copy_from(across)
+  }
+
+  Wave { real, imaginary }
+}
+
+// Fills `window` with the samples from `start` on, and with silence outside the recording.
+inline fn read_padded(samples: [i16], start: Int, edit window: [i16]) {
+  if 0 <= start <= samples.size - window.size {
+    window.copy_from(samples[start..start + window.size])
+  } else {
+    for at in 0..window.size { window[at] = samples.get(start + at) else 0 }
+  }
+}
+
+// The first half of a rising chirp. The second half is its mirror image, and a falling chirp is its
+// conjugate, so the same four sums give the match with both.
+const half_chirp =
+  wave(chirp_ticks / 2, at => song.loudness(middle_of(at)), at => song.chirp_bend(middle_of(at)))
+
+fn middle_of(tick_index: Int) -> F64 { F64(tick_index * tick) + F64(tick - 1) / 2.0 }
+
+// For each tick, how well a chirp that starts there fits.
+data Matches { rising: List<F32>, falling: List<F32> }
+
+simd fn match_chirps(band: Wave, count: Size) -> Matches {
+  var rising = List.filled(count, F32(0)), falling = List.filled(count, F32(0))
+  for first in 0..count by block {
+    real = band.real[first..][..chirp_ticks + block]
+    imaginary = band.imaginary[first..][..chirp_ticks + block]
+    var real_cos: Block = [0.0; block], real_sin: Block = [0.0; block]
+    var imaginary_cos: Block = [0.0; block], imaginary_sin: Block = [0.0; block]
+    for tap in 0..chirp_ticks / 2 {
+      (cos, sin) = (half_chirp.real[tap], half_chirp.imaginary[tap])
+      mirror = chirp_ticks - 1 - tap
+      for k in 0..block {
+        x = real[tap + k] + real[mirror + k]
+        y = imaginary[tap + k] + imaginary[mirror + k]
+        real_cos[k] += x * cos
+        real_sin[k] += x * sin
+        imaginary_cos[k] += y * cos
+        imaginary_sin[k] += y * sin
+      }
+    }
+
+    var up: Block = [0.0; block], down: Block = [0.0; block]
+    for k in 0..block {
+      up[k] = energy(real_cos[k] + imaginary_sin[k], imaginary_cos[k] - real_sin[k])
+      down[k] = energy(real_cos[k] - imaginary_sin[k], imaginary_cos[k] + real_sin[k])
+    }
+
+    rising[first..first + block].copy_from(up)
+    falling[first..first + block].copy_from(down)
+  }
+
+  Matches { rising, falling }
+}
+
+inline fn energy(real: F32, imaginary: F32) -> F32 { real * real + imaginary * imaginary }
+
+// Turns each match into evidence of a chirp, by how far it stands above the matches around it. A
+// loud shout raises them all, and so counts for nothing.
+simd fn weigh(edit matches: [F32]) {
+  totals = List.filled_by(matches.size / block, n => math.sum(matches[n * block..][..block]))
+  for n in 0..totals.size {
+    around = totals[max(n - neighbors, 0)..min(n + neighbors + 1, totals.size)]
+
+    // The 1 is far below the faintest sound, and keeps silence from dividing zero by zero.
+    usual = math.sum(around) / F32(around.size * block) + 1.0
+    for edit fit in matches[n * block..][..block] { fit = fit / (usual + fit / most_evidence) }
+  }
+}
+
+// Returns the evidence for a call that starts at each tick.
+simd fn add_up_calls(evidence: Matches) -> List<F32> {
+  var totals = List.filled(evidence.rising.size - call_ticks, F32(0))
+  for chirp in song.call {
+    fits = if chirp.is_rising { evidence.rising[..] } else { evidence.falling[..] }
+    later = fits[chirp.start / tick..][..totals.size]
+    for at in 0..totals.size { totals[at] += later[at] }
+  }
+
+  totals
+}
+
+// Returns the ticks that have enough evidence. Of those within a call's length of each other, such
+// as a call and its echo, only the best is kept.
+fn peaks(evidence: [F32]) -> List<Int> {
+  var found = List<Int>()
+  for at, total in evidence {
+    if total < enough_evidence { continue }
+    if found.last() is some(last) and at - last < call_ticks {
+      if total > evidence[last] { found[found.size - 1] = at }
+    } else {
+      found.push(at)
+    }
+  }
+
+  found
+}

@@ -1,0 +1,31 @@
+// Made-up recordings, for comparing the tuned code with the plain.
+
+import random { Rng }
+import ./song
+
+pub fn hiss(size: Size, loudness: Int, edit rng: Rng) -> List<i16> {
+  List.filled_by(size, _ => i16(rng.between(-loudness, loudness)))
+}
+
+// Adds a sound at 1 / `divisor` of its level. What falls outside the recording is left out, and
+// what's too loud clips.
+pub fn mix_in(edit samples: [i16], sound: [i16], start: Int, divisor: Int) {
+  for at in max(start, 0)..min(start + sound.size, samples.size) {
+    level = Int(samples[at]) + Int(sound[at - start]) / divisor
+    samples[at] = i16(level.clamp(-32_768, 32_767))
+  }
+}
+
+// Up to three calls, from plain to barely there, anywhere in some hiss that has a clap in it.
+pub fn scene(size: Size, edit rng: Rng) -> List<i16> {
+  loudness = [0, 2, 300, 4000, 30_000][rng.below(5)]
+  var samples = hiss(size, loudness, edit rng)
+  call = song.render([0])
+  for _ in 0..rng.between(1, 3) {
+    divisor = max(rng.between(5000, 200_000) / max(loudness, 100), 1)
+    mix_in(edit samples, call, rng.between(-song.call_length, size), divisor)
+  }
+
+  mix_in(edit samples, hiss(rng.below(500), 32_767, edit rng), rng.between(0, size), 1)
+  samples
+}

@@ -2,7 +2,8 @@
 
 import math { tau }
 import cpu/simd512
-import ./band { Block, Piece, block, block_length, piece_blocks, tick }
+import ./band { Block, Piece, block, block_length, piece_blocks, piece_size, tick }
+import ./fft
 import ./song
 
 const chirp_ticks = song.note_length / tick
@@ -60,3 +61,51 @@ pub simd fn measure(piece: Piece, edit rising: [Block], edit falling: [Block]) {
 }
 
 inline fn energy(real: F32, imaginary: F32) -> F32 { real * real + imaginary * imaginary }
+
+// To match a chirp is to correlate with its conjugate.
+const patterns = (pattern(-1.0), pattern(1.0))
+
+fn pattern(direction: F64) -> fft.Pattern {
+  taps = (half_chirp + half_chirp.reversed()).map(((cos, sin)) => (F64(cos), direction * F64(sin)))
+  fft.Pattern.new(taps)
+}
+
+// Like `measure`, in a quarter of the time, but it rounds differently. Returns the most by which
+// the square root of any fit can differ from the one that `measure` gives.
+pub fn estimate(
+  piece: Piece,
+  edit workspace: fft.Workspace,
+  edit rising: [Block],
+  edit falling: [Block],
+) -> F32 {
+  require rising.size == fit_blocks, falling.size == fit_blocks
+
+  workspace.correlate(piece, patterns, edit rising, edit falling)
+  error_per_norm * norm(piece)
+}
+
+// This is a bound for every sound, and not a typical error. Count in units of
+// u * |chirp| * |piece|, where u = 2^-24 is the most that one rounding can cost, and |chirp| = 8 is
+// the norm of the taps.
+// By the Cauchy-Schwarz inequality:
+// - `measure` rounds each term at most 66 times, in two parts, which costs 66 * sqrt(2) < 94.
+// - Each of the FFT's ten stages costs at most 5 on the way there and 4 on the way back, and
+//   multiplying by the pattern costs 4, which makes 94 again.
+// That's 188 * 8 u in all, and this is 2,048 u.
+const error_per_norm: F32 = 1.0 / 8192.0
+
+// The square root of the piece's energy.
+simd fn norm(piece: Piece) -> F32 {
+  simd512.enable()
+
+  // Several sums keep the additions from waiting for each other.
+  var sums = [F32(0); 4 * block]
+  for at in 0..piece_size by sums.size {
+    for k in 0..sums.size {
+      (x, y) = (piece.real[at + k], piece.imaginary[at + k])
+      sums[k] += x.mul_add(x, y * y)
+    }
+  }
+
+  math.sum(sums).sqrt()
+}

@@ -1,0 +1,53 @@
+import random
+import ./recordings
+
+test "a chirp's taps have the norm that the bound on the error counts on" {
+  energy = 2.0 * half_chirp.sum(((cos, sin)) => F64(cos * cos + sin * sin))
+  expect energy.sqrt().is_near(8.0, 0.001)
+}
+
+const no_fits = [[F32(0); block]; fit_blocks]
+
+// Returns the widest gap between an estimate and a measurement, as a share of the bound on it.
+fn share_of_bound(samples: [i16]) -> F32 {
+  var piece = band.silence, workspace = fft.Workspace.new()
+  band.shift_down(samples, 0, edit piece)
+  var rising = no_fits, falling = no_fits, near_rising = no_fits, near_falling = no_fits
+  measure(piece, edit rising, edit falling)
+  bound = estimate(piece, edit workspace, edit near_rising, edit near_falling)
+
+  var widest = F32(0)
+  for at in 0..fit_blocks {
+    for k in 0..block {
+      widest = max(widest, (rising[at][k].sqrt() - near_rising[at][k].sqrt()).abs())
+      widest = max(widest, (falling[at][k].sqrt() - near_falling[at][k].sqrt()).abs())
+    }
+  }
+
+  if widest == 0.0 { 0.0 } else { widest / bound }
+}
+
+test "estimates of any scene are well within their bound" (seed: u32) {
+  var rng = random.new(seed)
+  expect share_of_bound(recordings.scene(piece_size * tick, edit rng)) < 0.05
+}
+
+test "estimates of the harshest sounds are well within their bound" {
+  period = each(1, 2, 3, 400, 100_000)
+  square = List.filled_by(5000, at => if at / period % 2 == 0 { i16(-32_768) } else { i16(32_767) })
+  expect share_of_bound(square) < 0.05
+}
+
+test "estimates of a lone click or chirp, or of silence, are well within their bound" {
+  var samples = List.filled(5000, i16(0))
+  recordings.mix_in(edit samples, song.render([0])[100..100 + each(0, 1, 400)], 2000, 1)
+  expect share_of_bound(samples) < 0.05
+}
+
+test "no chirp outside the audible blocks hears any of a recording" {
+  samples = List.filled(each(1, 49, 50, 51, 64), i16(32_767))
+  var piece = band.silence, rising = [[F32(1); block]; 1], falling = [[F32(1); block]; 1]
+  band.shift_down(samples, each(first_audible - 1, audible_end(samples.size)), edit piece)
+  measure(piece, edit rising, edit falling)
+  expect rising[0].all(fit => fit == 0.0) and falling[0].all(fit => fit == 0.0)
+}

@@ -9,6 +9,8 @@ import math
 import cpu/simd512
 import ./band { Block, block, block_length }
 import ./chirps { fit_blocks }
+import ./fft
+import ./rows
 import ./song
 
 // A chirp is compared with this many blocks on each side of its own.
@@ -21,17 +23,40 @@ const most_evidence: F32 = 10.0
 // Noise gives a call about 14, give or take 3, and a clear call gets about 135.
 pub const enough: F32 = 38.0
 
-// A tick that has enough evidence.
-pub data Candidate { tick: Int, evidence: F32 }
+// A tick that may have enough evidence, and the bounds on what it has.
+pub data Candidate { tick: Int, least: F32, most: F32 }
 
-// Returns the candidates in the blocks from `first` up to `end`, in order.
+pub fn Candidate.is_exact(self) -> Bool { @least == @most }
+
+// Returns the ticks that have enough evidence, in the blocks from `first` up to `end`, in order.
+// They're all exact.
 pub fn measure(samples: [i16], first: Int, end: Int) -> List<Candidate> {
-  var window = Window { first: first - neighbors }, found = List<Candidate>()
+  search(samples, first, end, :measured) else panic("a measurement leaves no doubt")
+}
+
+// Returns those same ticks in a third of the time, but with bounds on their evidence, and with a
+// few more that can't be ruled out. It's none where the bounds would be too wide to be of use, as
+// they are for dead silence beside a loud sound.
+pub fn estimate(samples: [i16], first: Int, end: Int) -> List<Candidate>? {
+  search(samples, first, end, :estimated)
+}
+
+type Method = measured | estimated
+
+fn search(samples: [i16], first: Int, end: Int, method: Method) -> List<Candidate>? {
+  var window = Window { first: first - neighbors }, workspace = fft.Workspace.new()
+  var found = List<Candidate>()
   for from in first..end by stride {
     fresh = window.size
-    window.fill(samples, min(stride, end - from) + overlap)
-    window.rising.weigh(fresh, window.size)
-    window.falling.weigh(fresh, window.size)
+    window.fill(samples, min(stride, end - from) + overlap, method, edit workspace)
+    match method {
+      :measured => {
+        window.rising.weigh(fresh, window.size)
+        window.falling.weigh(fresh, window.size)
+      }
+      :estimated => if not window.weigh_estimates(fresh) { return none }
+    }
+
     window.add_up_calls(edit found)
     window.slide()
   }
@@ -50,27 +75,56 @@ const overlap = neighbors + last_chirp + neighbors
 const stride = 8 * fit_blocks
 const capacity = stride + overlap
 
-// Holds `size` blocks, from block `first` on.
-type Window { first: Int, size: Size = 0, rising: Fits = Fits {}, falling: Fits = Fits {} }
+// Blocks are estimated a whole piece at a time, so there's room for one to run over the end. It's
+// rounded up so that each array starts on a cache line.
+const room = (capacity + fit_blocks + block - 1) / block * block
+
+// A number for each block of the window.
+type ByBlock = [F32; room]
+
+// Holds `size` blocks, from block `first` on. A block's error is the most by which the square root
+// of any of its fits can be wrong.
+type Window {
+  rising: Fits = Fits {},
+  falling: Fits = Fits {},
+  errors: ByBlock = [0.0; room],
+  first: Int,
+  size: Size = 0,
+}
 
 // How well one of the chirps fits at each tick, until that's turned into evidence. The sum of each
-// block's fits is kept for its neighbors.
+// block's fits is kept for its neighbors. Its doubt is the most by which its evidence can be wrong.
 type Fits {
-  blocks: [Block; capacity] = [[0.0; block]; capacity],
-  sums: [F32; capacity] = [0.0; capacity],
+  blocks: [Block; room] = [[0.0; block]; room],
+  sums: ByBlock = [0.0; room],
+  doubts: ByBlock = [0.0; room],
 }
 
 // Adds the fits of further blocks, until it holds `size`.
-fn Window.fill(edit self, samples: [i16], size: Size) {
+fn Window.fill(
+  edit self,
+  samples: [i16],
+  size: Size,
+  method: Method,
+  edit workspace: fft.Workspace,
+) {
   from = (chirps.first_audible - @first).clamp(@size, size)
   to = (chirps.audible_end(samples.size) - @first).clamp(from, size)
   @silence(@size, from)
 
   var piece = band.silence
   for at in from..to by fit_blocks {
-    stop = min(at + fit_blocks, to)
     band.shift_down(samples, @first + at, edit piece)
-    chirps.measure(piece, edit @rising.blocks[at..stop], edit @falling.blocks[at..stop])
+    end = if method is :measured { min(at + fit_blocks, to) } else { at + fit_blocks }
+    edit rising = @rising.blocks[at..end]
+    edit falling = @falling.blocks[at..end]
+    match method {
+      :measured => chirps.measure(piece, edit rising, edit falling)
+      :estimated => {
+        error = chirps.estimate(piece, edit workspace, edit rising, edit falling)
+        @errors[at..end].fill(error)
+      }
+    }
   }
 
   @silence(to, size)
@@ -80,6 +134,7 @@ fn Window.fill(edit self, samples: [i16], size: Size) {
 fn Window.silence(edit self, from: Size, to: Size) {
   @rising.blocks[from..to].fill([0.0; block])
   @falling.blocks[from..to].fill([0.0; block])
+  @errors[from..to].fill(0.0)
 }
 
 // Turns each fit into evidence of a chirp, by how far it stands above the fits around it. A loud
@@ -95,10 +150,108 @@ simd fn Fits.weigh(edit self, fresh: Size, size: Size) {
   }
 }
 
+// Does what `weigh` does for both chirps, in whatever order is fastest, and works out the doubts.
+// Returns false if one would be too large.
+simd fn Window.weigh_estimates(edit self, fresh: Size) -> Bool {
+  simd512.enable()
+  (from, to) = (max(fresh - neighbors, neighbors), @size - neighbors)
+  @rising.add_up_blocks(fresh, @size)
+  @falling.add_up_blocks(fresh, @size)
+
+  var up: ByBlock = [0.0; room], down: ByBlock = [0.0; room]
+  if not @rising.find_usual(@errors, from, to, edit up) { return false }
+  if not @falling.find_usual(@errors, from, to, edit down) { return false }
+
+  for at in from..to {
+    var rising = @rising.blocks[at], falling = @falling.blocks[at]
+    for k in 0..block {
+      // Dividing is slow, so the two chirps share one division.
+      a = rising[k].mul_add(1.0 / most_evidence, up[at])
+      b = falling[k].mul_add(1.0 / most_evidence, down[at])
+      inverse = 1.0 / (a * b)
+      (rising[k], falling[k]) = (rising[k] * b * inverse, falling[k] * a * inverse)
+    }
+
+    (@rising.blocks[at], @falling.blocks[at]) = (rising, falling)
+  }
+
+  true
+}
+
+// Adds up 16 blocks at a time, halving their number until each has become one lane.
+inline fn Fits.add_up_blocks(edit self, from: Size, to: Size) {
+  for first in from..to by block {
+    blocks = @blocks[first..][..block]
+    var parts = [[F32(0); block]; block]
+    for at in 0..block { parts[at] = blocks[at] }
+    for level in 1..=4 {
+      for at in 0..block >> level {
+        even = rows.every_other(parts[2 * at], parts[2 * at + 1], 0)
+        odd = rows.every_other(parts[2 * at], parts[2 * at + 1], 1)
+        for k in 0..block { parts[at][k] = even[k] + odd[k] }
+      }
+    }
+
+    @sums[first..][..block].copy_from(parts[0])
+  }
+}
+
+// Works out the usual fit around each block, and the block's doubt.
+//
+// Let r be the square root of a fit over the usual, so that the evidence is r^2 / (1 + r^2 / 10).
+// The square root of the usual is a root mean square, so it's off by no more than the worst error
+// among its fits. If that error is a small share s of it, r is off by at most (1 + r) * s. The
+// evidence's slope times 1 + r is never above 6.7, so the evidence is off by less than 7 * s.
+inline fn Fits.find_usual(
+  edit self,
+  errors: ByBlock,
+  from: Size,
+  to: Size,
+  edit usual: ByBlock,
+) -> Bool {
+  require neighbors <= from, to <= capacity
+
+  var too_doubtful = false
+  for at in from..to {
+    var sum = F32(0), error = F32(0)
+    for offset in 0..neighborhood {
+      sum += @sums[at + offset - neighbors]
+      error = max(error, errors[at + offset - neighbors])
+    }
+
+    usual[at] = sum.mul_add(1.0 / F32(neighborhood * block), 1.0)
+    root = usual[at].sqrt()
+
+    // A block with no error is silent, and has no evidence whatever its neighbors have.
+    is_silent = errors[at] == 0.0
+    too_doubtful |= (not is_silent) & (root < 8.0 * error)
+    @doubts[at] = if is_silent { 0.0 } else { 7.0 * error / (root - error) + rounding }
+  }
+
+  not too_doubtful
+}
+
+// This is over ten times what weighing a chirp's fit and adding it to a call can lose to rounding.
+const rounding: F32 = 0.001
+
 // Adds the candidates whose calls lie wholly in the window.
 simd fn Window.add_up_calls(self, edit found: List<Candidate>) {
+  require @size <= capacity
+
   simd512.enable()
-  for at in neighbors..@size - neighbors - last_chirp {
+  end = @size - neighbors - last_chirp
+  var doubts: ByBlock = [0.0; room]
+  for at in neighbors..end {
+    var doubt = F32(0)
+    for chirp in song.call {
+      later = at + chirp.start / block_length
+      doubt += if chirp.is_rising { @rising.doubts[later] } else { @falling.doubts[later] }
+    }
+
+    doubts[at] = doubt
+  }
+
+  for at in neighbors..end {
     var totals: Block = [0.0; block]
     for chirp in song.call {
       later = at + chirp.start / block_length
@@ -106,10 +259,12 @@ simd fn Window.add_up_calls(self, edit found: List<Candidate>) {
       for k in 0..block { totals[k] += fits[k] }
     }
 
-    var lanes = u64(masks.bitmask_x16(k => totals[k] >= enough))
+    doubt = doubts[at]
+    var lanes = u64(masks.bitmask_x16(k => totals[k] + doubt >= enough))
     while lanes != 0 {
       k = masks.first_set_bit(lanes)
-      found.push(Candidate { tick: (@first + at) * block + k, evidence: totals[k] })
+      tick = (@first + at) * block + k
+      found.push(Candidate { tick, least: totals[k] - doubt, most: totals[k] + doubt })
       lanes = masks.clear_first_set_bit(lanes)
     }
   }
@@ -120,6 +275,7 @@ fn Window.slide(edit self) {
   dropped = @size - overlap
   @rising.drop_first(dropped)
   @falling.drop_first(dropped)
+  @errors.copy_items(dropped, 0, overlap)
   @first += dropped
   @size = overlap
 }
@@ -127,4 +283,5 @@ fn Window.slide(edit self) {
 fn Fits.drop_first(edit self, count: Size) {
   @blocks.copy_items(count, 0, overlap)
   @sums.copy_items(count, 0, overlap)
+  @doubts.copy_items(count, 0, overlap)
 }

@@ -2,9 +2,9 @@
 // stretches, side by side.
 
 import parallel
-import ./band { block_length, tick }
+import ./band { block, block_length, tick }
 import ./chirps
-import ./evidence { Candidate }
+import ./evidence { Candidate, enough }
 import ./plain_finder
 import ./song
 
@@ -16,10 +16,11 @@ pub fn find_songs(samples: [i16]) -> List<Int> {
   tested claim same as plain_finder.find_songs
 
   candidates = parallel.map(stretches(samples.size), ((first, end)) => {
-    evidence.measure(samples, first, end)
+    evidence.estimate(samples, first, end) else evidence.measure(samples, first, end)
   })
 
-  peaks(candidates.flatten()).map(peak => peak.tick * tick)
+  var all = candidates.flatten()
+  choose_starts(samples, edit all)
 }
 
 // In blocks. A stretch reads a call's length past its end, so long ones waste less. They start
@@ -42,16 +43,53 @@ fn stretches(sample_count: Size) -> List<(Int, Int)> {
 }
 
 // Of the candidates within a call's length of each other, such as a call and its echo, only the
-// best is kept.
-fn peaks(candidates: [Candidate]) -> List<Candidate> {
-  var found = List<Candidate>()
-  for candidate in candidates {
-    if found.last() is some(last) and candidate.tick - last.tick < call_ticks {
-      if candidate.evidence > last.evidence { found[found.size - 1] = candidate }
-    } else {
-      found.push(candidate)
+// best is kept. Where their bounds leave that open, they're measured, so the choice is always the
+// one that measuring everything would give.
+fn choose_starts(samples: [i16], edit candidates: [Candidate]) -> List<Int> {
+  var starts = List<Int>(), at: Size = 0
+  while at < candidates.size {
+    until = candidates[at].tick + call_ticks
+    count = candidates[at..].partition_point(candidate => candidate.tick < until)
+    match best_of(samples, edit candidates[at..at + count]) {
+      none => at += count
+      some(0) => {
+        starts.push(candidates[at].tick * tick)
+        at += count
+      }
+
+      // One that comes within a call's length of this one may be better still.
+      some(later) => at += later
     }
   }
 
-  found
+  starts
+}
+
+// Returns the position of the first rival that has the most evidence, if that's enough.
+fn best_of(samples: [i16], edit rivals: [Candidate]) -> Size? {
+  var bar = enough
+  for rival in rivals { bar = max(bar, rival.least) }
+  first = try rivals.find_where(rival => rival.most >= bar)
+  last = try rivals.find_last_where(rival => rival.most >= bar)
+  if first == last and rivals[first].least >= enough { return first }
+
+  settle(samples, edit rivals[first..last + 1])
+  best = try rivals.find_max_by(rival => rival.least)
+  if rivals[best].least >= enough { best } else { none }
+}
+
+// Makes the candidates exact. One that hasn't enough evidence after all is left with none.
+fn settle(samples: [i16], edit candidates: [Candidate]) {
+  first = candidates.first_where(candidate => not candidate.is_exact())?.tick else return
+  last = candidates.last_where(candidate => not candidate.is_exact())?.tick else return
+  measured = evidence.measure(samples, first.floor_div(block), last.floor_div(block) + 1)
+  for edit candidate in candidates {
+    if candidate.is_exact() { continue }
+    at = measured.partition_point(exact => exact.tick < candidate.tick)
+    candidate = if measured.get(at) is some(exact) and exact.tick == candidate.tick {
+      exact
+    } else {
+      Candidate { tick: candidate.tick, least: 0.0, most: 0.0 }
+    }
+  }
 }

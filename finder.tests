@@ -56,3 +56,37 @@ test "the stretches cover a recording with no gap" (size: u32) {
 
   expect covered * block_length >= size
 }
+
+test "however wide the candidates' bounds are, the same songs are chosen" (seed: u32) {
+  set_time_limit(120s)
+  var rng = random.new(seed), candidates = List<Candidate>()
+  samples = recordings.scene(rng.between(0, 40_000), edit rng)
+  doubt = F32([0.1, 3.0, 30.0][rng.below(3)])
+  for at, total in plain_finder.evidence_in(samples) {
+    (below, above) = rng.float32_pair()
+    (least, most) = (total - doubt * below - 0.001, total + doubt * above + 0.001)
+    if most >= enough {
+      candidates.push(Candidate { tick: at - call_ticks, least, most })
+    }
+  }
+
+  expect choose_starts(samples, edit candidates) == plain_finder.find_songs(samples)
+}
+
+fn chosen_ticks(exact: [(Int, F32)]) -> List<Int> {
+  var candidates = exact.map(((at, total)) => Candidate { tick: at, least: total, most: total })
+  choose_starts([], edit candidates).map(start => start / tick)
+}
+
+test "a call gives way to a better one within its length, and not to an equal or a later one" {
+  expect chosen_ticks([(0, 50.0), (call_ticks - 1, 51.0)]) == [call_ticks - 1]
+  expect chosen_ticks([(0, 50.0), (call_ticks - 1, 50.0)]) == [0]
+  expect chosen_ticks([(0, 50.0), (call_ticks, 51.0)]) == [0, call_ticks]
+  expect chosen_ticks([(0, 50.0), (3000, 51.0), (6000, 52.0), (9000, 40.0)]) == [6000]
+  expect chosen_ticks([(0, 50.0), (3000, 49.0), (6000, 38.0)]) == [0, 6000]
+}
+
+test "a buzz that ties at every block is searched as the plain finder does" {
+  buzz = List.filled_by(30_000, at => if at % block_length == 0 { i16(30_000) } else { i16(0) })
+  expect find_songs(buzz) == plain_finder.find_songs(buzz)
+}

@@ -5,6 +5,7 @@ pub module
 import ./ear { Ear }
 import ./finder
 import ./frame
+import ./plain_birdsong
 import ./song
 import ./tune
 
@@ -37,9 +38,11 @@ pub type Heard =
 
 // Returns what was heard of each song in a recording, in order. It's empty if no song was found.
 pub fn listen(samples: [i16]) -> List<Heard> {
+  tested claim same as plain_birdsong.listen
+
   var heard = List<Heard>(), explained_until = Int.min_value()
-  for start in finder.find_songs(samples) {
-    if read_song(samples, start) is some(clue) {
+  for (start, reading) in finder.read_songs(samples, start => read_song(samples, start)) {
+    if reading is some(clue) {
       last_note = tune.header_size + tune.body_size(u8(clue.size)) - 1
       explained_until = max(explained_until, start + song.place(last_note).start)
       heard.push(:clue(clue))

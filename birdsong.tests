@@ -1,4 +1,5 @@
 import random
+import ./recordings
 
 const bench_clue = "Look under the bench beside the red slide."
 
@@ -105,4 +106,15 @@ test "a song is heard over its echo from a wall" {
   echo = silence(delay) + direct
   both = List.filled_by(direct.size, at => direct[at] / 2 + echo[at] / 4)
   expect listen(both) == [:clue("Dig by the oak")]
+}
+
+test "songs on the edge of being lost are heard as the plain code hears them" (seed: u32) {
+  set_time_limit(120s)
+  var rng = random.new(seed), samples = recordings.hiss(90_000, 10_000, edit rng)
+  for clue in ["a", "Dig"] {
+    start = rng.between(-10_000, 40_000)
+    recordings.mix_in(edit samples, sing(clue), start, rng.between(6, 20))
+  }
+
+  expect listen(samples) == plain_birdsong.listen(samples)
 }

@@ -15,16 +15,33 @@ const call_ticks = song.call_length / tick
 pub fn find_songs(samples: [i16]) -> List<Int> {
   tested claim same as plain_finder.find_songs
 
-  candidates = parallel.map(stretches(samples.size), ((first, end)) => {
-    evidence.estimate(samples, first, end) else evidence.measure(samples, first, end)
+  read_songs(samples, _ => ()).map(((start, _)) => start)
+}
+
+// Returns those same starts, each with what `read_song` makes of it.
+//
+// Reading a song takes as long as searching much of it, so it doesn't wait for the search to end.
+// Each stretch reads the songs that it would choose by itself. Near its ends, the next stretch may
+// have a better call, so the real choice is made afterward, from all of their candidates.
+pub fn read_songs<T: Owned + Copy>(samples: [i16], read_song: pure fn(Int) -> T) -> List<(Int, T)> {
+  searched = parallel.map(stretches(samples.size), ((first, end)) => {
+    var found = evidence.estimate(samples, first, end) else evidence.measure(samples, first, end)
+    starts = choose_starts(samples, edit found)
+    (found, starts.map(start => (start, read_song(start))))
   })
 
-  var all = candidates.flatten()
-  choose_starts(samples, edit all)
+  var candidates = List<Candidate>(), readings = Map<Int, T>()
+  for (found, songs) in take searched {
+    candidates.append(found)
+    for (start, reading) in take songs { readings.put(start, reading) }
+  }
+
+  choose_starts(samples, edit candidates)
+    .map(start => { (start, readings.swap_remove(start) else read_song(start)) })
 }
 
 // In blocks. A stretch reads a call's length past its end, so long ones waste less. They start
-// short and double, so that a short recording has some for every core.
+// short and double, so that a short recording has some for every core, and its song is soon found.
 const shortest_stretch = 512
 const longest_stretch = 8192
 

@@ -90,3 +90,25 @@ test "a buzz that ties at every block is searched as the plain finder does" {
   buzz = List.filled_by(30_000, at => if at % block_length == 0 { i16(30_000) } else { i16(0) })
   expect find_songs(buzz) == plain_finder.find_songs(buzz)
 }
+
+test "a call that's best in its own stretch is read, and dropped for a better one in the next" {
+  edge = shortest_stretch * block_length
+  var rng = random.new(1), samples = recordings.hiss(edge + 25_000, 3000, edit rng)
+  recordings.mix_in(edit samples, short_song(), edge - 3000, 12)
+  expect find_songs(samples) == [edge - 3000]
+  recordings.mix_in(edit samples, short_song(), edge + 3000, 3)
+  expect read_songs(samples, start => "{start}") == [(edge + 3000, "{edge + 3000}")]
+}
+
+test "a call that's chosen only once the stretches are joined is read too" {
+  // The second call hides the third from its own stretch, but is itself taken for the first's echo.
+  edge = shortest_stretch * block_length
+  var rng = random.new(1), samples = recordings.hiss(edge + 35_000, 3000, edit rng)
+  starts = [edge - 9000, edge + 1000, edge + 12_000]
+  for at, divisor in [3, 6, 12] {
+    recordings.mix_in(edit samples, short_song(), starts[at], divisor)
+  }
+
+  found = read_songs(samples, start => start + 1)
+  expect found == [(starts[0], starts[0] + 1), (starts[2], starts[2] + 1)]
+}

@@ -59,33 +59,50 @@ pub fn shift_down(samples: [i16], first: Int, edit piece: Piece) {
   }
 }
 
-const run = 8 * block
+// A short run of ticks at a time leaves the rest of the cache to the piece's readers.
+const run = 16 * block
 
-simd fn filter_window(window: [i16], edit piece: Piece) {
-  require window.size == window_size
+// A run's samples, in one row for each position in a tick.
+type Dealt = [[F32; run + block]; tick]
+
+fn filter_window(window: [i16], edit piece: Piece) {
+  var rows: Dealt = [[0.0; run + block]; tick]
+  for at in 0..piece_size by run {
+    deal_run(window[at * tick..][..(run + block) * tick], edit rows)
+    filter_run(rows, edit piece.real[at..at + run], edit piece.imaginary[at..at + run])
+  }
+}
+
+simd fn deal_run(samples: [i16], edit rows: Dealt) {
+  require samples.size <= (run + block) * tick
 
   simd512.enable()
+  for n in 0..samples.size / block_length {
+    // These are the next piece's samples, which are usually still in main memory.
+    samples.prefetch(window_size + n * block_length)
+    samples.prefetch(window_size + n * block_length + block_length / 2)
 
-  // A short run at a time leaves the rest of the cache to the piece's readers.
-  var rows = [[F32(0); run + block]; tick]
-  for start in 0..piece_size by run {
-    for at in 0..run + block by block {
-      dealt = deal(window[(start + at) * tick..][..block_length])
-      for row in 0..tick { rows[row][at..at + block].copy_from(dealt[row]) }
-    }
+    dealt = deal(samples[n * block_length..][..block_length])
+    for row in 0..tick { rows[row][n * block..][..block].copy_from(dealt[row]) }
+  }
+}
 
-    for first in 0..run by block {
-      var along: Block = [0.0; block], across: Block = [0.0; block]
-      for tap in 0..filter_size by 2 {
-        for k in 0..block {
-          along[k] += filter[tap] * rows[tap % tick][first + k + tap / tick]
-          across[k] += filter[tap + 1] * rows[tap % tick + 1][first + k + tap / tick]
-        }
+simd fn filter_run(rows: Dealt, edit real: [F32], edit imaginary: [F32]) {
+  require real.size <= run, imaginary.size == real.size
+
+  simd512.enable()
+  for n in 0..real.size / block {
+    first = n * block
+    var along: Block = [0.0; block], across: Block = [0.0; block]
+    for tap in 0..filter_size by 2 {
+      for k in 0..block {
+        along[k] += filter[tap] * rows[tap % tick][first + k + tap / tick]
+        across[k] += filter[tap + 1] * rows[tap % tick + 1][first + k + tap / tick]
       }
-
-      piece.real[start + first..][..block].copy_from(along)
-      piece.imaginary[start + first..][..block].copy_from(across)
     }
+
+    real[first..first + block].copy_from(along)
+    imaginary[first..first + block].copy_from(across)
   }
 }
 

@@ -47,6 +47,7 @@ fn search(samples: [i16], first: Int, end: Int, method: Method) -> List<Candidat
   var window = Window { first: first - neighbors }, workspace = fft.Workspace.new()
   var found = List<Candidate>()
   for from in first..end by stride {
+    if from > first { window.slide() }
     fresh = window.size
     window.fill(samples, min(stride, end - from) + overlap, method, edit workspace)
     match method {
@@ -58,7 +59,6 @@ fn search(samples: [i16], first: Int, end: Int, method: Method) -> List<Candidat
     }
 
     window.add_up_calls(edit found)
-    window.slide()
   }
 
   found

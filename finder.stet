@@ -36,8 +36,13 @@ pub fn read_songs<T: Owned + Copy>(samples: [i16], read_song: pure fn(Int) -> T)
     for (start, reading) in take songs { readings.put(start, reading) }
   }
 
-  choose_starts(samples, edit candidates)
-    .map(start => { (start, readings.swap_remove(start) else read_song(start)) })
+  chosen = choose_starts(samples, edit candidates)
+  unread = chosen.filter(start => not readings.has(start))
+  for (start, reading) in take parallel.map(unread, start => (start, read_song(start))) {
+    readings.put(start, reading)
+  }
+
+  chosen.map(start => (start, readings.swap_remove(start) else panic("every start has been read")))
 }
 
 // In blocks. A stretch reads a call's length past its end, so long ones waste less. They start

@@ -87,7 +87,12 @@ test "a call gives way to a better one within its length, and not to an equal or
 }
 
 test "a buzz that ties at every block is searched as the plain finder does" {
-  buzz = List.filled_by(30_000, at => if at % block_length == 0 { i16(30_000) } else { i16(0) })
+  // A chirp starts at every block.
+  var buzz = silence(40_000)
+  chirp = copy short_song()[..song.note_length]
+  for start in 0..buzz.size by block_length { recordings.mix_in(edit buzz, chirp, start, 8) }
+
+  expect evidence.measure(buzz, 100, 200).size >= 100
   expect find_songs(buzz) == plain_finder.find_songs(buzz)
 }
 

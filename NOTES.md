@@ -10,6 +10,7 @@
 3. The SIMD decoder chooses the same bits as a plain one that updates one score at a time, even on ties.
 4. However long or noisy the song is, the decoder's 16-bit scores never overflow into a wrong choice.
 5. No sound crashes the listening bird, and sound with no song in it gives no clue.
+6. The tuned code sings and hears exactly what the plain code does, on any number of cores. An estimate may rule a call out only where its bound on the error allows.
 
 ## Other rules
 - A call that starts inside a song whose clue was heard is reported only if it gives a clue too, and never as lost. Some tunes sound like a call in places.

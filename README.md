@@ -59,11 +59,26 @@ The decibels compare the average power of all the noise, including the wind's ru
 | convolution.stet | Encodes with the rate 1/2 code of constraint length 7, which has 64 states. |
 | tune.stet | Scatters the coded bits over notes of 16 pitches, behind a header that gives the clue's size. |
 | song.stet | Sings an opening call, and then the notes, as phrases in four voices between 1.5 and 6 kHz. |
-| finder.stet | Finds the call in a recording. |
+| band.stet | Moves the call's band down to zero hertz. |
+| chirps.stet | Fits the call's chirps to that band: exactly, or by an FFT (fft.stet, rows.stet) with a bound on its error. |
+| evidence.stet | Adds up the evidence for a call at each moment, in a window that slides along the recording. |
+| finder.stet | Searches stretches of a recording on every core, and chooses the calls. Where the FFT's bounds leave a choice open, it measures exactly. |
 | ear.stet | Keeps time with the singer, and rates how likely each pitch is for each note. |
 | viterbi.stet | Adds, compares and selects 64 scores in SIMD lanes. The 16-bit scores wrap, and only their differences, which stay small, are compared. |
+| plain_*.stet | The slow and obvious versions, which say what the tuned code has to give. No toy runs them. |
 
-On one core of a recent Xeon, `listen` takes 1.4 ms for the clue above, and under a second for an hour of noise. It works in about twice the recording's memory. The decoder takes 7 to 10 ns a step, and is 60 to 100 times as fast as plain_viterbi.stet. To time it, run what `stet build bench/main.stet` makes.
+## Speed
+bench/day.stet times a day of treasure hunts, one call after another. These are its times on a shared Xeon with AVX-512.
+
+| | Before tuning | One core | Four cores |
+|-|-|-|-|
+| Sing 1,000 clues | 2,830 ms | 70 ms | 70 ms |
+| Listen to each in its own noisy recording | 2,100 ms | 990 ms | 550 ms |
+| Listen to three hours with 180 songs | 1,320 ms | 390 ms | 110 ms |
+
+`listen` uses every core, unless `STET_CORES` limits the program. Its search takes about 150 KB of stack on each, however long the recording is. It gains less where there's dead silence beside a loud sound, as in a song with no noise, since that's measured exactly. The worst sound found is a buzz made of the call's chirps, which on one core takes 1.7 times as long as with the plain code. bench/odd.stet times those.
+
+The decoder takes 7 to 10 ns a step, and is 60 to 100 times as fast as plain_viterbi.stet, which bench/main.stet shows. To run a benchmark, run what `stet build bench/NAME.stet` makes.
 
 ## What's proved
 - A decoded frame gives a clue only if it's exactly that clue's bytes and their checksum, and an undamaged frame always gives its clue. That `listen` reports the others as lost, and that the checksum catches damage, are only tested. About one damaged frame in four billion passes any 32-bit checksum.
@@ -72,5 +87,6 @@ On one core of a recent Xeon, `listen` takes 1.4 ms for the clue above, and unde
 ## What's only tested
 - Without noise, a clue comes back exactly: at every size, with every pitch in every voice, and for generated text.
 - The SIMD decoder chooses the same bits as the plain one, on random ratings, on ties, and on messages long enough for its scores to wrap a hundred times. viterbi.stet argues why wrapping is safe, but that argument isn't proved.
+- `sing` gives the plain code's samples, and `listen` hears what the plain code does. The tests compare them on generated recordings, and slow/agree.stet on 10,000 from the playground. The search counts on bounds on the FFT's rounding. chirps.stet and evidence.stet argue why they hold for every sound, but those arguments aren't proved.
 - Songs are heard through noise, echo, clipping and clock drift, and sound with no song gives nothing.
 - No sound makes `listen` panic. Indexes and sums that aren't proved safe are checked at run time.

@@ -11,6 +11,7 @@
 4. However long or noisy the song is, the decoder's 16-bit scores never overflow into a wrong choice.
 5. No sound crashes the listening bird, and sound with no song in it gives no clue.
 6. The tuned code sings and hears exactly what the plain code does, on any number of cores. An estimate may rule a call out only where its bound on the error allows.
+7. A clue's song never changes, by a single sample. Birds that are already sold have to understand new ones.
 
 ## Other rules
 - A call that starts inside a song whose clue was heard is reported only if it gives a clue too, and never as lost. Some tunes sound like a call in places.

@@ -44,6 +44,15 @@ test "estimates of a lone click or chirp, or of silence, are well within their b
   expect share_of_bound(samples) < 0.05
 }
 
+test "an estimate's bound is no less than the argument for it needs" (seed: u32) {
+  var rng = random.new(seed), piece = band.silence, workspace = fft.Workspace.new()
+  var rising = no_fits, falling = no_fits
+  band.shift_down(recordings.scene(piece_size * tick, edit rng), 0, edit piece)
+  energy = piece.real.sum(x => F64(x).powi(2)) + piece.imaginary.sum(y => F64(y).powi(2))
+  bound = estimate(piece, edit workspace, edit rising, edit falling)
+  expect F64(bound) >= 188.0 * 8.0 * energy.sqrt() / F64(1 << 24)
+}
+
 test "no chirp outside the audible blocks hears any of a recording" {
   samples = List.filled(each(1, 49, 50, 51, 64), i16(32_767))
   var piece = band.silence, rising = [[F32(1); block]; 1], falling = [[F32(1); block]; 1]

@@ -76,3 +76,96 @@ test "the evidence's slope is as gentle as the doubts count on" {
     expect slope * (1.0 + r) < 6.7
   }
 }
+
+// Real estimates are far better than their bounds, so they would pass with no doubts at all. These
+// tests make up estimates that are as wrong as their errors allow.
+
+// A window in which one call can start. `root` gives the square root of each fit from its block,
+// its chirp's direction, and whether it's part of the call.
+fn window_of(root: fn(Size, Bool, Bool) -> F32) -> Window {
+  var window = Window { first: -neighbors, size: overlap + 1 }
+  for at in 0..window.size {
+    window.rising.blocks[at].fill(root(at, true, false).powi(2))
+    window.falling.blocks[at].fill(root(at, false, false).powi(2))
+  }
+
+  for chirp in song.call {
+    at = neighbors + chirp.start / block_length
+    edit fits = if chirp.is_rising { window.rising } else { window.falling }
+    fits.blocks[at][0] = root(at, chirp.is_rising, true).powi(2)
+  }
+
+  window
+}
+
+// How much of its doubt a call's estimate needs, if its chirps are `height` times the sound around
+// them. They're estimated too high and that sound too low if `skew` is 1, and the other way if -1.
+fn share_of_doubt(height: F32, skew: F32, errors: [F32]) -> F32 {
+  var exact = window_of((_, is_rising, is_call) => true_root(height, is_rising, is_call))
+  exact.rising.weigh(0, exact.size)
+  exact.falling.weigh(0, exact.size)
+
+  var skewed = window_of((at, is_rising, is_call) => {
+    true_root(height, is_rising, is_call) + errors[at] * if is_call { skew } else { -skew }
+  })
+
+  skewed.errors[..errors.size].copy_from(errors)
+  expect skewed.weigh_estimates(0)
+
+  (measured, estimated) = (only_call(exact), only_call(skewed))
+  middle = (estimated.least + estimated.most) / 2.0
+  (measured.least - middle).abs() / (estimated.most - middle)
+}
+
+fn true_root(height: F32, is_rising: Bool, is_call: Bool) -> F32 {
+  usual: F32 = if is_rising { 1000.0 } else { 3000.0 }
+  if is_call { height * usual } else { usual }
+}
+
+fn only_call(window: Window) -> Candidate {
+  var found = List<Candidate>()
+  window.add_up_calls(edit found)
+  found.first_where(candidate => candidate.tick == 0) else panic("the call has enough evidence")
+}
+
+test "the doubts cover the worst estimates that the errors allow" {
+  errors = List.filled(overlap + 1, F32(each(0.1, 10.0, 110.0)))
+  expect share_of_doubt(F32(each(1.9, 2.3, 3.0, 10.0)), F32(each(-1.0, 1.0)), errors) < 1.0
+}
+
+test "and those estimates need nearly all of the doubts, so a smaller doubt wouldn't pass" {
+  expect share_of_doubt(2.3, F32(each(-1.0, 1.0)), List.filled(overlap + 1, F32(10))) > 0.85
+}
+
+test "the doubts cover errors that differ from block to block" (seed: u32, is_too_high: Bool) {
+  var rng = random.new(seed)
+  errors = List.filled_by(overlap + 1, _ => F32(0.01 + 100.0 * rng.float().powi(8)))
+  expect share_of_doubt(2.3, if is_too_high { 1.0 } else { -1.0 }, errors) < 1.0
+}
+
+test "a chirp's doubt counts its neighbors' errors, however small its own is" {
+  var errors = List.filled(overlap + 1, F32(50))
+  for chirp in song.call { errors[neighbors + chirp.start / block_length] = 0.01 }
+  expect share_of_doubt(2.3, F32(each(-1.0, 1.0)), errors) < 1.0
+}
+
+test "each block keeps its own piece's error and its own doubts, as the window slides" {
+  var rng = random.new(1), window = Window { first: 0 }, workspace = fft.Workspace.new()
+  samples = recordings.hiss(capacity * block_length, 3000, edit rng)
+  window.fill(samples, capacity, :estimated, edit workspace)
+  expect window.weigh_estimates(0)
+
+  var piece = band.silence
+  var rising = [[F32(0); block]; fit_blocks], falling = [[F32(0); block]; fit_blocks]
+  for first in 0..capacity by fit_blocks {
+    band.shift_down(samples, first, edit piece)
+    error = chirps.estimate(piece, edit workspace, edit rising, edit falling)
+    expect window.errors[first..min(first + fit_blocks, capacity)].all(kept => kept == error)
+  }
+
+  before = copy window
+  window.slide()
+  expect window.errors[..overlap] == before.errors[stride..capacity]
+  expect window.rising.doubts[..overlap] == before.rising.doubts[stride..capacity]
+  expect window.falling.doubts[..overlap] == before.falling.doubts[stride..capacity]
+}

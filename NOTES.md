@@ -3,6 +3,7 @@
 ## Open questions
 - How long is "a short message"? The framing gives a clue's size one byte, so a clue is at most 255 bytes of UTF-8. A longer one is refused, and never cut.
 - The spec names no audio format. Both birds use 16-bit mono samples, 16,000 a second.
+- Does a bird have to be understood while a child walks with it? The spec doesn't say, and at 1.4 m/s its song is lost. Following that would take a new ear, but no change to the song.
 
 ## Rules that must always hold
 1. Without noise, every clue comes back exactly as it was sent.

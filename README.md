@@ -26,7 +26,9 @@ fn main() {
 | `sing(clue)` | Returns the song. It fails with `ClueTooLong` above 255 bytes of UTF-8. The clue above takes 12 seconds to sing, and the longest 58. |
 | `listen(samples)` | Returns `:clue(text)` or `:lost` for each song in a recording, in order, and an empty list if it finds none. |
 
-Sound is 16-bit mono at 16,000 samples a second. The package touches no device: you play and record. A song may start anywhere in a recording and be of any loudness, but give `listen` the whole of it. The two birds' clocks may differ by 0.1%, so a bird that's carried at a run won't be understood.
+Sound is 16-bit mono at 16,000 samples a second. The package touches no device: you play and record. A song may start anywhere in a recording and be of any loudness, but give `listen` the whole of it.
+
+The two birds' clocks may differ by 0.1%. **Hold a bird still while it sings,** since carrying it toward the listener or away has the same effect as a bad clock. With perfect clocks, clues survive 0.5 m/s under +12 dB of noise, and 1 m/s with no noise. At an ordinary walk of 1.4 m/s, they're all lost.
 
 ## The demo
 ```sh
@@ -88,5 +90,7 @@ The decoder takes 7 to 10 ns a step, and is 60 to 100 times as fast as plain_vit
 - Without noise, a clue comes back exactly: at every size, with every pitch in every voice, and for generated text.
 - The SIMD decoder chooses the same bits as the plain one, on random ratings, on ties, and on messages long enough for its scores to wrap a hundred times. viterbi.stet argues why wrapping is safe, but that argument isn't proved.
 - `sing` gives the plain code's samples, and `listen` hears what the plain code does. The tests compare them on generated recordings, and slow/agree.stet on 10,000 from the playground. The search counts on bounds on the FFT's rounding. chirps.stet and evidence.stet argue why they hold for every sound, but those arguments aren't proved.
-- Songs are heard through noise, echo, clipping and clock drift, and sound with no song gives nothing.
+- The song is the one that sold birds know: sold_birds.tests pins its frame, its notes at every size, and all 66 of its sounds.
+- Songs are heard through noise, echo, clipping and clock drift. test/demo_table.sh checks the demo's whole table above, and field/moving_bird.stet the speeds of a carried bird.
+- Sound with no song gives nothing. field/long_noise.stet listens to 30 hours of hiss and 2 of the playground. That's a matter of odds: hiss once came within 2% of a call's threshold, though 1,000 more hours of it gave nothing. Noise that passed would be reported as a lost song.
 - No sound makes `listen` panic. Indexes and sums that aren't proved safe are checked at run time.

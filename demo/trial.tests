@@ -1,6 +1,7 @@
 test "a clue survives with no noise, and with noise that's louder than the song" {
+  set_time_limit(120s)
   trial = Trial.new(1, each(0..3))
-  expect birdsong.listen(trial.recording(each(none, 6))) == [:clue(trial.clue)]
+  expect birdsong.listen(trial.recording(each(none, 6, 15))) == [:clue(trial.clue)]
 }
 
 test "noise alone gives nothing" {

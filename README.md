@@ -84,11 +84,11 @@ The decoder takes 7 to 10 ns a step, and is 60 to 100 times as fast as plain_vit
 
 ## What's proved
 - A decoded frame gives a clue only if it's exactly that clue's bytes and their checksum, and an undamaged frame always gives its clue. That `listen` reports the others as lost, and that the checksum catches damage, are only tested. About one damaged frame in four billion passes any 32-bit checksum.
+- The SIMD decoder chooses the same bits as the plain one, ties included, for any ratings of any length. The plain one's scores are exact, so the wrapping ones never change a choice.
 - `sing` refuses a clue exactly when it's over 255 bytes.
 
 ## What's only tested
 - Without noise, a clue comes back exactly: at every size, with every pitch in every voice, and for generated text.
-- The SIMD decoder chooses the same bits as the plain one, on random ratings, on ties, and on messages long enough for its scores to wrap a hundred times. viterbi.stet argues why wrapping is safe, but that argument isn't proved.
 - `sing` gives the plain code's samples, and `listen` hears what the plain code does. The tests compare them on generated recordings, and slow/agree.stet on 10,000 from the playground. The search counts on bounds on the FFT's rounding. chirps.stet and evidence.stet argue why they hold for every sound, but those arguments aren't proved.
 - The song is the one that sold birds know: sold_birds.tests pins its frame, its notes at every size, and all 66 of its sounds.
 - Songs are heard through noise, echo, clipping and clock drift. test/demo_table.sh checks the demo's whole table above, and field/moving_bird.stet the speeds of a carried bird.

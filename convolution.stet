@@ -45,3 +45,28 @@ pub fn encode(message: [u8]) -> List<Bool> {
 
   coded
 }
+
+// Bits are counted from each byte's highest, and those outside the message are zeros.
+pub spec fn bit_at(message: [u8], at: Int) -> Bool {
+  0 <= at < 8 * message.size and is_set(message[at / 8], at % 8)
+}
+
+pub spec fn is_set(byte: u8, bit: Int) -> Bool { 0 <= bit < 8 and (byte >> (7 - bit)) & 1 == 1 }
+
+pub proof fn same_bits(a: [u8], b: [u8]) {
+  require a.size == b.size, every at in 0..8 * a.size { bit_at(a, at) == bit_at(b, at) }
+  claim a == b
+
+  prove every at in 0..a.size { a[at] == b[at] } by {
+    prove every bit in 0..8 { is_set(a[at], bit) == is_set(b[at], bit) } by {
+      prove bit_at(a, 8 * at + bit) == bit_at(b, 8 * at + bit)
+    }
+
+    same_byte(a[at], b[at])
+  }
+}
+
+proof fn same_byte(a: u8, b: u8) {
+  require every bit in 0..8 { is_set(a, bit) == is_set(b, bit) }
+  claim a == b by bits
+}

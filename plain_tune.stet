@@ -69,6 +69,8 @@ fn to_notes(message: [u8]) -> List<Note> {
 }
 
 fn from_ratings(notes: [NoteRatings]) -> List<u8> {
+  require convolution.is_coded_size(notes.size * bits_per_note)
+
   order = slots(notes.size * bits_per_note)
   viterbi.decode(order.map(slot => rate_bit(notes[slot / bits_per_note], slot % bits_per_note)))
 }
@@ -90,6 +92,8 @@ fn rate_bit(ratings: NoteRatings, bit: Int) -> Rating {
 // neighbors go far apart. A stride of the golden ratio spreads any run of bits evenly over the
 // tune.
 fn slots(count: Size) -> List<Size> {
+  claim result.size == count
+
   for stride in count * 618 / 1000..count {
     if stride.gcd(count) == 1 { return List.filled_by(count, at => at * stride % count) }
   }

@@ -92,6 +92,8 @@ fn to_notes(message: [u8]) -> List<Note> {
 
 // Decodes ratings that are in the order they were sung in.
 fn decode(ratings: [Rating]) -> List<u8> {
+  require convolution.is_coded_size(ratings.size)
+
   viterbi.decode(slots(ratings.size).map(slot => ratings[slot]))
 }
 
@@ -126,6 +128,8 @@ inline fn rate_bits(ratings: NoteRatings, flipped: Note) -> [Rating; bits_per_no
 // neighbors go far apart. A stride of the golden ratio spreads any run of bits evenly over the
 // tune.
 fn slots(count: Size) -> List<Size> {
+  claim result.size == count
+
   step = stride(count)
   var order = List<Size>.filled(count, 0), next = 0
   for edit slot in order {

@@ -33,10 +33,17 @@ pub fn is_coded_size(count: Size) -> Bool { count % 16 == 2 * memory }
 // Encodes a message, taking each byte's highest bit first.
 pub fn encode(message: [u8]) -> List<Bool> {
   claim result.size == coded_size(message.size)
+  claim is_encoding(message, result)
 
   var coded = List<Bool>(), state: State = 0
   for step in 0..8 * message.size + memory {
+    invariant coded.size == 2 * step and state == state_after(message, step)
+    invariant every done in 0..step {
+      (coded[2 * done], coded[2 * done + 1]) == sent(message, done)
+    }
+
     bit = step < 8 * message.size and ((message[step / 8] >> (7 - step % 8)) & 1) == 1
+    prove bit == bit_at(message, step)
     (first, second) = outputs(state, bit)
     coded.push(first)
     coded.push(second)
@@ -44,6 +51,41 @@ pub fn encode(message: [u8]) -> List<Bool> {
   }
 
   coded
+}
+
+pub spec fn is_encoding(message: [u8], coded: [Bool]) -> Bool {
+  coded.size == 16 * message.size + 2 * memory and every step in 0..coded.size / 2 {
+    (coded[2 * step], coded[2 * step + 1]) == sent(message, step)
+  }
+}
+
+// The two coded bits of a step.
+pub spec fn sent(message: [u8], step: Int) -> (Bool, Bool) {
+  outputs(state_after(message, step), bit_at(message, step))
+}
+
+pub spec fn state_after(message: [u8], steps: Int) -> State {
+  decreases steps
+
+  if steps <= 0 { return 0 }
+  state_after(message, steps - 1) % 32 * 2 + Int(bit_at(message, steps - 1))
+}
+
+pub proof fn ends_in_zero(message: [u8]) {
+  claim state_after(message, 8 * message.size + memory) == 0
+
+  end = 8 * message.size
+  prove state_after(message, end + 1) % 2 == 0
+  prove state_after(message, end + 2) % 4 == 0
+  prove state_after(message, end + 3) % 8 == 0
+  prove state_after(message, end + 4) % 16 == 0
+  prove state_after(message, end + 5) % 32 == 0
+}
+
+// Both generators tap the newest bit.
+pub proof fn other_bit_flips_both(state: State) {
+  claim outputs(state, true).0 != outputs(state, false).0 by { cases state }
+  claim outputs(state, true).1 != outputs(state, false).1 by { cases state }
 }
 
 // Bits are counted from each byte's highest, and those outside the message are zeros.

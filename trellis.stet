@@ -1,7 +1,9 @@
 // Says what a Viterbi decoder has to choose, in exact arithmetic. Both decoders are proved to
 // choose this. Nothing here is ever run.
 
-import ./convolution { Rating, State, bit_at, memory, outputs, state_count }
+part proofs/trellis
+
+import ./convolution { Rating, State, bit_at, is_encoding, memory, outputs, state_after }
 
 // The most that two ratings can add to a score, or take from it.
 pub const max_gain = 2 * 128
@@ -175,4 +177,21 @@ pub proof fn one_decoding(ratings: [Rating], a: [u8], b: [u8]) {
   claim a == b
 
   convolution.same_bits(a, b)
+}
+
+// How well some coded bits agree with their ratings, over this many steps.
+pub spec fn fit(coded: [Bool], ratings: [Rating], steps: Int) -> Int {
+  require 0 <= 2 * steps <= coded.size == ratings.size
+  decreases steps
+
+  if steps == 0 { return 0 }
+  (first, second) = (2 * steps - 2, 2 * steps - 1)
+  fit(coded, ratings, steps - 1)
+    + agreement(coded[first], ratings[first])
+    + agreement(coded[second], ratings[second])
+}
+
+// Whether every rating leans toward the bit that was sent, however slightly.
+pub spec fn leans_toward(ratings: [Rating], coded: [Bool]) -> Bool {
+  ratings.size == coded.size and every at in 0..coded.size { agreement(coded[at], ratings[at]) > 0 }
 }

@@ -3,6 +3,7 @@
 
 import ./convolution { Rating, coded_size }
 import ./frame
+import ./shuffle
 import ./tune { Note, NoteRatings, header_size, no_ratings, pitch_count }
 import ./viterbi
 
@@ -58,7 +59,7 @@ fn vary(note: Note, place: Size) -> Note {
   note ^ Int((mixed *% mixed) >> 28)
 }
 
-fn to_notes(message: [u8]) -> List<Note> {
+pub fn to_notes(message: [u8]) -> List<Note> {
   coded = convolution.encode(message)
   var notes = List<Note>.filled(note_count(message.size), 0)
   for at, slot in slots(coded.size) {
@@ -91,12 +92,17 @@ fn rate_bit(ratings: NoteRatings, bit: Int) -> Rating {
 // Where each coded bit is sung. The decoder mends scattered errors but not runs of them, so
 // neighbors go far apart. A stride of the golden ratio spreads any run of bits evenly over the
 // tune.
-fn slots(count: Size) -> List<Size> {
+pub fn slots(count: Size) -> List<Size> {
+  require count > 0
   claim result.size == count
+  claim every at in 0..count { result[at] == shuffle.slot(count, at) }
 
   for stride in count * 618 / 1000..count {
+    invariant shuffle.stride_from(count, stride) == shuffle.stride(count)
+
     if stride.gcd(count) == 1 { return List.filled_by(count, at => at * stride % count) }
   }
 
-  panic("count - 1 shares no factor with count")
+  proof shuffle.stride_is_found(count, count * 618 / 1000)
+  never
 }

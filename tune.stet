@@ -6,6 +6,7 @@
 import ./convolution { Rating, coded_size }
 import ./frame
 import ./plain_tune
+import ./shuffle
 import ./viterbi
 
 const bits_per_note = 4
@@ -31,7 +32,7 @@ pub fn body_size(clue_size: u8) -> Size { note_count(Int(clue_size) + frame.chec
 
 pub fn compose(clue: Str) -> List<Note> {
   require clue.size <= frame.max_clue_size
-  tested claim same as plain_tune.compose
+  claim same as plain_tune.compose
 
   var notes = List<Note>()
   size = to_notes([u8(clue.size)])
@@ -81,6 +82,8 @@ fn vary(note: Note, place: Size) -> Note {
 }
 
 fn to_notes(message: [u8]) -> List<Note> {
+  claim same as plain_tune.to_notes
+
   coded = convolution.encode(message)
   var notes = List<Note>.filled(note_count(message.size), 0)
   for at, slot in slots(coded.size) {
@@ -128,11 +131,18 @@ inline fn rate_bits(ratings: NoteRatings, flipped: Note) -> [Rating; bits_per_no
 // neighbors go far apart. A stride of the golden ratio spreads any run of bits evenly over the
 // tune.
 fn slots(count: Size) -> List<Size> {
+  require count > 0
   claim result.size == count
+  claim every at in 0..count { result[at] == shuffle.slot(count, at) }
+  claim same as plain_tune.slots
 
   step = stride(count)
   var order = List<Size>.filled(count, 0), next = 0
-  for edit slot in order {
+  for at, edit slot in order {
+    invariant next == shuffle.slot(count, at)
+    invariant every done in 0..at { order[done] == shuffle.slot(count, done) }
+
+    proof shuffle.next_slot(count, at)
     slot = next
     next = if next >= count - step { next + step - count } else { next + step }
   }
@@ -141,9 +151,15 @@ fn slots(count: Size) -> List<Size> {
 }
 
 fn stride(count: Size) -> Size {
+  require count > 0
+  claim result == shuffle.stride(count) and result < count
+
   for step in count * 618 / 1000..count {
+    invariant shuffle.stride_from(count, step) == shuffle.stride(count)
+
     if step.gcd(count) == 1 { return step }
   }
 
-  panic("count - 1 shares no factor with count")
+  proof shuffle.stride_is_found(count, count * 618 / 1000)
+  never
 }

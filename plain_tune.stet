@@ -4,7 +4,7 @@
 import ./convolution { Rating, coded_size }
 import ./frame
 import ./shuffle
-import ./tune { Note, NoteRatings, header_size, no_ratings, pitch_count }
+import ./tune { Note, NoteRatings, header_size, is_likeliest, lead, no_ratings, pitch_count }
 import ./viterbi
 
 const bits_per_note = 4
@@ -26,35 +26,72 @@ pub fn compose(clue: Str) -> List<Note> {
 // Returns the likeliest size. A wrong one is caught later, by the frame's checksum.
 pub fn read_size(header: [NoteRatings]) -> u8 {
   require header.size == header_size
+  claim every bytes: List<u8> {
+    if is_likeliest(tune.header_bits(header), bytes) { bytes == [result] }
+  }
 
   var means = List.filled(size_notes, no_ratings)
   for at in 0..size_notes {
+    invariant tune.has_means(header, means, at)
+
     for note in 0..pitch_count {
+      invariant tune.has_means(header, means, at)
+      invariant every done in 0..note { means[at][done] == tune.mean_rating(header, at, done) }
+
       var total = 0
       for place in at..header_size by size_notes { total += header[place][vary(note, place)] }
       means[at][note] = u8(total / header_repeats)
     }
   }
 
-  from_ratings(means)[0]
+  prove every at in 0..size_notes { means[at] == tune.mean_ratings(header, at) }
+  prove bits_of(means) == tune.header_bits(header)
+  bytes = from_ratings(means)
+  proof tune.only_likeliest(bits_of(means), bytes)
+  bytes[0]
 }
 
 // Returns the clue, or none if the likeliest frame fails its checksum.
 pub fn read_clue(body: [NoteRatings]) -> Text? {
   require convolution.is_coded_size(body.size * bits_per_note)
+  claim tune.gives_clue(body, result)
 
   var ratings = List.filled(body.size, no_ratings)
   for at in 0..body.size {
-    for note in 0..pitch_count { ratings[at][note] = body[at][vary(note, header_size + at)] }
+    invariant ratings.size == body.size
+    invariant every done in 0..at {
+      tune.is_flipped(ratings[done], body[done], tune.flips(header_size + done))
+    }
+
+    for note in 0..pitch_count {
+      invariant ratings.size == body.size
+      invariant every done in 0..at {
+        tune.is_flipped(ratings[done], body[done], tune.flips(header_size + done))
+      }
+
+      invariant every done in 0..note {
+        ratings[at][done] == body[at][done ^ tune.flips(header_size + at)]
+      }
+
+      ratings[at][note] = body[at][vary(note, header_size + at)]
+    }
   }
 
+  prove every slot in 0..4 * body.size { bits_of(ratings)[slot] == tune.body_bits(body)[slot] } by {
+    tune.same_lead(ratings[slot / 4], body[slot / 4], tune.flips(header_size + slot / 4), slot % 4)
+  }
+
+  prove bits_of(ratings) == tune.body_bits(body)
   bytes = from_ratings(ratings)
+  proof tune.only_likeliest(bits_of(ratings), bytes)
   copy try frame.unpack(bytes)
 }
 
 // Swaps pitches in a way that depends on the place in the tune, and undoes itself. A repeated note
 // then doesn't drone, and one squeak can't spoil every copy of the header in the same way.
 fn vary(note: Note, place: Size) -> Note {
+  claim result == note ^ tune.flips(place)
+
   mixed = u32.wrap(place + 1) *% 0x9e37_79b1
   note ^ Int((mixed *% mixed) >> 28)
 }
@@ -71,17 +108,28 @@ pub fn to_notes(message: [u8]) -> List<Note> {
 
 fn from_ratings(notes: [NoteRatings]) -> List<u8> {
   require convolution.is_coded_size(notes.size * bits_per_note)
+  claim is_likeliest(bits_of(notes), result)
 
   order = slots(notes.size * bits_per_note)
-  viterbi.decode(order.map(slot => rate_bit(notes[slot / bits_per_note], slot % bits_per_note)))
+  ratings = order.map(slot => rate_bit(notes[slot / bits_per_note], slot % bits_per_note))
+  prove ratings == tune.unshuffled(bits_of(notes))
+  viterbi.decode(ratings)
+}
+
+spec fn bits_of(notes: [NoteRatings]) -> [Rating] {
+  range_list(0, 4 * notes.size).map(slot => lead(notes[slot / 4], 0, slot % 4))
 }
 
 // Compares the likeliest pitch that has this bit set with the likeliest that doesn't.
 fn rate_bit(ratings: NoteRatings, bit: Int) -> Rating {
   require 0 <= bit < bits_per_note
+  claim result == lead(ratings, 0, bit)
 
   var best = [0, 0]
   for note, likelihood in ratings {
+    invariant best[0] == tune.best(ratings, 0, bit, false, note)
+    invariant best[1] == tune.best(ratings, 0, bit, true, note)
+
     side = (note >> bit) & 1
     best[side] = max(best[side], likelihood)
   }

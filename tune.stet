@@ -3,10 +3,13 @@
 // A tune is a header, which gives the clue's size, and then a body, which is its frame. Each is
 // encoded and shuffled by itself, and sung four bits to a note.
 
+part tune_model, proofs/tune
+
 import ./convolution { Rating, coded_size }
 import ./frame
 import ./plain_tune
 import ./shuffle
+import ./trellis { is_decoding }
 import ./viterbi
 
 const bits_per_note = 4
@@ -44,31 +47,58 @@ pub fn compose(clue: Str) -> List<Note> {
 // Returns the likeliest size. A wrong one is caught later, by the frame's checksum.
 pub fn read_size(header: [NoteRatings]) -> u8 {
   require header.size == header_size
-  tested claim same as plain_tune.read_size
+  claim every bytes: List<u8> {
+    if is_likeliest(header_bits(header), bytes) { bytes == [result] }
+  }
+
+  claim same as plain_tune.read_size
 
   var means = List.filled(size_notes, no_ratings)
   for at in 0..size_notes {
+    invariant has_means(header, means, at)
+
     for note in 0..pitch_count {
+      invariant has_means(header, means, at)
+      invariant every done in 0..note { means[at][done] == mean_rating(header, at, done) }
+
       var total = 0
       for place in at..header_size by size_notes { total += header[place][vary(note, place)] }
       means[at][note] = u8(total / header_repeats)
     }
   }
 
-  decode(means.flat_map(mean => rate_bits(mean, 0).list()))[0]
+  var ratings = List<Rating>.filled(size_notes * bits_per_note, 0)
+  for at, mean in means {
+    invariant ratings.size == size_notes * bits_per_note
+    invariant every slot in 0..at * bits_per_note { ratings[slot] == header_bits(header)[slot] }
+
+    prove mean == mean_ratings(header, at)
+    ratings.chunk(at, bits_per_note).copy_from(rate_bits(mean, 0))
+  }
+
+  prove ratings == header_bits(header)
+  bytes = decode(ratings)
+  proof only_likeliest(ratings, bytes)
+  bytes[0]
 }
 
 // Returns the clue, or none if the likeliest frame fails its checksum.
 pub fn read_clue(body: [NoteRatings]) -> Text? {
   require convolution.is_coded_size(body.size * bits_per_note)
-  tested claim same as plain_tune.read_clue
+  claim gives_clue(body, result)
+  claim same as plain_tune.read_clue
 
   var ratings = List<Rating>.filled(body.size * bits_per_note, 0)
   for at, note in body {
+    invariant ratings.size == body.size * bits_per_note
+    invariant every slot in 0..at * bits_per_note { ratings[slot] == body_bits(body)[slot] }
+
     ratings.chunk(at, bits_per_note).copy_from(rate_bits(note, vary(0, header_size + at)))
   }
 
+  prove ratings == body_bits(body)
   bytes = decode(ratings)
+  proof only_likeliest(ratings, bytes)
   copy try frame.unpack(bytes)
 }
 
@@ -77,6 +107,8 @@ pub const no_ratings: NoteRatings = [0; pitch_count]
 // Swaps pitches in a way that depends on the place in the tune, and undoes itself. A repeated note
 // then doesn't drone, and one squeak can't spoil every copy of the header in the same way.
 fn vary(note: Note, place: Size) -> Note {
+  claim result == note ^ flips(place)
+
   mixed = u32.wrap(place + 1) *% 0x9e37_79b1
   note ^ Int((mixed *% mixed) >> 28)
 }
@@ -96,13 +128,18 @@ fn to_notes(message: [u8]) -> List<Note> {
 // Decodes ratings that are in the order they were sung in.
 fn decode(ratings: [Rating]) -> List<u8> {
   require convolution.is_coded_size(ratings.size)
+  claim is_likeliest(ratings, result)
 
-  viterbi.decode(slots(ratings.size).map(slot => ratings[slot]))
+  in_order = slots(ratings.size).map(slot => ratings[slot])
+  prove in_order == unshuffled(ratings)
+  viterbi.decode(in_order)
 }
 
 // For each bit, compares the likeliest pitch that has it set with the likeliest that doesn't.
 // `flipped` has the bits that `vary` flipped, whose two sides have changed places.
 inline fn rate_bits(ratings: NoteRatings, flipped: Note) -> [Rating; bits_per_note] {
+  claim every bit in 0..bits_per_note { result[bit] == lead(ratings, flipped, bit) }
+
   // With the pitches in a square, the column gives a pitch's low two bits and the row its high two.
   var columns = [0; 4], rows = [0; 4]
   for row in 0..4 {
@@ -118,6 +155,14 @@ inline fn rate_bits(ratings: NoteRatings, flipped: Note) -> [Rating; bits_per_no
     max(rows[1], rows[3]) - max(rows[0], rows[2]),
     max(rows[2], rows[3]) - max(rows[0], rows[1]),
   ]
+
+  proof unflipped_leads(ratings)
+  prove every bit in 0..bits_per_note { leads[bit] == lead(ratings, 0, bit) } by { cases bit }
+  prove every bit in 0..bits_per_note {
+    lead(ratings, flipped, bit) == leads[bit] * (1 - 2 * ((flipped >> bit) & 1))
+  } by {
+    flipped_lead(ratings, flipped, bit)
+  }
 
   var bits = [i8(0); bits_per_note]
   for bit in 0..bits_per_note {

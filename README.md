@@ -86,6 +86,7 @@ The decoder takes 7 to 10 ns a step, and is 60 to 100 times as fast as plain_vit
 - A decoded frame gives a clue only if it's exactly that clue's bytes and their checksum, and an undamaged frame always gives its clue. That `listen` reports the others as lost, and that the checksum catches damage, are only tested. About one damaged frame in four billion passes any 32-bit checksum.
 - The SIMD decoder chooses the same bits as the plain one, ties included, for any ratings of any length. The plain one's scores are exact, so the wrapping ones never change a choice.
 - No message agrees with the ratings better than the one that's decoded.
+- A tune gives back its size and its clue, if each note's own pitch is rated above the others.
 - `sing` refuses a clue exactly when it's over 255 bytes.
 
 ## What's only tested

@@ -1,7 +1,9 @@
 // The package's rules that take more than one call to state.
 
 import ./convolution { Rating, coded_size, encode, is_coded_size }
+import ./frame
 import ./trellis { fit }
+import ./tune { NoteRatings, header_size }
 import ./viterbi
 
 // However long or noisy the ratings are, no message agrees with them better than the one decoded.
@@ -24,4 +26,19 @@ pub proof fn a_clear_message_comes_back(message: [u8], ratings: [Rating]) {
 
   trellis.clear_ratings_decode(ratings, message, encode(message))
   trellis.one_decoding(ratings, message, viterbi.decode(ratings))
+}
+
+// A tune gives back its size and its clue, if each note's own pitch is rated above the others.
+// - That the ear rates them so when there's no noise is only tested.
+pub proof fn a_clear_tune_gives_its_clue(clue: Str, ratings: [NoteRatings]) {
+  require clue.size <= 255, tune.is_heard_clearly(ratings, tune.compose(clue))
+  claim ratings.size == header_size + tune.body_size(u8(clue.size))
+  claim tune.read_size(ratings[..header_size]) == clue.size
+  claim tune.read_clue(ratings[header_size..]) == clue
+
+  (sung, bytes) = (tune.compose(clue), frame.pack(clue))
+  tune.clear_header(ratings, sung, u8(clue.size), bytes)
+  tune.clear_body(ratings, sung, u8(clue.size), bytes)
+  tune.only_likeliest(tune.body_bits(ratings[header_size..]), bytes)
+  frame.a_whole_frame_gives_its_clue(clue)
 }

@@ -3,7 +3,7 @@
 // A tune is a header, which gives the clue's size, and then a body, which is its frame. Each is
 // encoded and shuffled by itself, and sung four bits to a note.
 
-part tune_model, proofs/tune
+part tune_model, proofs/tune, proofs/round_trip
 
 import ./convolution { Rating, coded_size }
 import ./frame
@@ -35,13 +35,19 @@ pub fn body_size(clue_size: u8) -> Size { note_count(Int(clue_size) + frame.chec
 
 pub fn compose(clue: Str) -> List<Note> {
   require clue.size <= frame.max_clue_size
+  claim is_tune(result, u8(clue.size), frame.pack(clue))
   claim same as plain_tune.compose
 
   var notes = List<Note>()
   size = to_notes([u8(clue.size)])
   for _ in 0..header_repeats { notes.extend(size) }
-  notes.append(to_notes(frame.pack(clue)))
-  List.filled_by(notes.size, at => vary(notes[at], at))
+  prove notes.size == header_size
+  prove every place in 0..header_size { notes[place] == size[place % size_notes] }
+  body = to_notes(frame.pack(clue))
+  notes.extend(body)
+  sung = List.filled_by(notes.size, at => vary(notes[at], at))
+  proof varied_tune(sung, notes, size, body, u8(clue.size), frame.pack(clue))
+  sung
 }
 
 // Returns the likeliest size. A wrong one is caught later, by the frame's checksum.
@@ -114,14 +120,19 @@ fn vary(note: Note, place: Size) -> Note {
 }
 
 fn to_notes(message: [u8]) -> List<Note> {
+  claim carries(result, message)
   claim same as plain_tune.to_notes
 
   coded = convolution.encode(message)
   var notes = List<Note>.filled(note_count(message.size), 0)
   for at, slot in slots(coded.size) {
+    invariant has_bits(notes, coded, at)
+
+    proof adding_a_bit(notes, coded, at, slot)
     notes[slot / bits_per_note] |= Int(coded[at]) << (slot % bits_per_note)
   }
 
+  prove carried_bits(notes) == coded
   notes
 }
 

@@ -88,3 +88,48 @@ pub spec fn gives_clue(body: [NoteRatings], clue: Text?) -> Bool {
     is_likeliest(body_bits(body), bytes) and frame.unpack(bytes) == clue
   }
 }
+
+pub spec fn carried_bit(notes: [Note], at: Int) -> Bool {
+  require 0 <= at < 4 * notes.size <= 1 << 50
+
+  slot = shuffle.slot(4 * notes.size, at)
+  is_high(notes[slot / 4], slot % 4)
+}
+
+pub spec fn carried_bits(notes: [Note]) -> [Bool] {
+  require notes.size <= 1 << 48
+
+  range_list(0, 4 * notes.size).map(at => carried_bit(notes, at))
+}
+
+// Whether these notes, before they're varied, hold a message's coded bits.
+pub spec fn carries(notes: [Note], message: [u8]) -> Bool {
+  4 * notes.size <= 1 << 48 and convolution.is_encoding(message, carried_bits(notes))
+}
+
+pub spec fn unvaried(sung: [Note], from: Int, to: Int) -> [Note] {
+  require 0 <= from <= to <= sung.size
+
+  range_list(from, to).map(place => sung[place] ^ flips(place))
+}
+
+// Whether these notes are four copies of a size, and then a frame.
+pub spec fn is_tune(sung: [Note], size: u8, bytes: [u8]) -> Bool {
+  sung.size >= header_size
+    and carries(unvaried(sung, 0, size_notes), [size])
+    and (every place in 0..header_size {
+      sung[place] ^ flips(place) == unvaried(sung, 0, size_notes)[place % size_notes]
+    })
+    and carries(unvaried(sung, header_size, sung.size), bytes)
+}
+
+// Whether a pitch is rated above every other, however slightly.
+pub spec fn is_clear(ratings: [Likelihood], sung: Note) -> Bool {
+  ratings.size == pitch_count
+    and every pitch in 0..pitch_count { pitch == sung or ratings[pitch] < ratings[sung] }
+}
+
+pub spec fn is_heard_clearly(ratings: [NoteRatings], sung: [Note]) -> Bool {
+  ratings.size == sung.size
+    and every place in 0..sung.size { is_clear(ratings[place], sung[place]) }
+}

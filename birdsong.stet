@@ -26,6 +26,8 @@ ClueTooLong is Shown {
 // Returns the samples of a clue's song.
 pub fn sing(clue: Str) -> List<i16> fails ClueTooLong {
   claim fails == (clue.size > 255)
+  claim never panics
+  claim terminates
 
   if clue.size > max_clue_size { fail ClueTooLong { size: clue.size } }
   song.render(tune.compose(clue))

@@ -18,11 +18,11 @@ const second_taps = 0b110_1101
 
 // The two coded bits that the encoder sends when it's given `bit` in `state`.
 pub fn outputs(state: State, bit: Bool) -> (Bool, Bool) {
-  register = state * 2 + Int(bit)
+  register = u8(state * 2 + Int(bit))
   (is_odd(register & first_taps), is_odd(register & second_taps))
 }
 
-fn is_odd(bits: Int) -> Bool { u8(bits).count_ones() % 2 == 1 }
+fn is_odd(bits: u8) -> Bool { bits.count_ones() % 2 == 1 }
 
 // How many coded bits a message of `size` bytes becomes.
 pub fn coded_size(size: Size) -> Int { 2 * (8 * size + memory) }

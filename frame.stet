@@ -5,6 +5,9 @@ import crc
 // The song gives a clue's size in one byte.
 pub const max_clue_size = 255
 pub const checksum_size = 4
+pub const max_size = max_clue_size + checksum_size
+
+pub type FrameSize = Int where 0 <= it <= max_size
 
 // Starting from 0 would give an empty clue the checksum 0, and the zeros that silence decodes to
 // would then be a valid frame.

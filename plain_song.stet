@@ -3,12 +3,12 @@
 
 import math { tau }
 import ./song { Place, call, call_center, chirp_bend, loudness, note_length, pitch_step, tone }
-import ./tune { Note }
+import ./tune { Note, max_notes }
 
 const peak = 30_000.0
 
 pub fn render(notes: [Note]) -> List<i16> {
-  require notes.size > 0
+  require 0 < notes.size <= max_notes
 
   var samples = List.filled(song.length(notes.size), i16(0))
   for chirp in call {
@@ -31,6 +31,7 @@ pub fn render(notes: [Note]) -> List<i16> {
 fn whistle(edit samples: [i16], phase: fn(Int) -> F64) {
   for sample in 0..samples.size {
     level = peak * loudness(F64(sample)) * (tau * phase(sample)).sin()
-    samples[sample] = i16(level.round().to_int() else panic("a sine is finite"))
+    samples[sample] =
+      i16(level.round().to_int(-32_768, 32_767) else panic("a sine is from -1 to 1"))
   }
 }

@@ -4,14 +4,16 @@
 import ./convolution { Rating, coded_size }
 import ./frame
 import ./shuffle
-import ./tune { Note, NoteRatings, header_size, is_likeliest, lead, no_ratings, pitch_count }
+import ./tune {
+  Note, NoteRatings, header_size, is_likeliest, lead, max_body_size, no_ratings, pitch_count,
+}
 import ./viterbi
 
 const bits_per_note = 4
 const size_notes = note_count(1)
 const header_repeats = 4
 
-fn note_count(bytes: Size) -> Size { coded_size(bytes) / bits_per_note }
+fn note_count(bytes: frame.FrameSize) -> Size { coded_size(bytes) / bits_per_note }
 
 pub fn compose(clue: Str) -> List<Note> {
   require clue.size <= frame.max_clue_size
@@ -53,7 +55,7 @@ pub fn read_size(header: [NoteRatings]) -> u8 {
 
 // Returns the clue, or none if the likeliest frame fails its checksum.
 pub fn read_clue(body: [NoteRatings]) -> Text? {
-  require convolution.is_coded_size(body.size * bits_per_note)
+  require body.size <= max_body_size, convolution.is_coded_size(body.size * bits_per_note)
   claim tune.gives_clue(body, result)
 
   var ratings = List.filled(body.size, no_ratings)
@@ -97,6 +99,8 @@ fn vary(note: Note, place: Size) -> Note {
 }
 
 pub fn to_notes(message: [u8]) -> List<Note> {
+  require message.size <= frame.max_size
+
   coded = convolution.encode(message)
   var notes = List<Note>.filled(note_count(message.size), 0)
   for at, slot in slots(coded.size) {
@@ -107,7 +111,7 @@ pub fn to_notes(message: [u8]) -> List<Note> {
 }
 
 fn from_ratings(notes: [NoteRatings]) -> List<u8> {
-  require convolution.is_coded_size(notes.size * bits_per_note)
+  require notes.size <= max_body_size, convolution.is_coded_size(notes.size * bits_per_note)
   claim is_likeliest(bits_of(notes), result)
 
   order = slots(notes.size * bits_per_note)
@@ -141,7 +145,7 @@ fn rate_bit(ratings: NoteRatings, bit: Int) -> Rating {
 // neighbors go far apart. A stride of the golden ratio spreads any run of bits evenly over the
 // tune.
 pub fn slots(count: Size) -> List<Size> {
-  require count > 0
+  require 0 < count <= max_body_size * bits_per_note
   claim result.size == count
   claim every at in 0..count { result[at] == shuffle.slot(count, at) }
 

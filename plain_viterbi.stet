@@ -9,6 +9,8 @@ import ./trellis { is_reached, path }
 pub fn decode(ratings: [Rating]) -> List<u8> {
   require is_coded_size(ratings.size)
   claim trellis.is_decoding(ratings, result)
+  claim never panics
+  claim terminates
 
   steps = ratings.size / 2
 

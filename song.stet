@@ -4,7 +4,7 @@
 
 import math { pi, tau }
 import ./plain_song
-import ./tune { Note, pitch_count }
+import ./tune { Note, max_notes, pitch_count }
 
 pub const sample_rate = 16_000
 
@@ -103,21 +103,28 @@ fn lay_out_verse() -> Verse {
   Verse { places, length: time }
 }
 
-// The place of the note that has this index in a tune.
-pub fn place(index: Size) -> Place {
+// A note's index in a tune. The one after the longest tune's last note has a place too.
+pub type Index = Int where 0 <= it <= max_notes
+
+// No note starts later than a minute into its song.
+pub const latest_start = 60 * sample_rate
+
+pub fn place(index: Index) -> Place {
+  claim call_length <= result.start <= latest_start
+
   within = verse.places[index % verse.places.size]
   Place { ..within, start: call_length + index / verse.places.size * verse.length + within.start }
 }
 
 // How long a song is, with the breath that follows its last note.
 pub fn length(note_count: Size) -> Size {
-  require note_count > 0
+  require 0 < note_count <= max_notes
 
   place(note_count - 1).start + note_length + breath
 }
 
 pub fn render(notes: [Note]) -> List<i16> {
-  require notes.size > 0
+  require 0 < notes.size <= max_notes
   tested claim same as plain_song.render
 
   // The song grows from its start, so that no sample is written twice.
@@ -139,7 +146,7 @@ pub fn render(notes: [Note]) -> List<i16> {
 }
 
 // The phase of a steady tone, in cycles.
-pub fn tone(hertz: Int, sample: Int) -> F64 { F64(hertz * sample) / F64(sample_rate) }
+pub fn tone(hertz: Int, sample: Int) -> F64 { F64(hertz) * F64(sample) / F64(sample_rate) }
 
 // The bird makes only 66 different sounds, so they're all worked out when the program is built.
 type Sound = [i16; note_length]
@@ -158,7 +165,7 @@ fn whistle(phase: fn(Int) -> F64) -> Sound {
   var sound: Sound = [0; note_length]
   for sample in 0..note_length {
     level = peak * loudness(F64(sample)) * (tau * phase(sample)).sin()
-    sound[sample] = i16(level.round().to_int() else panic("a sine is finite"))
+    sound[sample] = i16(level.round().to_int(-32_768, 32_767) else panic("a sine is from -1 to 1"))
   }
 
   sound

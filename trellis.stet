@@ -34,6 +34,7 @@ pub spec fn score(ratings: [Rating], steps: Int, state: State) -> Int {
   opaque
 
   decreases steps
+  claim -handicap - max(steps, 0) * max_gain <= result <= max(steps, 0) * max_gain
 
   if steps <= 0 {
     return if state == 0 { 0 } else { -handicap }

@@ -28,13 +28,17 @@ const size_notes = note_count(1)
 const header_repeats = 4
 pub const header_size = header_repeats * size_notes
 
-fn note_count(bytes: Size) -> Size { coded_size(bytes) / bits_per_note }
+fn note_count(bytes: frame.FrameSize) -> Size { coded_size(bytes) / bits_per_note }
 
 // How many notes follow the header.
 pub fn body_size(clue_size: u8) -> Size { note_count(Int(clue_size) + frame.checksum_size) }
 
+pub const max_body_size = body_size(frame.max_clue_size)
+pub const max_notes = header_size + max_body_size
+
 pub fn compose(clue: Str) -> List<Note> {
   require clue.size <= frame.max_clue_size
+  claim result.size == header_size + body_size(u8(clue.size))
   claim is_tune(result, u8(clue.size), frame.pack(clue))
   claim same as plain_tune.compose
 
@@ -44,9 +48,10 @@ pub fn compose(clue: Str) -> List<Note> {
   prove notes.size == header_size
   prove every place in 0..header_size { notes[place] == size[place % size_notes] }
   body = to_notes(frame.pack(clue))
-  notes.extend(body)
+  spec frame_notes = body
+  notes.append(body)
   sung = List.filled_by(notes.size, at => vary(notes[at], at))
-  proof varied_tune(sung, notes, size, body, u8(clue.size), frame.pack(clue))
+  proof varied_tune(sung, notes, size, frame_notes, u8(clue.size), frame.pack(clue))
   sung
 }
 
@@ -90,7 +95,7 @@ pub fn read_size(header: [NoteRatings]) -> u8 {
 
 // Returns the clue, or none if the likeliest frame fails its checksum.
 pub fn read_clue(body: [NoteRatings]) -> Text? {
-  require convolution.is_coded_size(body.size * bits_per_note)
+  require body.size <= max_body_size, convolution.is_coded_size(body.size * bits_per_note)
   claim gives_clue(body, result)
   claim same as plain_tune.read_clue
 
@@ -120,6 +125,7 @@ fn vary(note: Note, place: Size) -> Note {
 }
 
 fn to_notes(message: [u8]) -> List<Note> {
+  require message.size <= frame.max_size
   claim carries(result, message)
   claim same as plain_tune.to_notes
 
@@ -138,7 +144,7 @@ fn to_notes(message: [u8]) -> List<Note> {
 
 // Decodes ratings that are in the order they were sung in.
 fn decode(ratings: [Rating]) -> List<u8> {
-  require convolution.is_coded_size(ratings.size)
+  require ratings.size <= max_body_size * bits_per_note, convolution.is_coded_size(ratings.size)
   claim is_likeliest(ratings, result)
 
   in_order = slots(ratings.size).map(slot => ratings[slot])
@@ -187,7 +193,7 @@ inline fn rate_bits(ratings: NoteRatings, flipped: Note) -> [Rating; bits_per_no
 // neighbors go far apart. A stride of the golden ratio spreads any run of bits evenly over the
 // tune.
 fn slots(count: Size) -> List<Size> {
-  require count > 0
+  require 0 < count <= max_body_size * bits_per_note
   claim result.size == count
   claim every at in 0..count { result[at] == shuffle.slot(count, at) }
   claim same as plain_tune.slots
@@ -207,7 +213,7 @@ fn slots(count: Size) -> List<Size> {
 }
 
 fn stride(count: Size) -> Size {
-  require count > 0
+  require 0 < count <= max_body_size * bits_per_note
   claim result == shuffle.stride(count) and result < count
 
   for step in count * 618 / 1000..count {

@@ -1,41 +1,81 @@
 // Rates how likely each note of a song is to have been each pitch.
 
+part proofs/ear
+
 import masks
 import math { tau }
 import cpu/simd512
-import ./song { Voice, note_length }
-import ./tune { Note, NoteRatings, pitch_count }
+import ./song { Position, Voice, note_length }
+import ./tune { Note, NoteRatings, max_notes, pitch_count }
 
 // The energy at each pitch.
 type Spectrum = [F32; pitch_count]
+
+// No sound is loud enough to make an energy infinite, or not a number.
+spec fn is_finite(spectrum: Spectrum) -> Bool {
+  every k in 0..pitch_count { 0.0 <= spectrum[k] <= 1e20 }
+}
+
+// Adds in the order that `math.sum` does, but in a way that the prover can follow.
+inline fn total_energy(spectrum: Spectrum) -> F32 {
+  proved require is_finite(spectrum)
+  claim result <= 1e22
+  claim every k in 0..pitch_count { spectrum[k] <= result }
+
+  var sums = [F32(0); 4]
+  for k in 0..4 {
+    sums[k] = spectrum[k] + spectrum[k + 4] + spectrum[k + 8] + spectrum[k + 12]
+  }
+
+  (sums[0] + sums[2]) + (sums[1] + sums[3])
+}
 
 // Follows one song through a recording, a note at a time.
 //
 // No two toys' clocks agree exactly, and over a long song they'd drift apart by much of a note. So
 // `delay` is how many samples late the notes have lately been.
-pub type Ear { samples: [i16], start: Int, next_note: Size = 0, delay: F32 = 0.0 }
+pub type Ear {
+  samples: [i16],
+  start: Position,
+  pub readonly next_note: song.Index = 0,
+  delay: F32 = 0.0,
+}
+  claim is_within_reach(@delay, @next_note)
 
 // `start` is the sample at which the song's call begins.
-pub fn Ear.new(samples: [i16], start: Int) -> Ear { Ear { samples, start } }
+pub fn Ear.new(samples: [i16], start: Position) -> Ear { Ear { samples, start } }
 
 // Rates the next `count` notes. One that lies outside the recording is rated as unheard.
 pub simd fn Ear.rate_notes(edit self, count: Size) -> List<NoteRatings> {
-  claim result.size == count
+  require @next_note + count <= max_notes
+  claim result.size == count and @next_note == old @next_note + count
+  claim never panics
 
   simd512.enable()
   var ratings = List.filled(count, tune.no_ratings)
-  for edit rating in ratings { rating = @rate_note() }
+  for done, edit rating in ratings {
+    invariant @next_note == old @next_note + done and is_within_reach(@delay, @next_note)
+
+    rating = @rate_note()
+  }
+
   ratings
 }
 
 inline fn Ear.rate_note(edit self) -> NoteRatings {
+  require @next_note < max_notes
+  claim @next_note == old @next_note + 1
+
+  proof delay_is_small(@delay, @next_note)
   place = song.place(@next_note)
-  at = @start + place.start + (@delay.round().to_int() else panic("a delay moves by small steps"))
+  at = @start + place.start + in_samples(@delay)
   @next_note += 1
   prefetch_note(@samples, at + song.place(@next_note).start - place.start)
 
   spectra = spectra_around(@samples, at, place.voice)
-  @delay += agility * lateness(spectra[0], spectra[2], loudest(spectra[1]))
+  late_by = lateness(spectra[0], spectra[2], loudest(spectra[1]))
+  proof one_more_note(@delay, @next_note - 1, late_by)
+  @delay += agility * late_by
   rate(spectra[1])
 }
 
@@ -54,9 +94,23 @@ inline fn prefetch_note(samples: [i16], at: Int) {
 // wander further in noise.
 const agility: F32 = 4.0
 
+// Even the longest tune can't move it further than this.
+const max_delay = 6000
+
+fn in_samples(delay: F32) -> Int {
+  proved require -F32(max_delay) <= delay <= F32(max_delay)
+  claim -2 * max_delay <= result <= 2 * max_delay
+  claim never panics
+
+  delay.round().to_int() else never
+}
+
 // From -1, if a note of this pitch fits only the early measurement, to 1. Noise brings it toward 0.
 inline fn lateness(early: Spectrum, late: Spectrum, pitch: Note) -> F32 {
-  total = math.sum(early) + math.sum(late)
+  proved require is_finite(early) and is_finite(late)
+  claim result.abs() <= 1.01
+
+  total = total_energy(early) + total_energy(late)
   if total == 0.0 { 0.0 } else { (late[pitch] - early[pitch]) / total }
 }
 
@@ -69,20 +123,31 @@ inline fn loudest(spectrum: Spectrum) -> Note {
 
 // Rates a pitch by its share of the note's sound. How loud the song is then doesn't matter, and a
 // shout, which is loud at many pitches, makes a note doubtful instead of surely wrong.
-inline fn rate(spectrum: Spectrum) -> NoteRatings {
-  total = math.sum(spectrum)
+fn rate(spectrum: Spectrum) -> NoteRatings {
+  proved require is_finite(spectrum)
+  claim never panics
+
+  total = total_energy(spectrum)
   if total == 0.0 { return tune.no_ratings }
   var shares = [F32(0); pitch_count], ratings = tune.no_ratings
-  for k in 0..pitch_count { shares[k] = 127.0 * (spectrum[k] / total).sqrt() }
   for k in 0..pitch_count {
-    ratings[k] = u8(shares[k].to_int(0, 127) else panic("a share is from 0 to 1"))
+    invariant every done in 0..k { 0.0 <= shares[done] <= 127.5 }
+
+    prove 0.0 <= spectrum[k] <= total
+    shares[k] = 127.0 * (spectrum[k] / total).sqrt()
   }
+
+  for k in 0..pitch_count { ratings[k] = u8(shares[k].to_int(0, 127) else never) }
 
   ratings
 }
 
 // Returns a note's spectrum early, on time and late.
 inline fn spectra_around(samples: [i16], at: Int, voice: Voice) -> [Spectrum; 3] {
+  require at.abs() <= 1 << 57
+  claim every start in 0..3 { is_finite(result[start]) }
+
+  proof waves_are_units()
   if probe <= at <= samples.size - note_length - probe {
     return measure<3>(samples[at - probe..at + note_length + probe], voices[Int(voice)])
   }
@@ -95,6 +160,9 @@ inline fn spectra_around(samples: [i16], at: Int, voice: Voice) -> [Spectrum; 3]
 }
 
 simd fn spectrum_at(samples: [i16], at: Int, voice: Voice) -> Spectrum {
+  claim is_finite(result)
+
+  proof waves_are_units()
   if at < 0 or at > samples.size - note_length { return [0.0; pitch_count] }
   measure<1>(samples[at..at + note_length], voices[Int(voice)])[0]
 }
@@ -135,13 +203,22 @@ fn wave<n>(polar: fn(Int) -> (F64, F64)) -> Wave<n> {
 // rounding, so sooner or later that would change what's heard.
 inline fn measure<n>(sound: [i16], voice: Wave<note_length>) -> [Spectrum; n] {
   require sound.size == note_length + (n - 1) * probe
+  proved require is_unit<note_length>(voice)
+  claim every start in 0..n { is_finite(result[start]) }
 
+  proof waves_are_units()
   var real = [[F32(0); period]; n], imaginary = [[F32(0); period]; n]
   for start in 0..n {
+    invariant are_within<n, period>(real, 2e5) and are_within<n, period>(imaginary, 2e5)
+
     note = sound[start * probe..][..note_length]
     for at in 0..period {
+      invariant are_within<n, period>(real, 2e5) and are_within<n, period>(imaginary, 2e5)
+
       var x = F32(note[at]) * voice.real[at], y = F32(note[at]) * voice.imaginary[at]
       for later in period..note_length by period {
+        invariant x.abs() <= 300.0 * F32(later) and y.abs() <= 300.0 * F32(later)
+
         x += F32(note[later + at]) * voice.real[later + at]
         y += F32(note[later + at]) * voice.imaginary[later + at]
       }
@@ -152,9 +229,39 @@ inline fn measure<n>(sound: [i16], voice: Wave<note_length>) -> [Spectrum; n] {
 
   var along = [[F32(0); pitch_count]; n], across = [[F32(0); pitch_count]; n]
   for at, pitch in pitches[..period] {
+    invariant every start in 0..n {
+      every k in 0..pitch_count { is_sum_of(along[start][k], across[start][k], at) }
+    }
+
+    prove is_unit<pitch_count>(pitch)
     for start in 0..n {
+      invariant every row in 0..n {
+        every k in 0..pitch_count {
+          is_sum_of(along[row][k], across[row][k], at + Int(row < start))
+        }
+      }
+
       (x, y) = (real[start][at], imaginary[start][at])
       for k in 0..pitch_count {
+        invariant every row in 0..n {
+          every lane in 0..pitch_count {
+            is_sum_of(
+              along[row][lane],
+              across[row][lane],
+              at + Int(row < start or (row == start and lane < k)),
+            )
+          }
+        }
+
+        proof one_more_term(
+          along[start][k],
+          across[start][k],
+          at,
+          x,
+          y,
+          pitch.real[k],
+          pitch.imaginary[k],
+        )
         along[start][k] += x * pitch.real[k] - y * pitch.imaginary[k]
         across[start][k] += x * pitch.imaginary[k] + y * pitch.real[k]
       }
@@ -163,7 +270,12 @@ inline fn measure<n>(sound: [i16], voice: Wave<note_length>) -> [Spectrum; n] {
 
   var spectra = [[F32(0); pitch_count]; n]
   for start in 0..n {
+    invariant every row in 0..n { is_finite(spectra[row]) }
+
     for k in 0..pitch_count {
+      invariant every row in 0..n { is_finite(spectra[row]) }
+
+      proof finite_energy(along[start][k], across[start][k])
       spectra[start][k] = along[start][k] * along[start][k] + across[start][k] * across[start][k]
     }
   }

@@ -81,3 +81,9 @@ test "the lowest of equally loud pitches is the loudest" {
   (spectrum[5], spectrum[9], spectrum[12]) = (1.5, 2.5, 2.5)
   expect loudest(spectrum) == 9
 }
+
+test "a spectrum's total is the plain ear's, to the last bit" (seed: u32) {
+  var rng = random.new(seed), spectrum: Spectrum = [0.0; pitch_count]
+  for edit energy in spectrum { energy = F32(1e6 * rng.float()) }
+  expect total_energy(spectrum) == math.sum(spectrum)
+}

@@ -8,6 +8,9 @@ import ./tune { Note, max_notes, pitch_count }
 
 pub const sample_rate = 16_000
 
+// A sample's position in a recording. A song may start before the recording does.
+pub type Position = Int where -(1 << 56) <= it <= 1 << 56
+
 // Every chirp and note lasts 32 ms. All times here are counted in samples.
 pub const note_length = 512
 

@@ -87,6 +87,7 @@ The decoder takes 7 to 10 ns a step, and is 60 to 100 times as fast as plain_vit
 - The SIMD decoder chooses the same bits as the plain one, ties included, for any ratings of any length. The plain one's scores are exact, so the wrapping ones never change a choice.
 - No message agrees with the ratings better than the one that's decoded.
 - A tune gives back its size and its clue, if each note's own pitch is rated above the others.
+- No clue makes `sing` panic or hang, and no sound makes `listen` do so.
 - `sing` refuses a clue exactly when it's over 255 bytes.
 
 ## What's only tested
@@ -95,4 +96,3 @@ The decoder takes 7 to 10 ns a step, and is 60 to 100 times as fast as plain_vit
 - The song is the one that sold birds know: sold_birds.tests pins its frame, its notes at every size, and all 66 of its sounds.
 - Songs are heard through noise, echo, clipping and clock drift. test/demo_table.sh checks the demo's whole table above, and field/moving_bird.stet the speeds of a carried bird.
 - Sound with no song gives nothing. field/long_noise.stet listens to 30 hours of hiss and 2 of the playground. That's a matter of odds: hiss once came within 2% of a call's threshold, though 1,000 more hours of it gave nothing. Noise that passed would be reported as a lost song.
-- No sound makes `listen` panic. Indexes and sums that aren't proved safe are checked at run time.

@@ -14,6 +14,11 @@ pub const block = 16
 pub const block_length = block * tick
 pub type Block = [F32; block]
 
+// No recording that fits in memory has this many blocks.
+pub const block_limit = 1 << 50
+pub type BlockNumber = Int where -block_limit <= it <= block_limit
+pub type Tick = Int where -block_limit * block <= it < block_limit * block
+
 // A piece of the band. Its numbers are complex, with their two parts apart so that each fills
 // vectors.
 pub const piece_size = 1024
@@ -45,6 +50,8 @@ const window_size = (piece_blocks + 1) * block_length
 
 // Fills `piece` with the band from block `first` on.
 pub fn shift_down(samples: [i16], first: Int, edit piece: Piece) {
+  require -4 * block_limit <= first <= 4 * block_limit
+
   start = first * block_length - reach
   if 0 <= start <= samples.size - window_size {
     filter_window(samples[start..start + window_size], edit piece)
@@ -66,6 +73,8 @@ const run = 16 * block
 type Dealt = [[F32; run + block]; tick]
 
 fn filter_window(window: [i16], edit piece: Piece) {
+  require window.size == window_size
+
   var rows: Dealt = [[0.0; run + block]; tick]
   for at in 0..piece_size by run {
     deal_run(window[at * tick..][..(run + block) * tick], edit rows)

@@ -2,6 +2,8 @@
 
 pub module
 
+must only panic explicitly
+
 import ./ear { Ear }
 import ./finder
 import ./frame
@@ -40,6 +42,8 @@ pub type Heard =
 
 // Returns what was heard of each song in a recording, in order. It's empty if no song was found.
 pub fn listen(samples: [i16]) -> List<Heard> {
+  claim never panics
+  claim terminates
   tested claim same as plain_birdsong.listen
 
   var heard = List<Heard>(), explained_until = Int.min_value()
@@ -57,7 +61,9 @@ pub fn listen(samples: [i16]) -> List<Heard> {
   heard
 }
 
-fn read_song(samples: [i16], start: Int) -> Text? {
+fn read_song(samples: [i16], start: song.Position) -> Text? {
+  claim if result is some(clue) { clue.size <= max_clue_size }
+
   var ear = Ear.new(samples, start)
   size = tune.read_size(ear.rate_notes(tune.header_size))
   tune.read_clue(ear.rate_notes(tune.body_size(size)))

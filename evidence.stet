@@ -7,7 +7,7 @@
 import masks
 import math
 import cpu/simd512
-import ./band { Block, block, block_length }
+import ./band { Block, BlockNumber, Tick, block, block_length, block_limit }
 import ./chirps { fit_blocks }
 import ./fft
 import ./rows
@@ -24,29 +24,42 @@ const most_evidence: F32 = 10.0
 pub const enough: F32 = 38.0
 
 // A tick that may have enough evidence, and the bounds on what it has.
-pub data Candidate { tick: Int, least: F32, most: F32 }
+pub data Candidate { tick: Tick, least: F32, most: F32 }
 
 pub fn Candidate.is_exact(self) -> Bool { @least == @most }
 
 // Returns the ticks that have enough evidence, in the blocks from `first` up to `end`, in order.
 // They're all exact.
-pub fn measure(samples: [i16], first: Int, end: Int) -> List<Candidate> {
-  search(samples, first, end, :measured) else panic("a measurement leaves no doubt")
+pub fn measure(samples: [i16], first: BlockNumber, end: BlockNumber) -> List<Candidate> {
+  search(samples, first, end, :measured) else never
 }
 
 // Returns those same ticks in a third of the time, but with bounds on their evidence, and with a
 // few more that can't be ruled out. It's none where the bounds would be too wide to be of use, as
 // they are for dead silence beside a loud sound.
-pub fn estimate(samples: [i16], first: Int, end: Int) -> List<Candidate>? {
+pub fn estimate(samples: [i16], first: BlockNumber, end: BlockNumber) -> List<Candidate>? {
   search(samples, first, end, :estimated)
 }
 
 type Method = measured | estimated
 
-fn search(samples: [i16], first: Int, end: Int, method: Method) -> List<Candidate>? {
+fn search(
+  samples: [i16],
+  first: BlockNumber,
+  end: BlockNumber,
+  method: Method,
+) -> List<Candidate>? {
+  claim if method is :measured { result is not none }
+
   var window = Window { first: first - neighbors }, workspace = fft.Workspace.new()
   var found = List<Candidate>()
   for from in first..end by stride {
+    invariant if from == first {
+      window.first == first - neighbors and window.size == 0
+    } else {
+      window.first == from - stride - neighbors and window.size == capacity
+    }
+
     if from > first { window.slide() }
     fresh = window.size
     window.fill(samples, min(stride, end - from) + overlap, method, edit workspace)
@@ -79,6 +92,9 @@ const capacity = stride + overlap
 // rounded up so that each array starts on a cache line.
 const room = (capacity + fit_blocks + block - 1) / block * block
 
+type WindowStart = Int where -2 * block_limit <= it <= 2 * block_limit
+type WindowSize = Int where 0 <= it <= capacity
+
 // A number for each block of the window.
 type ByBlock = [F32; room]
 
@@ -88,8 +104,8 @@ type Window {
   rising: Fits = Fits {},
   falling: Fits = Fits {},
   errors: ByBlock = [0.0; room],
-  first: Int,
-  size: Size = 0,
+  first: WindowStart,
+  size: WindowSize = 0,
 }
 
 // How well one of the chirps fits at each tick, until that's turned into evidence. The sum of each
@@ -104,10 +120,13 @@ type Fits {
 fn Window.fill(
   edit self,
   samples: [i16],
-  size: Size,
+  size: WindowSize,
   method: Method,
   edit workspace: fft.Workspace,
 ) {
+  require @size <= size
+  claim @size == size
+
   from = (chirps.first_audible - @first).clamp(@size, size)
   to = (chirps.audible_end(samples.size) - @first).clamp(from, size)
   @silence(@size, from)
@@ -131,7 +150,9 @@ fn Window.fill(
   @size = size
 }
 
-fn Window.silence(edit self, from: Size, to: Size) {
+fn Window.silence(edit self, from: WindowSize, to: WindowSize) {
+  require from <= to
+
   @rising.blocks[from..to].fill([0.0; block])
   @falling.blocks[from..to].fill([0.0; block])
   @errors[from..to].fill(0.0)
@@ -140,7 +161,7 @@ fn Window.silence(edit self, from: Size, to: Size) {
 // Turns each fit into evidence of a chirp, by how far it stands above the fits around it. A loud
 // shout raises them all, and so counts for nothing. The blocks from `fresh` on are new, and the
 // last few have to wait for their neighbors.
-simd fn Fits.weigh(edit self, fresh: Size, size: Size) {
+simd fn Fits.weigh(edit self, fresh: WindowSize, size: WindowSize) {
   simd512.enable()
   for at in fresh..size { @sums[at] = math.sum(@blocks[at]) }
   for at in max(fresh - neighbors, neighbors)..size - neighbors {
@@ -152,7 +173,9 @@ simd fn Fits.weigh(edit self, fresh: Size, size: Size) {
 
 // Does what `weigh` does for both chirps, in whatever order is fastest, and works out the doubts.
 // Returns false if one would be too large.
-simd fn Window.weigh_estimates(edit self, fresh: Size) -> Bool {
+simd fn Window.weigh_estimates(edit self, fresh: WindowSize) -> Bool {
+  require @size >= overlap
+
   simd512.enable()
   (from, to) = (max(fresh - neighbors, neighbors), @size - neighbors)
   @rising.add_up_blocks(fresh, @size)
@@ -179,7 +202,7 @@ simd fn Window.weigh_estimates(edit self, fresh: Size) -> Bool {
 }
 
 // Adds up 16 blocks at a time, halving their number until each has become one lane.
-inline fn Fits.add_up_blocks(edit self, from: Size, to: Size) {
+inline fn Fits.add_up_blocks(edit self, from: WindowSize, to: WindowSize) {
   for first in from..to by block {
     blocks = @blocks[first..][..block]
     var parts = [[F32(0); block]; block]
@@ -236,7 +259,7 @@ const rounding: F32 = 0.001
 
 // Adds the candidates whose calls lie wholly in the window.
 simd fn Window.add_up_calls(self, edit found: List<Candidate>) {
-  require @size <= capacity
+  require -block_limit <= @first + neighbors, @first + @size - neighbors - last_chirp <= block_limit
 
   simd512.enable()
   end = @size - neighbors - last_chirp
@@ -272,6 +295,9 @@ simd fn Window.add_up_calls(self, edit found: List<Candidate>) {
 
 // Drops the blocks that no later call needs.
 fn Window.slide(edit self) {
+  require @size >= overlap, @first <= block_limit
+  claim @first == old @first + old @size - overlap and @size == overlap
+
   dropped = @size - overlap
   @rising.drop_first(dropped)
   @falling.drop_first(dropped)
@@ -281,6 +307,8 @@ fn Window.slide(edit self) {
 }
 
 fn Fits.drop_first(edit self, count: Size) {
+  require count <= stride
+
   @blocks.copy_items(count, 0, overlap)
   @sums.copy_items(count, 0, overlap)
   @doubts.copy_items(count, 0, overlap)

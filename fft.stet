@@ -17,7 +17,7 @@ pub const max_taps = 128
 pub const result_blocks = piece_blocks - max_taps / block
 
 // What a piece's spectrum is multiplied by, to correlate it with some taps.
-pub type Pattern { spectrum: List<Row> }
+pub type Pattern { spectrum: List<Row> } where spectrum.size == piece_blocks
 
 // Each tap is a real and an imaginary part. This is slow, and is meant for constants.
 pub fn Pattern.new(taps: [(F64, F64)]) -> Pattern {
@@ -57,6 +57,8 @@ pub fn Workspace.correlate(
   edit first_energies: [Block],
   edit second_energies: [Block],
 ) {
+  require first_energies.size == result_blocks, second_energies.size == result_blocks
+
   start(piece, edit @first)
   multiply(edit @first, edit @second, patterns.0.spectrum, patterns.1.spectrum)
   finish(edit @first, edit first_energies)
@@ -67,6 +69,7 @@ pub fn Workspace.correlate(
 // their loops would be unrolled until the code no longer fit in the cache.
 simd fn start(piece: Piece, edit all: [Row]) {
   require all.size <= piece_blocks
+  proved require all.size == piece_blocks
 
   simd512.enable()
   for first in 0..all.size / 8 {
@@ -138,6 +141,7 @@ inline fn join_lanes(low: Row, high: Row) -> (Row, Row) {
 // Undoes the stages that pair rows, and keeps the energies.
 simd fn finish(edit all: [Row], edit energies: [Block]) {
   require all.size <= piece_blocks, energies.size == result_blocks
+  proved require all.size == piece_blocks
 
   simd512.enable()
   for run in 0..all.size / 8 {
@@ -171,7 +175,7 @@ inline fn join_rows(all: [Row], first: Size, stride: Size) -> [Row; 8] {
 }
 
 // A forward stage splits each run of numbers in two, with one turn for the whole run.
-fn split_turn(run: Int) -> (F64, F64) { root(reverse_bits(run, stage_count - 1)) }
+fn split_turn(run: Size) -> (F64, F64) { root(reverse_bits(run, stage_count - 1)) }
 
 const row_splits: List<(F32, F32)> = List.filled_by(piece_blocks / 2, run => {
   (cos, sin) = split_turn(run)
@@ -185,7 +189,11 @@ const lane_splits = tabulate(piece_blocks / 2 * lane_stages, (at, lane) => {
 })
 
 // A stage of the way back joins two runs of `half` numbers, with this turn for the kth of each.
-fn join_turn(half: Int, k: Int) -> (F64, F64) { root(-k * piece_size / (2 * half)) }
+fn join_turn(half: Int, k: Int) -> (F64, F64) {
+  require 0 < half <= 4 * piece_size, k.abs() <= 4 * piece_size
+
+  root(-k * piece_size / (2 * half))
+}
 
 // The turns for runs of n rows are in rows n up to 2n.
 const row_joins = tabulate(piece_blocks, (row, lane) => {
@@ -198,14 +206,24 @@ const lane_joins = tabulate(lane_stages, (stage, lane) => {
 })
 
 // Where the number that's now at `at` was, before its pair of rows was zipped `count` times.
-fn before_zips(at: Int, count: Int) -> Int {
+fn before_zips(at: Size, count: Size) -> Size {
+  require at < 1 << 32, count <= lane_stages
+
   within = at % (2 * block)
   at - within + ((within >> count) | (within << (lane_stages + 1 - count))) % (2 * block)
 }
 
-fn reverse_bits(number: Int, width: Int) -> Int {
+fn reverse_bits(number: Size, width: Size) -> Size {
+  require width <= stage_count
+  claim result < piece_size
+
   var reversed = 0
-  for bit in 0..width { reversed = 2 * reversed + (number >> bit) % 2 }
+  for bit in 0..width {
+    invariant 0 <= reversed < 1 << bit
+
+    reversed = 2 * reversed + (number >> bit) % 2
+  }
+
   reversed
 }
 
@@ -216,6 +234,8 @@ fn root(steps: Int) -> (F64, F64) {
 }
 
 fn tabulate(count: Size, value: fn(Int, Int) -> (F64, F64)) -> List<Row> {
+  claim result.size == count
+
   var table = List.filled(count, zeros)
   for at in 0..count {
     for lane in 0..block {

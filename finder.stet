@@ -2,17 +2,17 @@
 // stretches, side by side.
 
 import parallel
-import ./band { block, block_length, tick }
+import ./band { BlockNumber, block, block_length, tick }
 import ./chirps
 import ./evidence { Candidate, enough }
 import ./plain_finder
-import ./song
+import ./song { Position }
 
 const call_ticks = song.call_length / tick
 
 // Returns the sample at which each song starts, in order. It's negative if the recording began
 // during the call.
-pub fn find_songs(samples: [i16]) -> List<Int> {
+pub fn find_songs(samples: [i16]) -> List<Position> {
   tested claim same as plain_finder.find_songs
 
   read_songs(samples, _ => ()).map(((start, _)) => start)
@@ -23,26 +23,50 @@ pub fn find_songs(samples: [i16]) -> List<Int> {
 // Reading a song takes as long as searching much of it, so it doesn't wait for the search to end.
 // Each stretch reads the songs that it would choose by itself. Near its ends, the next stretch may
 // have a better call, so the real choice is made afterward, from all of their candidates.
-pub fn read_songs<T: Owned + Copy>(samples: [i16], read_song: pure fn(Int) -> T) -> List<(Int, T)> {
+pub fn read_songs<T: Owned + Copy>(
+  samples: [i16],
+  read_song: pure fn(Position) -> T,
+) -> List<(Position, T)> {
+  claim every (start, reading) in result { identical(reading, read_song(start)) }
+
   searched = parallel.map(stretches(samples.size), ((first, end)) => {
     var found = evidence.estimate(samples, first, end) else evidence.measure(samples, first, end)
     starts = choose_starts(samples, edit found)
     (found, starts.map(start => (start, read_song(start))))
   })
 
+  spec all_searched = searched
+  prove every stretch in all_searched {
+    every entry in stretch.1 { identical(entry.1, read_song(entry.0)) }
+  }
+
   var candidates = List<Candidate>(), readings = Map<Int, T>()
   for (found, songs) in take searched {
+    invariant every start, reading in readings { identical(reading, read_song(start)) }
+
+    prove every entry in songs { identical(entry.1, read_song(entry.0)) }
     candidates.append(found)
-    for (start, reading) in take songs { readings.put(start, reading) }
+    for (start, reading) in take songs {
+      invariant every known, kept in readings { identical(kept, read_song(known)) }
+
+      readings.put(start, reading)
+    }
   }
 
   chosen = choose_starts(samples, edit candidates)
   unread = chosen.filter(start => not readings.has(start))
-  for (start, reading) in take parallel.map(unread, start => (start, read_song(start))) {
+  spec read_early = readings
+  for at, (start, reading) in take parallel.map(unread, start => (start, read_song(start))) {
+    invariant every known, kept in readings { identical(kept, read_song(known)) }
+    invariant every known, _ in read_early { readings.has(known) }
+    invariant every done in 0..at { readings.has(unread[done]) }
+
     readings.put(start, reading)
   }
 
-  chosen.map(start => (start, readings.swap_remove(start) else panic("every start has been read")))
+  prove every start in unread { readings.has(start) }
+  prove every start in chosen { readings.has(start) }
+  chosen.map(start => (start, copy readings.get(start) else never))
 }
 
 // In blocks. A stretch reads a call's length past its end, so long ones waste less. They start
@@ -51,9 +75,13 @@ const shortest_stretch = 512
 const longest_stretch = 8192
 
 // Returns the first block of each stretch, and the block after its last.
-fn stretches(sample_count: Size) -> List<(Int, Int)> {
+fn stretches(sample_count: Size) -> List<(BlockNumber, BlockNumber)> {
+  require sample_count <= Size.max_items()
+
   // The search starts a call's length before the recording, so that part of a call counts too.
-  var found = List<(Int, Int)>(), first = -song.call_length / block_length, size = shortest_stretch
+  var found = List<(BlockNumber, BlockNumber)>()
+  var first = -song.call_length / block_length
+  var size = shortest_stretch
   last = chirps.audible_end(sample_count)
   while first < last {
     end = min(max(first, 0) + size, last)
@@ -67,8 +95,8 @@ fn stretches(sample_count: Size) -> List<(Int, Int)> {
 // Of the candidates within a call's length of each other, such as a call and its echo, only the
 // best is kept. Where their bounds leave that open, they're measured, so the choice is always the
 // one that measuring everything would give.
-fn choose_starts(samples: [i16], edit candidates: [Candidate]) -> List<Int> {
-  var starts = List<Int>(), at: Size = 0
+fn choose_starts(samples: [i16], edit candidates: [Candidate]) -> List<Position> {
+  var starts = List<Position>(), at: Size = 0
   while at < candidates.size {
     until = candidates[at].tick + call_ticks
     count = candidates[at..].partition_point(candidate => candidate.tick < until)

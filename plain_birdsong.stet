@@ -23,7 +23,9 @@ pub fn listen(samples: [i16]) -> List<Heard> {
   heard
 }
 
-fn read_song(samples: [i16], start: Int) -> Text? {
+fn read_song(samples: [i16], start: song.Position) -> Text? {
+  claim if result is some(clue) { clue.size <= 255 }
+
   var ear = Ear.new(samples, start)
   size = plain_tune.read_size(ear.rate_notes(tune.header_size))
   plain_tune.read_clue(ear.rate_notes(tune.body_size(size)))

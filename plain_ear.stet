@@ -2,7 +2,7 @@
 // last bit. No toy runs it.
 
 import math { tau }
-import ./song { Voice, note_length }
+import ./song { Position, Voice, note_length }
 import ./tune { Note, NoteRatings, pitch_count }
 
 // The energy at each pitch.
@@ -12,14 +12,20 @@ type Spectrum = [F32; pitch_count]
 //
 // No two toys' clocks agree exactly, and over a long song they'd drift apart by much of a note. So
 // `delay` is how many samples late the notes have lately been.
-pub type Ear { samples: [i16], start: Int, next_note: Size = 0, pub readonly delay: F32 = 0.0 }
+pub type Ear {
+  samples: [i16],
+  start: Position,
+  pub readonly next_note: song.Index = 0,
+  pub readonly delay: F32 = 0.0,
+}
 
 // `start` is the sample at which the song's call begins.
-pub fn Ear.new(samples: [i16], start: Int) -> Ear { Ear { samples, start } }
+pub fn Ear.new(samples: [i16], start: Position) -> Ear { Ear { samples, start } }
 
 // Rates the next `count` notes. One that lies outside the recording is rated as unheard.
 pub fn Ear.rate_notes(edit self, count: Size) -> List<NoteRatings> {
-  claim result.size == count
+  require @next_note + count <= tune.max_notes
+  claim result.size == count and @next_note == old @next_note + count
 
   var ratings = List<NoteRatings>()
   for _ in 0..count { ratings.push(@rate_note()) }
@@ -27,8 +33,13 @@ pub fn Ear.rate_notes(edit self, count: Size) -> List<NoteRatings> {
 }
 
 fn Ear.rate_note(edit self) -> NoteRatings {
+  require @next_note < tune.max_notes
+  claim @next_note == old @next_note + 1
+
   place = song.place(@next_note)
-  at = @start + place.start + (@delay.round().to_int() else panic("a delay moves by small steps"))
+  at = @start
+    + place.start
+    + (@delay.round().to_int(-6000, 6000) else panic("a delay moves by small steps"))
   spectrum = spectrum_at(@samples, at, place.voice)
   early = spectrum_at(@samples, at - probe, place.voice)
   late = spectrum_at(@samples, at + probe, place.voice)

@@ -29,7 +29,7 @@ const enough_evidence: F32 = 38.0
 
 // Returns the sample at which each song starts, in order. It's negative if the recording began
 // during the call.
-pub fn find_songs(samples: [i16]) -> List<Int> {
+pub fn find_songs(samples: [i16]) -> List<song.Position> {
   peaks(evidence_in(samples)).map(at => (at - call_ticks) * tick)
 }
 
@@ -66,6 +66,9 @@ fn low_pass(at: Int) -> F64 {
 
 // Returns the call's band, for `count` ticks that begin a call's length before the recording.
 simd fn shift_down(samples: [i16], count: Size) -> Wave {
+  require count % block == 0, count <= Size.max_items()
+  claim result.real.size == count and result.imaginary.size == count
+
   // This centers the filter on its tick.
   lead = call_ticks * tick + (filter_size - tick) / 2
 
@@ -110,12 +113,17 @@ inline fn read_padded(samples: [i16], start: Int, edit window: [i16]) {
 const half_chirp =
   wave(chirp_ticks / 2, at => song.loudness(middle_of(at)), at => song.chirp_bend(middle_of(at)))
 
-fn middle_of(tick_index: Int) -> F64 { F64(tick_index * tick) + F64(tick - 1) / 2.0 }
+fn middle_of(tick_index: Size) -> F64 { F64(tick_index * tick) + F64(tick - 1) / 2.0 }
 
 // For each tick, how well a chirp that starts there fits.
 data Matches { rising: List<F32>, falling: List<F32> }
 
 simd fn match_chirps(band: Wave, count: Size) -> Matches {
+  require count % block == 0,
+    band.real.size == count + chirp_ticks,
+    band.imaginary.size == band.real.size
+  claim result.rising.size == count and result.falling.size == count
+
   var rising = List.filled(count, F32(0)), falling = List.filled(count, F32(0))
   for first in 0..count by block {
     real = band.real[first..][..chirp_ticks + block]
@@ -165,6 +173,8 @@ simd fn weigh(edit matches: [F32]) {
 
 // Returns the evidence for a call that starts at each tick.
 simd fn add_up_calls(evidence: Matches) -> List<F32> {
+  require evidence.rising.size >= call_ticks, evidence.falling.size == evidence.rising.size
+
   var totals = List.filled(evidence.rising.size - call_ticks, F32(0))
   for chirp in song.call {
     fits = if chirp.is_rising { evidence.rising[..] } else { evidence.falling[..] }
@@ -177,8 +187,10 @@ simd fn add_up_calls(evidence: Matches) -> List<F32> {
 
 // Returns the ticks that have enough evidence. Of those within a call's length of each other, such
 // as a call and its echo, only the best is kept.
-fn peaks(evidence: [F32]) -> List<Int> {
-  var found = List<Int>()
+fn peaks(evidence: [F32]) -> List<Size> {
+  claim every at in result { at < evidence.size }
+
+  var found = List<Size>()
   for at, total in evidence {
     if total < enough_evidence { continue }
     if found.last() is some(last) and at - last < call_ticks {

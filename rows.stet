@@ -8,6 +8,8 @@ pub const zeros = Row { real: [0.0; block], imaginary: [0.0; block] }
 
 // Returns one block of a piece.
 pub inline fn of_piece(piece: Piece, at: Size) -> Row {
+  require at < band.piece_blocks
+
   var row = zeros
   for k in 0..block { row.real[k] = piece.real[at * block + k] }
   for k in 0..block { row.imaginary[k] = piece.imaginary[at * block + k] }
@@ -84,6 +86,8 @@ inline fn alternate(a: Block, b: Block, from: Size) -> Block {
 pub inline fn unzip(a: Row, b: Row) -> (Row, Row) { (unzip_half(a, b, 0), unzip_half(a, b, 1)) }
 
 inline fn unzip_half(a: Row, b: Row, from: Size) -> Row {
+  require from <= 1
+
   Row {
     real: every_other(a.real, b.real, from),
     imaginary: every_other(a.imaginary, b.imaginary, from),
@@ -92,6 +96,8 @@ inline fn unzip_half(a: Row, b: Row, from: Size) -> Row {
 
 // Returns the even lanes of a and then of b if `from` is 0, and the odd ones if it's 1.
 pub inline fn every_other(a: Block, b: Block, from: Size) -> Block {
+  require from <= 1
+
   var picked: Block = [0.0; block]
   for k in 0..block {
     picked[k] = if k < block / 2 { a[2 * k + from] } else { b[2 * k + from - block] }

@@ -83,7 +83,7 @@ bench/day.stet times a day of treasure hunts, one call after another. These are 
 The decoder takes 7 to 10 ns a step, and is 60 to 100 times as fast as plain_viterbi.stet, which bench/main.stet shows. To run a benchmark, run what `stet build bench/NAME.stet` makes.
 
 ## What's proved
-- A decoded frame gives a clue only if it's exactly that clue's bytes and their checksum, and an undamaged frame always gives its clue. That `listen` reports the others as lost, and that the checksum catches damage, are only tested. About one damaged frame in four billion passes any 32-bit checksum.
+- `listen` gives a clue only if a song decodes to exactly that clue's bytes and their checksum. It reports each other song that it finds as lost, unless that starts inside one that gave its clue. That the checksum catches damage is only tested. About one damaged frame in four billion passes any 32-bit checksum.
 - The SIMD decoder chooses the same bits as the plain one, ties included, for any ratings of any length. The plain one's scores are exact, so the wrapping ones never change a choice.
 - No message agrees with the ratings better than the one that's decoded.
 - A tune gives back its size and its clue, if each note's own pitch is rated above the others.

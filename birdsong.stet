@@ -8,7 +8,7 @@ import ./ear { Ear }
 import ./finder
 import ./frame
 import ./plain_birdsong
-import ./song
+import ./song { Position }
 import ./tune
 
 // Sound is 16-bit mono, with this many samples a second.
@@ -42,15 +42,35 @@ pub type Heard =
 
 // Returns what was heard of each song in a recording, in order. It's empty if no song was found.
 pub fn listen(samples: [i16]) -> List<Heard> {
+  // A child is only given a clue that was decoded from the recording along with its checksum.
+  claim every heard in result {
+    if heard is :clue(clue) {
+      any start: Position { has_frame(samples, start, clue) }
+    }
+  }
+
+  // Each song that's found gives its clue, or else is reported as lost.
+  claim is_report(result, read_songs(samples))
+
   claim never panics
   claim terminates
   tested claim same as plain_birdsong.listen
 
+  songs = read_songs(samples)
   var heard = List<Heard>(), explained_until = Int.min_value()
-  for (start, reading) in finder.read_songs(samples, start => read_song(samples, start)) {
+  for at, (start, reading) in songs {
+    invariant is_report(heard, songs[..at])
+    invariant every time: Position { (time <= explained_until) == is_explained(songs[..at], time) }
+    invariant every each in heard {
+      if each is :clue(clue) {
+        any from: Position { has_frame(samples, from, clue) }
+      }
+    }
+
+    prove songs[..at + 1][..at] == songs[..at]
     if reading is some(clue) {
-      last_note = tune.header_size + tune.body_size(u8(clue.size)) - 1
-      explained_until = max(explained_until, start + song.place(last_note).start)
+      prove has_frame(samples, start, clue)
+      explained_until = max(explained_until, start + last_note_start(u8(clue.size)))
       heard.push(:clue(clue))
     } else if start > explained_until {
       // A few tunes sound like a call in places, so one inside a good song isn't a lost song.
@@ -61,10 +81,78 @@ pub fn listen(samples: [i16]) -> List<Heard> {
   heard
 }
 
-fn read_song(samples: [i16], start: song.Position) -> Text? {
-  claim if result is some(clue) { clue.size <= max_clue_size }
+// Where a song starts, and its clue if it passed its checksum.
+type Reading = (Position, Text?)
+
+fn read_songs(samples: [i16]) -> List<Reading> {
+  claim every (start, reading) in result { reading == read_song(samples, start) }
+
+  finder.read_songs(samples, start => read_song(samples, start))
+}
+
+fn read_song(samples: [i16], start: Position) -> Text? {
+  // It gives a clue exactly when the likeliest frame is that clue and its checksum.
+  claim if result is some(clue) {
+    clue.size <= max_clue_size and has_frame(samples, start, clue)
+  }
+
+  claim every clue: Text {
+    if has_frame(samples, start, clue) { result == clue }
+  } by {
+    if has_frame(samples, start, clue) {
+      tune.only_likeliest(tune.body_bits(rate_body(samples, start)), frame.pack(clue))
+      frame.a_whole_frame_gives_its_clue(clue)
+    }
+  }
+
+  tune.read_clue(rate_body(samples, start))
+}
+
+// Rates the notes that follow a song's header, which says how many there are.
+fn rate_body(samples: [i16], start: Position) -> List<tune.NoteRatings> {
+  claim result.size <= tune.max_body_size and result.size % 4 == 3
+  claim never panics
+  claim terminates
 
   var ear = Ear.new(samples, start)
   size = tune.read_size(ear.rate_notes(tune.header_size))
-  tune.read_clue(ear.rate_notes(tune.body_size(size)))
+  ear.rate_notes(tune.body_size(size))
+}
+
+fn last_note_start(clue_size: u8) -> Size {
+  claim result <= song.latest_start
+
+  song.place(tune.header_size + tune.body_size(clue_size) - 1).start
+}
+
+// Whether the song at `start` decodes to a clue's bytes and their checksum.
+spec fn has_frame(samples: [i16], start: Position, clue: Str) -> Bool {
+  clue.size <= max_clue_size
+    and tune.is_likeliest(tune.body_bits(rate_body(samples, start)), frame.pack(clue))
+}
+
+// Whether `heard` has an entry for each of the songs, in order. Only one that gave no clue, and
+// starts inside an earlier one that did, is left out.
+spec fn is_report(heard: [Heard], songs: [Reading]) -> Bool {
+  decreases songs.size
+
+  (start, reading) = songs.last() else return heard.is_empty()
+  earlier = songs[..songs.size - 1]
+  if reading is none and is_explained(earlier, start) { return is_report(heard, earlier) }
+  entry = heard.last() else return false
+  is_right = match entry {
+    :clue(clue) => reading == clue
+    :lost => reading is none
+  }
+
+  is_right and is_report(heard[..heard.size - 1], earlier)
+}
+
+// Whether a song that gave its clue hadn't got past its last note's start at this time.
+spec fn is_explained(songs: [Reading], time: Int) -> Bool {
+  any (start, reading) in songs {
+    reading is some(clue)
+      and clue.size <= max_clue_size
+      and time <= start + last_note_start(u8(clue.size))
+  }
 }

@@ -144,7 +144,7 @@ fn rate(spectrum: Spectrum) -> NoteRatings {
 
 // Returns a note's spectrum early, on time and late.
 inline fn spectra_around(samples: [i16], at: Int, voice: Voice) -> [Spectrum; 3] {
-  require at.abs() <= 1 << 57
+  require -(1 << 57) <= at <= 1 << 57
   claim every start in 0..3 { is_finite(result[start]) }
 
   proof waves_are_units()

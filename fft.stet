@@ -190,7 +190,7 @@ const lane_splits = tabulate(piece_blocks / 2 * lane_stages, (at, lane) => {
 
 // A stage of the way back joins two runs of `half` numbers, with this turn for the kth of each.
 fn join_turn(half: Int, k: Int) -> (F64, F64) {
-  require 0 < half <= 4 * piece_size, k.abs() <= 4 * piece_size
+  require 0 < half <= 4 * piece_size, -4 * piece_size <= k <= 4 * piece_size
 
   root(-k * piece_size / (2 * half))
 }

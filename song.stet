@@ -2,6 +2,8 @@
 // tune's notes in phrases of chirps and trills. Only a note's pitch carries the clue: its voice and
 // its time depend on its place alone, so the listener knows them in advance.
 
+part proofs/song
+
 import math { pi, tau }
 import ./plain_song
 import ./tune { Note, max_notes, pitch_count }
@@ -128,23 +130,32 @@ pub fn length(note_count: Size) -> Size {
 
 pub fn render(notes: [Note]) -> List<i16> {
   require 0 < notes.size <= max_notes
-  tested claim same as plain_song.render
+  claim same as plain_song.render
 
   // The song grows from its start, so that no sample is written twice.
   var samples = List<i16>()
   samples.reserve_exact(length(notes.size))
-  for chirp in call {
+  for index, chirp in call {
+    invariant samples == first_sounds(notes, index)
+
+    proof sounds_are_apart(notes, index)
     samples.grow_to(chirp.start, 0)
     samples.extend(if chirp.is_rising { rising_chirp[..] } else { falling_chirp[..] })
   }
 
   for index, note in notes {
+    invariant samples == first_sounds(notes, call.size + index)
+
+    proof sounds_are_apart(notes, call.size + index)
     Place { voice, start } = place(index)
     samples.grow_to(start, 0)
     samples.extend(note_sounds[Int(voice)][note])
   }
 
   samples.grow_by(breath, 0)
+  proof sounds_are_apart(notes, call.size + notes.size - 1)
+  prove has_sounds(samples, notes, call.size + notes.size)
+  prove samples.size == length(notes.size)
   samples
 }
 
@@ -152,7 +163,7 @@ pub fn render(notes: [Note]) -> List<i16> {
 pub fn tone(hertz: Int, sample: Int) -> F64 { F64(hertz) * F64(sample) / F64(sample_rate) }
 
 // The bird makes only 66 different sounds, so they're all worked out when the program is built.
-type Sound = [i16; note_length]
+pub type Sound = [i16; note_length]
 
 const rising_chirp = whistle(sample => tone(call_center, sample) + chirp_bend(F64(sample)))
 const falling_chirp = whistle(sample => tone(call_center, sample) - chirp_bend(F64(sample)))

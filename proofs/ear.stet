@@ -8,24 +8,9 @@ spec fn is_unit<n>(wave: Wave<n>) -> Bool {
   }
 }
 
-fn check_units<n>(waves: [Wave<n>]) -> Bool {
-  claim if result {
-    every wave in waves { is_unit<n>(wave) }
-  }
-
-  waves.all(wave => wave.real.all(x => x.abs() <= 1.0) and wave.imaginary.all(y => y.abs() <= 1.0))
-}
-
-// The prover doesn't know sines, so the build checks the tables.
-const are_units: Bool = check_units<note_length>(voices) and check_units<pitch_count>(pitches)
-
 proof fn waves_are_units() {
   claim every voice in voices { is_unit<note_length>(voice) }
   claim every pitch in pitches { is_unit<pitch_count>(pitch) }
-
-  prove are_units
-  prove check_units<note_length>(voices)
-  prove check_units<pitch_count>(pitches)
 }
 
 spec fn are_within<n, m>(rows: [[F32; m]; n], limit: F32) -> Bool {

@@ -1,8 +1,10 @@
-// Tries the package at full size: both decoders on long messages, and a clue of every size.
+// Tries the package at full size: both decoders on long messages, a clue of every size, and the
+// longest song beside the plain code.
 
 import random { Rng }
 import ../birdsong
 import ../convolution
+import ../plain_birdsong
 import ../plain_viterbi
 import ../viterbi
 
@@ -10,6 +12,7 @@ fn main() {
   var rng = random.new(1)
   decoders_agree(edit rng)
   every_size_comes_back(edit rng)
+  listeners_agree(edit rng)
 }
 
 // Small ratings make ties, and large ones make the scores wrap.
@@ -30,5 +33,20 @@ fn every_size_comes_back(edit rng: Rng) {
     for _ in 0..size { clue.push_char(Char(u8(rng.below(128)))) }
     recording = List.filled(rng.below(1000), i16(0)) + birdsong.sing(clue)
     if birdsong.listen(recording) != [:clue(clue)] { panic("a clue of {size} bytes didn't return") }
+  }
+}
+
+// This song takes too many steps for a test to compare it by `listen`'s claim. The listener's clock
+// is 0.1% off, with and without hiss.
+fn listeners_agree(edit rng: Rng) {
+  sung = birdsong.sing("Follow the fence. ".repeat(14) + "Dig")
+  for (rate, hiss) in [(999, 0), (1001, 0), (999, 6000), (1001, 12_000)] {
+    recording = List.filled_by(sung.size * rate / 1000, at => {
+      sung[at * 1000 / rate] / 8 + i16(rng.between(-hiss, hiss))
+    })
+
+    if birdsong.listen(recording) != plain_birdsong.listen(recording) {
+      panic("the listeners differ on the longest song, with hiss of {hiss}")
+    }
   }
 }

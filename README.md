@@ -83,16 +83,19 @@ bench/day.stet times a day of treasure hunts, one call after another. These are 
 The decoder takes 7 to 10 ns a step, and is 60 to 100 times as fast as plain_viterbi.stet, which bench/main.stet shows. To run a benchmark, run what `stet build bench/NAME.stet` makes.
 
 ## What's proved
-- `listen` gives a clue only if a song decodes to exactly that clue's bytes and their checksum. It reports each other song that it finds as lost, unless that starts inside one that gave its clue. That the checksum catches damage is only tested. About one damaged frame in four billion passes any 32-bit checksum.
-- The SIMD decoder chooses the same bits as the plain one, ties included, for any ratings of any length. The plain one's scores are exact, so the wrapping ones never change a choice.
-- No message agrees with the ratings better than the one that's decoded.
-- A tune gives back its size and its clue, if each note's own pitch is rated above the others.
-- No clue makes `sing` panic or hang, and no sound makes `listen` do so.
+- `listen` gives a clue only if a song decodes to exactly that clue's bytes and their checksum. It reports each other song that it finds as lost, unless that starts inside one that gave its clue. Finding the songs and rating their notes are only tested.
+- A tune gives back its size and its clue, if each note's own pitch is rated above the others. That the ear rates them so when there's no noise is only tested.
+- The SIMD decoder chooses the same bits as the plain one, ties included, for any ratings of any length. No message agrees with the ratings better than the one that it chooses, so its wrapping scores never lead to a wrong choice.
+- No clue makes `sing` panic or hang, and no sound makes `listen` do so, unless memory or stack runs out. The four calls of `panic` that are left are in the plain code, or run only during the build.
 - `sing` refuses a clue exactly when it's over 255 bytes.
+- The tuned code composes, renders and reads a tune exactly as the plain code does. The two share the checksum, the encoder, the voices and the notes' places, so those are only pinned by tests.
+
+trellis.stet, shuffle.stet and tune_model.stet are the models that the claims name. proved.stet has the rules that take several calls to state, and proofs/ has the longer lemmas.
 
 ## What's only tested
-- Without noise, a clue comes back exactly: at every size, with every pitch in every voice, and for generated text.
-- `sing` gives the plain code's samples, and `listen` hears what the plain code does. The tests compare them on generated recordings, and slow/agree.stet on 10,000 from the playground. The search counts on bounds on the FFT's rounding. chirps.stet and evidence.stet argue why they hold for every sound, but those arguments aren't proved.
+- Without noise, a song is found and its notes are rated clearly: at every size, with every pitch in every voice, and for generated text.
+- The checksum catches damage. About one damaged frame in four billion passes any 32-bit checksum.
+- `listen` finds and hears what the plain code does. The tests compare them on generated recordings, and slow/agree.stet on 10,000 from the playground. The search counts on bounds on the FFT's rounding. chirps.stet and evidence.stet argue why they hold for every sound, but those arguments aren't proved. The tests try the doubts on the worst estimates that the bounds allow.
 - The song is the one that sold birds know: sold_birds.tests pins its frame, its notes at every size, and all 66 of its sounds.
 - Songs are heard through noise, echo, clipping and clock drift. test/demo_table.sh checks the demo's whole table above, and field/moving_bird.stet the speeds of a carried bird.
 - Sound with no song gives nothing. field/long_noise.stet listens to 30 hours of hiss and 2 of the playground. That's a matter of odds: hiss once came within 2% of a call's threshold, though 1,000 more hours of it gave nothing. Noise that passed would be reported as a lost song.

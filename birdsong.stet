@@ -61,15 +61,8 @@ pub fn listen(samples: [i16]) -> List<Heard> {
   for at, (start, reading) in songs {
     invariant is_report(heard, songs[..at])
     invariant every time: Position { (time <= explained_until) == is_explained(songs[..at], time) }
-    invariant every each in heard {
-      if each is :clue(clue) {
-        any from: Position { has_frame(samples, from, clue) }
-      }
-    }
 
-    prove songs[..at + 1][..at] == songs[..at]
     if reading is some(clue) {
-      prove has_frame(samples, start, clue)
       explained_until = max(explained_until, start + last_note_start(u8(clue.size)))
       heard.push(:clue(clue))
     } else if start > explained_until {

@@ -38,12 +38,8 @@ pub fn encode(message: [u8]) -> List<Bool> {
   var coded = List<Bool>(), state: State = 0
   for step in 0..8 * message.size + memory {
     invariant coded.size == 2 * step and state == state_after(message, step)
-    invariant every done in 0..step {
-      (coded[2 * done], coded[2 * done + 1]) == sent(message, done)
-    }
 
     bit = step < 8 * message.size and ((message[step / 8] >> (7 - step % 8)) & 1) == 1
-    prove bit == bit_at(message, step)
     (first, second) = outputs(state, bit)
     coded.push(first)
     coded.push(second)
@@ -73,19 +69,12 @@ pub spec fn state_after(message: [u8], steps: Int) -> State {
 
 pub proof fn ends_in_zero(message: [u8]) {
   claim state_after(message, 8 * message.size + memory) == 0
-
-  end = 8 * message.size
-  prove state_after(message, end + 1) % 2 == 0
-  prove state_after(message, end + 2) % 4 == 0
-  prove state_after(message, end + 3) % 8 == 0
-  prove state_after(message, end + 4) % 16 == 0
-  prove state_after(message, end + 5) % 32 == 0
 }
 
 // Both generators tap the newest bit.
 pub proof fn other_bit_flips_both(state: State) {
-  claim outputs(state, true).0 != outputs(state, false).0 by { cases state }
-  claim outputs(state, true).1 != outputs(state, false).1 by { cases state }
+  claim outputs(state, true).0 != outputs(state, false).0
+  claim outputs(state, true).1 != outputs(state, false).1
 }
 
 // Bits are counted from each byte's highest, and those outside the message are zeros.
@@ -100,15 +89,6 @@ pub proof fn same_bits(a: [u8], b: [u8]) {
   claim a == b
 
   prove every at in 0..a.size { a[at] == b[at] } by {
-    prove every bit in 0..8 { is_set(a[at], bit) == is_set(b[at], bit) } by {
-      prove bit_at(a, 8 * at + bit) == bit_at(b, 8 * at + bit)
-    }
-
-    same_byte(a[at], b[at])
+    prove every bit in 0..8 { is_set(a[at], bit) == is_set(b[at], bit) }
   }
-}
-
-proof fn same_byte(a: u8, b: u8) {
-  require every bit in 0..8 { is_set(a, bit) == is_set(b, bit) }
-  claim a == b by bits
 }

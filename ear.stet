@@ -53,11 +53,7 @@ pub simd fn Ear.rate_notes(edit self, count: Size) -> List<NoteRatings> {
 
   simd512.enable()
   var ratings = List.filled(count, tune.no_ratings)
-  for done, edit rating in ratings {
-    invariant @next_note == old @next_note + done and is_within_reach(@delay, @next_note)
-
-    rating = @rate_note()
-  }
+  for edit rating in ratings { rating = @rate_note() }
 
   ratings
 }

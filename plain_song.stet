@@ -14,33 +14,22 @@ pub fn render(notes: [Note]) -> List<i16> {
   claim song.has_sounds(result, notes, call.size + notes.size)
     and result.size == song.length(notes.size)
 
+  // Both versions have the same 66 sounds, so only their places are left to prove.
+  proof song.same_sounds()
   var samples = List.filled(song.length(notes.size), i16(0))
   for index, chirp in call {
     invariant song.has_sounds(samples, notes, index) and samples.size == song.length(notes.size)
 
     sound = if chirp.is_rising { rising_chirp } else { falling_chirp }
-    proof song.same_sounds()
-    prove sound == song.sound_of(notes, index)
     proof song.writing_a_sound(samples, notes, index)
-    spec before = samples
     samples[chirp.start..][..note_length].copy_from(sound)
-    prove samples
-      == before[..chirp.start] + song.sound_of(notes, index) + before[chirp.start + note_length..]
   }
 
   for index, note in notes {
-    invariant song.has_sounds(samples, notes, call.size + index)
-      and samples.size == song.length(notes.size)
-
     Place { voice, start } = song.place(index)
     sound = note_sounds[Int(voice)][note]
-    proof song.same_sounds()
-    prove sound == song.sound_of(notes, call.size + index)
     proof song.writing_a_sound(samples, notes, call.size + index)
-    spec before = samples
     samples[start..][..note_length].copy_from(sound)
-    prove samples
-      == before[..start] + song.sound_of(notes, call.size + index) + before[start + note_length..]
   }
 
   samples

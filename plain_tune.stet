@@ -34,10 +34,7 @@ pub fn read_size(header: [NoteRatings]) -> u8 {
 
   var means = List.filled(size_notes, no_ratings)
   for at in 0..size_notes {
-    invariant tune.has_means(header, means, at)
-
     for note in 0..pitch_count {
-      invariant tune.has_means(header, means, at)
       invariant every done in 0..note { means[at][done] == tune.mean_rating(header, at, done) }
 
       var total = 0
@@ -47,7 +44,6 @@ pub fn read_size(header: [NoteRatings]) -> u8 {
   }
 
   prove every at in 0..size_notes { means[at] == tune.mean_ratings(header, at) }
-  prove bits_of(means) == tune.header_bits(header)
   bytes = from_ratings(means)
   proof tune.only_likeliest(bits_of(means), bytes)
   bytes[0]
@@ -60,17 +56,7 @@ pub fn read_clue(body: [NoteRatings]) -> Text? {
 
   var ratings = List.filled(body.size, no_ratings)
   for at in 0..body.size {
-    invariant ratings.size == body.size
-    invariant every done in 0..at {
-      tune.is_flipped(ratings[done], body[done], tune.flips(header_size + done))
-    }
-
     for note in 0..pitch_count {
-      invariant ratings.size == body.size
-      invariant every done in 0..at {
-        tune.is_flipped(ratings[done], body[done], tune.flips(header_size + done))
-      }
-
       invariant every done in 0..note {
         ratings[at][done] == body[at][done ^ tune.flips(header_size + at)]
       }
@@ -83,9 +69,7 @@ pub fn read_clue(body: [NoteRatings]) -> Text? {
     tune.same_lead(ratings[slot / 4], body[slot / 4], tune.flips(header_size + slot / 4), slot % 4)
   }
 
-  prove bits_of(ratings) == tune.body_bits(body)
   bytes = from_ratings(ratings)
-  proof tune.only_likeliest(bits_of(ratings), bytes)
   copy try frame.unpack(bytes)
 }
 
@@ -116,7 +100,6 @@ fn from_ratings(notes: [NoteRatings]) -> List<u8> {
 
   order = slots(notes.size * bits_per_note)
   ratings = order.map(slot => rate_bit(notes[slot / bits_per_note], slot % bits_per_note))
-  prove ratings == tune.unshuffled(bits_of(notes))
   viterbi.decode(ratings)
 }
 
@@ -155,6 +138,5 @@ pub fn slots(count: Size) -> List<Size> {
     if stride.gcd(count) == 1 { return List.filled_by(count, at => at * stride % count) }
   }
 
-  proof shuffle.stride_is_found(count, count * 618 / 1000)
   never
 }

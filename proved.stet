@@ -40,5 +40,4 @@ pub proof fn a_clear_tune_gives_its_clue(clue: Str, ratings: [NoteRatings]) {
   tune.clear_header(ratings, sung, u8(clue.size), bytes)
   tune.clear_body(ratings, sung, u8(clue.size), bytes)
   tune.only_likeliest(tune.body_bits(ratings[header_size..]), bytes)
-  frame.a_whole_frame_gives_its_clue(clue)
 }

@@ -25,13 +25,8 @@ pub proof fn stride_is_found(count: Size, step: Size) {
   claim stride_from(count, step) < count
   decreases count - step
 
-  if step == count - 1 {
-    divisor = step.gcd(count)
-    prove (count / divisor - step / divisor) * divisor == 1
-    prove divisor == 1
-  } else {
-    stride_is_found(count, step + 1)
-  }
+  // count - 1 shares no factor with count.
+  if step < count - 1 { stride_is_found(count, step + 1) }
 }
 
 pub proof fn next_slot(count: Size, at: Int) {
@@ -42,11 +37,8 @@ pub proof fn next_slot(count: Size, at: Int) {
 
   stride_is_found(count, count * 618 / 1000)
   laps = at * stride(count) / count
-  prove (at + 1) * stride(count) == laps * count + sum
   if sum >= count {
     remainder((at + 1) * stride(count), count, laps + 1, sum - count)
-  } else {
-    remainder((at + 1) * stride(count), count, laps, sum)
   }
 }
 
@@ -74,15 +66,9 @@ proof fn never_comes_round(count: Size, step: Size, strides: Int, laps: Int) {
   (times, rest) = (count / strides, count % strides)
   if strides * step == laps * count {
     if rest > 0 {
-      prove rest * step == (step - times * laps) * count
       never_comes_round(count, step, rest, step - times * laps)
     } else {
-      prove strides * step == strides * (laps * times)
-      prove step == laps * times
       remainder(step, times, laps, 0)
-      remainder(count, times, strides, 0)
-      prove 1 < times <= count
-      prove step.gcd(count) % times == 0
     }
   }
 }

@@ -114,10 +114,7 @@ pub proof fn scores_stay_close(ratings: [Rating], steps: Int, a: State, b: State
   if steps > 0 and bits > 0 {
     before_a = source(ratings, steps - 1, a)
     before_b = b / 2 + before_a / 32 * 32
-    prove before_a >> (bits - 1) == before_b >> (bits - 1) by { cases bits }
     scores_stay_close(ratings, steps - 1, before_a, before_b, bits - 1)
-    best_step(ratings, steps - 1, a)
-    best_step(ratings, steps - 1, b)
   }
 }
 
@@ -132,7 +129,6 @@ proof fn handicap_holds(ratings: [Rating], steps: Int, state: State) {
   decreases steps
 
   if steps > 0 {
-    best_step(ratings, steps - 1, state)
     handicap_holds(ratings, steps - 1, state / 2)
     handicap_holds(ratings, steps - 1, state / 2 + 32)
   }
@@ -144,7 +140,6 @@ pub proof fn source_is_reached(ratings: [Rating], step: Int, state: State) {
   claim is_reached(step, source(ratings, step, state))
 
   if step < memory {
-    best_step(ratings, step, state)
     handicap_holds(ratings, step, state / 2)
     handicap_holds(ratings, step, state / 2 + 32)
   }
@@ -168,9 +163,6 @@ pub proof fn oldest_bit(ratings: [Rating], steps: Int) {
 
   prove every at in steps..steps + 5 { path(ratings, at) % 32 == path(ratings, at + 1) / 2 }
   prove path(ratings, steps + 1) / 2 % 2 == path(ratings, steps) % 2
-  prove path(ratings, steps + 2) / 4 % 2 == path(ratings, steps) % 2
-  prove path(ratings, steps + 3) / 8 % 2 == path(ratings, steps) % 2
-  prove path(ratings, steps + 4) / 16 % 2 == path(ratings, steps) % 2
 }
 
 pub proof fn one_decoding(ratings: [Rating], a: [u8], b: [u8]) {

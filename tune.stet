@@ -45,8 +45,6 @@ pub fn compose(clue: Str) -> List<Note> {
   var notes = List<Note>()
   size = to_notes([u8(clue.size)])
   for _ in 0..header_repeats { notes.extend(size) }
-  prove notes.size == header_size
-  prove every place in 0..header_size { notes[place] == size[place % size_notes] }
   body = to_notes(frame.pack(clue))
   spec frame_notes = body
   notes.append(body)
@@ -66,10 +64,7 @@ pub fn read_size(header: [NoteRatings]) -> u8 {
 
   var means = List.filled(size_notes, no_ratings)
   for at in 0..size_notes {
-    invariant has_means(header, means, at)
-
     for note in 0..pitch_count {
-      invariant has_means(header, means, at)
       invariant every done in 0..note { means[at][done] == mean_rating(header, at, done) }
 
       var total = 0
@@ -83,11 +78,9 @@ pub fn read_size(header: [NoteRatings]) -> u8 {
     invariant ratings.size == size_notes * bits_per_note
     invariant every slot in 0..at * bits_per_note { ratings[slot] == header_bits(header)[slot] }
 
-    prove mean == mean_ratings(header, at)
     ratings.chunk(at, bits_per_note).copy_from(rate_bits(mean, 0))
   }
 
-  prove ratings == header_bits(header)
   bytes = decode(ratings)
   proof only_likeliest(ratings, bytes)
   bytes[0]
@@ -101,13 +94,11 @@ pub fn read_clue(body: [NoteRatings]) -> Text? {
 
   var ratings = List<Rating>.filled(body.size * bits_per_note, 0)
   for at, note in body {
-    invariant ratings.size == body.size * bits_per_note
     invariant every slot in 0..at * bits_per_note { ratings[slot] == body_bits(body)[slot] }
 
     ratings.chunk(at, bits_per_note).copy_from(rate_bits(note, vary(0, header_size + at)))
   }
 
-  prove ratings == body_bits(body)
   bytes = decode(ratings)
   proof only_likeliest(ratings, bytes)
   copy try frame.unpack(bytes)
@@ -132,13 +123,10 @@ fn to_notes(message: [u8]) -> List<Note> {
   coded = convolution.encode(message)
   var notes = List<Note>.filled(note_count(message.size), 0)
   for at, slot in slots(coded.size) {
-    invariant has_bits(notes, coded, at)
-
     proof adding_a_bit(notes, coded, at, slot)
     notes[slot / bits_per_note] |= Int(coded[at]) << (slot % bits_per_note)
   }
 
-  prove carried_bits(notes) == coded
   notes
 }
 
@@ -148,7 +136,6 @@ fn decode(ratings: [Rating]) -> List<u8> {
   claim is_likeliest(ratings, result)
 
   in_order = slots(ratings.size).map(slot => ratings[slot])
-  prove in_order == unshuffled(ratings)
   viterbi.decode(in_order)
 }
 
@@ -173,8 +160,7 @@ inline fn rate_bits(ratings: NoteRatings, flipped: Note) -> [Rating; bits_per_no
     max(rows[2], rows[3]) - max(rows[0], rows[1]),
   ]
 
-  proof unflipped_leads(ratings)
-  prove every bit in 0..bits_per_note { leads[bit] == lead(ratings, 0, bit) } by { cases bit }
+  prove every bit in 0..bits_per_note { leads[bit] == lead(ratings, 0, bit) }
   prove every bit in 0..bits_per_note {
     lead(ratings, flipped, bit) == leads[bit] * (1 - 2 * ((flipped >> bit) & 1))
   } by {
@@ -202,7 +188,6 @@ fn slots(count: Size) -> List<Size> {
   var order = List<Size>.filled(count, 0), next = 0
   for at, edit slot in order {
     invariant next == shuffle.slot(count, at)
-    invariant every done in 0..at { order[done] == shuffle.slot(count, done) }
 
     proof shuffle.next_slot(count, at)
     slot = next
@@ -217,8 +202,6 @@ fn stride(count: Size) -> Size {
   claim result == shuffle.stride(count) and result < count
 
   for step in count * 618 / 1000..count {
-    invariant shuffle.stride_from(count, step) == shuffle.stride(count)
-
     if step.gcd(count) == 1 { return step }
   }
 

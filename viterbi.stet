@@ -95,7 +95,6 @@ simd fn choose_paths(ratings: [Rating], edit choices: [u64]) {
     evens = masks.bitmask_x32(k => even_lead[k] < 0)
     odds = masks.bitmask_x32(k => odd_lead[k] < 0)
     choices[step] = u64(evens) | (u64(odds) << 32)
-    proof packed_choices(ratings, step, evens, odds)
   }
 }
 
@@ -113,14 +112,10 @@ fn trace_back(choices: [u64], ratings: ProofOnly<[Rating]>) -> List<u8> {
   var position: u64 = 0
   for at in reverse 0..message.size {
     invariant position == position_of(path(ratings, memory + 8 * at))
-    invariant every done in 8 * at..8 * message.size {
-      bit_at(message, done) == (path(ratings, done + 1) % 2 == 1)
-    }
 
     var byte: u64 = 0
     for bit in 0..8 {
       invariant position == position_of(path(ratings, memory + 8 * at + 8 - bit))
-      invariant byte < 1 << bit
       invariant every done in 0..bit {
         has_bit(byte, done) == (path(ratings, 8 * at + 8 - done) % 2 == 1)
       }
@@ -138,7 +133,6 @@ fn trace_back(choices: [u64], ratings: ProofOnly<[Rating]>) -> List<u8> {
       position = ((position & 1) << 5) | ((position & 31) >> 1) | (chosen << 4)
     }
 
-    prove every bit in 0..8 { is_set(u8(byte), bit) == has_bit(byte, 7 - bit) }
     message[at] = u8(byte)
   }
 

@@ -50,6 +50,4 @@ proof fn delay_is_small(delay: F32, notes: song.Index) {
 proof fn one_more_note(delay: F32, notes: song.Index, late_by: F32) {
   require notes < max_notes, is_within_reach(delay, notes), late_by.abs() <= 1.01
   claim is_within_reach(delay + agility * late_by, notes + 1)
-
-  delay_is_small(delay, notes)
 }

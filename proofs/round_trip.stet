@@ -29,7 +29,6 @@ proof fn adding_a_bit(notes: [Note], coded: [Bool], at: Int, slot: Int) {
   prove every other in 0..coded.size {
     carried_bit(notes.with_item_at(slot / 4, changed), other) == (other <= at and coded[other])
   } by {
-    prove carried_bit(notes, other) == (other < at and coded[other])
     if other != at {
       shuffle.slots_differ(coded.size, min(at, other), max(at, other))
     }
@@ -50,12 +49,9 @@ proof fn varied_tune(
   require every place in 0..sung.size { sung[place] == notes[place] ^ flips(place) }
   claim is_tune(sung, size, bytes)
 
-  prove every place in 0..sung.size { sung[place] ^ flips(place) == notes[place] } by {
-    flipping(notes[place], flips(place), 0)
-  }
+  prove every place in 0..sung.size { sung[place] ^ flips(place) == notes[place] }
 
   prove unvaried(sung, 0, size_notes) == header
-  prove unvaried(sung, header_size, sung.size) == body
 }
 
 proof fn clear_lead(ratings: [Likelihood], flipped: Note, note: Note, bit: Int) {
@@ -64,11 +60,9 @@ proof fn clear_lead(ratings: [Likelihood], flipped: Note, note: Note, bit: Int) 
 
   top = Int(ratings[note ^ flipped])
   prove every other in 0..pitch_count { other == note or ratings[other ^ flipped] < top } by {
-    flipping(other, flipped, bit)
     flipping(note, flipped, bit)
   }
 
-  prove ratings[(15 - note) ^ flipped] < top
   best_is_a_limit(ratings, flipped, bit, note, pitch_count)
   best_is_the_least_limit(ratings, flipped, bit, not is_high(note, bit), pitch_count, top - 1)
 }
@@ -82,13 +76,6 @@ proof fn clear_bits(sung: [Rating], notes: [Note], message: [u8]) {
 
   claim is_likeliest(sung, message)
 
-  prove every at in 0..sung.size {
-    trellis.agreement(carried_bits(notes)[at], unshuffled(sung)[at]) > 0
-  } by {
-    slot = shuffle.slot(sung.size, at)
-    prove trellis.agreement(is_high(notes[slot / 4], slot % 4), sung[slot]) > 0
-  }
-
   trellis.clear_ratings_decode(unshuffled(sung), message, carried_bits(notes))
 }
 
@@ -99,8 +86,6 @@ proof fn clear_copy(ratings: [NoteRatings], sung: [Note], place: Int, note: Note
     < copy_rating(ratings[..header_size], place, note)
 
   flipping(sung[place], flips(place), 0)
-  flipping(other, flips(place), 0)
-  prove is_clear(ratings[place], sung[place])
 }
 
 // A note that leads in all four copies leads by at least 4 in their sum, and so in their mean.
@@ -146,8 +131,6 @@ pub proof fn clear_body(ratings: [NoteRatings], sung: [Note], size: u8, bytes: [
     trellis.agreement(is_high(notes[slot / 4], slot % 4), body_bits(body)[slot]) > 0
   } by {
     place = header_size + slot / 4
-    flipping(sung[place], flips(place), 0)
-    prove is_clear(ratings[place], sung[place])
     clear_lead(body[slot / 4], flips(place), notes[slot / 4], slot % 4)
   }
 

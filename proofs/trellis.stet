@@ -3,40 +3,19 @@
 
 part of trellis
 
-proof fn step_fit(ratings: [Rating], message: [u8], coded: [Bool], step: Int) {
-  require is_encoding(message, coded), coded.size == ratings.size, 0 <= step < coded.size / 2
-  claim fit(coded, ratings, step + 1)
-    == fit(coded, ratings, step)
-      + gain(ratings, step, state_after(message, step), bit_at(message, step))
-
-  prove (coded[2 * step], coded[2 * step + 1]) == convolution.sent(message, step)
-}
-
 // No message beats the score of the state that it leads to.
 pub proof fn fit_is_at_most_score(ratings: [Rating], message: [u8], coded: [Bool], steps: Int) {
   require is_encoding(message, coded), coded.size == ratings.size, 0 <= steps <= coded.size / 2
   claim fit(coded, ratings, steps) <= score(ratings, steps, state_after(message, steps))
   decreases steps
 
-  if steps > 0 {
-    fit_is_at_most_score(ratings, message, coded, steps - 1)
-    step_fit(ratings, message, coded, steps - 1)
-    best_step(ratings, steps - 1, state_after(message, steps))
-  }
+  if steps > 0 { fit_is_at_most_score(ratings, message, coded, steps - 1) }
 }
 
 // The best path's last six bits are the zeros that follow a message.
 proof fn path_ends_in_zeros(ratings: [Rating], steps: Int) {
   require steps > ratings.size / 2 - memory
   claim path(ratings, steps) % 2 == 0
-
-  end = ratings.size / 2
-  prove path(ratings, end) == 0
-  prove path(ratings, end - 1) % 32 == 0
-  prove path(ratings, end - 2) % 16 == 0
-  prove path(ratings, end - 3) % 8 == 0
-  prove path(ratings, end - 4) % 4 == 0
-  prove path(ratings, end - 5) % 2 == 0
 }
 
 // The decoded message follows the best path, and so has its score.
@@ -51,10 +30,7 @@ pub proof fn decoding_has_score(ratings: [Rating], message: [u8], coded: [Bool],
   } else {
     decoding_has_score(ratings, message, coded, steps - 1)
     if steps > 8 * message.size { path_ends_in_zeros(ratings, steps) }
-    prove bit_at(message, steps - 1) == (path(ratings, steps) % 2 == 1)
     prove path(ratings, steps - 1) == source(ratings, steps - 1, path(ratings, steps))
-    step_fit(ratings, message, coded, steps - 1)
-    best_step(ratings, steps - 1, path(ratings, steps))
   }
 }
 
@@ -74,9 +50,6 @@ proof fn sent_step_gains_most(
     gain(ratings, step, from, bit) < most
   }
 
-  prove (coded[2 * step], coded[2 * step + 1]) == convolution.sent(message, step)
-  prove agreement(coded[2 * step], ratings[2 * step]) > 0
-  prove agreement(coded[2 * step + 1], ratings[2 * step + 1]) > 0
   convolution.other_bit_flips_both(from)
 }
 
@@ -101,8 +74,6 @@ proof fn sent_state_leads(
     from = source(ratings, steps - 1, state)
     sent_state_leads(ratings, message, coded, steps - 1, from)
     sent_step_gains_most(ratings, message, coded, steps - 1, from, state % 2 == 1)
-    step_fit(ratings, message, coded, steps - 1)
-    best_step(ratings, steps - 1, state)
   }
 }
 

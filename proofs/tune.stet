@@ -70,7 +70,6 @@ proof fn flipped_best(ratings: [Likelihood], flipped: Note, bit: Int, is_set: Bo
     best_is_a_limit(ratings, 0, bit, note ^ flipped, pitch_count)
   }
 
-  best_is_the_least_limit(ratings, flipped, bit, is_set, pitch_count, theirs)
   prove every note in 0..pitch_count {
     if is_high(note, bit) == side { ratings[note ^ 0] <= ours }
   } by {
@@ -88,52 +87,6 @@ proof fn flipped_lead(ratings: [Likelihood], flipped: Note, bit: Int) {
     == if is_high(flipped, bit) { -lead(ratings, 0, bit) } else { lead(ratings, 0, bit) }
 
   flipped_best(ratings, flipped, bit, true)
-  flipped_best(ratings, flipped, bit, false)
-}
-
-spec fn row_best(ratings: NoteRatings, row: Int) -> Int {
-  require 0 <= row < 4
-
-  max(max(ratings[4 * row], ratings[4 * row + 1]), max(ratings[4 * row + 2], ratings[4 * row + 3]))
-}
-
-spec fn column_best(ratings: NoteRatings, column: Int) -> Int {
-  require 0 <= column < 4
-
-  max(max(ratings[column], ratings[column + 4]), max(ratings[column + 8], ratings[column + 12]))
-}
-
-// The better of the two columns or rows whose pitches have `bit` set, or that don't.
-spec fn square_best(ratings: NoteRatings, bit: Int, is_set: Bool) -> Int {
-  (a, b) = if bit % 2 == 0 {
-    (Int(is_set), 2 + Int(is_set))
-  } else {
-    (2 * Int(is_set), 2 * Int(is_set) + 1)
-  }
-
-  if bit < 2 {
-    max(column_best(ratings, a), column_best(ratings, b))
-  } else {
-    max(row_best(ratings, a), row_best(ratings, b))
-  }
-}
-
-proof fn square_is_best(ratings: NoteRatings, bit: Int, is_set: Bool) {
-  require 0 <= bit < bits_per_note
-  claim best(ratings, 0, bit, is_set, pitch_count) == square_best(ratings, bit, is_set) by {
-    cases bit
-    cases is_set
-    unfold best(ratings, 0, bit, is_set, pitch_count) 17
-  }
-}
-
-proof fn unflipped_leads(ratings: NoteRatings) {
-  claim every bit in 0..bits_per_note {
-    lead(ratings, 0, bit) == square_best(ratings, bit, true) - square_best(ratings, bit, false)
-  } by {
-    square_is_best(ratings, bit, true)
-    square_is_best(ratings, bit, false)
-  }
 }
 
 pub spec fn is_flipped(a: NoteRatings, b: NoteRatings, flipped: Note) -> Bool {
@@ -143,12 +96,4 @@ pub spec fn is_flipped(a: NoteRatings, b: NoteRatings, flipped: Note) -> Bool {
 pub proof fn same_lead(a: NoteRatings, b: NoteRatings, flipped: Note, bit: Int) {
   require is_flipped(a, b, flipped)
   claim lead(a, 0, bit) == lead(b, flipped, bit)
-
-  prove every count in 0..pitch_count + 1 {
-    best(a, 0, bit, true, count) == best(b, flipped, bit, true, count)
-  }
-
-  prove every count in 0..pitch_count + 1 {
-    best(a, 0, bit, false, count) == best(b, flipped, bit, false, count)
-  }
 }

@@ -42,11 +42,11 @@ proof fn lane_signs(k: Int) {
   require 0 <= k < half
 
   spec (first, second) = (outputs(k, false).0, outputs(k, false).1)
-  claim first_signs[k] == if first { 1 } else { -1 } by { cases k }
-  claim second_signs[k] == if second { 1 } else { -1 } by { cases k }
-  claim outputs(k, true) == (not first, not second) by { cases k }
-  claim outputs(k + half, false) == (not first, not second) by { cases k }
-  claim outputs(k + half, true) == (first, second) by { cases k }
+  claim first_signs[k] == if first { 1 } else { -1 }
+  claim second_signs[k] == if second { 1 } else { -1 }
+  claim outputs(k, true) == (not first, not second)
+  claim outputs(k + half, false) == (not first, not second)
+  claim outputs(k + half, true) == (first, second)
 }
 
 proof fn lane_gain(ratings: [Rating], step: Int, k: Int, first: i16, second: i16, gain: i16) {
@@ -78,31 +78,13 @@ proof fn lane_chooses(ratings: [Rating], step: Int, k: Int, lower: i16, upper: i
 
   trellis.scores_stay_close(ratings, step, k, k + half, memory)
   trellis.scores_stay_close(ratings, step, k + half, k, memory)
-  trellis.best_step(ratings, step, 2 * k)
   trellis.best_step(ratings, step, 2 * k + 1)
   (exact_lower, exact_upper) =
     (trellis.score(ratings, step, k), trellis.score(ratings, step, k + half))
   wrapped_choice(lower +% gain, upper -% gain, exact_lower + gain, exact_upper - gain)
+
+  // The odd state makes the same choice, with the opposite gain.
   wrapped_choice(lower -% gain, upper +% gain, exact_lower - gain, exact_upper + gain)
-}
-
-proof fn packed_choices(ratings: [Rating], step: Int, evens: u32, odds: u32) {
-  require every k in 0..half { has_bit(u64(evens), k) == takes_upper(ratings, step, 2 * k) }
-  require every k in 0..half {
-    has_bit(u64(odds), k) == takes_upper(ratings, step, 2 * k + 1)
-  }
-
-  spec word = u64(evens) | (u64(odds) <<% 32)
-  claim has_choices(ratings, step, word)
-
-  prove every k in 0..32 { has_bit(word, k) == has_bit(u64(evens), k) } by bits
-  prove every k in 0..32 { has_bit(word, k + 32) == has_bit(u64(odds), k) } by bits
-  prove every state in 0..state_count {
-    has_bit(word, position_of(state)) == takes_upper(ratings, step, state)
-  } by {
-    prove has_bit(word, state / 2) == has_bit(u64(evens), state / 2)
-    prove has_bit(word, state / 2 + 32) == has_bit(u64(odds), state / 2)
-  }
 }
 
 proof fn step_back(ratings: [Rating], step: Int, word: u64, position: u64, chosen: u64) {
@@ -113,16 +95,8 @@ proof fn step_back(ratings: [Rating], step: Int, word: u64, position: u64, chose
     == position_of(path(ratings, step))
 
   state = path(ratings, step + 1)
-  prove has_bit(word, position_of(state)) == takes_upper(ratings, step, state)
   prove path(ratings, step) == state / 2 + 32 * chosen
   trellis.oldest_bit(ratings, step - 5)
-  moved_position(state, position, chosen)
-}
-
-proof fn moved_position(state: State, position: u64, chosen: u64) {
-  require position == position_of(state), chosen <= 1
-  claim ((position & 1) << 5) | ((position & 31) >> 1) | (chosen << 4)
-    == position_of(state / 2 + 32 * Int(chosen)) by bits
 }
 
 proof fn adding_a_bit(byte: u64, bit: Int, chosen: u64) {

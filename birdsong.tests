@@ -95,6 +95,18 @@ test "a lost song is reported even straight after a good one" {
   expect listen(sing("one") + sing("two")[..song.call_length]) == [:clue("one"), :lost]
 }
 
+test "a lost song is reported after one that was cut short and still gave its clue" {
+  whole = sing(bench_clue)
+  cut = whole[..whole.size * 3 / 4] + silence(8000)
+  expect listen(cut + sing("Dig")[..30_000]) == [:clue(bench_clue), :lost]
+}
+
+test "a far bird's song is reported as lost when a near one drowns it" {
+  var samples = sing("Dig by the oak")
+  recordings.mix_in(edit samples, sing("Hop"), 30_000, 10)
+  expect listen(samples) == [:clue("Dig by the oak"), :lost]
+}
+
 test "a song that starts before another has ended is heard too" {
   first = sing("one")
   expect listen(first[..first.size - 6000] + sing("two")) == [:clue("one"), :clue("two")]

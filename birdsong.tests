@@ -107,6 +107,23 @@ test "a far bird's song is reported as lost when a near one drowns it" {
   expect listen(samples) == [:clue("Dig by the oak"), :lost]
 }
 
+test "each of two songs is reported, however they overlap and wherever they stop" (seed: u32) {
+  set_time_limit(120s)
+  var rng = random.new(seed), samples = recordings.hiss(120_000, 30 * rng.below(2), edit rng)
+  first_start = rng.below(1000)
+  second_start = first_start + rng.between(song.call_length + 100, 70_000)
+  clues = ["{rng.below(1000)}", "go"]
+  for at, start in [first_start, second_start] {
+    sung = sing(clues[at])
+    sung_size = rng.between(song.call_length, 2 * sung.size)
+    recordings.mix_in(edit samples, sung.first_items(sung_size), start, rng.between(2, 4))
+  }
+
+  heard = listen(samples)
+  expect heard.size == 2
+  for at, entry in heard { expect entry == :lost or entry == :clue(clues[at]) }
+}
+
 test "a song that starts before another has ended is heard too" {
   first = sing("one")
   expect listen(first[..first.size - 6000] + sing("two")) == [:clue("one"), :clue("two")]

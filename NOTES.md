@@ -15,5 +15,5 @@
 7. A clue's song never changes, by a single sample. Birds that are already sold have to understand new ones.
 
 ## Other rules
-- A call that starts inside a song whose clue was heard is reported only if it gives a clue too, and never as lost. Some tunes sound like a call in places.
+- A few tunes sound like a call in places. A call that gives no clue isn't reported if it starts inside a song whose clue was heard, and that song's own notes have three quarters of its evidence, within about a second of there.
 - Of two calls that start within about a second of each other, only the clearer is followed. The other is taken for its echo.

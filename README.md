@@ -65,6 +65,7 @@ The decibels compare the average power of all the noise, including the wind's ru
 | chirps.stet | Fits the call's chirps to that band: exactly, or by an FFT (fft.stet, rows.stet) with a bound on its error. |
 | evidence.stet | Adds up the evidence for a call at each moment, in a window that slides along the recording. |
 | finder.stet | Searches stretches of a recording on every core, and chooses the calls. Where the FFT's bounds leave a choice open, it measures exactly. |
+| lookalike.stet | Tells a call from other sounds that pass for one, so that those aren't reported as lost songs. |
 | ear.stet | Keeps time with the singer, and rates how likely each pitch is for each note. |
 | viterbi.stet | Adds, compares and selects 64 scores in SIMD lanes. The 16-bit scores wrap, and only their differences, which stay small, are compared. |
 | plain_*.stet | The slow and obvious versions, which say what the tuned code has to give. No toy runs them. |
@@ -83,7 +84,7 @@ bench/day.stet times a day of treasure hunts, one call after another. These are 
 The decoder takes 7 to 10 ns a step, and is 60 to 100 times as fast as plain_viterbi.stet, which bench/main.stet shows. To run a benchmark, run what `stet build bench/NAME.stet` makes.
 
 ## What's proved
-- `listen` gives a clue only if a song decodes to exactly that clue's bytes and their checksum. It reports each other song that it finds as lost, unless that starts inside one that gave its clue. Finding the songs and rating their notes are only tested.
+- `listen` gives a clue only if a song decodes to exactly that clue's bytes and their checksum. It reports each other song that it finds as lost, unless it takes the call for part of the tune of a song that gave its clue. Finding the songs, rating their notes and telling such a call are only tested.
 - A tune gives back its size and its clue, if each note's own pitch is rated above the others. That the ear rates them so when there's no noise is only tested.
 - The SIMD decoder chooses the same bits as the plain one, ties included, for any ratings of any length. No message agrees with the ratings better than the one that it chooses, so its wrapping scores never lead to a wrong choice.
 - No clue makes `sing` panic or hang, and no sound makes `listen` do so, unless memory or stack runs out. The four calls of `panic` that are left are in the plain code, or run only during the build.

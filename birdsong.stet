@@ -7,6 +7,7 @@ must only panic explicitly
 import ./ear { Ear }
 import ./finder
 import ./frame
+import ./lookalike
 import ./plain_birdsong
 import ./song { Position }
 import ./tune
@@ -50,23 +51,25 @@ pub fn listen(samples: [i16]) -> List<Heard> {
   }
 
   // Each song that's found gives its clue, or else is reported as lost.
-  claim is_report(result, read_songs(samples))
+  claim is_report(samples, result, read_songs(samples))
 
   claim never panics
   claim terminates
   tested claim same as plain_birdsong.listen
 
   songs = read_songs(samples)
-  var heard = List<Heard>(), explained_until = Int.min_value()
+  var heard = List<Heard>(), sung_until = Int.min_value()
   for at, (start, reading) in songs {
-    invariant is_report(heard, songs[..at])
-    invariant every time: Position { (time <= explained_until) == is_explained(songs[..at], time) }
+    invariant is_report(samples, heard, songs[..at])
+    invariant every (from, earlier) in songs[..at] {
+      if earlier is some(clue) { from + last_note_start(u8(clue.size)) <= sung_until }
+    }
 
     if reading is some(clue) {
-      explained_until = max(explained_until, start + last_note_start(u8(clue.size)))
+      sung_until = max(sung_until, start + last_note_start(u8(clue.size)))
       heard.push(:clue(clue))
-    } else if start > explained_until {
-      // A few tunes sound like a call in places, so one inside a good song isn't a lost song.
+    } else if start > sung_until
+        or not songs[..at].any(earlier => explains(samples, earlier, start)) {
       heard.push(:lost)
     }
   }
@@ -112,6 +115,15 @@ fn rate_body(samples: [i16], start: Position) -> List<tune.NoteRatings> {
   ear.rate_notes(tune.body_size(size))
 }
 
+// Whether the call at `start` is only part of the tune of an earlier song, which gave its clue.
+fn explains(samples: [i16], earlier: Reading, start: Position) -> Bool {
+  require if earlier.1 is some(clue) { clue.size <= max_clue_size }
+
+  (from, some(clue)) = earlier else return false
+  start <= from + last_note_start(u8(clue.size))
+    and lookalike.is_in_tune(samples, start, clue, from)
+}
+
 fn last_note_start(clue_size: u8) -> Size {
   claim result <= song.latest_start
 
@@ -125,27 +137,32 @@ spec fn has_frame(samples: [i16], start: Position, clue: Str) -> Bool {
 }
 
 // Whether `heard` has an entry for each of the songs, in order. Only one that gave no clue, and
-// starts inside an earlier one that did, is left out.
-spec fn is_report(heard: [Heard], songs: [Reading]) -> Bool {
+// that an earlier one explains, is left out.
+spec fn is_report(samples: [i16], heard: [Heard], songs: [Reading]) -> Bool {
   decreases songs.size
 
   (start, reading) = songs.last() else return heard.is_empty()
   earlier = songs[..songs.size - 1]
-  if reading is none and is_explained(earlier, start) { return is_report(heard, earlier) }
+  if reading is none and is_explained(samples, earlier, start) {
+    return is_report(samples, heard, earlier)
+  }
+
   entry = heard.last() else return false
   is_right = match entry {
     :clue(clue) => reading == clue
     :lost => reading is none
   }
 
-  is_right and is_report(heard[..heard.size - 1], earlier)
+  is_right and is_report(samples, heard[..heard.size - 1], earlier)
 }
 
-// Whether a song that gave its clue hadn't got past its last note's start at this time.
-spec fn is_explained(songs: [Reading], time: Int) -> Bool {
+// Whether a song that gave its clue hadn't got past its last note's start at this time, and its
+// tune sounds like the call that was found then.
+spec fn is_explained(samples: [i16], songs: [Reading], time: Position) -> Bool {
   any (start, reading) in songs {
     reading is some(clue)
       and clue.size <= max_clue_size
       and time <= start + last_note_start(u8(clue.size))
+      and lookalike.is_in_tune(samples, time, clue, start)
   }
 }

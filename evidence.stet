@@ -29,16 +29,21 @@ pub data Candidate { tick: Tick, least: F32, most: F32 }
 pub fn Candidate.is_exact(self) -> Bool { @least == @most }
 
 // Returns the ticks that have enough evidence, in the blocks from `first` up to `end`, in order.
-// They're all exact.
-pub fn measure(samples: [i16], first: BlockNumber, end: BlockNumber) -> List<Candidate> {
-  search(samples, first, end, :measured) else never
+// They're all exact. `bar` says how much is enough.
+pub fn measure(
+  samples: [i16],
+  first: BlockNumber,
+  end: BlockNumber,
+  bar: F32 = enough,
+) -> List<Candidate> {
+  search(samples, first, end, bar, :measured) else never
 }
 
 // Returns those same ticks in a third of the time, but with bounds on their evidence, and with a
 // few more that can't be ruled out. It's none where the bounds would be too wide to be of use, as
 // they are for dead silence beside a loud sound.
 pub fn estimate(samples: [i16], first: BlockNumber, end: BlockNumber) -> List<Candidate>? {
-  search(samples, first, end, :estimated)
+  search(samples, first, end, enough, :estimated)
 }
 
 type Method = measured | estimated
@@ -47,6 +52,7 @@ fn search(
   samples: [i16],
   first: BlockNumber,
   end: BlockNumber,
+  bar: F32,
   method: Method,
 ) -> List<Candidate>? {
   claim if method is :measured { result is not none }
@@ -71,7 +77,7 @@ fn search(
       :estimated => if not window.weigh_estimates(fresh) { return none }
     }
 
-    window.add_up_calls(edit found)
+    window.add_up_calls(bar, edit found)
   }
 
   found
@@ -258,7 +264,7 @@ inline fn Fits.find_usual(
 const rounding: F32 = 0.001
 
 // Adds the candidates whose calls lie wholly in the window.
-simd fn Window.add_up_calls(self, edit found: List<Candidate>) {
+simd fn Window.add_up_calls(self, bar: F32, edit found: List<Candidate>) {
   require -block_limit <= @first + neighbors, @first + @size - neighbors - last_chirp <= block_limit
 
   simd512.enable()
@@ -283,7 +289,7 @@ simd fn Window.add_up_calls(self, edit found: List<Candidate>) {
     }
 
     doubt = doubts[at]
-    var lanes = u64(masks.bitmask_x16(k => totals[k] + doubt >= enough))
+    var lanes = u64(masks.bitmask_x16(k => totals[k] + doubt >= bar))
     while lanes != 0 {
       k = masks.first_set_bit(lanes)
       tick = (@first + at) * block + k

@@ -4,18 +4,20 @@
 import ./birdsong { Heard }
 import ./plain_ear { Ear }
 import ./plain_finder
+import ./plain_song
 import ./plain_tune
-import ./song
+import ./song { Position }
 import ./tune
 
+type Clue = Text where it.size <= 255
+
 pub fn listen(samples: [i16]) -> List<Heard> {
-  var heard = List<Heard>(), explained_until = Int.min_value()
+  var heard = List<Heard>(), good_songs = List<(Position, Clue)>()
   for start in plain_finder.find_songs(samples) {
     if read_song(samples, start) is some(clue) {
-      last_note = tune.header_size + tune.body_size(u8(clue.size)) - 1
-      explained_until = max(explained_until, start + song.place(last_note).start)
+      good_songs.push((start, clue))
       heard.push(:clue(clue))
-    } else if start > explained_until {
+    } else if not good_songs.any(((from, clue)) => is_in_tune(samples, start, clue, from)) {
       heard.push(:lost)
     }
   }
@@ -23,10 +25,31 @@ pub fn listen(samples: [i16]) -> List<Heard> {
   heard
 }
 
-fn read_song(samples: [i16], start: song.Position) -> Text? {
+fn read_song(samples: [i16], start: Position) -> Text? {
   claim if result is some(clue) { clue.size <= 255 }
 
   var ear = Ear.new(samples, start)
   size = plain_tune.read_size(ear.rate_notes(tune.header_size))
   plain_tune.read_clue(ear.rate_notes(tune.body_size(size)))
+}
+
+// Whether the call at `start` comes during the song of `clue`, which began at `from`, and that
+// song's notes have three quarters of its evidence by themselves, within a call's length of there.
+fn is_in_tune(samples: [i16], start: Position, clue: Clue, from: Position) -> Bool {
+  notes = plain_tune.compose(clue)
+  if start > from + song.place(notes.size - 1).start { return false }
+
+  bar = 0.75 * evidence_at(plain_finder.evidence_in(samples), start)
+  totals = plain_finder.evidence_in(plain_song.render(notes))
+  place = (start - from) / 64 * 64
+  for time in max(place - song.call_length, song.call_length)..place + song.call_length by 4 {
+    if evidence_at(totals, time) >= bar { return true }
+  }
+
+  false
+}
+
+// The evidence for a call that starts at this sample. There's none far outside the recording.
+fn evidence_at(totals: [F32], start: Int) -> F32 {
+  totals.get(start / 4 + song.call_length / 4) else 0.0
 }

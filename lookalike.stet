@@ -1,0 +1,40 @@
+// Tells a call from other sounds that pass for one, so that those aren't reported as lost songs.
+
+import ./band { BlockNumber, block_length, block_limit, tick }
+import ./evidence { Candidate }
+import ./frame
+import ./song { Position }
+import ./tune
+
+const call_blocks = song.call_length / block_length
+
+// Another sound explains a call if it has this share of the call's evidence. Noise and echoes can
+// add about a third to what a sound has by itself.
+const share: F32 = 0.75
+
+// Whether the call at `start` is just some notes of the song of `clue`, which began at `from`. A
+// few tunes sound like a call in places. Drift or an echo may move such a place by a call's length.
+pub fn is_in_tune(samples: [i16], start: Position, clue: Str, from: Position) -> Bool {
+  require clue.size <= frame.max_clue_size
+  claim never panics
+  claim terminates
+
+  sung = song.render(tune.compose(clue))
+  place = (start - from).floor_div(block_length)
+  notes = evidence_in(sung, max(place - call_blocks, call_blocks), place + call_blocks)
+  bar = share * evidence_at(samples, start)
+  notes.any(moment => moment.least >= bar)
+}
+
+fn evidence_at(samples: [i16], start: Position) -> F32 {
+  first = start.floor_div(block_length)
+  evidence_in(samples, first, first + 1)
+    .sum(moment => if moment.tick * tick == start { moment.least } else { 0.0 })
+}
+
+// Returns every tick of the blocks from `first` up to `end`, however little evidence it has.
+fn evidence_in(samples: [i16], first: Int, end: Int) -> List<Candidate> {
+  evidence.measure(samples, block_number(first), block_number(end), bar: 0.0)
+}
+
+fn block_number(at: Int) -> BlockNumber { at.clamp(-block_limit, block_limit) }

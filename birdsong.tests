@@ -72,6 +72,11 @@ test "the harshest sounds give nothing" {
   expect listen(square).is_empty()
 }
 
+test "a steady buzz of 250 Hz gives nothing" {
+  var rng = random.new(52)
+  expect listen(recordings.hiss(64, 4000, edit rng).repeat(750)).is_empty()
+}
+
 // The song as it's recorded by a bird whose clock runs this many parts in a million fast.
 fn drifted(samples: [i16], parts_per_million: Int) -> List<i16> {
   rate = 1_000_000 + parts_per_million

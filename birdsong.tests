@@ -77,6 +77,20 @@ test "a steady buzz of 250 Hz gives nothing" {
   expect listen(recordings.hiss(64, 4000, edit rng).repeat(750)).is_empty()
 }
 
+test "no sound that repeats itself is a song, and a song beside it is heard just once" (seed: u32) {
+  set_time_limit(120s)
+  var rng = random.new(seed)
+
+  // Half of the periods are in step with the call's chirps, as the sounds most like a call are.
+  period = if rng.below(2) == 0 { 32 * rng.between(1, 6) } else { rng.between(1, 1000) }
+  buzz = recordings.hiss(period, 4000, edit rng).repeat(rng.between(1000, 50_000) / period)
+  var samples = recordings.hiss(70_000, 300 * rng.below(2), edit rng)
+  recordings.mix_in(edit samples, buzz, rng.between(-1000, 20_000), 1)
+  expect listen(samples).is_empty()
+
+  expect listen(samples + sing("")) == [:clue("")]
+}
+
 // The song as it's recorded by a bird whose clock runs this many parts in a million fast.
 fn drifted(samples: [i16], parts_per_million: Int) -> List<i16> {
   rate = 1_000_000 + parts_per_million

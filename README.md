@@ -79,12 +79,12 @@ bench/day.stet times a day of treasure hunts, one call after another. These are 
 | Listen to each in its own noisy recording | 2,100 ms | 990 ms | 550 ms |
 | Listen to three hours with 180 songs | 1,320 ms | 390 ms | 110 ms |
 
-`listen` uses every core, unless `STET_CORES` limits the program. Its search takes about 150 KB of stack on each, however long the recording is. It gains less where there's dead silence beside a loud sound, as in a song with no noise, since that's measured exactly. The worst sound found is a buzz made of the call's chirps, which on one core takes 1.7 times as long as with the plain code. bench/odd.stet times those.
+`listen` uses every core, unless `STET_CORES` limits the program. Its search takes about 150 KB of stack on each, however long the recording is. It gains less where there's dead silence beside a loud sound, as in a song with no noise, since that's measured exactly. The worst sound found is a buzz made of the call's chirps, which on one core takes 40 ms a minute, twice as long as with the plain code. bench/odd.stet times those.
 
 The decoder takes 7 to 10 ns a step, and is 60 to 100 times as fast as plain_viterbi.stet, which bench/main.stet shows. To run a benchmark, run what `stet build bench/NAME.stet` makes.
 
 ## What's proved
-- `listen` gives a clue only if a song decodes to exactly that clue's bytes and their checksum. It reports each other song that it finds as lost, unless it takes the call for part of the tune of a song that gave its clue. Finding the songs, rating their notes and telling such a call are only tested.
+- `listen` gives a clue only if a song decodes to exactly that clue's bytes and their checksum. It reports each other song that it finds as lost, unless it takes the call for a steady buzz, or for part of the tune of a song that gave its clue. Finding the songs, rating their notes and telling those two from a real call are only tested.
 - A tune gives back its size and its clue, if each note's own pitch is rated above the others. That the ear rates them so when there's no noise is only tested.
 - The SIMD decoder chooses the same bits as the plain one, ties included, for any ratings of any length. No message agrees with the ratings better than the one that it chooses, so its wrapping scores never lead to a wrong choice.
 - No clue makes `sing` panic or hang, and no sound makes `listen` do so, unless memory or stack runs out. The four calls of `panic` that are left are in the plain code, or run only during the build.
@@ -99,4 +99,4 @@ trellis.stet, shuffle.stet and tune_model.stet are the models that the claims na
 - `listen` finds and hears what the plain code does. The tests compare them on generated recordings, and slow/agree.stet on 10,000 from the playground. The search counts on bounds on the FFT's rounding. chirps.stet and evidence.stet argue why they hold for every sound, but those arguments aren't proved. The tests try the doubts on the worst estimates that the bounds allow.
 - The song is the one that sold birds know: sold_birds.tests pins its frame, its notes at every size, and all 66 of its sounds.
 - Songs are heard through noise, echo, clipping and clock drift. test/demo_table.sh checks the demo's whole table above, and field/moving_bird.stet the speeds of a carried bird.
-- Sound with no song gives nothing. field/long_noise.stet listens to 30 hours of hiss and 2 of the playground. That's a matter of odds: hiss once came within 2% of a call's threshold, though 1,000 more hours of it gave nothing. Noise that passed would be reported as a lost song.
+- Sound with no song gives nothing, and that includes steady buzzes. field/long_noise.stet listens to 30 hours of hiss and 2 of the playground. That's a matter of odds: hiss once came within 2% of a call's threshold, though 1,000 more hours of it gave nothing. Noise that passed would be reported as a lost song.

@@ -68,9 +68,10 @@ pub fn listen(samples: [i16]) -> List<Heard> {
     if reading is some(clue) {
       sung_until = max(sung_until, start + last_note_start(u8(clue.size)))
       heard.push(:clue(clue))
-    } else if start > sung_until
-        or not songs[..at].any(earlier => explains(samples, earlier, start)) {
-      heard.push(:lost)
+    } else if not lookalike.is_buzz(samples, start) {
+      is_in_tune =
+        start <= sung_until and songs[..at].any(earlier => explains(samples, earlier, start))
+      if not is_in_tune { heard.push(:lost) }
     }
   }
 
@@ -137,13 +138,14 @@ spec fn has_frame(samples: [i16], start: Position, clue: Str) -> Bool {
 }
 
 // Whether `heard` has an entry for each of the songs, in order. Only one that gave no clue, and
-// that an earlier one explains, is left out.
+// that a buzz or an earlier song explains, is left out.
 spec fn is_report(samples: [i16], heard: [Heard], songs: [Reading]) -> Bool {
   decreases songs.size
 
   (start, reading) = songs.last() else return heard.is_empty()
   earlier = songs[..songs.size - 1]
-  if reading is none and is_explained(samples, earlier, start) {
+  if reading is none
+      and (lookalike.is_buzz(samples, start) or is_explained(samples, earlier, start)) {
     return is_report(samples, heard, earlier)
   }
 

@@ -26,6 +26,24 @@ pub fn is_in_tune(samples: [i16], start: Position, clue: Str, from: Position) ->
   notes.any(moment => moment.least >= bar)
 }
 
+// A sound that repeats itself has to pass for a call this many times, counting the one that was
+// found. An echo or two of a real call don't.
+const buzz_repeats = 6
+
+// Whether the call at `start` is just a steady buzz. The call's chirps all start on a block, so a
+// buzz that's in step with the blocks can fit all of them. But it then fits again and again, at the
+// same tick of other blocks, where a real call fits only once.
+pub fn is_buzz(samples: [i16], start: Position) -> Bool {
+  claim never panics
+  claim terminates
+
+  place = start.floor_div(block_length)
+  around = evidence_in(samples, place - call_blocks, place + call_blocks)
+  bar = share * evidence_at(samples, start)
+  around.count(moment => (moment.tick * tick - start) % block_length == 0 and moment.least >= bar)
+    >= buzz_repeats
+}
+
 fn evidence_at(samples: [i16], start: Position) -> F32 {
   first = start.floor_div(block_length)
   evidence_in(samples, first, first + 1)

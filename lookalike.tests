@@ -4,6 +4,11 @@ import ./finder
 import ./plain_birdsong
 import ./recordings
 
+// Whether the tuned and the plain code both hear `expected`.
+fn are_heard_as(samples: [i16], expected: [birdsong.Heard]) -> Bool {
+  birdsong.listen(samples) == expected and plain_birdsong.listen(samples) == expected
+}
+
 // A search for the worst case found this.
 const call_like_clue = "zucdaimnplorgtdbkamrnyndghbyoozutopvssqkvy"
 
@@ -20,15 +25,13 @@ test "a tune that's like a call isn't a lost song, wherever it starts and whatev
   recordings.mix_in(edit samples, sung, start, 2)
   recordings.mix_in(edit samples, sung, start + 300, 2 * echo_divisor)
   expect finder.find_songs(samples).size == 2
-  expect birdsong.listen(samples) == [:clue(call_like_clue)]
-  expect plain_birdsong.listen(samples) == [:clue(call_like_clue)]
+  expect are_heard_as(samples, [:clue(call_like_clue)])
 }
 
 test "a real call is reported even at the very place where a tune is like one" {
   var samples = birdsong.sing(call_like_clue).map(level => level / 2)
   recordings.mix_in(edit samples, song.render([0]), call_like_place(), 4)
-  expect birdsong.listen(samples) == [:clue(call_like_clue), :lost]
-  expect plain_birdsong.listen(samples) == [:clue(call_like_clue), :lost]
+  expect are_heard_as(samples, [:clue(call_like_clue), :lost])
 }
 
 test "a tune explains a call only near the place where it's like one" {
@@ -37,4 +40,33 @@ test "a tune explains a call only near the place where it's like one" {
     expect is_in_tune(sung, place, call_like_clue, sign * (song.call_length - 1000))
     expect not is_in_tune(sung, place, call_like_clue, sign * (song.call_length + 1000))
   }
+}
+
+test "a song is heard or lost in a buzz that passes for a call, and the buzz is left out" {
+  var rng = random.new(52)
+  buzz = recordings.hiss(64, 4000, edit rng).repeat(1300)
+  expect finder.find_songs(buzz).size > 1
+  expect are_heard_as(buzz, [])
+
+  var whole = copy buzz, cut = copy buzz
+  recordings.mix_in(edit whole, birdsong.sing("a"), 22_001, 8)
+  recordings.mix_in(edit cut, song.render([0]), 22_001, 8)
+  expect are_heard_as(whole, [:clue("a")])
+  expect are_heard_as(cut, [:lost])
+}
+
+// A call and echoes that are as loud as it, `count` in all, each this many samples after the last.
+fn echoing_call(count: Size, gap: Size) -> List<i16> {
+  var rng = random.new(1), samples = recordings.hiss(30_000, 3000, edit rng)
+  for n in 0..count {
+    recordings.mix_in(edit samples, song.render([0]), 1000 + n * gap, 12)
+  }
+
+  samples
+}
+
+test "echoes make a buzz of a call only if there are many, and they're in step with the blocks" {
+  expect are_heard_as(echoing_call(buzz_repeats - 1, 10 * block_length), [:lost])
+  expect are_heard_as(echoing_call(buzz_repeats, 10 * block_length), [])
+  expect are_heard_as(echoing_call(buzz_repeats, 10 * block_length + 20), [:lost])
 }

@@ -13,12 +13,15 @@ type Clue = Text where it.size <= 255
 
 pub fn listen(samples: [i16]) -> List<Heard> {
   var heard = List<Heard>(), good_songs = List<(Position, Clue)>()
+  evidence = plain_finder.evidence_in(samples)
   for start in plain_finder.find_songs(samples) {
     if read_song(samples, start) is some(clue) {
       good_songs.push((start, clue))
       heard.push(:clue(clue))
-    } else if not good_songs.any(((from, clue)) => is_in_tune(samples, start, clue, from)) {
-      heard.push(:lost)
+    } else if not is_buzz(evidence, start) {
+      if not good_songs.any(((from, clue)) => is_in_tune(evidence, start, clue, from)) {
+        heard.push(:lost)
+      }
     }
   }
 
@@ -35,21 +38,32 @@ fn read_song(samples: [i16], start: Position) -> Text? {
 
 // Whether the call at `start` comes during the song of `clue`, which began at `from`, and that
 // song's notes have three quarters of its evidence by themselves, within a call's length of there.
-fn is_in_tune(samples: [i16], start: Position, clue: Clue, from: Position) -> Bool {
+fn is_in_tune(evidence: [F32], start: Position, clue: Clue, from: Position) -> Bool {
   notes = plain_tune.compose(clue)
   if start > from + song.place(notes.size - 1).start { return false }
 
-  bar = 0.75 * evidence_at(plain_finder.evidence_in(samples), start)
-  totals = plain_finder.evidence_in(plain_song.render(notes))
+  bar = 0.75 * evidence_at(evidence, start)
+  in_song = plain_finder.evidence_in(plain_song.render(notes))
   place = (start - from) / 64 * 64
   for time in max(place - song.call_length, song.call_length)..place + song.call_length by 4 {
-    if evidence_at(totals, time) >= bar { return true }
+    if evidence_at(in_song, time) >= bar { return true }
   }
 
   false
 }
 
+// Whether at least six starts have three quarters of the evidence of this one, among those that are
+// a multiple of 64 samples from it and within a call's length.
+fn is_buzz(evidence: [F32], start: Position) -> Bool {
+  var repeats = 0
+  for time in start - song.call_length..start + song.call_length by 64 {
+    if evidence_at(evidence, time) >= 0.75 * evidence_at(evidence, start) { repeats += 1 }
+  }
+
+  repeats >= 6
+}
+
 // The evidence for a call that starts at this sample. There's none far outside the recording.
-fn evidence_at(totals: [F32], start: Int) -> F32 {
-  totals.get(start / 4 + song.call_length / 4) else 0.0
+fn evidence_at(evidence: [F32], start: Int) -> F32 {
+  evidence.get(start / 4 + song.call_length / 4) else 0.0
 }

@@ -41,6 +41,11 @@ test "a song that's cut short is lost, and doesn't spoil the next" {
   expect listen(cut + sing("Dig")) == [:lost, :clue("Dig")]
 }
 
+test "a bird that starts again during its call's last chirp is heard" {
+  cut = each(16_320, 16_650)
+  expect listen(sing("one")[..cut] + sing("two")) == [:lost, :clue("two")]
+}
+
 test "a song that switches to another clue halfway is lost" {
   // Every note is clear, so only the checksum can tell.
   first = sing("Go to the north gate and turn left")

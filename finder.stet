@@ -8,7 +8,11 @@ import ./evidence { Candidate, enough }
 import ./plain_finder
 import ./song { Position }
 
-const call_ticks = song.call_length / tick
+// Calls that start closer together than this are taken for one call and its echo. It ends before a
+// call's last chirp, so a call that's broken off for a new one within it is a chirp short, and so
+// is the less clear.
+pub const echo_length = song.sample_rate
+const echo_ticks = echo_length / tick
 
 // Returns the sample at which each song starts, in order. It's negative if the recording began
 // during the call.
@@ -92,13 +96,13 @@ fn stretches(sample_count: Size) -> List<(BlockNumber, BlockNumber)> {
   found
 }
 
-// Of the candidates within a call's length of each other, such as a call and its echo, only the
+// Of the candidates within `echo_length` of each other, such as a call and its echo, only the
 // best is kept. Where their bounds leave that open, they're measured, so the choice is always the
 // one that measuring everything would give.
 fn choose_starts(samples: [i16], edit candidates: [Candidate]) -> List<Position> {
   var starts = List<Position>(), at: Size = 0
   while at < candidates.size {
-    until = candidates[at].tick + call_ticks
+    until = candidates[at].tick + echo_ticks
     count = candidates[at..].partition_point(candidate => candidate.tick < until)
     match best_of(samples, edit candidates[at..at + count]) {
       none => at += count
@@ -107,7 +111,7 @@ fn choose_starts(samples: [i16], edit candidates: [Candidate]) -> List<Position>
         at += count
       }
 
-      // One that comes within a call's length of this one may be better still.
+      // One that comes within `echo_length` of this one may be better still.
       some(later) => at += later
     }
   }

@@ -66,7 +66,7 @@ test "however wide the candidates' bounds are, the same songs are chosen" (seed:
     (below, above) = rng.float32_pair()
     (least, most) = (total - doubt * below - 0.001, total + doubt * above + 0.001)
     if most >= enough {
-      candidates.push(Candidate { tick: at - call_ticks, least, most })
+      candidates.push(Candidate { tick: at - song.call_length / tick, least, most })
     }
   }
 
@@ -78,10 +78,10 @@ fn chosen_ticks(exact: [(Int, F32)]) -> List<Int> {
   choose_starts([], edit candidates).map(start => start / tick)
 }
 
-test "a call gives way to a better one within its length, and not to an equal or a later one" {
-  expect chosen_ticks([(0, 50.0), (call_ticks - 1, 51.0)]) == [call_ticks - 1]
-  expect chosen_ticks([(0, 50.0), (call_ticks - 1, 50.0)]) == [0]
-  expect chosen_ticks([(0, 50.0), (call_ticks, 51.0)]) == [0, call_ticks]
+test "a call gives way to a better one within a second, and not to an equal or a later one" {
+  expect chosen_ticks([(0, 50.0), (echo_ticks - 1, 51.0)]) == [echo_ticks - 1]
+  expect chosen_ticks([(0, 50.0), (echo_ticks - 1, 50.0)]) == [0]
+  expect chosen_ticks([(0, 50.0), (echo_ticks, 51.0)]) == [0, echo_ticks]
   expect chosen_ticks([(0, 50.0), (3000, 51.0), (6000, 52.0), (9000, 40.0)]) == [6000]
   expect chosen_ticks([(0, 50.0), (3000, 49.0), (6000, 38.0)]) == [0, 6000]
 }

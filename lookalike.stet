@@ -2,6 +2,7 @@
 
 import ./band { BlockNumber, block_length, block_limit, tick }
 import ./evidence { Candidate }
+import ./finder
 import ./frame
 import ./song { Position }
 import ./tune
@@ -21,7 +22,8 @@ pub fn is_in_tune(samples: [i16], start: Position, clue: Str, from: Position) ->
 
   sung = song.render(tune.compose(clue))
   place = (start - from).floor_div(block_length)
-  notes = evidence_in(sung, max(place - call_blocks, call_blocks), place + call_blocks)
+  after_own_call = finder.echo_length / block_length
+  notes = evidence_in(sung, max(place - call_blocks, after_own_call), place + call_blocks)
   bar = share * evidence_at(samples, start)
   notes.any(moment => moment.least >= bar)
 }

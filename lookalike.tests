@@ -1,6 +1,5 @@
 import random
 import ./birdsong
-import ./finder
 import ./plain_birdsong
 import ./recordings
 

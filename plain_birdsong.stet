@@ -45,7 +45,7 @@ fn is_in_tune(evidence: [F32], start: Position, clue: Clue, from: Position) -> B
   bar = 0.75 * evidence_at(evidence, start)
   in_song = plain_finder.evidence_in(plain_song.render(notes))
   place = (start - from) / 64 * 64
-  for time in max(place - song.call_length, song.call_length)..place + song.call_length by 4 {
+  for time in max(place - song.call_length, song.sample_rate)..place + song.call_length by 4 {
     if evidence_at(in_song, time) >= bar { return true }
   }
 

@@ -185,7 +185,7 @@ simd fn add_up_calls(evidence: Matches) -> List<F32> {
   totals
 }
 
-// Returns the ticks that have enough evidence. Of those within a call's length of each other, such
+// Returns the ticks that have enough evidence. Of those within a second of each other, such
 // as a call and its echo, only the best is kept.
 fn peaks(evidence: [F32]) -> List<Size> {
   claim every at in result { at < evidence.size }
@@ -193,7 +193,7 @@ fn peaks(evidence: [F32]) -> List<Size> {
   var found = List<Size>()
   for at, total in evidence {
     if total < enough_evidence { continue }
-    if found.last() is some(last) and at - last < call_ticks {
+    if found.last() is some(last) and at - last < song.sample_rate / tick {
       if total > evidence[last] { found[found.size - 1] = at }
     } else {
       found.push(at)

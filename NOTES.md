@@ -4,6 +4,9 @@
 - How long is "a short message"? The framing gives a clue's size one byte, so a clue is at most 255 bytes of UTF-8. A longer one is refused, and never cut.
 - The spec names no audio format. Both birds use 16-bit mono samples, 16,000 a second.
 - Does a bird have to be understood while a child walks with it? The spec doesn't say, and at 1.4 m/s its song is lost. Following that would take a new ear, but no change to the song.
+- May two birds start singing within a second of each other? The spec has one singer, so the less clear call is taken for an echo, and its song isn't even reported as lost. Both clues could usually be read. That would take decoding every echo too, and dropping the clues that repeat.
+- Should a song be reported if the recording missed its call? One that began more than about 0.85 seconds before the recording gives nothing. Noticing it would take a search for the notes themselves.
+- Is a stray `lost` beside a good clue better than saying nothing of a second bird that was drowned? It's taken to be, since the spec has failed messages reported. So an echo that's over a second late counts as a song, and so, rarely, does a mix of a song's notes with an echo or a buzz. The other way is to report no lost song during a good one.
 
 ## Rules that must always hold
 1. Without noise, every clue comes back exactly as it was sent.

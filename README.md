@@ -26,7 +26,7 @@ fn main() {
 | `sing(clue)` | Returns the song. It fails with `ClueTooLong` above 255 bytes of UTF-8. The clue above takes 12 seconds to sing, and the longest 58. |
 | `listen(samples)` | Returns `:clue(text)` or `:lost` for each song in a recording, in order, and an empty list if it finds none. |
 
-Sound is 16-bit mono at 16,000 samples a second. The package touches no device: you play and record. A song may start anywhere in a recording and be of any loudness, but give `listen` the whole of it.
+Sound is 16-bit mono at 16,000 samples a second. The package touches no device: you play and record. A song may start anywhere in a recording and be of any loudness, but give `listen` the whole of it: a song is found by the call in its first second. **Have birds take turns.** If two start within a second of each other, only one is heard, and the other isn't reported as lost.
 
 The two birds' clocks may differ by 0.1%. **Hold a bird still while it sings,** since carrying it toward the listener or away has the same effect as a bad clock. With perfect clocks, clues survive 0.5 m/s under +12 dB of noise, and 1 m/s with no noise. At an ordinary walk of 1.4 m/s, they're all lost.
 

@@ -85,7 +85,7 @@ The decoder takes 7 to 10 ns a step, and is 60 to 100 times as fast as plain_vit
 
 ## What's proved
 - `listen` gives a clue only if a song decodes to exactly that clue's bytes and their checksum. It reports each other song that it finds as lost, unless it takes the call for a steady buzz, or for part of the tune of a song that gave its clue. Finding the songs, rating their notes and telling those two from a real call are only tested.
-- A tune gives back its size and its clue, if each note's own pitch is rated above the others. That the ear rates them so when there's no noise is only tested.
+- A tune gives back its size and its clue, if each note's own pitch is rated above the others. The rest of the way from `sing` to `listen` is only tested: that this tune is the one sung, that all of its notes are read, and that the ear rates them so when there's no noise.
 - The SIMD decoder chooses the same bits as the plain one, ties included, for any ratings of any length. No message agrees with the ratings better than the one that it chooses, so its wrapping scores never lead to a wrong choice.
 - No clue makes `sing` panic or hang, and no sound makes `listen` do so, unless memory or stack runs out. The four calls of `panic` that are left are in the plain code, or run only during the build.
 - `sing` refuses a clue exactly when it's over 255 bytes.
@@ -99,4 +99,5 @@ trellis.stet, shuffle.stet and tune_model.stet are the models that the claims na
 - `listen` finds and hears what the plain code does. The tests compare them on generated recordings, and slow/agree.stet on 10,000 from the playground. The search counts on bounds on the FFT's rounding. chirps.stet and evidence.stet argue why they hold for every sound, but those arguments aren't proved. The tests try the doubts on the worst estimates that the bounds allow.
 - The song is the one that sold birds know: sold_birds.tests pins its frame, its notes at every size, and all 66 of its sounds.
 - Songs are heard through noise, echo, clipping and clock drift. test/demo_table.sh checks the demo's whole table above, and field/moving_bird.stet the speeds of a carried bird.
+- Two songs that start over a second apart are both reported when they overlap, unless one's call is drowned. A bird that breaks off and starts again is heard, which field/restart.stet tries at every sample of the call.
 - Sound with no song gives nothing, and that includes steady buzzes. field/long_noise.stet listens to 30 hours of hiss and 2 of the playground. That's a matter of odds: hiss once came within 2% of a call's threshold, though 1,000 more hours of it gave nothing. Noise that passed would be reported as a lost song.

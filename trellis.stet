@@ -141,6 +141,8 @@ pub proof fn source_is_reached(ratings: [Rating], step: Int, state: State) {
 
   if step < memory {
     handicap_holds(ratings, step, state / 2)
+
+    // No path has reached the upper source yet, so its handicap keeps it from winning.
     handicap_holds(ratings, step, state / 2 + 32)
   }
 }

@@ -75,7 +75,6 @@ pub fn read_size(header: [NoteRatings]) -> u8 {
 
   var ratings = List<Rating>.filled(size_notes * bits_per_note, 0)
   for at, mean in means {
-    invariant ratings.size == size_notes * bits_per_note
     invariant every slot in 0..at * bits_per_note { ratings[slot] == header_bits(header)[slot] }
 
     ratings.chunk(at, bits_per_note).copy_from(rate_bits(mean, 0))
@@ -205,6 +204,7 @@ fn stride(count: Size) -> Size {
     if step.gcd(count) == 1 { return step }
   }
 
+  // The last step tried is count - 1, which shares no factor with count.
   proof shuffle.stride_is_found(count, count * 618 / 1000)
   never
 }

@@ -59,9 +59,7 @@ proof fn clear_lead(ratings: [Likelihood], flipped: Note, note: Note, bit: Int) 
   claim trellis.agreement(is_high(note, bit), lead(ratings, flipped, bit)) > 0
 
   top = Int(ratings[note ^ flipped])
-  prove every other in 0..pitch_count { other == note or ratings[other ^ flipped] < top } by {
-    flipping(note, flipped, bit)
-  }
+  prove every other in 0..pitch_count { other == note or ratings[other ^ flipped] < top }
 
   best_is_a_limit(ratings, flipped, bit, note, pitch_count)
   best_is_the_least_limit(ratings, flipped, bit, not is_high(note, bit), pitch_count, top - 1)

@@ -78,7 +78,6 @@ proof fn lane_chooses(ratings: [Rating], step: Int, k: Int, lower: i16, upper: i
 
   trellis.scores_stay_close(ratings, step, k, k + half, memory)
   trellis.scores_stay_close(ratings, step, k + half, k, memory)
-  trellis.best_step(ratings, step, 2 * k + 1)
   (exact_lower, exact_upper) =
     (trellis.score(ratings, step, k), trellis.score(ratings, step, k + half))
   wrapped_choice(lower +% gain, upper -% gain, exact_lower + gain, exact_upper - gain)

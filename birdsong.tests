@@ -161,6 +161,18 @@ test "a song is heard over its echo from a wall" {
   expect listen(both) == [:clue("Dig by the oak")]
 }
 
+test "between two hard walls, a song gives its clue, and is lost if its checksum is wrong" {
+  (copies, gap) = each((6, 640), (8, 320))
+  (good, spoiled) = (sing("Dig by the oak"), recordings.spoiled_song("Dig by the oak", 1))
+  expect listen(recordings.echoing(good, copies, gap)) == [:clue("Dig by the oak")]
+  expect listen(recordings.echoing(spoiled, copies, gap)) == [:lost]
+}
+
+test "between two hard walls, half of a song is lost" {
+  whole = sing("Dig by the oak")
+  expect listen(recordings.echoing(whole[..whole.size / 2], 6, 640)) == [:lost]
+}
+
 test "songs on the edge of being lost are heard as the plain code hears them" (seed: u32) {
   set_time_limit(120s)
   var rng = random.new(seed), samples = recordings.hiss(90_000, 10_000, edit rng)

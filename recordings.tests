@@ -1,7 +1,10 @@
 // Made-up recordings, for comparing the tuned code with the plain.
 
 import random { Rng }
+import ./frame
+import ./plain_tune
 import ./song
+import ./tune
 
 pub fn hiss(size: Size, loudness: Int, edit rng: Rng) -> List<i16> {
   List.filled_by(size, _ => i16(rng.between(-loudness, loudness)))
@@ -14,6 +17,24 @@ pub fn mix_in(edit samples: [i16], sound: [i16], start: Int, divisor: Int) {
     level = Int(samples[at]) + Int(sound[at - start]) / divisor
     samples[at] = i16(level.clamp(-32_768, 32_767))
   }
+}
+
+// A sound between two hard walls: this many copies at an eighth of its level, `gap` samples apart.
+pub fn echoing(sound: [i16], copies: Size, gap: Size) -> List<i16> {
+  var samples = List.filled(sound.size + copies * gap, i16(0))
+  for n in 0..copies { mix_in(edit samples, sound, n * gap, 8) }
+  samples
+}
+
+// The song of a clue, with these bits of its checksum flipped before it's encoded.
+pub fn spoiled_song(clue: Str, flipped: u32) -> List<i16> {
+  require clue.size <= frame.max_clue_size
+
+  // The code is linear, so flipping a frame's bits flips its notes by those bits' own notes.
+  var notes = tune.compose(clue), damage = List.filled(clue.size, u8(0))
+  damage.put_be32(flipped)
+  for at, note in plain_tune.to_notes(damage) { notes[tune.header_size + at] ^= note }
+  song.render(notes)
 }
 
 // Up to three calls, from plain to barely there, anywhere in some hiss that has a clap in it.

@@ -173,6 +173,34 @@ test "between two hard walls, half of a song is lost" {
   expect listen(recordings.echoing(whole[..whole.size / 2], 6, 640)) == [:lost]
 }
 
+// Makes a song faint, and adds echoes, a buzz and some hiss, or only some of those. The gaps and
+// the period are often in step with the call's chirps, where they're most like a call.
+fn among_echoes_and_buzz(sung: [i16], seed: u32) -> List<i16> {
+  var rng = random.new(seed)
+  (copies, gap) = (rng.between(1, 10), [1, 32, 64][rng.below(3)] * rng.between(1, 25))
+  var samples = recordings.hiss(sung.size + 2000 + copies * gap, 300 * rng.below(2), edit rng)
+  echoes = recordings.echoing(sung, copies, gap)
+  recordings.mix_in(edit samples, echoes, rng.below(2000), rng.between(1, 4))
+
+  period = [1, 64][rng.below(2)] * rng.between(1, 5) + rng.below(2) * rng.below(200)
+  buzz = recordings.hiss(period, 2000 * rng.below(3), edit rng).repeat(samples.size / period)
+  recordings.mix_in(edit samples, buzz, 0, 1)
+  samples
+}
+
+test "wherever a song gives its clue, it's lost if its checksum is wrong" (
+  seed: u32,
+  flipped: u32,
+) {
+  set_time_limit(120s)
+  clue = "Hop".first_bytes(seed % 4)
+  heard = listen(among_echoes_and_buzz(recordings.spoiled_song(clue, max(flipped, 1)), seed))
+  expect heard.all(entry => entry is :lost)
+  if heard.is_empty() {
+    expect not listen(among_echoes_and_buzz(sing(clue), seed)).has(:clue(clue))
+  }
+}
+
 test "songs on the edge of being lost are heard as the plain code hears them" (seed: u32) {
   set_time_limit(120s)
   var rng = random.new(seed), samples = recordings.hiss(90_000, 10_000, edit rng)

@@ -10,7 +10,7 @@
 
 ## Rules that must always hold
 1. Without noise, every clue comes back exactly as it was sent.
-2. A child is never given a garbled clue: a message that fails its checksum is reported as lost.
+2. A child is never given a garbled clue: a message that fails its checksum is reported as lost. With one singer, where a song gives its clue, the same song with a wrong checksum gives `lost`, whatever echoes or buzz come with it, unless too few of its notes are audible to tell.
 3. The SIMD decoder chooses the same bits as a plain one that updates one score at a time, even on ties.
 4. However long or noisy the song is, the decoder's 16-bit scores never overflow into a wrong choice.
 5. No sound crashes the listening bird, and sound with no song in it gives no clue.
@@ -18,6 +18,6 @@
 7. A clue's song never changes, by a single sample. Birds that are already sold have to understand new ones.
 
 ## Other rules
-- A few tunes sound like a call in places. A call that gives no clue isn't reported if it starts inside a song whose clue was heard, and that song's own notes have three quarters of its evidence, within about a second of there.
-- A steady buzz can pass for a call. A call that gives no clue isn't reported if five other moments, within about a second and a multiple of 64 samples away, have three quarters of its evidence.
+- A few tunes sound like a call in places. A call with no audible tune after it isn't reported if it starts inside a song whose clue was heard, and that song's own notes have three quarters of its evidence, within about a second of there.
+- A steady buzz can pass for a call. A call with no audible tune after it isn't reported if five other moments, within about a second and a multiple of 64 samples away, have three quarters of its evidence.
 - Of two calls that start within a second of each other, only the clearer is followed. The other is taken for its echo.

@@ -84,7 +84,7 @@ bench/day.stet times a day of treasure hunts, one call after another. These are 
 The decoder takes 7 to 10 ns a step, and is 60 to 100 times as fast as plain_viterbi.stet, which bench/main.stet shows. To run a benchmark, run what `stet build bench/NAME.stet` makes.
 
 ## What's proved
-- `listen` gives a clue only if a song decodes to exactly that clue's bytes and their checksum. It reports each other song that it finds as lost, unless it takes the call for a steady buzz, or for part of the tune of a song that gave its clue. Finding the songs, rating their notes and telling those two from a real call are only tested.
+- `listen` gives a clue only if a song decodes to exactly that clue's bytes and their checksum. It reports each other song that it finds as lost, always if a tune is audible after the call. A call with no audible tune is left out only if it's taken for a steady buzz, or for part of the tune of a song that gave its clue. Finding the songs, rating their notes, judging a tune audible and telling those two from a real call are only tested.
 - A tune gives back its size and its clue, if each note's own pitch is rated above the others. The rest of the way from `sing` to `listen` is only tested: that this tune is the one sung, that all of its notes are read, and that the ear rates them so when there's no noise.
 - The SIMD decoder chooses the same bits as the plain one, ties included, for any ratings of any length. No message agrees with the ratings better than the one that it chooses, so its wrapping scores never lead to a wrong choice.
 - No clue makes `sing` panic or hang, and no sound makes `listen` do so, unless memory or stack runs out. The four calls of `panic` that are left are in the plain code, or run only during the build.

@@ -62,65 +62,83 @@ pub fn listen(samples: [i16]) -> List<Heard> {
   for at, (start, reading) in songs {
     invariant is_report(samples, heard, songs[..at])
     invariant every (from, earlier) in songs[..at] {
-      if earlier is some(clue) { from + last_note_start(u8(clue.size)) <= sung_until }
+      if earlier is :clue(clue) { from + last_note_start(u8(clue.size)) <= sung_until }
     }
 
-    if reading is some(clue) {
-      sung_until = max(sung_until, start + last_note_start(u8(clue.size)))
-      heard.push(:clue(clue))
-    } else if not lookalike.is_buzz(samples, start) {
-      is_in_tune =
-        start <= sung_until and songs[..at].any(earlier => explains(samples, earlier, start))
-      if not is_in_tune { heard.push(:lost) }
+    match reading {
+      :clue(clue) => {
+        sung_until = max(sung_until, start + last_note_start(u8(clue.size)))
+        heard.push(:clue(clue))
+      }
+      :damaged => heard.push(:lost)
+      :no_tune => if not lookalike.is_buzz(samples, start) {
+        is_in_tune =
+          start <= sung_until and songs[..at].any(earlier => explains(samples, earlier, start))
+        if not is_in_tune { heard.push(:lost) }
+      }
     }
   }
 
   heard
 }
 
-// Where a song starts, and its clue if it passed its checksum.
-type Reading = (Position, Text?)
+// What follows a call.
+type Reading =
+  | clue(Text)
+  | damaged  // There's a tune, but it failed its checksum.
+  | no_tune  // The song was cut off or drowned, or else the call was some other sound.
 
-fn read_songs(samples: [i16]) -> List<Reading> {
+// Where a song starts, and what was read there.
+type Song = (Position, Reading)
+
+fn read_songs(samples: [i16]) -> List<Song> {
   claim every (start, reading) in result { reading == read_song(samples, start) }
 
   finder.read_songs(samples, start => read_song(samples, start))
 }
 
-fn read_song(samples: [i16], start: Position) -> Text? {
+fn read_song(samples: [i16], start: Position) -> Reading {
   // It gives a clue exactly when the likeliest frame is that clue and its checksum.
-  claim if result is some(clue) {
+  claim if result is :clue(clue) {
     clue.size <= max_clue_size and has_frame(samples, start, clue)
   }
 
   claim every clue: Text {
-    if has_frame(samples, start, clue) { result == clue }
+    if has_frame(samples, start, clue) { result == :clue(clue) }
   } by {
     if has_frame(samples, start, clue) {
-      tune.only_likeliest(tune.body_bits(rate_body(samples, start)), frame.pack(clue))
+      tune.only_likeliest(tune.body_bits(rate_song(samples, start).body), frame.pack(clue))
       frame.a_whole_frame_gives_its_clue(clue)
     }
   }
 
-  tune.read_clue(rate_body(samples, start))
+  claim if result is :no_tune { not has_tune(samples, start) }
+
+  notes = rate_song(samples, start)
+  if tune.read_clue(notes.body) is some(clue) { return :clue(clue) }
+  if tune.is_audible(notes.header, notes.body) { :damaged } else { :no_tune }
 }
 
-// Rates the notes that follow a song's header, which says how many there are.
-fn rate_body(samples: [i16], start: Position) -> List<tune.NoteRatings> {
-  claim result.size <= tune.max_body_size and result.size % 4 == 3
+data Notes { header: List<tune.NoteRatings>, body: List<tune.NoteRatings> }
+
+// Rates a song's header, and then as many notes as that says there are.
+fn rate_song(samples: [i16], start: Position) -> Notes {
+  claim result.header.size == tune.header_size
+  claim result.body.size <= tune.max_body_size and result.body.size % 4 == 3
   claim never panics
   claim terminates
 
   var ear = Ear.new(samples, start)
-  size = tune.read_size(ear.rate_notes(tune.header_size))
-  ear.rate_notes(tune.body_size(size))
+  header = ear.rate_notes(tune.header_size)
+  body = ear.rate_notes(tune.body_size(tune.read_size(header)))
+  Notes { header, body }
 }
 
 // Whether the call at `start` is only part of the tune of an earlier song, which gave its clue.
-fn explains(samples: [i16], earlier: Reading, start: Position) -> Bool {
-  require if earlier.1 is some(clue) { clue.size <= max_clue_size }
+fn explains(samples: [i16], earlier: Song, start: Position) -> Bool {
+  require if earlier.1 is :clue(clue) { clue.size <= max_clue_size }
 
-  (from, some(clue)) = earlier else return false
+  (from, :clue(clue)) = earlier else return false
   start <= from + last_note_start(u8(clue.size))
     and lookalike.is_in_tune(samples, start, clue, from)
 }
@@ -134,25 +152,31 @@ fn last_note_start(clue_size: u8) -> Size {
 // Whether the song at `start` decodes to a clue's bytes and their checksum.
 spec fn has_frame(samples: [i16], start: Position, clue: Str) -> Bool {
   clue.size <= max_clue_size
-    and tune.is_likeliest(tune.body_bits(rate_body(samples, start)), frame.pack(clue))
+    and tune.is_likeliest(tune.body_bits(rate_song(samples, start).body), frame.pack(clue))
 }
 
-// Whether `heard` has an entry for each of the songs, in order. Only one that gave no clue, and
-// that a buzz or an earlier song explains, is left out.
-spec fn is_report(samples: [i16], heard: [Heard], songs: [Reading]) -> Bool {
+// Whether the notes of a tune can be heard after the call at `start`.
+spec fn has_tune(samples: [i16], start: Position) -> Bool {
+  notes = rate_song(samples, start)
+  tune.is_audible(notes.header, notes.body)
+}
+
+// Whether `heard` has an entry for each of the songs, in order. Only a call that has no tune
+// after it, and that a buzz or an earlier song explains, is left out.
+spec fn is_report(samples: [i16], heard: [Heard], songs: [Song]) -> Bool {
   decreases songs.size
 
   (start, reading) = songs.last() else return heard.is_empty()
   earlier = songs[..songs.size - 1]
-  if reading is none
+  if reading is :no_tune
       and (lookalike.is_buzz(samples, start) or is_explained(samples, earlier, start)) {
     return is_report(samples, heard, earlier)
   }
 
   entry = heard.last() else return false
   is_right = match entry {
-    :clue(clue) => reading == clue
-    :lost => reading is none
+    :clue(clue) => reading == :clue(clue)
+    :lost => reading is not :clue(_)
   }
 
   is_right and is_report(samples, heard[..heard.size - 1], earlier)
@@ -160,9 +184,9 @@ spec fn is_report(samples: [i16], heard: [Heard], songs: [Reading]) -> Bool {
 
 // Whether a song that gave its clue hadn't got past its last note's start at this time, and its
 // tune sounds like the call that was found then.
-spec fn is_explained(samples: [i16], songs: [Reading], time: Position) -> Bool {
+spec fn is_explained(samples: [i16], songs: [Song], time: Position) -> Bool {
   any (start, reading) in songs {
-    reading is some(clue)
+    reading is :clue(clue)
       and clue.size <= max_clue_size
       and time <= start + last_note_start(u8(clue.size))
       and lookalike.is_in_tune(samples, time, clue, start)

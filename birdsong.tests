@@ -196,9 +196,8 @@ test "wherever a song gives its clue, it's lost if its checksum is wrong" (
   clue = "Hop".first_bytes(seed % 4)
   heard = listen(among_echoes_and_buzz(recordings.spoiled_song(clue, max(flipped, 1)), seed))
   expect heard.all(entry => entry is :lost)
-  if heard.is_empty() {
-    expect not listen(among_echoes_and_buzz(sing(clue), seed)).has(:clue(clue))
-  }
+  expect not heard.is_empty()
+    or not listen(among_echoes_and_buzz(sing(clue), seed)).has(:clue(clue))
 }
 
 test "songs on the edge of being lost are heard as the plain code hears them" (seed: u32) {

@@ -64,8 +64,15 @@ fn echoing_call(count: Size, gap: Size) -> List<i16> {
   samples
 }
 
-test "echoes make a buzz of a call only if there are many, and they're in step with the blocks" {
+test "echoes make a buzz of a lone call only if there are many, and they're in step with the blocks" {
   expect are_heard_as(echoing_call(buzz_repeats - 1, 10 * block_length), [:lost])
   expect are_heard_as(echoing_call(buzz_repeats, 10 * block_length), [])
   expect are_heard_as(echoing_call(buzz_repeats, 10 * block_length + 20), [:lost])
+}
+
+test "however many echoes it has, a call is reported if a tune follows it" {
+  spoiled = recordings.spoiled_song("", 1)
+  samples = recordings.echoing(spoiled, each(buzz_repeats, 9), 10 * block_length)
+  expect finder.find_songs(samples).all(start => is_buzz(samples, start))
+  expect are_heard_as(samples, [:lost])
 }

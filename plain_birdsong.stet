@@ -7,7 +7,7 @@ import ./plain_finder
 import ./plain_song
 import ./plain_tune
 import ./song { Position }
-import ./tune
+import ./tune { NoteRatings }
 
 type Clue = Text where it.size <= 255
 
@@ -18,6 +18,8 @@ pub fn listen(samples: [i16]) -> List<Heard> {
     if read_song(samples, start) is some(clue) {
       good_songs.push((start, clue))
       heard.push(:clue(clue))
+    } else if has_tune(samples, start) {
+      heard.push(:lost)
     } else if not is_buzz(evidence, start) {
       if not good_songs.any(((from, clue)) => is_in_tune(evidence, start, clue, from)) {
         heard.push(:lost)
@@ -31,9 +33,23 @@ pub fn listen(samples: [i16]) -> List<Heard> {
 fn read_song(samples: [i16], start: Position) -> Text? {
   claim if result is some(clue) { clue.size <= 255 }
 
+  (_, body) = rate_song(samples, start)
+  plain_tune.read_clue(body)
+}
+
+fn has_tune(samples: [i16], start: Position) -> Bool {
+  (header, body) = rate_song(samples, start)
+  plain_tune.is_audible(header, body)
+}
+
+// Returns the ratings of a song's header, and those of its body.
+fn rate_song(samples: [i16], start: Position) -> (List<NoteRatings>, List<NoteRatings>) {
+  claim result.1.size <= tune.max_body_size and result.1.size % 4 == 3
+
   var ear = Ear.new(samples, start)
-  size = plain_tune.read_size(ear.rate_notes(tune.header_size))
-  plain_tune.read_clue(ear.rate_notes(tune.body_size(size)))
+  header = ear.rate_notes(tune.header_size)
+  body = ear.rate_notes(tune.body_size(plain_tune.read_size(header)))
+  (header, body)
 }
 
 // Whether the call at `start` comes during the song of `clue`, which began at `from`, and that

@@ -73,6 +73,47 @@ pub fn read_clue(body: [NoteRatings]) -> Text? {
   copy try frame.unpack(bytes)
 }
 
+// Whether the likeliest header fits its notes by over 38 bits, and the likeliest frame by more bits
+// than it has, with 10 to spare between them.
+pub fn is_audible(header: [NoteRatings], body: [NoteRatings]) -> Bool {
+  require header.size == header_size
+  require body.size <= max_body_size, convolution.is_coded_size(body.size * bits_per_note)
+
+  ratings = unvary(body, header_size)
+  bytes = from_ratings(ratings)
+  body_lead = fit(ratings, to_notes(bytes)) - 8.0 * F64(bytes.size)
+  max(header_fit(header) - 38.0, 0.0) + max(body_lead, 0.0) >= 10.0
+}
+
+pub fn header_fit(header: [NoteRatings]) -> F64 {
+  require header.size == header_size
+
+  size = to_notes([read_size(header)])
+  fit(unvary(header, 0), List.filled_by(header_size, at => size[at % size_notes]))
+}
+
+fn fit(ratings: [NoteRatings], notes: [Note]) -> F64 {
+  var bits = 0.0
+  for at, note in notes {
+    cubes = ratings[at].map(likelihood => F64(likelihood).powi(3))
+    if cubes.sum() > 0.0 {
+      bits += (0.9 * 16.0 * (cubes[note] / cubes.sum()) + 0.1).log2()
+    }
+  }
+
+  bits
+}
+
+// Puts each pitch's rating where it was before `vary`, for notes that are sung from `place` on.
+fn unvary(heard: [NoteRatings], place: Size) -> List<NoteRatings> {
+  var ratings = List.filled(heard.size, no_ratings)
+  for at in 0..heard.size {
+    for note in 0..pitch_count { ratings[at][note] = heard[at][vary(note, place + at)] }
+  }
+
+  ratings
+}
+
 // Swaps pitches in a way that depends on the place in the tune, and undoes itself. A repeated note
 // then doesn't drone, and one squeak can't spoil every copy of the header in the same way.
 fn vary(note: Note, place: Size) -> Note {

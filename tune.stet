@@ -91,6 +91,15 @@ pub fn read_clue(body: [NoteRatings]) -> Text? {
   claim gives_clue(body, result)
   claim same as plain_tune.read_clue
 
+  bytes = read_frame(body)
+  proof only_likeliest(body_bits(body), bytes)
+  copy try frame.unpack(bytes)
+}
+
+fn read_frame(body: [NoteRatings]) -> List<u8> {
+  require body.size <= max_body_size, convolution.is_coded_size(body.size * bits_per_note)
+  claim is_likeliest(body_bits(body), result)
+
   var ratings = List<Rating>.filled(body.size * bits_per_note, 0)
   for at, note in body {
     invariant every slot in 0..at * bits_per_note { ratings[slot] == body_bits(body)[slot] }
@@ -98,9 +107,53 @@ pub fn read_clue(body: [NoteRatings]) -> Text? {
     ratings.chunk(at, bits_per_note).copy_from(rate_bits(note, vary(0, header_size + at)))
   }
 
-  bytes = decode(ratings)
-  proof only_likeliest(ratings, bytes)
-  copy try frame.unpack(bytes)
+  decode(ratings)
+}
+
+// Whether there's a tune in these notes, whatever its checksum.
+pub fn is_audible(header: [NoteRatings], body: [NoteRatings]) -> Bool {
+  require header.size == header_size
+  require body.size <= max_body_size, convolution.is_coded_size(body.size * bits_per_note)
+
+  // The decoder picks the best of all frames, so any sound may fit by as many bits as a frame has.
+  bytes = read_frame(body)
+  body_lead = fit(body, to_notes(bytes), header_size) - F64(8 * bytes.size)
+  header_lead = header_fit(header) - drone_fit
+
+  // Either part may be cut off or drowned, which isn't held against the other.
+  max(header_lead, 0.0) + max(body_lead, 0.0) >= audible_lead
+}
+
+// Some sizes' headers dwell on a few pitches, so a buzz can fit one by about this many bits.
+const drone_fit = 38.0
+
+// Of 300,000 readings of buzzes, none had a lead of over 6 bits.
+const audible_lead = 10.0
+
+// How well a header's notes fit those of its likeliest size, in bits.
+pub fn header_fit(header: [NoteRatings]) -> F64 {
+  require header.size == header_size
+
+  fit(header, to_notes([read_size(header)]).repeat(header_repeats), 0)
+}
+
+// How many bits better than a guess the ratings foretell these notes, which are sung from `place`
+// on. A clear note gives nearly 4, silence gives none, and noise takes some away.
+fn fit(ratings: [NoteRatings], notes: [Note], place: Size) -> F64 {
+  require ratings.size == notes.size, place <= header_size
+
+  var bits = 0.0
+  for at, heard in ratings {
+    total = heard.sum(likelihood => F64(likelihood).powi(3))
+    if total == 0.0 { continue }
+    share = F64(heard[vary(notes[at], place + at)]).powi(3) / total
+
+    // One note in ten is allowed to be any pitch, so that a few drowned ones can't outweigh the
+    // rest.
+    bits += (0.9 * F64(pitch_count) * share + 0.1).log2()
+  }
+
+  bits
 }
 
 pub const no_ratings: NoteRatings = [0; pitch_count]

@@ -78,6 +78,31 @@ test "a tune that's barely heard is read as the plain code reads it" (seed: u32,
 
   expect read_size(ratings[..header_size]) == plain_tune.read_size(ratings[..header_size])
   expect read_clue(ratings[header_size..]) == plain_tune.read_clue(ratings[header_size..])
+  expect has_tune(ratings) == plain_tune.is_audible(ratings[..header_size], ratings[header_size..])
+}
+
+fn has_tune(ratings: [NoteRatings]) -> Bool {
+  is_audible(ratings[..header_size], ratings[header_size..])
+}
+
+test "the first 13 notes of any tune are audible, and 12 aren't" {
+  var ratings = heard_clearly("?".repeat(each(0, 1, 14, 69, 255)))
+  ratings[13..].fill(no_ratings)
+  expect has_tune(ratings)
+  ratings[12] = no_ratings
+  expect not has_tune(ratings)
+}
+
+test "a body is audible though its header is drowned" {
+  var ratings = heard_clearly("?".repeat(each(0, 1, 14, 69, 255)))
+  ratings[..header_size].fill(sure_of(3))
+  expect has_tune(ratings)
+}
+
+test "notes of random pitches are no tune" (seed: u32, size: u8) {
+  var rng = random.new(seed)
+  count = header_size + body_size(size % 8)
+  expect not has_tune(List.filled_by(count, _ => sure_of(rng.below(pitch_count))))
 }
 
 test "a bit is rated by the likeliest pitch on each side" (ratings: NoteRatings, flipped: Note) {

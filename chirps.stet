@@ -26,11 +26,11 @@ pub const first_audible = -chirp_blocks - 1
 pub fn audible_end(sample_count: Size) -> Int { (sample_count + band.reach).ceil_div(block_length) }
 
 // Works out how well each chirp fits, if it starts at each tick of the piece's first blocks.
-pub simd fn measure(piece: Piece, edit rising: [Block], edit falling: [Block]) {
-  require rising.size == falling.size, rising.size <= fit_blocks
+pub simd fn measure(piece: Piece, edit rising: [F32], edit falling: [F32]) {
+  require rising.size == falling.size, rising.size <= fit_blocks * block
 
   simd512.enable()
-  for at in 0..rising.size {
+  for at in 0..rising.size / block {
     real = piece.real[at * block..][..chirp_ticks + block]
     imaginary = piece.imaginary[at * block..][..chirp_ticks + block]
 
@@ -56,7 +56,8 @@ pub simd fn measure(piece: Piece, edit rising: [Block], edit falling: [Block]) {
       down[k] = energy(real_cos[k] - imaginary_sin[k], imaginary_cos[k] + real_sin[k])
     }
 
-    (rising[at], falling[at]) = (up, down)
+    rising.chunk(at, block).copy_from(up)
+    falling.chunk(at, block).copy_from(down)
   }
 }
 
@@ -75,10 +76,10 @@ fn pattern(direction: F64) -> fft.Pattern {
 pub fn estimate(
   piece: Piece,
   edit workspace: fft.Workspace,
-  edit rising: [Block],
-  edit falling: [Block],
+  edit rising: [F32],
+  edit falling: [F32],
 ) -> F32 {
-  require rising.size == fit_blocks, falling.size == fit_blocks
+  require rising.size == fit_blocks * block, falling.size == rising.size
 
   workspace.correlate(piece, patterns, edit rising, edit falling)
   error_per_norm * norm(piece)

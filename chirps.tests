@@ -6,7 +6,7 @@ test "a chirp's taps have the norm that the bound on the error counts on" {
   expect energy.sqrt().is_near(8.0, 0.001)
 }
 
-const no_fits = [[F32(0); block]; fit_blocks]
+const no_fits = [F32(0); fit_blocks * block]
 
 // Returns the widest gap between an estimate and a measurement, as a share of the bound on it.
 fn share_of_bound(samples: [i16]) -> F32 {
@@ -17,11 +17,9 @@ fn share_of_bound(samples: [i16]) -> F32 {
   bound = estimate(piece, edit workspace, edit near_rising, edit near_falling)
 
   var widest = F32(0)
-  for at in 0..fit_blocks {
-    for k in 0..block {
-      widest = max(widest, (rising[at][k].sqrt() - near_rising[at][k].sqrt()).abs())
-      widest = max(widest, (falling[at][k].sqrt() - near_falling[at][k].sqrt()).abs())
-    }
+  for at in 0..no_fits.size {
+    widest = max(widest, (rising[at].sqrt() - near_rising[at].sqrt()).abs())
+    widest = max(widest, (falling[at].sqrt() - near_falling[at].sqrt()).abs())
   }
 
   if widest == 0.0 { 0.0 } else { widest / bound }
@@ -55,8 +53,8 @@ test "an estimate's bound is no less than the argument for it needs" (seed: u32)
 
 test "no chirp outside the audible blocks hears any of a recording" {
   samples = List.filled(each(1, 49, 50, 51, 64), i16(32_767))
-  var piece = band.silence, rising = [[F32(1); block]; 1], falling = [[F32(1); block]; 1]
+  var piece = band.silence, rising = [F32(1); block], falling = [F32(1); block]
   band.shift_down(samples, each(first_audible - 1, audible_end(samples.size)), edit piece)
   measure(piece, edit rising, edit falling)
-  expect rising[0].all(fit => fit == 0.0) and falling[0].all(fit => fit == 0.0)
+  expect rising.all(fit => fit == 0.0) and falling.all(fit => fit == 0.0)
 }

@@ -117,9 +117,17 @@ type Window {
 // How well one of the chirps fits at each tick, until that's turned into evidence. The sum of each
 // block's fits is kept for its neighbors. Its doubt is the most by which its evidence can be wrong.
 type Fits {
-  blocks: [Block; room] = [[0.0; block]; room],
+  ticks: [F32; room * block] = [0.0; room * block],
   sums: ByBlock = [0.0; room],
   doubts: ByBlock = [0.0; room],
+}
+
+inline fn Fits.block_from(self, first: Size) -> Block {
+  require first + block <= room * block
+
+  var fits: Block = [0.0; block]
+  fits.copy_from(@ticks[first..][..block])
+  fits
 }
 
 // Adds the fits of further blocks, until it holds `size`.
@@ -141,8 +149,8 @@ fn Window.fill(
   for at in from..to by fit_blocks {
     band.shift_down(samples, @first + at, edit piece)
     end = if method is :measured { min(at + fit_blocks, to) } else { at + fit_blocks }
-    edit rising = @rising.blocks[at..end]
-    edit falling = @falling.blocks[at..end]
+    edit rising = @rising.ticks[at * block..end * block]
+    edit falling = @falling.ticks[at * block..end * block]
     match method {
       :measured => chirps.measure(piece, edit rising, edit falling)
       :estimated => {
@@ -159,8 +167,8 @@ fn Window.fill(
 fn Window.silence(edit self, from: WindowSize, to: WindowSize) {
   require from <= to
 
-  @rising.blocks[from..to].fill([0.0; block])
-  @falling.blocks[from..to].fill([0.0; block])
+  @rising.ticks[from * block..to * block].fill(0.0)
+  @falling.ticks[from * block..to * block].fill(0.0)
   @errors[from..to].fill(0.0)
 }
 
@@ -169,11 +177,11 @@ fn Window.silence(edit self, from: WindowSize, to: WindowSize) {
 // last few have to wait for their neighbors.
 simd fn Fits.weigh(edit self, fresh: WindowSize, size: WindowSize) {
   simd512.enable()
-  for at in fresh..size { @sums[at] = math.sum(@blocks[at]) }
+  for at in fresh..size { @sums[at] = math.sum(@ticks.chunk(at, block)) }
   for at in max(fresh - neighbors, neighbors)..size - neighbors {
     // The 1 is far below the faintest sound, and keeps silence from dividing zero by zero.
     usual = math.sum(@sums[at - neighbors..][..neighborhood]) / F32(neighborhood * block) + 1.0
-    for edit fit in @blocks[at] { fit = fit / (usual + fit / most_evidence) }
+    for edit fit in @ticks.chunk(at, block) { fit = fit / (usual + fit / most_evidence) }
   }
 }
 
@@ -192,7 +200,7 @@ simd fn Window.weigh_estimates(edit self, fresh: WindowSize) -> Bool {
   if not @falling.find_usual(@errors, from, to, edit down) { return false }
 
   for at in from..to {
-    var rising = @rising.blocks[at], falling = @falling.blocks[at]
+    var rising = @rising.block_from(at * block), falling = @falling.block_from(at * block)
     for k in 0..block {
       // Dividing is slow, so the two chirps share one division.
       a = rising[k].mul_add(1.0 / most_evidence, up[at])
@@ -201,7 +209,8 @@ simd fn Window.weigh_estimates(edit self, fresh: WindowSize) -> Bool {
       (rising[k], falling[k]) = (rising[k] * b * inverse, falling[k] * a * inverse)
     }
 
-    (@rising.blocks[at], @falling.blocks[at]) = (rising, falling)
+    @rising.ticks.chunk(at, block).copy_from(rising)
+    @falling.ticks.chunk(at, block).copy_from(falling)
   }
 
   true
@@ -210,9 +219,9 @@ simd fn Window.weigh_estimates(edit self, fresh: WindowSize) -> Bool {
 // Adds up 16 blocks at a time, halving their number until each has become one lane.
 inline fn Fits.add_up_blocks(edit self, from: WindowSize, to: WindowSize) {
   for first in from..to by block {
-    blocks = @blocks[first..][..block]
+    ticks = @ticks[first * block..][..block * block]
     var parts = [[F32(0); block]; block]
-    for at in 0..block { parts[at] = blocks[at] }
+    for at in 0..block { parts[at].copy_from(ticks.chunk(at, block)) }
     for level in 1..=4 {
       for at in 0..block >> level {
         even = rows.every_other(parts[2 * at], parts[2 * at + 1], 0)
@@ -283,8 +292,8 @@ simd fn Window.add_up_calls(self, bar: F32, edit found: List<Candidate>) {
   for at in neighbors..end {
     var totals: Block = [0.0; block]
     for chirp in song.call {
-      later = at + chirp.start / block_length
-      fits = if chirp.is_rising { @rising.blocks[later] } else { @falling.blocks[later] }
+      later = at * block + chirp.start / band.tick
+      fits = if chirp.is_rising { @rising.block_from(later) } else { @falling.block_from(later) }
       for k in 0..block { totals[k] += fits[k] }
     }
 
@@ -315,7 +324,7 @@ fn Window.slide(edit self) {
 fn Fits.drop_first(edit self, count: Size) {
   require count <= stride
 
-  @blocks.copy_items(count, 0, overlap)
+  @ticks.copy_items(count * block, 0, overlap * block)
   @sums.copy_items(count, 0, overlap)
   @doubts.copy_items(count, 0, overlap)
 }

@@ -85,14 +85,14 @@ test "the evidence's slope is as gentle as the doubts count on" {
 fn window_of(root: fn(Size, Bool, Bool) -> F32) -> Window {
   var window = Window { first: -neighbors, size: overlap + 1 }
   for at in 0..window.size {
-    window.rising.blocks[at].fill(root(at, true, false).powi(2))
-    window.falling.blocks[at].fill(root(at, false, false).powi(2))
+    window.rising.ticks.chunk(at, block).fill(root(at, true, false).powi(2))
+    window.falling.ticks.chunk(at, block).fill(root(at, false, false).powi(2))
   }
 
   for chirp in song.call {
     at = neighbors + chirp.start / block_length
     edit fits = if chirp.is_rising { window.rising } else { window.falling }
-    fits.blocks[at][0] = root(at, chirp.is_rising, true).powi(2)
+    fits.ticks[at * block] = root(at, chirp.is_rising, true).powi(2)
   }
 
   window
@@ -156,7 +156,7 @@ test "each block keeps its own piece's error and its own doubts, as the window s
   expect window.weigh_estimates(0)
 
   var piece = band.silence
-  var rising = [[F32(0); block]; fit_blocks], falling = [[F32(0); block]; fit_blocks]
+  var rising = [F32(0); fit_blocks * block], falling = [F32(0); fit_blocks * block]
   for first in 0..capacity by fit_blocks {
     band.shift_down(samples, first, edit piece)
     error = chirps.estimate(piece, edit workspace, edit rising, edit falling)

@@ -6,7 +6,7 @@
 
 import math { tau }
 import cpu/simd512
-import ./band { Block, Piece, block, piece_blocks, piece_size }
+import ./band { Piece, block, piece_blocks, piece_size }
 import ./rows { Row, butterfly, zeros }
 
 const stage_count = 10
@@ -14,7 +14,8 @@ const lane_stages = 4
 
 // A pattern has at most this many taps, so it fits in the piece from any tick of the first blocks.
 pub const max_taps = 128
-pub const result_blocks = piece_blocks - max_taps / block
+pub const result_size = piece_size - max_taps
+const result_blocks = result_size / block
 
 // What a piece's spectrum is multiplied by, to correlate it with some taps.
 pub type Pattern { spectrum: List<Row> } where spectrum.size == piece_blocks
@@ -54,10 +55,10 @@ pub fn Workspace.correlate(
   edit self,
   piece: Piece,
   patterns: (Pattern, Pattern),
-  edit first_energies: [Block],
-  edit second_energies: [Block],
+  edit first_energies: [F32],
+  edit second_energies: [F32],
 ) {
-  require first_energies.size == result_blocks, second_energies.size == result_blocks
+  require first_energies.size == result_size, second_energies.size == result_size
 
   start(piece, edit @first)
   multiply(edit @first, edit @second, patterns.0.spectrum, patterns.1.spectrum)
@@ -139,8 +140,8 @@ inline fn join_lanes(low: Row, high: Row) -> (Row, Row) {
 }
 
 // Undoes the stages that pair rows, and keeps the energies.
-simd fn finish(edit all: [Row], edit energies: [Block]) {
-  require all.size <= piece_blocks, energies.size == result_blocks
+simd fn finish(edit all: [Row], edit energies: [F32]) {
+  require all.size <= piece_blocks, energies.size == result_size
   proved require all.size == piece_blocks
 
   simd512.enable()
@@ -152,7 +153,9 @@ simd fn finish(edit all: [Row], edit energies: [Block]) {
 
   for first in 0..all.size / 8 {
     eight = join_rows(all, first, 8)
-    for r in 0..result_blocks / 8 { energies[first + 8 * r] = rows.energies(eight[r]) }
+    for r in 0..result_blocks / 8 {
+      energies.chunk(first + 8 * r, block).copy_from(rows.energies(eight[r]))
+    }
   }
 }
 

@@ -22,15 +22,14 @@ fn plain_amplitude(piece: Piece, taps: [(F64, F64)], at: Size) -> F64 {
 
 test "both correlations are what plain sums give, in a workspace that's been used" (seed: u32) {
   var rng = random.new(seed), piece = band.silence, workspace = Workspace.new()
-  var first = [[F32(0); block]; result_blocks], second = [[F32(0); block]; result_blocks]
+  var first = [F32(0); result_size], second = [F32(0); result_size]
   for _ in 0..2 {
     for at in 0..piece_size { (piece.real[at], piece.imaginary[at]) = rng.float32_pair() }
     workspace.correlate(piece, two_patterns, edit first, edit second)
   }
 
-  for at in 0..result_blocks * block {
-    (row, lane) = (at / block, at % block)
-    expect F64(first[row][lane]).sqrt().is_near(plain_amplitude(piece, long_taps, at), 1e-5)
-    expect F64(second[row][lane]).sqrt().is_near(plain_amplitude(piece, short_taps, at), 1e-5)
+  for at in 0..result_size {
+    expect F64(first[at]).sqrt().is_near(plain_amplitude(piece, long_taps, at), 1e-5)
+    expect F64(second[at]).sqrt().is_near(plain_amplitude(piece, short_taps, at), 1e-5)
   }
 }

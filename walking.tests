@@ -1,0 +1,35 @@
+// Listens while a child walks toward the singer, or away.
+
+import ./birdsong { listen, sample_rate, sing }
+import ./demo/walk { Change, Walk }
+import ./recordings
+
+const bench_clue = "Look under the bench beside the red slide."
+
+test "a clue is heard at a steady walk, toward the singer or away" {
+  set_time_limit(120s)
+  clue = each(bench_clue, "", "Follow the fence. ".repeat(14) + "Dig")
+  expect listen(Walk { speed: each(1.5, -1.5) }.hear(sing(clue))) == [:clue(clue)]
+}
+
+test "a clue is heard though the child sets off during the song" {
+  sets_off = Walk { speed: 0.0, changes: [Change { at: 3.0, speed: 1.5 }] }
+  expect listen(sets_off.hear(sing(bench_clue))) == [:clue(bench_clue)]
+}
+
+test "a clue is heard though the child turns back during the call" {
+  turns = Walk { speed: -1.5, changes: [Change { at: 0.2, speed: 1.5 }] }
+  expect listen(turns.hear(sing(bench_clue))) == [:clue(bench_clue)]
+}
+
+test "each song of a recording is heard at its own pace" {
+  samples = Walk { speed: 1.5 }.hear(sing("one"))
+    + List.filled(2 * sample_rate, i16(0))
+    + Walk { speed: -1.5 }.hear(sing("two"))
+  expect listen(samples) == [:clue("one"), :clue("two")]
+}
+
+test "a song with a wrong checksum is lost at a walk" {
+  spoiled = recordings.spoiled_song("Dig by the oak", 1)
+  expect listen(Walk { speed: each(1.5, -1.5) }.hear(spoiled)) == [:lost]
+}

@@ -1,5 +1,6 @@
 // Listens while a child walks toward the singer, or away.
 
+import random
 import ./birdsong { listen, sample_rate, sing }
 import ./demo/walk { Change, Walk }
 import ./recordings
@@ -32,4 +33,18 @@ test "each song of a recording is heard at its own pace" {
 test "a song with a wrong checksum is lost at a walk" {
   spoiled = recordings.spoiled_song("Dig by the oak", 1)
   expect listen(Walk { speed: each(1.5, -1.5) }.hear(spoiled)) == [:lost]
+}
+
+// field/moving_bird.stet does the same with clues of every size.
+test "without noise, a clue comes back exactly, however the child walks" (
+  text: Text,
+  delay: u8,
+  seed: u32,
+) {
+  set_time_limit(120s)
+  var rng = random.new(seed)
+  clue = text.first_bytes(4)
+  sung = sing(clue)
+  samples = List.filled(delay, i16(0)) + walk.aimless(sung.size, edit rng).hear(sung)
+  expect listen(samples) == [:clue(clue)]
 }

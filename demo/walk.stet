@@ -25,6 +25,21 @@ pub fn with_one_change(size: Size, edit rng: Rng) -> Walk {
   Walk { speed: before, changes: [Change { at, speed: after }] }
 }
 
+// Changes speed again and again during this many samples, most often to a full walk or a stop.
+pub fn aimless(size: Size, edit rng: Rng) -> Walk {
+  var changes = List<Change>(), at = 2.0 * rng.float() - 1.0
+  while at < F64(size) / F64(sample_rate) {
+    changes.push(Change { at, speed: any_speed(edit rng) })
+    at += 3.0 * rng.float()
+  }
+
+  Walk { speed: any_speed(edit rng), changes }
+}
+
+fn any_speed(edit rng: Rng) -> F64 {
+  top_speed * [-1.0, 0.0, 1.0, 2.0 * rng.float() - 1.0][rng.below(4)]
+}
+
 // Returns a sound as the child's bird records it.
 pub fn Walk.hear(self, sound: [i16]) -> List<i16> {
   step = acceleration / F64(sample_rate)

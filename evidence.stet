@@ -1,5 +1,5 @@
 // Adds up the evidence that a call starts at each tick. A call is where its 16 chirps together
-// stand out from the sound around them.
+// stand out from the sound around them, spaced as they would be at some pace of a walk.
 //
 // The work goes through a window that slides along the recording, so it stays in the cache, and
 // takes the same memory however long the recording is.
@@ -10,6 +10,7 @@ import cpu/simd512
 import ./band { Block, BlockNumber, Tick, block, block_length, block_limit }
 import ./chirps { fit_blocks }
 import ./fft
+import ./pace
 import ./rows
 import ./song
 
@@ -22,6 +23,10 @@ const most_evidence: F32 = 10.0
 
 // Noise gives a call about 14, give or take 3, and a clear call gets about 135.
 pub const enough: F32 = 38.0
+
+// Each pace that's tried gives noise another chance to pass for a call. So a call that fits a walk
+// counts for only this share of its evidence.
+const walking_share: F32 = 0.8
 
 // A tick that may have enough evidence, and the bounds on what it has.
 pub data Candidate { tick: Tick, least: F32, most: F32 }
@@ -83,9 +88,22 @@ fn search(
   found
 }
 
-// How many blocks after its start a call's last chirp starts. Every chirp starts on a block. An
-// array's size can't be worked out from a list, so a test checks both.
-const last_chirp = 255
+// The most blocks by which a walk moves a chirp, either way.
+const sway = 2
+
+// How many blocks after its start a call's last chirp may start. Without a walk, every chirp starts
+// on a block. An array's size can't be worked out from a list, so a test checks both.
+const last_chirp = 255 + sway
+
+// For each chirp, how many ticks late it is at each pace.
+const lags: List<List<Lag>> = song.call.map(chirp => {
+  pace.all.map(speed => {
+    (pace.lag(chirp, speed) / F64(band.tick)).round().to_int(-sway * block, sway * block)
+      else panic("a walk moves no chirp further")
+  })
+})
+
+type Lag = Int where -sway * block <= it <= sway * block
 
 // The evidence for one block of ticks depends on the fits in this many blocks besides its own.
 const overlap = neighbors + last_chirp + neighbors
@@ -279,24 +297,21 @@ simd fn Window.add_up_calls(self, bar: F32, edit found: List<Candidate>) {
   simd512.enable()
   end = @size - neighbors - last_chirp
   var doubts: ByBlock = [0.0; room]
-  for at in neighbors..end {
-    var doubt = F32(0)
-    for chirp in song.call {
-      later = at + chirp.start / block_length
-      doubt += if chirp.is_rising { @rising.doubts[later] } else { @falling.doubts[later] }
-    }
+  for chirp in song.call {
+    near = if chirp.is_rising { @rising.doubts[..] } else { @falling.doubts[..] }
+    for at in neighbors..end {
+      // This covers the chirp at every pace.
+      var doubt = F32(0)
+      for offset in 0..2 * sway + 1 {
+        doubt = max(doubt, near[at + chirp.start / block_length + offset - sway])
+      }
 
-    doubts[at] = doubt
+      doubts[at] += doubt
+    }
   }
 
   for at in neighbors..end {
-    var totals: Block = [0.0; block]
-    for chirp in song.call {
-      later = at * block + chirp.start / band.tick
-      fits = if chirp.is_rising { @rising.block_from(later) } else { @falling.block_from(later) }
-      for k in 0..block { totals[k] += fits[k] }
-    }
-
+    totals = @best_totals(at)
     doubt = doubts[at]
     var lanes = u64(masks.bitmask_x16(k => totals[k] + doubt >= bar))
     while lanes != 0 {
@@ -306,6 +321,28 @@ simd fn Window.add_up_calls(self, bar: F32, edit found: List<Candidate>) {
       lanes = masks.clear_first_set_bit(lanes)
     }
   }
+}
+
+// The evidence for a call at each tick of a block, at the pace that gives it the most.
+inline fn Window.best_totals(self, at: Size) -> Block {
+  require neighbors <= at < capacity - last_chirp
+
+  var by_pace = [[F32(0); block]; pace.count]
+  for n, chirp in song.call {
+    ticks = if chirp.is_rising { @rising.ticks[..] } else { @falling.ticks[..] }
+    for row in 0..pace.count {
+      fits = ticks[at * block + chirp.start / band.tick + lags[n][row]..][..block]
+      for k in 0..block { by_pace[row][k] += fits[k] }
+    }
+  }
+
+  // The first pace is standing still.
+  var best = copy by_pace[0]
+  for row in 1..pace.count {
+    for k in 0..block { best[k] = max(best[k], walking_share * by_pace[row][k]) }
+  }
+
+  best
 }
 
 // Drops the blocks that no later call needs.

@@ -6,7 +6,7 @@ const call_blocks = song.call_length / block_length
 
 test "every chirp of the call starts on a block, and the last where the window expects" {
   expect song.call.all(chirp => chirp.start % block_length == 0)
-  expect song.call.map(chirp => chirp.start).max() == last_chirp * block_length
+  expect song.call.map(chirp => chirp.start).max() == (last_chirp - sway) * block_length
 }
 
 fn plain_candidates(samples: [i16]) -> List<Candidate> {
@@ -147,6 +147,17 @@ test "a chirp's doubt counts its neighbors' errors, however small its own is" {
   var errors = List.filled(overlap + 1, F32(50))
   for chirp in song.call { errors[neighbors + chirp.start / block_length] = 0.01 }
   expect share_of_doubt(2.3, F32(each(-1.0, 1.0)), errors) < 1.0
+}
+
+test "a call's doubt covers each block that a walk can move a chirp to" {
+  (n, speed) = (each(0..song.call.size), each(0..pace.count))
+  var window = window_of((_, _, _) => 2.0)
+  chirp = song.call[n]
+  edit fits = if chirp.is_rising { window.rising } else { window.falling }
+  at = neighbors * block + chirp.start / band.tick + lags[n][speed] + each(0, block - 1)
+  fits.doubts[at / block] = 1.0
+  call = only_call(window)
+  expect call.most - call.least == 2.0
 }
 
 test "each block keeps its own piece's error and its own doubts, as the window slides" {

@@ -1,4 +1,5 @@
 import random
+import ./demo/walk { Walk }
 import ./recordings
 
 fn short_song() -> List<i16> { song.render([3, 14, 15, 9]) }
@@ -9,6 +10,13 @@ test "a song is found to within two samples, wherever it starts" {
   start = each(0, 1, 2, 3, 61, 20_000)
   [found] = find_songs(silence(start) + short_song()) else panic("there's one song")
   expect (found - start).abs() <= 2
+}
+
+test "a song is found at a walk, to within a few ticks" {
+  speed = F64(each(-15..=15)) / 10.0
+  [found] =
+    find_songs(Walk { speed }.hear(silence(300) + short_song())) else panic("there's one song")
+  expect (found - 300).abs() <= 4 * tick
 }
 
 test "a song is found though the recording missed half of its call" {

@@ -3,9 +3,10 @@
 //
 // It moves the call's band down to zero hertz, where a quarter as many samples describe it, and
 // slides a rising and a falling chirp along that. A call is where its 16 chirps together stand out
-// from the sound around them.
+// from the sound around them, spaced as they would be at some pace of a walk.
 
 import math { pi, tau }
+import ./pace { Pace }
 import ./song
 
 // The search works in ticks of this many samples. The call's center makes one whole cycle in a
@@ -40,7 +41,14 @@ pub fn evidence_in(samples: [i16]) -> List<F32> {
   var matches = match_chirps(shift_down(samples, ticks + chirp_ticks), ticks)
   weigh(edit matches.rising)
   weigh(edit matches.falling)
-  add_up_calls(matches)
+
+  // A call that fits a walk counts for four fifths of its evidence.
+  var best = add_up_calls(matches, 0)
+  for speed in [-3, -2, -1, 1, 2, 3] {
+    for at, total in add_up_calls(matches, speed) { best[at] = max(best[at], 0.8 * total) }
+  }
+
+  best
 }
 
 // Complex numbers, with their two parts apart so that each fills vectors.
@@ -171,14 +179,15 @@ simd fn weigh(edit matches: [F32]) {
   }
 }
 
-// Returns the evidence for a call that starts at each tick.
-simd fn add_up_calls(evidence: Matches) -> List<F32> {
+// Returns the evidence for a call that starts at each tick, if the birds part at this pace.
+simd fn add_up_calls(evidence: Matches, speed: Pace) -> List<F32> {
   require evidence.rising.size >= call_ticks, evidence.falling.size == evidence.rising.size
 
   var totals = List.filled(evidence.rising.size - call_ticks, F32(0))
   for chirp in song.call {
     fits = if chirp.is_rising { evidence.rising[..] } else { evidence.falling[..] }
-    later = fits[chirp.start / tick..][..totals.size]
+    lag = (pace.lag(chirp, speed) / F64(tick)).round().to_int() else panic("a lag is finite")
+    later = fits[chirp.start / tick + lag..][..totals.size]
     for at in 0..totals.size { totals[at] += later[at] }
   }
 

@@ -1,6 +1,7 @@
 // Made-up recordings, for comparing the tuned code with the plain.
 
 import random { Rng }
+import ./demo/walk
 import ./frame
 import ./plain_tune
 import ./song
@@ -37,11 +38,13 @@ pub fn spoiled_song(clue: Str, flipped: u32) -> List<i16> {
   song.render(notes)
 }
 
-// Up to three calls, from plain to barely there, anywhere in some hiss that has a clap in it.
+// Up to three calls, from plain to barely there, anywhere in some hiss that has a clap in it. In
+// half of the scenes, they're heard at a walk.
 pub fn scene(size: Size, edit rng: Rng) -> List<i16> {
   loudness = [0, 2, 300, 4000, 30_000][rng.below(5)]
   var samples = hiss(size, loudness, edit rng)
-  call = song.render([0])
+  var call = song.render([0])
+  if rng.chance(0.5) { call = walk.aimless(call.size, edit rng).hear(call) }
   for _ in 0..rng.between(1, 3) {
     divisor = max(rng.between(5000, 200_000) / max(loudness, 100), 1)
     mix_in(edit samples, call, rng.between(-song.call_length, size), divisor)

@@ -50,6 +50,9 @@ pub fn Voice.phase(self, sample: Int) -> F64 {
 pub const call_center = 4000
 const call_sweep = 2400.0
 
+// How many samples a chirp would take to sweep from zero hertz to the call's center.
+pub const chirp_rise_time = F64(call_center * note_length) / call_sweep
+
 pub data Chirp { start: Size, is_rising: Bool }
 
 // The call speeds up like a wood warbler's. No two of its gaps are alike, so it matches itself only

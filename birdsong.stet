@@ -4,10 +4,11 @@ pub module
 
 must only panic explicitly
 
-import ./ear { Ear }
+import ./ear { Ear, Gait }
 import ./finder
 import ./frame
 import ./lookalike
+import ./pace
 import ./plain_birdsong
 import ./song { Position }
 import ./tune
@@ -98,40 +99,73 @@ fn read_songs(samples: [i16]) -> List<Song> {
 }
 
 fn read_song(samples: [i16], start: Position) -> Reading {
-  // It gives a clue exactly when the likeliest frame is that clue and its checksum.
+  // It gives a clue exactly when either ear's likeliest frame is a clue and its checksum.
   claim if result is :clue(clue) {
     clue.size <= max_clue_size and has_frame(samples, start, clue)
   }
 
   claim every clue: Text {
-    if has_frame(samples, start, clue) { result == :clue(clue) }
-  } by {
-    if has_frame(samples, start, clue) {
-      tune.only_likeliest(tune.body_bits(rate_song(samples, start).body), frame.pack(clue))
-      frame.a_whole_frame_gives_its_clue(clue)
-    }
+    if is_frame(rate_song(samples, start, :standing), clue) { result == :clue(clue) }
+  }
+
+  claim every clue: Text {
+    if has_frame(samples, start, clue) { result is :clue(_) }
   }
 
   claim if result is :no_tune { not has_tune(samples, start) }
 
-  notes = rate_song(samples, start)
-  if tune.read_clue(notes.body) is some(clue) { return :clue(clue) }
-  if tune.is_audible(notes.header, notes.body) { :damaged } else { :no_tune }
+  // The standing ear is the steadier in noise, and most songs need no other.
+  standing = rate_song(samples, start, :standing)
+  if standing.clue() is some(clue) { return :clue(clue) }
+  walking = rate_song(samples, start, :walking)
+  if walking.clue() is some(clue) { return :clue(clue) }
+  if standing.are_audible() or walking.are_audible() { :damaged } else { :no_tune }
 }
 
-data Notes { header: List<tune.NoteRatings>, body: List<tune.NoteRatings> }
+// The ratings of a song's notes.
+type Notes { header: List<tune.NoteRatings>, body: List<tune.NoteRatings> }
+  where header.size == tune.header_size and body.size <= tune.max_body_size and body.size % 4 == 3
+
+fn Notes.clue(self) -> Text? {
+  claim if result is some(clue) { is_frame(self, clue) }
+  claim every clue: Text {
+    if is_frame(self, clue) { result == clue }
+  } by {
+    if is_frame(self, clue) {
+      tune.only_likeliest(tune.body_bits(@body), frame.pack(clue))
+      frame.a_whole_frame_gives_its_clue(clue)
+    }
+  }
+
+  tune.read_clue(@body)
+}
+
+fn Notes.are_audible(self) -> Bool { tune.is_audible(@header, @body) }
 
 // Rates a song's header, and then as many notes as that says there are.
-fn rate_song(samples: [i16], start: Position) -> Notes {
-  claim result.header.size == tune.header_size
-  claim result.body.size <= tune.max_body_size and result.body.size % 4 == 3
+fn rate_song(samples: [i16], start: Position, gait: Gait) -> Notes {
   claim never panics
   claim terminates
 
-  var ear = Ear.new(samples, start)
+  var ear = match gait {
+    :standing => Ear.new(samples, start)
+    :walking => Ear.walking(samples, start, first_pace(samples, start))
+  }
+
   header = ear.rate_notes(tune.header_size)
   body = ear.rate_notes(tune.body_size(tune.read_size(header)))
   Notes { header, body }
+}
+
+// The pace from which a walking ear hears the header best. The one that fit the call wouldn't do,
+// since the child may have turned during it.
+fn first_pace(samples: [i16], start: Position) -> pace.Pace {
+  best = pace.all.max_by(guess => {
+    var ear = Ear.walking(samples, start, guess)
+    tune.header_fit(ear.rate_notes(tune.header_size))
+  })
+
+  best else never
 }
 
 // Whether the call at `start` is only part of the tune of an earlier song, which gave its clue.
@@ -149,16 +183,20 @@ fn last_note_start(clue_size: u8) -> Size {
   song.place(tune.header_size + tune.body_size(clue_size) - 1).start
 }
 
-// Whether the song at `start` decodes to a clue's bytes and their checksum.
+// Whether the song at `start` decodes to a clue's bytes and their checksum, by either ear.
 spec fn has_frame(samples: [i16], start: Position, clue: Str) -> Bool {
-  clue.size <= max_clue_size
-    and tune.is_likeliest(tune.body_bits(rate_song(samples, start).body), frame.pack(clue))
+  is_frame(rate_song(samples, start, :standing), clue)
+    or is_frame(rate_song(samples, start, :walking), clue)
 }
 
-// Whether the notes of a tune can be heard after the call at `start`.
+spec fn is_frame(notes: Notes, clue: Str) -> Bool {
+  clue.size <= max_clue_size and tune.is_likeliest(tune.body_bits(notes.body), frame.pack(clue))
+}
+
+// Whether either ear can hear the notes of a tune after the call at `start`.
 spec fn has_tune(samples: [i16], start: Position) -> Bool {
-  notes = rate_song(samples, start)
-  tune.is_audible(notes.header, notes.body)
+  rate_song(samples, start, :standing).are_audible()
+    or rate_song(samples, start, :walking).are_audible()
 }
 
 // Whether `heard` has an entry for each of the songs, in order. Only a call that has no tune

@@ -5,6 +5,7 @@ part proofs/ear
 import masks
 import math { tau }
 import cpu/simd512
+import ./pace { Pace }
 import ./song { Position, Voice, note_length }
 import ./tune { Note, NoteRatings, max_notes, pitch_count }
 
@@ -30,20 +31,38 @@ inline fn total_energy(spectrum: Spectrum) -> F32 {
   (sums[0] + sums[2]) + (sums[1] + sums[3])
 }
 
+// How an ear keeps time. One note can move its delay by at most `agility` samples, and its speed by
+// at most `haste` meters a second. More would follow a sharper turn, but would wander further in
+// noise.
+pub table Gait | agility: F32 | haste: F32 {
+  standing     | 4.0          | 0.0
+  walking      | 10.0         | 1.0
+}
+
 // Follows one song through a recording, a note at a time.
 //
 // No two toys' clocks agree exactly, and over a long song they'd drift apart by much of a note. So
-// `delay` is how many samples late the notes have lately been.
+// `delay` is how many samples late the notes have lately been. A walk changes that too quickly to
+// follow, so a walking ear also learns the `speed` at which the birds are parting, and looks ahead.
 pub type Ear {
   samples: [i16],
   start: Position,
+  gait: Gait = :standing,
   pub readonly next_note: song.Index = 0,
   delay: F32 = 0.0,
+  speed: F32 = 0.0,
 }
   claim is_within_reach(@delay, @next_note)
+  claim -max_speed <= @speed <= max_speed
 
 // `start` is the sample at which the song's call begins.
 pub fn Ear.new(samples: [i16], start: Position) -> Ear { Ear { samples, start } }
+
+// An ear that expects the call to have been heard at this pace, and follows any change from there.
+pub fn Ear.walking(samples: [i16], start: Position, at_first: Pace) -> Ear {
+  speed = F32(at_first) * F32(pace.step)
+  Ear { samples, start, gait: :walking, delay: drift(speed, song.place(0).start), speed }
+}
 
 // Rates the next `count` notes. One that lies outside the recording is rated as unheard.
 pub simd fn Ear.rate_notes(edit self, count: Size) -> List<NoteRatings> {
@@ -66,13 +85,26 @@ inline fn Ear.rate_note(edit self) -> NoteRatings {
   place = song.place(@next_note)
   at = @start + place.start + in_samples(@delay)
   @next_note += 1
-  prefetch_note(@samples, at + song.place(@next_note).start - place.start)
+  gap = song.place(@next_note).start - place.start
+  prefetch_note(@samples, at + gap)
 
-  spectra = spectra_around(@samples, at, place.voice)
+  spectra = spectra_around(@samples, at, place.voice, nearest_pace(@speed))
   late_by = lateness(spectra[0], spectra[2], loudest(spectra[1]))
-  proof one_more_note(@delay, @next_note - 1, late_by)
-  @delay += agility * late_by
+  @speed = (@speed + @gait.haste * late_by).clamp(-max_speed, max_speed)
+  step = @gait.agility * late_by + drift(@speed, gap)
+  proof one_more_note(@delay, @next_note - 1, step)
+  @delay += step
   rate(spectra[1])
+}
+
+// A little over a walk. An ear that noise has led astray is then never far from the truth.
+const max_speed: F32 = 1.7
+
+// How many samples later the notes come, after the birds have parted for this many.
+inline fn drift(speed: F32, time: Int) -> F32 { speed * (F32(time) / F32(pace.speed_of_sound)) }
+
+inline fn nearest_pace(speed: F32) -> Pace {
+  (speed / F32(pace.step)).round().to_int_clamped(-pace.fastest, pace.fastest)
 }
 
 // Each note is also measured this many samples early and late, where it has about half its energy.
@@ -86,12 +118,8 @@ inline fn prefetch_note(samples: [i16], at: Int) {
   }
 }
 
-// The most samples by which one note can move the delay. More would follow a worse clock, but would
-// wander further in noise.
-const agility: F32 = 4.0
-
 // Even the longest tune can't move it further than this.
-const max_delay = 6000
+const max_delay = 25_000
 
 fn in_samples(delay: F32) -> Int {
   proved require -F32(max_delay) <= delay <= F32(max_delay)
@@ -139,38 +167,52 @@ fn rate(spectrum: Spectrum) -> NoteRatings {
 }
 
 // Returns a note's spectrum early, on time and late.
-inline fn spectra_around(samples: [i16], at: Int, voice: Voice) -> [Spectrum; 3] {
+inline fn spectra_around(samples: [i16], at: Int, voice: Voice, heard_at: Pace) -> [Spectrum; 3] {
   require -(1 << 57) <= at <= 1 << 57
   claim every start in 0..3 { is_finite(result[start]) }
 
   proof waves_are_units()
   if probe <= at <= samples.size - note_length - probe {
-    return measure<3>(samples[at - probe..at + note_length + probe], voices[Int(voice)])
+    return measure<3>(
+      samples[at - probe..at + note_length + probe],
+      voices[wave_number(voice, heard_at)],
+    )
   }
 
   [
-    spectrum_at(samples, at - probe, voice),
-    spectrum_at(samples, at, voice),
-    spectrum_at(samples, at + probe, voice),
+    spectrum_at(samples, at - probe, voice, heard_at),
+    spectrum_at(samples, at, voice, heard_at),
+    spectrum_at(samples, at + probe, voice, heard_at),
   ]
 }
 
-simd fn spectrum_at(samples: [i16], at: Int, voice: Voice) -> Spectrum {
+simd fn spectrum_at(samples: [i16], at: Int, voice: Voice, heard_at: Pace) -> Spectrum {
   claim is_finite(result)
 
   proof waves_are_units()
   if at < 0 or at > samples.size - note_length { return [0.0; pitch_count] }
-  measure<1>(samples[at..at + note_length], voices[Int(voice)])[0]
+  measure<1>(samples[at..at + note_length], voices[wave_number(voice, heard_at)])[0]
 }
 
 // A complex wave, with its two parts apart so that each fills vectors.
 data Wave<n> { real: [F32; n], imaginary: [F32; n] }
 
 // Multiplying a note by its voice's wave takes out the chirp or the trill, and leaves a steady tone
-// at a multiple of the pitch step.
-const voices: List<Wave<note_length>> = Voice.all.map(voice => {
-  wave<note_length>(sample => (song.loudness(F64(sample)), -voice.phase(sample)))
+// at a multiple of the pitch step. There's a wave for each pace, since a walk moves every pitch by
+// about as much as the middle one.
+const voices: List<Wave<note_length>> = Voice.all.flat_map(voice => {
+  middle = voice.lowest + pitch_count / 2 * song.pitch_step
+  List.filled_by(pace.count, n => {
+    stretch = pace.stretch(n - pace.fastest)
+    wave<note_length>(sample => {
+      (song.loudness(F64(sample)), stretch * song.tone(middle, sample) - voice.phase(sample))
+    })
+  })
 })
+
+inline fn wave_number(voice: Voice, heard_at: Pace) -> Size {
+  Int(voice) * pace.count + heard_at + pace.fastest
+}
 
 // Every such tone repeats after this many samples.
 const period = song.sample_rate / song.pitch_step

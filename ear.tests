@@ -1,4 +1,5 @@
 import random
+import ./demo/walk { Walk }
 import ./plain_ear
 
 // One verse has every voice.
@@ -31,7 +32,7 @@ fn plain_energy(samples: [i16], voice: Voice, note: Note) -> F64 {
 test "the spectrum of any sound is what plain correlation gives" (seed: u32, voice: Voice) {
   var rng = random.new(seed)
   samples = List.filled_by(note_length, _ => i16.wrap(rng.next()))
-  for note, energy in spectrum_at(samples, 0, voice) {
+  for note, energy in spectrum_at(samples, 0, voice, 0) {
     expect (F64(energy).sqrt() - plain_energy(samples, voice, note).sqrt()).abs() < 2.0
   }
 }
@@ -65,6 +66,33 @@ test "a noisy verse gets the plain ear's ratings, and its delay to the last bit"
   hiss = 100 * Int(loudness)
   samples = song.render(notes).map(level => level / 8 + i16(rng.between(-hiss, hiss)))
   expect agrees_with_plain(samples, error, verse_size)
+}
+
+test "a walking ear learns a steady speed from a guess that's a step off, and hears every note" {
+  (speed, guess) = each((1.5, -2), (0.7, -2), (0.0, 1), (-1.2, 3), (-1.5, 2))
+  notes = List<Note>.filled_by(verse_size, index => index * 7 % pitch_count)
+  samples = Walk { speed }.hear(song.render(notes))
+  var ear = Ear.walking(samples, 0, guess)
+  for at, ratings in ear.rate_notes(verse_size) {
+    if at >= 14 { expect ratings[notes[at]] > 120 }
+  }
+
+  expect F64(ear.speed).is_near(-speed, 0.25)
+}
+
+test "a noisy walk gets the plain ear's ratings, and its delay to the last bit" (
+  seed: u32,
+  loudness: u8,
+  guess: Pace,
+) {
+  var rng = random.new(seed)
+  sung = song.render(List<Note>.filled_by(verse_size / 2, _ => rng.below(pitch_count)))
+  hiss = 100 * Int(loudness)
+  samples = walk.aimless(sung.size, edit rng)
+    .hear(sung)
+    .map(level => level / 8 + i16(rng.between(-hiss, hiss)))
+  var ear = Ear.walking(samples, 0, guess), plain = plain_ear.Ear.walking(samples, 0, guess)
+  expect ear.rate_notes(verse_size) == plain.rate_notes(verse_size) and ear.delay == plain.delay
 }
 
 test "a note at either end of the recording gets the plain ear's ratings" {

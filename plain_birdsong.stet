@@ -2,6 +2,7 @@
 // hear. No toy runs it.
 
 import ./birdsong { Heard }
+import ./pace { Pace }
 import ./plain_ear { Ear }
 import ./plain_finder
 import ./plain_song
@@ -33,20 +34,35 @@ pub fn listen(samples: [i16]) -> List<Heard> {
 fn read_song(samples: [i16], start: Position) -> Text? {
   claim if result is some(clue) { clue.size <= 255 }
 
-  (_, body) = rate_song(samples, start)
-  plain_tune.read_clue(body)
+  plain_tune.read_clue(rate_song(Ear.new(samples, start)).1)
+    else plain_tune.read_clue(rate_song(walking_ear(samples, start)).1)
 }
 
 fn has_tune(samples: [i16], start: Position) -> Bool {
-  (header, body) = rate_song(samples, start)
-  plain_tune.is_audible(header, body)
+  [rate_song(Ear.new(samples, start)), rate_song(walking_ear(samples, start))].any(
+    ((header, body)) => plain_tune.is_audible(header, body)
+  )
+}
+
+// The first of the walking ears that hear the header best.
+fn walking_ear(samples: [i16], start: Position) -> Ear {
+  claim result.next_note == 0
+
+  var best: Pace = 0, best_fit = -F64.infinity()
+  for guess in pace.all {
+    var ear = Ear.walking(samples, start, guess)
+    fit = plain_tune.header_fit(ear.rate_notes(tune.header_size))
+    if fit > best_fit { (best, best_fit) = (guess, fit) }
+  }
+
+  Ear.walking(samples, start, best)
 }
 
 // Returns the ratings of a song's header, and those of its body.
-fn rate_song(samples: [i16], start: Position) -> (List<NoteRatings>, List<NoteRatings>) {
+fn rate_song(take ear: Ear) -> (List<NoteRatings>, List<NoteRatings>) {
+  require ear.next_note == 0
   claim result.1.size <= tune.max_body_size and result.1.size % 4 == 3
 
-  var ear = Ear.new(samples, start)
   header = ear.rate_notes(tune.header_size)
   body = ear.rate_notes(tune.body_size(plain_tune.read_size(header)))
   (header, body)

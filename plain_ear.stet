@@ -2,6 +2,7 @@
 // last bit. No toy runs it.
 
 import math { tau }
+import ./pace { Pace }
 import ./song { Position, Voice, note_length }
 import ./tune { Note, NoteRatings, pitch_count }
 
@@ -11,16 +12,25 @@ type Spectrum = [F32; pitch_count]
 // Follows one song through a recording, a note at a time.
 //
 // No two toys' clocks agree exactly, and over a long song they'd drift apart by much of a note. So
-// `delay` is how many samples late the notes have lately been.
+// `delay` is how many samples late the notes have lately been. A walking ear also learns the
+// `speed` at which the birds are parting, in meters a second.
 pub type Ear {
   samples: [i16],
   start: Position,
+  is_walking: Bool = false,
   pub readonly next_note: song.Index = 0,
   pub readonly delay: F32 = 0.0,
+  speed: F32 = 0.0,
 }
 
 // `start` is the sample at which the song's call begins.
 pub fn Ear.new(samples: [i16], start: Position) -> Ear { Ear { samples, start } }
+
+// An ear that expects the call to have been heard at this pace.
+pub fn Ear.walking(samples: [i16], start: Position, at_first: Pace) -> Ear {
+  speed = 0.5 * F32(at_first)
+  Ear { samples, start, is_walking: true, delay: speed * (F32(song.place(0).start) / 343.0), speed }
+}
 
 // Rates the next `count` notes. One that lies outside the recording is rated as unheard.
 pub fn Ear.rate_notes(edit self, count: Size) -> List<NoteRatings> {
@@ -39,21 +49,27 @@ fn Ear.rate_note(edit self) -> NoteRatings {
   place = song.place(@next_note)
   at = @start
     + place.start
-    + (@delay.round().to_int(-6000, 6000) else panic("a delay moves by small steps"))
-  spectrum = spectrum_at(@samples, at, place.voice)
-  early = spectrum_at(@samples, at - probe, place.voice)
-  late = spectrum_at(@samples, at + probe, place.voice)
-  @delay += agility * lateness(early, late, loudest(spectrum))
+    + (@delay.round().to_int(-25_000, 25_000) else panic("a delay moves by small steps"))
+  nearest = (2.0 * @speed).round().to_int(-3, 3) else panic("a speed is at most 1.7")
+  voice = voices[nearest + 3][Int(place.voice)]
+  spectrum = spectrum_at(@samples, at, voice)
+  early = spectrum_at(@samples, at - probe, voice)
+  late = spectrum_at(@samples, at + probe, voice)
+  late_by = lateness(early, late, loudest(spectrum))
   @next_note += 1
+  if @is_walking {
+    @speed = (@speed + late_by).clamp(-1.7, 1.7)
+    gap = song.place(@next_note).start - place.start
+    @delay += 10.0 * late_by + @speed * (F32(gap) / 343.0)
+  } else {
+    @delay += 4.0 * late_by
+  }
+
   rate(spectrum)
 }
 
 // Each note is also measured this many samples early and late, where it has about half its energy.
 const probe = 16
-
-// The most samples by which one note can move the delay. More would follow a worse clock, but would
-// wander further in noise.
-const agility: F32 = 4.0
 
 // From -1, if a note of this pitch fits only the early measurement, to 1. Noise brings it toward 0.
 fn lateness(early: Spectrum, late: Spectrum, pitch: Note) -> F32 {
@@ -84,18 +100,24 @@ fn rate(spectrum: Spectrum) -> NoteRatings {
   ratings
 }
 
-fn spectrum_at(samples: [i16], at: Int, voice: Voice) -> Spectrum {
+fn spectrum_at(samples: [i16], at: Int, voice: Wave<note_length>) -> Spectrum {
   if at < 0 or at > samples.size - note_length { return [0.0; pitch_count] }
-  measure(samples[at..at + note_length], voices[Int(voice)])
+  measure(samples[at..at + note_length], voice)
 }
 
 // A complex wave, with its two parts apart so that each fills vectors.
 data Wave<n> { real: [F32; n], imaginary: [F32; n] }
 
 // Multiplying a note by its voice's wave takes out the chirp or the trill, and leaves a steady tone
-// at a multiple of the pitch step.
-const voices: List<Wave<note_length>> = Voice.all.map(voice => {
-  wave<note_length>(sample => (song.loudness(F64(sample)), -voice.phase(sample)))
+// at a multiple of the pitch step. There's a set for each pace, which takes out as much as that
+// moves a voice's middle pitch.
+const voices: List<List<Wave<note_length>>> = [-3, -2, -1, 0, 1, 2, 3].map(speed => {
+  Voice.all.map(voice => {
+    wave<note_length>(sample => {
+      shift = pace.stretch(speed) * song.tone(voice.lowest + 1000, sample)
+      (song.loudness(F64(sample)), shift - voice.phase(sample))
+    })
+  })
 })
 
 // Every such tone repeats after this many samples.

@@ -39,7 +39,7 @@ proof fn finite_energy(along: F32, across: F32) {
 // Whether this many notes could have moved the delay so far.
 spec fn is_within_reach(delay: F32, notes: song.Index) -> Bool {
   opaque
-  delay.abs() <= 5.0 * F32(notes)
+  delay.abs() <= 100.0 + 23.0 * F32(notes)
 }
 
 proof fn delay_is_small(delay: F32, notes: song.Index) {
@@ -47,7 +47,7 @@ proof fn delay_is_small(delay: F32, notes: song.Index) {
   claim -F32(max_delay) <= delay <= F32(max_delay)
 }
 
-proof fn one_more_note(delay: F32, notes: song.Index, late_by: F32) {
-  require notes < max_notes, is_within_reach(delay, notes), late_by.abs() <= 1.01
-  claim is_within_reach(delay + agility * late_by, notes + 1)
+proof fn one_more_note(delay: F32, notes: song.Index, step: F32) {
+  require notes < max_notes, is_within_reach(delay, notes), step.abs() <= 22.0
+  claim is_within_reach(delay + step, notes + 1)
 }

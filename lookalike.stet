@@ -4,6 +4,7 @@ import ./band { BlockNumber, block_length, block_limit, tick }
 import ./evidence { Candidate }
 import ./finder
 import ./frame
+import ./pace { Pace }
 import ./song { Position }
 import ./tune
 
@@ -34,16 +35,25 @@ const buzz_repeats = 6
 
 // Whether the call at `start` is just a steady buzz. The call's chirps all start on a block, so a
 // buzz that's in step with the blocks can fit all of them. But it then fits again and again, at the
-// same tick of other blocks, where a real call fits only once.
+// same tick of other blocks, where a real call fits only once. A buzz that's in step with the
+// blocks as a walk would stretch them does the same.
 pub fn is_buzz(samples: [i16], start: Position) -> Bool {
   claim never panics
   claim terminates
 
   place = start.floor_div(block_length)
-  around = evidence_in(samples, place - call_blocks, place + call_blocks)
   bar = share * evidence_at(samples, start)
-  around.count(moment => (moment.tick * tick - start) % block_length == 0 and moment.least >= bar)
-    >= buzz_repeats
+  repeats = evidence_in(samples, place - call_blocks, place + call_blocks + 1)
+    .filter(moment => moment.least >= bar)
+    .map(moment => moment.tick * tick - start)
+    .filter(offset => -song.call_length <= offset < song.call_length)
+  pace.all.any(speed => repeats.count(offset => is_in_step(offset, speed)) >= buzz_repeats)
+}
+
+// Whether this many samples are a whole number of blocks at this pace, to the nearest tick.
+fn is_in_step(offset: Int, speed: Pace) -> Bool {
+  period = F64(block_length) * (1.0 + pace.stretch(speed))
+  (F64(offset) - period * (F64(offset) / period).round()).abs() <= F64(tick / 2)
 }
 
 fn evidence_at(samples: [i16], start: Position) -> F32 {

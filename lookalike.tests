@@ -1,5 +1,6 @@
 import random
 import ./birdsong
+import ./demo/walk
 import ./plain_birdsong
 import ./recordings
 
@@ -52,6 +53,29 @@ test "a song is heard or lost in a buzz that passes for a call, and the buzz is 
   recordings.mix_in(edit cut, song.render([0]), 22_001, 8)
   expect are_heard_as(whole, [:clue("a")])
   expect are_heard_as(cut, [:lost])
+}
+
+// The buzz that's most like a call, which is its own chirps over and over, in a little hiss.
+fn chirping_buzz_at_a_walk(seed: u32) -> List<i16> {
+  var rng = random.new(seed), buzz = List.filled(rng.between(1000, 20_000), i16(0))
+  (chirps, period) = (song.render([0]), block_length * rng.between(1, 6))
+  for chirp in [song.call[0], song.call[2]] {
+    sound = chirps[chirp.start..][..song.note_length]
+    for start in block_length * rng.below(3) - 1024..buzz.size by period {
+      recordings.mix_in(edit buzz, sound, start, 16)
+    }
+  }
+
+  var samples = recordings.hiss(30_000, 300, edit rng)
+  recordings.mix_in(edit samples, walk.aimless(buzz.size, edit rng).hear(buzz), rng.below(9000), 1)
+  samples
+}
+
+test "a buzz that passes for a call at a walk is left out too" {
+  // In these, its repeats drift out of step with the blocks.
+  samples = chirping_buzz_at_a_walk(each(2274, 2447, 2992, 5456, 6538))
+  expect not finder.find_songs(samples).is_empty()
+  expect are_heard_as(samples, [])
 }
 
 // A call and echoes that are as loud as it, `count` in all, each this many samples after the last.

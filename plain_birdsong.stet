@@ -85,14 +85,20 @@ fn is_in_tune(evidence: [F32], start: Position, clue: Clue, from: Position) -> B
 }
 
 // Whether at least six starts have three quarters of the evidence of this one, among those that are
-// a multiple of 64 samples from it and within a call's length.
+// within a call's length, and within 2 samples of a multiple of 64 as some pace stretches it.
 fn is_buzz(evidence: [F32], start: Position) -> Bool {
-  var repeats = 0
-  for time in start - song.call_length..start + song.call_length by 64 {
-    if evidence_at(evidence, time) >= 0.75 * evidence_at(evidence, start) { repeats += 1 }
+  for speed in pace.all {
+    period = 64.0 * (1.0 + pace.stretch(speed))
+    var repeats = 0
+    for offset in -song.call_length..song.call_length by 4 {
+      if evidence_at(evidence, start + offset) < 0.75 * evidence_at(evidence, start) { continue }
+      if (F64(offset) - period * (F64(offset) / period).round()).abs() <= 2.0 { repeats += 1 }
+    }
+
+    if repeats >= 6 { return true }
   }
 
-  repeats >= 6
+  false
 }
 
 // The evidence for a call that starts at this sample. There's none far outside the recording.

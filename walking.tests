@@ -48,3 +48,13 @@ test "without noise, a clue comes back exactly, however the child walks" (
   samples = List.filled(delay, i16(0)) + walk.aimless(sung.size, edit rng).hear(sung)
   expect listen(samples) == [:clue(clue)]
 }
+
+test "no sound that repeats itself is a song, however the child walks past it" (seed: u32) {
+  set_time_limit(120s)
+  var rng = random.new(seed)
+
+  // These periods are in step with the call's chirps at some speed, or nearly.
+  period = 64 * rng.between(1, 3) + rng.between(-1, 1)
+  buzz = recordings.hiss(period, 4000, edit rng).repeat(rng.between(1000, 30_000) / period)
+  expect listen(walk.aimless(buzz.size, edit rng).hear(buzz)).is_empty()
+}

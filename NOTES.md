@@ -18,6 +18,6 @@
 7. A clue's song never changes, by a single sample. Birds that are already sold have to understand new ones.
 
 ## Other rules
-- A few tunes sound like a call in places. A call with no audible tune after it isn't reported if it starts inside a song whose clue was heard, and that song's own notes have three quarters of its evidence, within about a second of there.
+- A few tunes sound like a call in places. A call with no audible tune after it isn't reported if it starts inside a song whose clue was heard, and that song's own notes have three quarters of its evidence at some pace, within about a second of there.
 - A steady buzz can pass for a call. A call with no audible tune after it isn't reported if five other moments, within about a second and a multiple of 64 samples away (or of what a walk stretches that to), have three quarters of its evidence.
 - Of two calls that start within a second of each other, only the clearer is followed. The other is taken for its echo.

@@ -26,7 +26,7 @@ pub const enough: F32 = 38.0
 
 // Each pace that's tried gives noise another chance to pass for a call. So a call that fits a walk
 // counts for only this share of its evidence.
-const walking_share: F32 = 0.8
+const usual_walking_share: F32 = 0.8
 
 // A tick that may have enough evidence, and the bounds on what it has.
 pub data Candidate { tick: Tick, least: F32, most: F32 }
@@ -40,15 +40,16 @@ pub fn measure(
   first: BlockNumber,
   end: BlockNumber,
   bar: F32 = enough,
+  walking_share: F32 = usual_walking_share,
 ) -> List<Candidate> {
-  search(samples, first, end, bar, :measured) else never
+  search(samples, first, end, bar, walking_share, :measured) else never
 }
 
 // Returns those same ticks in a third of the time, but with bounds on their evidence, and with a
 // few more that can't be ruled out. It's none where the bounds would be too wide to be of use, as
 // they are for dead silence beside a loud sound.
 pub fn estimate(samples: [i16], first: BlockNumber, end: BlockNumber) -> List<Candidate>? {
-  search(samples, first, end, enough, :estimated)
+  search(samples, first, end, enough, usual_walking_share, :estimated)
 }
 
 type Method = measured | estimated
@@ -58,6 +59,7 @@ fn search(
   first: BlockNumber,
   end: BlockNumber,
   bar: F32,
+  walking_share: F32,
   method: Method,
 ) -> List<Candidate>? {
   claim if method is :measured { result is not none }
@@ -82,7 +84,7 @@ fn search(
       :estimated => if not window.weigh_estimates(fresh) { return none }
     }
 
-    window.add_up_calls(bar, edit found)
+    window.add_up_calls(bar, walking_share, edit found)
   }
 
   found
@@ -291,7 +293,7 @@ inline fn Fits.find_usual(
 const rounding: F32 = 0.001
 
 // Adds the candidates whose calls lie wholly in the window.
-simd fn Window.add_up_calls(self, bar: F32, edit found: List<Candidate>) {
+simd fn Window.add_up_calls(self, bar: F32, walking_share: F32, edit found: List<Candidate>) {
   require -block_limit <= @first + neighbors, @first + @size - neighbors - last_chirp <= block_limit
 
   simd512.enable()
@@ -311,7 +313,7 @@ simd fn Window.add_up_calls(self, bar: F32, edit found: List<Candidate>) {
   }
 
   for at in neighbors..end {
-    totals = @best_totals(at)
+    totals = @best_totals(at, walking_share)
     doubt = doubts[at]
     var lanes = u64(masks.bitmask_x16(k => totals[k] + doubt >= bar))
     while lanes != 0 {
@@ -324,7 +326,7 @@ simd fn Window.add_up_calls(self, bar: F32, edit found: List<Candidate>) {
 }
 
 // The evidence for a call at each tick of a block, at the pace that gives it the most.
-inline fn Window.best_totals(self, at: Size) -> Block {
+inline fn Window.best_totals(self, at: Size, walking_share: F32) -> Block {
   require neighbors <= at < capacity - last_chirp
 
   var by_pace = [[F32(0); block]; pace.count]

@@ -124,7 +124,7 @@ fn true_root(height: F32, is_rising: Bool, is_call: Bool) -> F32 {
 
 fn only_call(window: Window) -> Candidate {
   var found = List<Candidate>()
-  window.add_up_calls(enough, edit found)
+  window.add_up_calls(enough, usual_walking_share, edit found)
   found.first_where(candidate => candidate.tick == 0) else panic("the call has enough evidence")
 }
 

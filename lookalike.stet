@@ -24,7 +24,12 @@ pub fn is_in_tune(samples: [i16], start: Position, clue: Str, from: Position) ->
   sung = song.render(tune.compose(clue))
   place = (start - from).floor_div(block_length)
   after_own_call = finder.echo_length / block_length
-  notes = evidence_in(sung, max(place - call_blocks, after_own_call), place + call_blocks)
+  first = block_number(max(place - call_blocks, after_own_call))
+
+  // A walk can make a tune that fits a call at one pace fit it at another, so they all count in
+  // full.
+  notes =
+    evidence.measure(sung, first, block_number(place + call_blocks), bar: 0.0, walking_share: 1.0)
   bar = share * evidence_at(samples, start)
   notes.any(moment => moment.least >= bar)
 }

@@ -1,6 +1,6 @@
 import random
 import ./birdsong
-import ./demo/walk
+import ./demo/walk { Walk }
 import ./plain_birdsong
 import ./recordings
 
@@ -26,6 +26,14 @@ test "a tune that's like a call isn't a lost song, wherever it starts and whatev
   recordings.mix_in(edit samples, sung, start + 300, 2 * echo_divisor)
   expect finder.find_songs(samples).size == 2
   expect are_heard_as(samples, [:clue(call_like_clue)])
+}
+
+test "a tune that's like a call only at a walk isn't a lost song" {
+  // A search for the worst case found this too.
+  clue = "ptdntskncxvgiuzvhbomtmkjxactqvjgxvkyaosoyhtbzffi"
+  samples = Walk { speed: 1.25 }.hear(birdsong.sing(clue))
+  expect finder.find_songs(samples).size == 2
+  expect are_heard_as(samples, [:clue(clue)])
 }
 
 test "a real call is reported even at the very place where a tune is like one" {

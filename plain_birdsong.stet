@@ -69,13 +69,14 @@ fn rate_song(take ear: Ear) -> (List<NoteRatings>, List<NoteRatings>) {
 }
 
 // Whether the call at `start` comes during the song of `clue`, which began at `from`, and that
-// song's notes have three quarters of its evidence by themselves, within a call's length of there.
+// song's notes have three quarters of its evidence by themselves at some pace, within a call's
+// length of there.
 fn is_in_tune(evidence: [F32], start: Position, clue: Clue, from: Position) -> Bool {
   notes = plain_tune.compose(clue)
   if start > from + song.place(notes.size - 1).start { return false }
 
   bar = 0.75 * evidence_at(evidence, start)
-  in_song = plain_finder.evidence_in(plain_song.render(notes))
+  in_song = plain_finder.evidence_in(plain_song.render(notes), walking_share: 1.0)
   place = (start - from) / 64 * 64
   for time in max(place - song.call_length, song.sample_rate)..place + song.call_length by 4 {
     if evidence_at(in_song, time) >= bar { return true }

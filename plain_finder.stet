@@ -34,18 +34,20 @@ pub fn find_songs(samples: [i16]) -> List<song.Position> {
   peaks(evidence_in(samples)).map(at => (at - call_ticks) * tick)
 }
 
-// Returns the evidence for a call at each tick, from a call's length before the recording.
-pub fn evidence_in(samples: [i16]) -> List<F32> {
+// Returns the evidence for a call at each tick, from a call's length before the recording. A call
+// that fits a walk counts for only a share of its evidence.
+pub fn evidence_in(samples: [i16], walking_share: F32 = 0.8) -> List<F32> {
   // There's a call's worth of silence at each end, so that part of a call counts too.
   ticks = (call_ticks + samples.size / tick + call_ticks).round_up(block)
   var matches = match_chirps(shift_down(samples, ticks + chirp_ticks), ticks)
   weigh(edit matches.rising)
   weigh(edit matches.falling)
 
-  // A call that fits a walk counts for four fifths of its evidence.
   var best = add_up_calls(matches, 0)
   for speed in [-3, -2, -1, 1, 2, 3] {
-    for at, total in add_up_calls(matches, speed) { best[at] = max(best[at], 0.8 * total) }
+    for at, total in add_up_calls(matches, speed) {
+      best[at] = max(best[at], walking_share * total)
+    }
   }
 
   best

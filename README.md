@@ -44,13 +44,41 @@ noise over song  survived    lost  missed garbled
           +9 dB       300       0       0       0  #########################
          +12 dB       300       0       0       0  #########################
          +15 dB       299       1       0       0  ########################
-         +18 dB       228      72       0       0  ###################
-         +21 dB       106     193       1       0  ########
+         +18 dB       230      70       0       0  ###################
+         +21 dB       107     192       1       0  ########
          +24 dB        24     258      18       0  ##
          +27 dB         2     233      65       0
          +30 dB         0     139     161       0
 
 A lost song failed its checksum. A missed one was never noticed.
+
+At a steady walk of 1.5 m/s, toward the singer or away:
+noise over song  survived    lost  missed garbled
+       no noise       300       0       0       0  #########################
+          +0 dB       300       0       0       0  #########################
+          +6 dB       300       0       0       0  #########################
+          +9 dB       300       0       0       0  #########################
+         +12 dB       300       0       0       0  #########################
+         +15 dB       292       8       0       0  ########################
+         +18 dB       213      84       3       0  #################
+         +21 dB        78     208      14       0  ######
+         +24 dB        14     233      53       0  #
+         +27 dB         1     158     141       0
+         +30 dB         0      76     224       0
+
+Setting off, stopping or turning back once during the song:
+noise over song  survived    lost  missed garbled
+       no noise       300       0       0       0  #########################
+          +0 dB       300       0       0       0  #########################
+          +6 dB       298       2       0       0  ########################
+          +9 dB       290      10       0       0  ########################
+         +12 dB       270      30       0       0  ######################
+         +15 dB       253      47       0       0  #####################
+         +18 dB       190     110       0       0  ###############
+         +21 dB        70     223       7       0  #####
+         +24 dB        13     248      39       0  #
+         +27 dB         0     194     106       0
+         +30 dB         0      85     215       0
 ```
 The decibels compare the average power of all the noise, including the wind's rumble, with the song's. The noise is made up, and nothing here has been tried with a real speaker and microphone.
 

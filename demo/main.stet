@@ -1,10 +1,12 @@
-// Sends clues across a noisy playground, and reports how many survive as the noise rises.
+// Sends clues across a noisy playground, and reports how many survive as the noise rises,
+// for a child who stands and for one who walks.
 
 import birdsong
 import cli
 import io
 import parallel
-import ./trial { Outcome, Trial }
+import ./trial { Motion, Outcome, Trial }
+import ./walk
 import ./wav
 
 // Sings clues through made-up shouts, wind and squeaking swings.
@@ -42,13 +44,22 @@ fn report(options: Options) {
   )
   Console.print("  {Trial.new(options.seed, 0).clue}\n")
 
-  outcomes = parallel.filled_by(options.clues, index => send(Trial.new(options.seed, index)))
+  print_table(options, :standing)
+  Console.print("\nA lost song failed its checksum. A missed one was never noticed.")
+
+  Console.print("\nAt a steady walk of {walk.top_speed} m/s, toward the singer or away:")
+  print_table(options, :steady_walk)
+  Console.print("\nSetting off, stopping or turning back once during the song:")
+  print_table(options, :change_of_pace)
+}
+
+fn print_table(options: Options, motion: Motion) {
+  outcomes =
+    parallel.filled_by(options.clues, index => send(Trial.new(options.seed, index, motion)))
   Console.print("noise over song  survived    lost  missed garbled")
   for at, level in levels {
     Console.print(row(level, outcomes.map(by_level => by_level[at])))
   }
-
-  Console.print("\nA lost song failed its checksum. A missed one was never noticed.")
 }
 
 fn send(sent: Trial) -> List<Outcome> {

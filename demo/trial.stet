@@ -3,14 +3,23 @@
 import birdsong { Heard, sample_rate }
 import random { Rng }
 import ./playground
+import ./walk { Walk }
 
 // The noise is the same at every level, and only its loudness changes.
 pub type Trial { pub readonly clue: Text, song: List<F32>, noise: List<F32> }
 
-pub fn Trial.new(seed: Int, index: Size) -> Trial {
+// What the listening child does during the song. Half of those who walk go toward the singer.
+pub type Motion = standing | steady_walk | change_of_pace
+
+pub fn Trial.new(seed: Int, index: Size, motion: Motion = :standing) -> Trial {
   var rng = random.stream(seed, index)
   clue = invent_clue(edit rng)
-  samples = birdsong.sing(clue) catch _ { panic("every invented clue fits in a song") }
+  sung = birdsong.sing(clue) catch _ { panic("every invented clue fits in a song") }
+  samples = match motion {
+    :standing => sung
+    :steady_walk => Walk { speed: [walk.top_speed, -walk.top_speed][index % 2] }.hear(sung)
+    :change_of_pace => walk.with_one_change(sung.size, edit rng).hear(sung)
+  }
 
   // The listener doesn't know when the song will start.
   var song = List.filled(rng.between(sample_rate / 2, 2 * sample_rate), F32(0))

@@ -1,11 +1,12 @@
 #!/bin/sh
-# Runs the whole demo, and checks that it prints the very table that README.md shows.
+# Runs the whole demo, and checks that it prints the very tables that README.md shows.
 set -eu
 
 work=$(mktemp -d)
 trap 'rm -rf "$work"' EXIT
 
-table() { sed -n '/^noise over song/,/^A lost song/p'; }
+# From the first table to the end of the output, or of README.md's block.
+table() { sed -n '/^noise over song/,/^```/p' | grep -v '^```'; }
 
 stet build demo/main.stet -o "$work/demo"
 "$work/demo" | table > "$work/printed"

@@ -73,8 +73,8 @@ pub fn read_clue(body: [NoteRatings]) -> Text? {
   copy try frame.unpack(bytes)
 }
 
-// Whether the likeliest header fits its notes by over 38 bits, and the likeliest frame by more bits
-// than it has, with 10 to spare between them.
+// Whether the likeliest header and frame fit their notes with 6 bits to spare between them. A frame
+// needs as many bits as it has. A header needs 25, and one for each note that repeats a pitch.
 pub fn is_audible(header: [NoteRatings], body: [NoteRatings]) -> Bool {
   require header.size == header_size
   require body.size <= max_body_size, convolution.is_coded_size(body.size * bits_per_note)
@@ -82,7 +82,10 @@ pub fn is_audible(header: [NoteRatings], body: [NoteRatings]) -> Bool {
   ratings = unvary(body, header_size)
   bytes = from_ratings(ratings)
   body_lead = fit(ratings, to_notes(bytes)) - 8.0 * F64(bytes.size)
-  max(header_fit(header) - 38.0, 0.0) + max(body_lead, 0.0) >= 10.0
+  size = to_notes([read_size(header)])
+  sung = List.filled_by(header_size, at => vary(size[at % size_notes], at))
+  held = List.filled_by(header_size - 1, at => sung[at] == sung[at + 1]).count(is_held => is_held)
+  max(header_fit(header) - 25.0 - F64(held), 0.0) + max(body_lead, 0.0) >= 6.0
 }
 
 pub fn header_fit(header: [NoteRatings]) -> F64 {

@@ -118,23 +118,38 @@ pub fn is_audible(header: [NoteRatings], body: [NoteRatings]) -> Bool {
   // The decoder picks the best of all frames, so any sound may fit by as many bits as a frame has.
   bytes = read_frame(body)
   body_lead = fit(body, to_notes(bytes), header_size) - F64(8 * bytes.size)
-  header_lead = header_fit(header) - drone_fit
+
+  // A buzz has one pitch for note after note, and so do a few sizes' headers. That's no sign of a
+  // tune.
+  notes = header_notes(header)
+  var held = 0
+  for at in 1..header_size {
+    if vary(notes[at], at) == vary(notes[at - 1], at - 1) { held += 1 }
+  }
+
+  header_lead = fit(header, notes, 0) - chance_fit - F64(held)
 
   // Either part may be cut off or drowned, which isn't held against the other.
   max(header_lead, 0.0) + max(body_lead, 0.0) >= audible_lead
 }
 
-// Some sizes' headers dwell on a few pitches, so a buzz can fit one by about this many bits.
-const drone_fit = 38.0
-
-// Of 300,000 readings of buzzes, none had a lead of over 6 bits.
-const audible_lead = 10.0
+// In bits. Of 600,000 readings of buzzes, none fit a header better than this, apart from its held
+// notes, and none had a lead of over 2.
+const chance_fit = 25.0
+const audible_lead = 6.0
 
 // How well a header's notes fit those of its likeliest size, in bits.
 pub fn header_fit(header: [NoteRatings]) -> F64 {
   require header.size == header_size
 
-  fit(header, to_notes([read_size(header)]).repeat(header_repeats), 0)
+  fit(header, header_notes(header), 0)
+}
+
+fn header_notes(header: [NoteRatings]) -> List<Note> {
+  require header.size == header_size
+  claim result.size == header_size
+
+  to_notes([read_size(header)]).repeat(header_repeats)
 }
 
 // How many bits better than a guess the ratings foretell these notes, which are sung from `place`

@@ -19,5 +19,5 @@
 
 ## Other rules
 - A few tunes sound like a call in places. A call with no audible tune after it isn't reported if it starts inside a song whose clue was heard, and that song's own notes have three quarters of its evidence at some pace, within about a second of there.
-- A steady buzz can pass for a call. A call with no audible tune after it isn't reported if five other moments, within about a second and a multiple of 64 samples away (or of what a walk stretches that to), have three quarters of its evidence.
+- A steady buzz can pass for a call. A call with no audible tune after it isn't reported if five other moments (14 if it's a clear call), within about a second and a multiple of 64 samples away (or of what a walk stretches that to), have three quarters of its evidence.
 - Of two calls that start within a second of each other, only the clearer is followed. The other is taken for its echo.

@@ -38,6 +38,11 @@ pub fn is_in_tune(samples: [i16], start: Position, clue: Str, from: Position) ->
 // found. An echo or two of a real call don't.
 const buzz_repeats = 6
 
+// Noise hides most of a faint buzz's repeats, but not those of one with this much evidence. So it
+// needs more, which even a train of echoes seldom has.
+const clear_evidence: F32 = 60.0
+const clear_buzz_repeats = 15
+
 // Whether the call at `start` is just a steady buzz. The call's chirps all start on a block, so a
 // buzz that's in step with the blocks can fit all of them. But it then fits again and again, at the
 // same tick of other blocks, where a real call fits only once. A buzz that's in step with the
@@ -47,12 +52,13 @@ pub fn is_buzz(samples: [i16], start: Position) -> Bool {
   claim terminates
 
   place = start.floor_div(block_length)
-  bar = share * evidence_at(samples, start)
+  found = evidence_at(samples, start)
+  needed = if found >= clear_evidence { clear_buzz_repeats } else { buzz_repeats }
   repeats = evidence_in(samples, place - call_blocks, place + call_blocks + 1)
-    .filter(moment => moment.least >= bar)
+    .filter(moment => moment.least >= share * found)
     .map(moment => moment.tick * tick - start)
     .filter(offset => -song.call_length <= offset < song.call_length)
-  pace.all.any(speed => repeats.count(offset => is_in_step(offset, speed)) >= buzz_repeats)
+  pace.all.any(speed => repeats.count(offset => is_in_step(offset, speed)) >= needed)
 }
 
 // Whether this many samples are a whole number of blocks at this pace, to the nearest tick.

@@ -86,25 +86,29 @@ test "a buzz that passes for a call at a walk is left out too" {
   expect are_heard_as(samples, [])
 }
 
-// A call and echoes that are as loud as it, `count` in all, each this many samples after the last.
-fn echoing_call(count: Size, gap: Size) -> List<i16> {
-  var rng = random.new(1), samples = recordings.hiss(30_000, 3000, edit rng)
-  for n in 0..count {
-    recordings.mix_in(edit samples, song.render([0]), 1000 + n * gap, 12)
-  }
-
+// A sound and echoes that are as loud as it, `count` in all, each this many samples after the last.
+fn in_hiss(loudness: Int, sound: [i16], count: Size, gap: Size) -> List<i16> {
+  var rng = random.new(1), samples = recordings.hiss(sound.size + 10_000, loudness, edit rng)
+  for n in 0..count { recordings.mix_in(edit samples, sound, 1000 + n * gap, 12) }
   samples
 }
 
-test "echoes make a buzz of a lone call only if there are many, and they're in step with the blocks" {
-  expect are_heard_as(echoing_call(buzz_repeats - 1, 10 * block_length), [:lost])
-  expect are_heard_as(echoing_call(buzz_repeats, 10 * block_length), [])
-  expect are_heard_as(echoing_call(buzz_repeats, 10 * block_length + 20), [:lost])
+test "echoes make a buzz of a faint call only if there are many, in step with the blocks" {
+  call = song.render([0])
+  expect are_heard_as(in_hiss(16_000, call, buzz_repeats - 1, 10 * block_length), [:lost])
+  expect are_heard_as(in_hiss(16_000, call, buzz_repeats, 10 * block_length), [])
+  expect are_heard_as(in_hiss(16_000, call, buzz_repeats, 10 * block_length + 20), [:lost])
 }
 
-test "however many echoes it has, a call is reported if a tune follows it" {
-  spoiled = recordings.spoiled_song("", 1)
-  samples = recordings.echoing(spoiled, each(buzz_repeats, 9), 10 * block_length)
+test "it takes far more echoes to make a buzz of a clear call" {
+  count = each(buzz_repeats - 1, buzz_repeats, clear_buzz_repeats - 1)
+  gap = 10 * block_length + each(0, 20)
+  expect are_heard_as(in_hiss(3000, song.render([0]), count, gap), [:lost])
+  expect are_heard_as(in_hiss(3000, song.render([0]), 2 * clear_buzz_repeats, 3 * block_length), [])
+}
+
+test "a call whose echoes make a buzz of it is reported if a tune follows it" {
+  samples = in_hiss(15_000, recordings.spoiled_song("Dig", 1), buzz_repeats, 10 * block_length)
   expect finder.find_songs(samples).all(start => is_buzz(samples, start))
   expect are_heard_as(samples, [:lost])
 }

@@ -86,7 +86,8 @@ fn is_in_tune(evidence: [F32], start: Position, clue: Clue, from: Position) -> B
 }
 
 // Whether at least six starts have three quarters of the evidence of this one, among those that are
-// within a call's length, and within 2 samples of a multiple of 64 as some pace stretches it.
+// within a call's length, and within 2 samples of a multiple of 64 as some pace stretches it. It
+// takes 15 if this one has an evidence of 60 or more.
 fn is_buzz(evidence: [F32], start: Position) -> Bool {
   for speed in pace.all {
     period = 64.0 * (1.0 + pace.stretch(speed))
@@ -96,7 +97,7 @@ fn is_buzz(evidence: [F32], start: Position) -> Bool {
       if (F64(offset) - period * (F64(offset) / period).round()).abs() <= 2.0 { repeats += 1 }
     }
 
-    if repeats >= 6 { return true }
+    if repeats >= if evidence_at(evidence, start) < 60.0 { 6 } else { 15 } { return true }
   }
 
   false

@@ -44,8 +44,8 @@ noise over song  survived    lost  missed garbled
           +9 dB       300       0       0       0  #########################
          +12 dB       300       0       0       0  #########################
          +15 dB       299       1       0       0  ########################
-         +18 dB       230      70       0       0  ###################
-         +21 dB       107     192       1       0  ########
+         +18 dB       229      71       0       0  ###################
+         +21 dB       108     191       1       0  #########
          +24 dB        24     258      18       0  ##
          +27 dB         2     233      65       0
          +30 dB         0     139     161       0
@@ -58,11 +58,11 @@ noise over song  survived    lost  missed garbled
           +0 dB       300       0       0       0  #########################
           +6 dB       300       0       0       0  #########################
           +9 dB       300       0       0       0  #########################
-         +12 dB       300       0       0       0  #########################
-         +15 dB       292       8       0       0  ########################
-         +18 dB       213      84       3       0  #################
-         +21 dB        78     208      14       0  ######
-         +24 dB        14     233      53       0  #
+         +12 dB       294       6       0       0  ########################
+         +15 dB       281      19       0       0  #######################
+         +18 dB       203      94       3       0  ################
+         +21 dB        77     209      14       0  ######
+         +24 dB        15     232      53       0  #
          +27 dB         1     158     141       0
          +30 dB         0      76     224       0
 
@@ -71,12 +71,12 @@ noise over song  survived    lost  missed garbled
        no noise       300       0       0       0  #########################
           +0 dB       300       0       0       0  #########################
           +6 dB       298       2       0       0  ########################
-          +9 dB       290      10       0       0  ########################
-         +12 dB       270      30       0       0  ######################
-         +15 dB       253      47       0       0  #####################
-         +18 dB       190     110       0       0  ###############
-         +21 dB        70     223       7       0  #####
-         +24 dB        13     248      39       0  #
+          +9 dB       293       7       0       0  ########################
+         +12 dB       275      25       0       0  ######################
+         +15 dB       255      45       0       0  #####################
+         +18 dB       177     123       0       0  ##############
+         +21 dB        63     230       7       0  #####
+         +24 dB        12     249      39       0  #
          +27 dB         0     194     106       0
          +30 dB         0      85     215       0
 ```

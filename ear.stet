@@ -36,7 +36,7 @@ inline fn total_energy(spectrum: Spectrum) -> F32 {
 // noise.
 pub table Gait | agility: F32 | haste: F32 {
   standing     | 4.0          | 0.0
-  walking      | 10.0         | 1.0
+  walking      | 7.0          | 1.15
 }
 
 // Follows one song through a recording, a note at a time.

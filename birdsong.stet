@@ -51,7 +51,8 @@ pub fn listen(samples: [i16]) -> List<Heard> {
     }
   }
 
-  // Each song that's found gives its clue, or else is reported as lost.
+  // Each song that's found gives its clue, or else is reported as lost. A call with an audible tune
+  // after it is never left out, whatever else it sounds like.
   claim is_report(samples, result, read_songs(samples))
 
   claim never panics
@@ -94,6 +95,7 @@ type Song = (Position, Reading)
 
 fn read_songs(samples: [i16]) -> List<Song> {
   claim every (start, reading) in result { reading == read_song(samples, start) }
+  claim never panics
 
   finder.read_songs(samples, start => read_song(samples, start))
 }
@@ -112,6 +114,7 @@ fn read_song(samples: [i16], start: Position) -> Reading {
     if has_frame(samples, start, clue) { result is :clue(_) }
   }
 
+  // Only `:no_tune` can go unreported, so this keeps a failed song from being taken for a buzz.
   claim if result is :no_tune { not has_tune(samples, start) }
 
   // The standing ear is the steadier in noise, and most songs need no other.
@@ -170,7 +173,7 @@ fn first_pace(samples: [i16], start: Position) -> pace.Pace {
 
 // Whether the call at `start` is only part of the tune of an earlier song, which gave its clue.
 fn explains(samples: [i16], earlier: Song, start: Position) -> Bool {
-  require if earlier.1 is :clue(clue) { clue.size <= max_clue_size }
+  proved require if earlier.1 is :clue(clue) { clue.size <= max_clue_size }
 
   (from, :clue(clue)) = earlier else return false
   start <= from + last_note_start(u8(clue.size))

@@ -84,13 +84,14 @@ inline fn Ear.rate_note(edit self) -> NoteRatings {
   proof delay_is_small(@delay, @next_note)
   place = song.place(@next_note)
   at = @start + place.start + in_samples(@delay)
+  gap = song.gap_after(@next_note)
   @next_note += 1
-  gap = song.place(@next_note).start - place.start
   prefetch_note(@samples, at + gap)
 
   spectra = spectra_around(@samples, at, place.voice, nearest_pace(@speed))
   late_by = lateness(spectra[0], spectra[2], loudest(spectra[1]))
   @speed = (@speed + @gait.haste * late_by).clamp(-max_speed, max_speed)
+  proof small_step(@gait, late_by, @speed, gap)
   step = @gait.agility * late_by + drift(@speed, gap)
   proof one_more_note(@delay, @next_note - 1, step)
   @delay += step
@@ -101,7 +102,7 @@ inline fn Ear.rate_note(edit self) -> NoteRatings {
 const max_speed: F32 = 1.7
 
 // How many samples later the notes come, after the birds have parted for this many.
-inline fn drift(speed: F32, time: Int) -> F32 { speed * (F32(time) / F32(pace.speed_of_sound)) }
+inline fn drift(speed: F32, time: Size) -> F32 { speed * (F32(time) / F32(pace.speed_of_sound)) }
 
 inline fn nearest_pace(speed: F32) -> Pace {
   (speed / F32(pace.step)).round().to_int_clamped(-pace.fastest, pace.fastest)
@@ -138,7 +139,9 @@ inline fn lateness(early: Spectrum, late: Spectrum, pitch: Note) -> F32 {
   if total == 0.0 { 0.0 } else { (late[pitch] - early[pitch]) / total }
 }
 
-inline fn loudest(spectrum: Spectrum) -> Note {
+fn loudest(spectrum: Spectrum) -> Note {
+  claim never panics
+
   // Energies are never negative, so their bits are in the same order as they are.
   var most: u32 = 0
   for k in 0..pitch_count { most = max(most, spectrum[k].bits()) }

@@ -188,8 +188,9 @@ simd fn add_up_calls(evidence: Matches, speed: Pace) -> List<F32> {
   var totals = List.filled(evidence.rising.size - call_ticks, F32(0))
   for chirp in song.call {
     fits = if chirp.is_rising { evidence.rising[..] } else { evidence.falling[..] }
-    lag = (pace.lag(chirp, speed) / F64(tick)).round().to_int() else panic("a lag is finite")
-    later = fits[chirp.start / tick + lag..][..totals.size]
+    lag = (pace.lag(chirp, speed) / F64(tick)).round()
+    first = (F64(chirp.start / tick) + lag).to_int(0, call_ticks) else panic("it's within the call")
+    later = fits[first..][..totals.size]
     for at in 0..totals.size { totals[at] += later[at] }
   }
 

@@ -96,6 +96,8 @@ pub fn header_fit(header: [NoteRatings]) -> F64 {
 }
 
 fn fit(ratings: [NoteRatings], notes: [Note]) -> F64 {
+  require ratings.size == notes.size
+
   var bits = 0.0
   for at, note in notes {
     cubes = ratings[at].map(likelihood => F64(likelihood).powi(3))
@@ -109,6 +111,9 @@ fn fit(ratings: [NoteRatings], notes: [Note]) -> F64 {
 
 // Puts each pitch's rating where it was before `vary`, for notes that are sung from `place` on.
 fn unvary(heard: [NoteRatings], place: Size) -> List<NoteRatings> {
+  require heard.size <= max_body_size, place <= header_size
+  claim result.size == heard.size
+
   var ratings = List.filled(heard.size, no_ratings)
   for at in 0..heard.size {
     for note in 0..pitch_count { ratings[at][note] = heard[at][vary(note, place + at)] }
@@ -128,6 +133,7 @@ fn vary(note: Note, place: Size) -> Note {
 
 pub fn to_notes(message: [u8]) -> List<Note> {
   require message.size <= frame.max_size
+  claim result.size == note_count(message.size)
 
   coded = convolution.encode(message)
   var notes = List<Note>.filled(note_count(message.size), 0)

@@ -124,6 +124,14 @@ pub fn place(index: Index) -> Place {
   Place { ..within, start: call_length + index / verse.places.size * verse.length + within.start }
 }
 
+// The time from a note's start to the next one's.
+pub fn gap_after(index: Index) -> Size {
+  require index < max_notes
+  claim result <= 2176
+
+  place(index + 1).start - place(index).start
+}
+
 // How long a song is, with the breath that follows its last note.
 pub fn length(note_count: Size) -> Size {
   require 0 < note_count <= max_notes

@@ -136,6 +136,8 @@ fn Notes.clue(self) -> Text? {
   } by {
     if is_frame(self, clue) {
       tune.only_likeliest(tune.body_bits(@body), frame.pack(clue))
+
+      // That frame is the one decoded, and it passes its checksum.
       frame.a_whole_frame_gives_its_clue(clue)
     }
   }

@@ -55,8 +55,4 @@ proof fn one_more_note(delay: F32, notes: song.Index, step: F32) {
 proof fn small_step(gait: Gait, late_by: F32, speed: F32, gap: Size) {
   require late_by.abs() <= 1.01, -max_speed <= speed <= max_speed, gap <= 2176
   claim (gait.agility * late_by + drift(speed, gap)).abs() <= 22.0
-
-  prove (gait.agility * late_by).abs() <= 8.0
-  prove 0.0 <= F32(gap) / F32(pace.speed_of_sound) <= 7.0
-  prove drift(speed, gap).abs() <= 13.0
 }

@@ -15,6 +15,10 @@ fn main() {
     List.filled_by(minute, _ => i16(rng.between(-4000, 4000)))
   })
 
+  var hour_rng = random.new(1)
+  hour = List.filled_by(60 * minute, _ => i16(hour_rng.between(-4000, 4000)))
+  if not birdsong.listen(hour).is_empty() { panic("an hour of hiss in one piece gave a song") }
+
   expect_nothing("the playground", 2 * 60, (edit rng) => {
     playground.noise(minute, edit rng)
       .map(level => { i16((4000.0 * level).to_int_clamped(-32_768, 32_767)) })

@@ -1,9 +1,10 @@
 // Compares `listen` and the finder with the plain code on playground recordings, from noise that
-// every song survives to noise in which most are missed. Run what `stet build` makes of it.
+// every song survives to noise in which most are missed, standing and walking. Run what
+// `stet build` makes of it.
 
 import parallel
 import ../birdsong
-import ../demo/trial { Trial }
+import ../demo/trial { Motion, Trial }
 import ../finder
 import ../plain_birdsong
 import ../plain_finder
@@ -13,7 +14,7 @@ const levels: List<Int?> = [none, 0, 9, 15, 17, 19, 21, 24, 27, 30]
 
 fn main() {
   parallel.each_index(trial_count, index => {
-    sent = Trial.new(2, index)
+    sent = Trial.new(2, index, Motion.all[index % Motion.all.size])
     for level in levels { compare(sent.recording(level), "trial {index}") }
   })
 

@@ -4,6 +4,7 @@
 import random { Rng }
 import ../birdsong
 import ../convolution
+import ../demo/walk
 import ../plain_birdsong
 import ../plain_viterbi
 import ../viterbi
@@ -37,7 +38,7 @@ fn every_size_comes_back(edit rng: Rng) {
 }
 
 // This song takes too many steps for a test to compare it by `listen`'s claim. The listener's clock
-// is 0.1% off, with and without hiss.
+// is 0.1% off, with and without hiss, and then the child walks.
 fn listeners_agree(edit rng: Rng) {
   sung = birdsong.sing("Follow the fence. ".repeat(14) + "Dig")
   for (rate, hiss) in [(999, 0), (1001, 0), (999, 6000), (1001, 12_000)] {
@@ -48,5 +49,10 @@ fn listeners_agree(edit rng: Rng) {
     if birdsong.listen(recording) != plain_birdsong.listen(recording) {
       panic("the listeners differ on the longest song, with hiss of {hiss}")
     }
+  }
+
+  walked = walk.aimless(sung.size, edit rng).hear(sung)
+  if birdsong.listen(walked) != plain_birdsong.listen(walked) {
+    panic("the listeners differ on the longest song, at a walk")
   }
 }

@@ -26,14 +26,21 @@ fn main() {
 | `sing(clue)` | Returns the song. It fails with `ClueTooLong` above 255 bytes of UTF-8. The clue above takes 12 seconds to sing, and the longest 58. |
 | `listen(samples)` | Returns `:clue(text)` or `:lost` for each song in a recording, in order, and an empty list if it finds none. |
 
-Sound is 16-bit mono at 16,000 samples a second. The package touches no device: you play and record. A song may start anywhere in a recording and be of any loudness, but give `listen` the whole of it: a song is found by the call in its first second. **Have birds take turns.** If two start within a second of each other, only one is heard, and the other isn't reported as lost.
+The package touches no device: you play and record. A song may start anywhere in a recording and be of any loudness. Either bird may be carried at a walk, and you needn't say how fast.
 
-The two birds' clocks may differ by 0.1%. **Hold a bird still while it sings,** since carrying it toward the listener or away has the same effect as a bad clock. With perfect clocks, clues survive 0.5 m/s under +12 dB of noise, and 1 m/s with no noise. At an ordinary walk of 1.4 m/s, they're all lost.
+### Limits
+- **A clue has at most 255 bytes,** and sound is 16-bit mono at 16,000 samples a second.
+- **Walk, don't run.** The birds may near or part at up to 1.5 m/s, if their clocks match. The child may set off, stop or turn back at any moment, even during the call, taking at least half a second to set off or stop and a second to turn. Any faster, and a song may be heard, lost or missed, but it isn't garbled. Birds that stand still may have clocks that differ by 0.1%.
+- **Have birds take turns.** Of two songs that start within a second of each other, only one is reported, even if it's one bird that starts again.
+- **Give `listen` the whole song.** It's found by the call in its first second, so a recording that missed the call gives nothing for that song.
+- **A stray `:lost` can come beside a good clue,** since that's better than silence about a drowned bird. An echo over a second late counts as a song, so a loud one gives the clue twice.
+- **A call with too few audible notes after it may be taken for a buzz,** and then gives nothing. 15 clear notes are enough to tell, which is the first three quarters of a second after the call. It takes more of them the more that echoes or noise blur them.
+- **About one damaged song in two billion passes its checksum,** and gives a wrong clue. The checksum has 32 bits, and a song that fails it is read a second time, as if at a walk.
 
 ## The demo
 ```sh
 stet build demo/main.stet -o tmp/demo
-tmp/demo                 # sends 300 clues through shouts, wind and squeaking swings
+tmp/demo                 # sends 300 clues through shouts, wind and squeaking swings, standing and walking
 tmp/demo --wav bird.wav  # saves one song to listen to, alone and then in noise
 ```
 ```text
@@ -87,14 +94,15 @@ The decibels compare the average power of all the noise, including the wind's ru
 |-|-|
 | frame.stet | Follows the clue with a CRC-32C. |
 | convolution.stet | Encodes with the rate 1/2 code of constraint length 7, which has 64 states. |
-| tune.stet | Scatters the coded bits over notes of 16 pitches, behind a header that gives the clue's size. |
+| tune.stet | Scatters the coded bits over notes of 16 pitches, behind a header that gives the clue's size. Also tells whether a tune is audible, whatever its checksum. |
 | song.stet | Sings an opening call, and then the notes, as phrases in four voices between 1.5 and 6 kHz. |
+| pace.stet | Says how a walk stretches a song and moves its pitches. |
 | band.stet | Moves the call's band down to zero hertz. |
 | chirps.stet | Fits the call's chirps to that band: exactly, or by an FFT (fft.stet, rows.stet) with a bound on its error. |
-| evidence.stet | Adds up the evidence for a call at each moment, in a window that slides along the recording. |
+| evidence.stet | Adds up the evidence for a call at each moment and each of seven paces, in a window that slides along the recording. |
 | finder.stet | Searches stretches of a recording on every core, and chooses the calls. Where the FFT's bounds leave a choice open, it measures exactly. |
 | lookalike.stet | Tells a call from other sounds that pass for one, so that those aren't reported as lost songs. |
-| ear.stet | Keeps time with the singer, and rates how likely each pitch is for each note. |
+| ear.stet | Keeps time with the singer, and rates how likely each pitch is for each note. A standing ear tries first, and then a walking one, which also follows the speed. |
 | viterbi.stet | Adds, compares and selects 64 scores in SIMD lanes. The 16-bit scores wrap, and only their differences, which stay small, are compared. |
 | plain_*.stet | The slow and obvious versions, which say what the tuned code has to give. No toy runs them. |
 
@@ -104,18 +112,20 @@ bench/day.stet times a day of treasure hunts, one call after another. These are 
 | | Before tuning | One core | Four cores |
 |-|-|-|-|
 | Sing 1,000 clues | 2,830 ms | 70 ms | 70 ms |
-| Listen to each in its own noisy recording | 2,100 ms | 990 ms | 550 ms |
-| Listen to three hours with 180 songs | 1,320 ms | 390 ms | 110 ms |
+| Listen to each in its own noisy recording | 2,100 ms | 1,300 ms | 720 ms |
+| Listen to three hours with 180 songs | 1,320 ms | 540 ms | 150 ms |
 
-`listen` uses every core, unless `STET_CORES` limits the program. Its search takes about 150 KB of stack on each, however long the recording is. It gains less where there's dead silence beside a loud sound, as in a song with no noise, since that's measured exactly. The worst sound found is a buzz made of the call's chirps, which on one core takes 40 ms a minute, twice as long as with the plain code. bench/odd.stet times those.
+The first column is from before `listen` followed a walk, which takes it about a third longer.
+
+`listen` uses every core, unless `STET_CORES` limits the program. Its search takes about 150 KB of stack on each, however long the recording is. It gains less where there's dead silence beside a loud sound, as in a song with no noise, since that's measured exactly. The worst sound found is a buzz made of the call's chirps, which on one core takes 80 ms a minute, about as long as with the plain code. bench/odd.stet times those.
 
 The decoder takes 7 to 10 ns a step, and is 60 to 100 times as fast as plain_viterbi.stet, which bench/main.stet shows. To run a benchmark, run what `stet build bench/NAME.stet` makes.
 
 ## What's proved
-- `listen` gives a clue only if a song decodes to exactly that clue's bytes and their checksum. It reports each other song that it finds as lost, always if a tune is audible after the call. A call with no audible tune is left out only if it's taken for a steady buzz, or for part of the tune of a song that gave its clue. Finding the songs, rating their notes, judging a tune audible and telling those two from a real call are only tested.
+- `listen` gives a clue only if a song decodes to exactly that clue's bytes and their checksum, by the standing ear or the walking one. It reports each other song that it finds as lost, always if a tune is audible after the call. A call with no audible tune is left out only if it's taken for a steady buzz, or for part of the tune of a song that gave its clue. Finding the songs, rating their notes, judging a tune audible and telling those two from a real call are only tested.
 - A tune gives back its size and its clue, if each note's own pitch is rated above the others. The rest of the way from `sing` to `listen` is only tested: that this tune is the one sung, that all of its notes are read, and that the ear rates them so when there's no noise.
 - The SIMD decoder chooses the same bits as the plain one, ties included, for any ratings of any length. No message agrees with the ratings better than the one that it chooses, so its wrapping scores never lead to a wrong choice.
-- No clue makes `sing` panic or hang, and no sound makes `listen` do so, unless memory or stack runs out. The four calls of `panic` that are left are in the plain code, or run only during the build.
+- No clue makes `sing` panic or hang, and no sound makes `listen` do so, unless memory or stack runs out. The seven calls of `panic` that are left are in the plain code, or run only during the build.
 - `sing` refuses a clue exactly when it's over 255 bytes.
 - The tuned code composes, renders and reads a tune exactly as the plain code does. The two share the checksum, the encoder, the voices and the notes' places, so those are only pinned by tests.
 
@@ -123,9 +133,11 @@ trellis.stet, shuffle.stet and tune_model.stet are the models that the claims na
 
 ## What's only tested
 - Without noise, a song is found and its notes are rated clearly: at every size, with every pitch in every voice, and for generated text.
-- The checksum catches damage. About one damaged frame in four billion passes any 32-bit checksum.
+- Without noise, a walk gives just the clue: at every size, steadily, with a turn during the call, and with many changes of pace. field/moving_bird.stet tries those, and that running garbles nothing.
+- The checksum catches damage.
+- Where a song gives its clue, the same song with a wrong checksum gives `:lost`, among generated echoes and buzzes. Of 25,000 harsher recordings, with up to 14 copies, a buzz that drowns part of the song or a walk besides, 2 gave nothing. Both clues were of a byte or less.
 - `listen` finds and hears what the plain code does. The tests compare them on generated recordings, and slow/agree.stet on 10,000 from the playground. The search counts on bounds on the FFT's rounding. chirps.stet and evidence.stet argue why they hold for every sound, but those arguments aren't proved. The tests try the doubts on the worst estimates that the bounds allow.
 - The song is the one that sold birds know: sold_birds.tests pins its frame, its notes at every size, and all 66 of its sounds.
-- Songs are heard through noise, echo, clipping and clock drift. test/demo_table.sh checks the demo's whole table above, and field/moving_bird.stet the speeds of a carried bird.
-- Two songs that start over a second apart are both reported when they overlap, unless one's call is drowned. A bird that breaks off and starts again is heard, which field/restart.stet tries at every sample of the call.
-- Sound with no song gives nothing, and that includes steady buzzes. field/long_noise.stet listens to 30 hours of hiss and 2 of the playground. That's a matter of odds: hiss once came within 2% of a call's threshold, though 1,000 more hours of it gave nothing. Noise that passed would be reported as a lost song.
+- Songs are heard through noise, echo, clipping and clock drift. test/demo_table.sh checks the demo's tables above.
+- Two songs that start over a second apart are both reported when they overlap, unless one's call is drowned. A standing bird that breaks off and starts again is heard, which field/restart.stet tries at every sample of the call.
+- Sound with no song gives nothing, and that includes steady buzzes, standing or walking. field/long_noise.stet listens to 30 hours of hiss and 2 of the playground. That's a matter of odds: hiss once came within 2% of a call's threshold, though 1,000 more hours of it gave nothing. Noise that passed would be reported as a lost song. So, rarely, is a sound that's made of the call's own chirps.

@@ -173,6 +173,12 @@ test "between two hard walls, half of a song is lost" {
   expect listen(recordings.echoing(whole[..whole.size / 2], 6, 640)) == [:lost]
 }
 
+test "15 notes are enough to hear that a tune follows a call" {
+  sung = sing("?".repeat(each(0, 1, 14, 69, max_clue_size)))
+  expect read_song(sung[..song.place(15).start], 0) == :damaged
+  expect read_song(sung[..song.call_length], 0) == :no_tune
+}
+
 // Makes a song faint, and adds echoes, a buzz and some hiss, or only some of those. The gaps and
 // the period are often in step with the call's chirps, where they're most like a call.
 fn among_echoes_and_buzz(sung: [i16], seed: u32) -> List<i16> {

@@ -51,8 +51,8 @@ noise over song  survived    lost  missed garbled
           +9 dB       300       0       0       0  #########################
          +12 dB       300       0       0       0  #########################
          +15 dB       299       1       0       0  ########################
-         +18 dB       229      71       0       0  ###################
-         +21 dB       108     191       1       0  #########
+         +18 dB       230      70       0       0  ###################
+         +21 dB       107     192       1       0  ########
          +24 dB        24     258      18       0  ##
          +27 dB         2     233      65       0
          +30 dB         0     139     161       0
@@ -65,11 +65,11 @@ noise over song  survived    lost  missed garbled
           +0 dB       300       0       0       0  #########################
           +6 dB       300       0       0       0  #########################
           +9 dB       300       0       0       0  #########################
-         +12 dB       294       6       0       0  ########################
-         +15 dB       281      19       0       0  #######################
-         +18 dB       203      94       3       0  ################
-         +21 dB        77     209      14       0  ######
-         +24 dB        15     232      53       0  #
+         +12 dB       300       0       0       0  #########################
+         +15 dB       292       8       0       0  ########################
+         +18 dB       213      84       3       0  #################
+         +21 dB        78     208      14       0  ######
+         +24 dB        14     233      53       0  #
          +27 dB         1     158     141       0
          +30 dB         0      76     224       0
 
@@ -78,12 +78,12 @@ noise over song  survived    lost  missed garbled
        no noise       300       0       0       0  #########################
           +0 dB       300       0       0       0  #########################
           +6 dB       298       2       0       0  ########################
-          +9 dB       293       7       0       0  ########################
-         +12 dB       275      25       0       0  ######################
-         +15 dB       255      45       0       0  #####################
-         +18 dB       177     123       0       0  ##############
-         +21 dB        63     230       7       0  #####
-         +24 dB        12     249      39       0  #
+          +9 dB       290      10       0       0  ########################
+         +12 dB       270      30       0       0  ######################
+         +15 dB       253      47       0       0  #####################
+         +18 dB       190     110       0       0  ###############
+         +21 dB        70     223       7       0  #####
+         +24 dB        13     248      39       0  #
          +27 dB         0     194     106       0
          +30 dB         0      85     215       0
 ```
@@ -135,7 +135,7 @@ trellis.stet, shuffle.stet and tune_model.stet are the models that the claims na
 - Without noise, a song is found and its notes are rated clearly: at every size, with every pitch in every voice, and for generated text.
 - Without noise, a walk gives just the clue: at every size, steadily, with a turn during the call, and with many changes of pace. field/moving_bird.stet tries those, and that running garbles nothing.
 - The checksum catches damage.
-- Where a song gives its clue, the same song with a wrong checksum gives `:lost`, among generated echoes and buzzes. Of 25,000 harsher recordings, with up to 14 copies, a buzz that drowns part of the song or a walk besides, 2 gave nothing. Both clues were of a byte or less.
+- Where a song gives its clue, the same song with a wrong checksum gives `:lost`, among generated echoes and buzzes. Of 25,000 harsher recordings, with up to 14 copies, a buzz that drowns part of the song or a walk besides, 4 gave nothing.
 - `listen` finds and hears what the plain code does. The tests compare them on generated recordings, and slow/agree.stet on 10,000 from the playground. The search counts on bounds on the FFT's rounding. chirps.stet and evidence.stet argue why they hold for every sound, but those arguments aren't proved. The tests try the doubts on the worst estimates that the bounds allow.
 - The song is the one that sold birds know: sold_birds.tests pins its frame, its notes at every size, and all 66 of its sounds.
 - Songs are heard through noise, echo, clipping and clock drift. test/demo_table.sh checks the demo's tables above.

@@ -33,10 +33,11 @@ inline fn total_energy(spectrum: Spectrum) -> F32 {
 
 // How an ear keeps time. One note can move its delay by at most `agility` samples, and its speed by
 // at most `haste` meters a second. More would follow a sharper turn, but would wander further in
-// noise.
+// noise. In the falling voice, a change of speed moves the pitch so that it seems like the opposite
+// change. So `haste` has to stay small beside `agility`, or the ear swings further with each note.
 pub table Gait | agility: F32 | haste: F32 {
   standing     | 4.0          | 0.0
-  walking      | 7.0          | 1.15
+  walking      | 10.0         | 1.0
 }
 
 // Follows one song through a recording, a note at a time.

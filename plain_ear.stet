@@ -58,9 +58,9 @@ fn Ear.rate_note(edit self) -> NoteRatings {
   late_by = lateness(early, late, loudest(spectrum))
   @next_note += 1
   if @is_walking {
-    @speed = (@speed + 1.15 * late_by).clamp(-1.7, 1.7)
+    @speed = (@speed + late_by).clamp(-1.7, 1.7)
     gap = song.place(@next_note).start - place.start
-    @delay += 7.0 * late_by + @speed * (F32(gap) / 343.0)
+    @delay += 10.0 * late_by + @speed * (F32(gap) / 343.0)
   } else {
     @delay += 4.0 * late_by
   }

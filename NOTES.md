@@ -11,8 +11,14 @@ None.
 5. No sound crashes the listening bird, and sound with no song in it gives nothing.
 6. The tuned code sings and hears exactly what the plain code does, on any number of cores. An estimate may rule a call out only where its bound on the error allows.
 7. A clue's song never changes, by a single sample. Birds that are already sold have to understand new ones.
+8. However the sound is cut into pieces, a listener's reports have the same starts, and in order of start they're exactly what `listen` gives for the whole recording.
+9. No sound, however long, crashes a listener, hangs it, or makes it keep over 4 MB between pieces.
 
 ## Other rules
 - A few tunes sound like a call in places. A call with no audible tune after it isn't reported if it starts inside a song whose clue was heard, and that song's own notes have three quarters of its evidence at some pace, within about a second of there.
 - A steady buzz can pass for a call. A call with no audible tune after it isn't reported if five other moments (14 if it's a clear call), within about a second and a multiple of 64 samples away (or of what a walk stretches that to), have three quarters of its evidence.
 - Of two calls that start within a second of each other, only the clearer is followed. The other is taken for its echo. A call that fits a walk counts for four fifths of its evidence, there and in being noticed at all.
+- If the standing and the walking ear pass the checksum with different clues, the shorter clue wins, since a listener can't wait for the longer one. The standing ear's wins if they're the same size.
+- A song ends where its header says that it does. So the clue of a song that breaks off, and can still be mended, is due half a second after the whole song would have ended.
+- A song is under way from about 2.3 seconds after its start. A call that's taken for a buzz or for part of a tune counts only once an audible header has followed it.
+- A song that gave its clue stays under way until its last note would have ended at the slowest walk, which is up to a third of a second after the clue.

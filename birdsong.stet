@@ -106,8 +106,11 @@ fn read_song(samples: [i16], start: Position) -> Reading {
     clue.size <= max_clue_size and has_frame(samples, start, clue)
   }
 
+  // The standing ear's clue gives way only to a shorter one.
   claim every clue: Text {
-    if is_frame(rate_song(samples, start, :standing), clue) { result == :clue(clue) }
+    if is_frame(rate_song(samples, start, :standing), clue) {
+      result is :clue(given) and (given == clue or given.size < clue.size)
+    }
   }
 
   claim every clue: Text {
@@ -117,12 +120,16 @@ fn read_song(samples: [i16], start: Position) -> Reading {
   // Only `:no_tune` can go unreported, so this keeps a failed song from being taken for a buzz.
   claim if result is :no_tune { not has_tune(samples, start) }
 
-  // The standing ear is the steadier in noise, and most songs need no other.
   standing = rate_song(samples, start, :standing)
-  if standing.clue() is some(clue) { return :clue(clue) }
   walking = rate_song(samples, start, :walking)
-  if walking.clue() is some(clue) { return :clue(clue) }
-  if standing.are_audible() or walking.are_audible() { :damaged } else { :no_tune }
+  if walking.outranks(standing) { judge(walking, standing) } else { judge(standing, walking) }
+}
+
+// What two ears make of a song, if the first outranks the second.
+fn judge(first: Notes, second: Notes) -> Reading {
+  if first.clue() is some(clue) { return :clue(clue) }
+  if second.clue() is some(clue) { return :clue(clue) }
+  if first.are_audible() or second.are_audible() { :damaged } else { :no_tune }
 }
 
 // The ratings of a song's notes.
@@ -144,6 +151,10 @@ fn Notes.clue(self) -> Text? {
 
   tune.read_clue(@body)
 }
+
+// Two birds that start together can give each ear a clue of its own. The shorter one wins, since a
+// toy that listens live has to give it out before the longer one has been sung.
+fn Notes.outranks(self, other: Notes) -> Bool { @body.size < other.body.size }
 
 fn Notes.are_audible(self) -> Bool { tune.is_audible(@header, @body) }
 

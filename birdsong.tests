@@ -153,6 +153,17 @@ test "a song that starts before another has ended is heard too" {
   expect listen(first[..first.size - 6000] + sing("two")) == [:clue("one"), :clue("two")]
 }
 
+test "where each ear reads a clue of its own, the shorter wins, or else the standing ear's" {
+  (standing, walking, winner) =
+    each(("Dig here", "Hop", "Hop"), ("Hop", "Dig here", "Hop"), ("Dig", "Hop", "Dig"))
+  samples = recordings.duet(sing(standing), sing(walking))
+  [start] = finder.find_songs(samples) else panic("the calls are taken for one")
+  expect rate_song(samples, start, :standing).clue() == standing
+  expect rate_song(samples, start, :walking).clue() == walking
+  expect listen(samples) == [:clue(winner)]
+  expect plain_birdsong.listen(samples) == [:clue(winner)]
+}
+
 test "a song is heard over its echo from a wall" {
   delay = each(40, 512, 800, 4000)
   direct = sing("Dig by the oak") + silence(delay)

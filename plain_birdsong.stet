@@ -34,8 +34,9 @@ pub fn listen(samples: [i16]) -> List<Heard> {
 fn read_song(samples: [i16], start: Position) -> Text? {
   claim if result is some(clue) { clue.size <= 255 }
 
-  plain_tune.read_clue(rate_song(Ear.new(samples, start)).1)
-    else plain_tune.read_clue(rate_song(walking_ear(samples, start)).1)
+  walking = plain_tune.read_clue(rate_song(walking_ear(samples, start)).1)
+  standing = plain_tune.read_clue(rate_song(Ear.new(samples, start)).1) else return walking
+  if walking is some(clue) and clue.size < standing.size { clue } else { standing }
 }
 
 fn has_tune(samples: [i16], start: Position) -> Bool {

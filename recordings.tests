@@ -38,6 +38,16 @@ pub fn spoiled_song(clue: Str, flipped: u32) -> List<i16> {
   song.render(notes)
 }
 
+// Two songs that start together. The standing ear follows the first, and the walking ear the
+// second, which is a little louder and is heard at a walk.
+pub fn duet(standing: [i16], walking: [i16]) -> List<i16> {
+  walked = walk.Walk { speed: walk.top_speed }.hear(walking)
+  var samples = List.filled(max(standing.size, walked.size), i16(0))
+  mix_in(edit samples, standing, 0, 5)
+  mix_in(edit samples, walked, 0, 4)
+  samples
+}
+
 // Up to three calls, from plain to barely there, anywhere in some hiss that has a clap in it. In
 // half of the scenes, they're heard at a walk.
 pub fn scene(size: Size, edit rng: Rng) -> List<i16> {

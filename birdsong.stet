@@ -120,7 +120,12 @@ fn read_song(samples: [i16], start: Position) -> Reading {
   // Only `:no_tune` can go unreported, so this keeps a failed song from being taken for a buzz.
   claim if result is :no_tune { not has_tune(samples, start) }
 
+  // Most songs need no other ear than the standing one.
   standing = rate_song(samples, start, :standing)
+  if standing.clue() is some(clue) and not may_be_shorter(samples, start, u8(clue.size)) {
+    return :clue(clue)
+  }
+
   walking = rate_song(samples, start, :walking)
   if walking.outranks(standing) { judge(walking, standing) } else { judge(standing, walking) }
 }
@@ -182,6 +187,26 @@ fn first_pace(samples: [i16], start: Position) -> pace.Pace {
   })
 
   best else never
+}
+
+// Whether the walking ear may read a smaller size than this. It tells in a quarter of the time that
+// `first_pace` takes, by giving up on a pace once no smaller size can fit as well as the header
+// that the first pace heard.
+fn may_be_shorter(samples: [i16], start: Position, size: u8) -> Bool {
+  var first = Ear.walking(samples, start, pace.all[0])
+  header = first.rate_notes(tune.header_size)
+  if tune.read_size(header) < size { return true }
+
+  bar = tune.header_fit(header)
+  pace.all[1..].any(guess => {
+    var ear = Ear.walking(samples, start, guess), smaller = tune.Sizes.below(size)
+    for at in 0..tune.header_size {
+      if smaller.best_possible_fit() < bar { return false }
+      smaller.hear(ear.rate_notes(1)[0], at)
+    }
+
+    smaller.best_possible_fit() >= bar
+  })
 }
 
 // Whether the call at `start` is only part of the tune of an earlier song, which gave its clue.

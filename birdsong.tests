@@ -164,6 +164,13 @@ test "where each ear reads a clue of its own, the shorter wins, or else the stan
   expect plain_birdsong.listen(samples) == [:clue(winner)]
 }
 
+test "a shorter reading is ruled out for one bird, and not for two" {
+  expect not may_be_shorter(sing("Hop"), 0, 3)
+  expect may_be_shorter(sing("Hop"), 0, 4)
+  expect may_be_shorter(recordings.duet(sing("Dig!"), sing("Hop")), 0, 4)
+  expect not may_be_shorter(recordings.duet(sing("Dig"), sing("Hop!")), 0, 3)
+}
+
 test "a song is heard over its echo from a wall" {
   delay = each(40, 512, 800, 4000)
   direct = sing("Dig by the oak") + silence(delay)

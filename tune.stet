@@ -161,14 +161,48 @@ fn fit(ratings: [NoteRatings], notes: [Note], place: Size) -> F64 {
   for at, heard in ratings {
     total = heard.sum(likelihood => F64(likelihood).powi(3))
     if total == 0.0 { continue }
-    share = F64(heard[vary(notes[at], place + at)]).powi(3) / total
-
-    // One note in ten is allowed to be any pitch, so that a few drowned ones can't outweigh the
-    // rest.
-    bits += (0.9 * F64(pitch_count) * share + 0.1).log2()
+    bits += odds(F64(heard[vary(notes[at], place + at)]).powi(3) / total).log2()
   }
 
   bits
+}
+
+// How many times better than a guess a pitch is foretold, if it has this share of a note. One note
+// in ten is allowed to be any pitch, so that a few drowned ones can't outweigh the rest.
+fn odds(share: F64) -> F64 { 0.9 * F64(pitch_count) * share + 0.1 }
+
+// The smallest few sizes, while a header is heard a note at a time. For each, it has the odds that
+// its header would end with, if every note that's still to come fit perfectly.
+pub type Sizes { best_odds: List<F64> } where best_odds.size <= frame.max_clue_size
+
+pub fn Sizes.below(size: u8) -> Sizes {
+  Sizes { best_odds: List.filled(size, odds(1.0).powi(header_size)) }
+}
+
+// For each note of a header's first copy, its pitch in each size's.
+const size_pitches: List<List<Note>> = List.filled_by(size_notes, at => {
+  List.filled_by(frame.max_clue_size, size => to_notes([u8(size)])[at])
+})
+
+pub fn Sizes.hear(edit self, heard: NoteRatings, place: Size) {
+  total = heard.sum(likelihood => F64(likelihood).powi(3))
+  var kept = [1.0 / odds(1.0); pitch_count]
+  if total > 0.0 {
+    for note in 0..pitch_count {
+      kept[note] *= odds(F64(heard[vary(note, place)]).powi(3) / total)
+    }
+  }
+
+  pitches = size_pitches[place % size_notes]
+  for size, edit best in @best_odds { best *= kept[pitches[size]] }
+}
+
+// No `header_fit` is over this if the header's likeliest size is one of these. The thousandth of a
+// bit is far more than rounding can cost.
+pub fn Sizes.best_possible_fit(self) -> F64 {
+  var best = 0.0
+  for each_odds in @best_odds { best = max(best, each_odds) }
+  best.log2() + 0.001
 }
 
 pub const no_ratings: NoteRatings = [0; pitch_count]

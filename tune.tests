@@ -120,6 +120,29 @@ test "notes of random pitches are no tune" (seed: u32, size: u8) {
   expect not has_tune(List.filled_by(count, _ => sure_of(rng.below(pitch_count))))
 }
 
+test "a header's fit is never over the best possible for its size, and ends at it" (
+  seed: u32,
+  size: u8,
+) {
+  var rng = random.new(seed), header = copy heard_clearly("?".repeat(size))[..header_size]
+  for edit heard in header {
+    if rng.chance(0.1) { heard = no_ratings }
+    if rng.chance(0.5) { heard[rng.below(pitch_count)] = u8(rng.below(100)) }
+  }
+
+  (likeliest, bits) = (read_size(header), header_fit(header))
+  if likeliest == frame.max_clue_size { return }
+  var with_it = Sizes.below(likeliest + 1), without_it = Sizes.below(likeliest)
+  for at, heard in header {
+    expect with_it.best_possible_fit() > bits
+    with_it.hear(heard, at)
+    without_it.hear(heard, at)
+  }
+
+  expect bits < with_it.best_possible_fit() < bits + 0.01
+  expect without_it.best_possible_fit() < bits
+}
+
 test "a bit is rated by the likeliest pitch on each side" (ratings: NoteRatings, flipped: Note) {
   for bit, rating in rate_bits(ratings, flipped) {
     var best = [0, 0]

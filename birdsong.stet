@@ -169,12 +169,12 @@ fn rate_song(samples: [i16], start: Position, gait: Gait) -> Notes {
   claim terminates
 
   var ear = match gait {
-    :standing => Ear.new(samples, start)
-    :walking => Ear.walking(samples, start, first_pace(samples, start))
+    :standing => Ear.standing()
+    :walking => Ear.walking(first_pace(samples, start))
   }
 
-  header = ear.rate_notes(tune.header_size)
-  body = ear.rate_notes(tune.body_size(tune.read_size(header)))
+  header = ear.rate_notes(samples, start, tune.header_size)
+  body = ear.rate_notes(samples, start, tune.body_size(tune.read_size(header)))
   Notes { header, body }
 }
 
@@ -182,8 +182,8 @@ fn rate_song(samples: [i16], start: Position, gait: Gait) -> Notes {
 // since the child may have turned during it.
 fn first_pace(samples: [i16], start: Position) -> pace.Pace {
   best = pace.all.max_by(guess => {
-    var ear = Ear.walking(samples, start, guess)
-    tune.header_fit(ear.rate_notes(tune.header_size))
+    var ear = Ear.walking(guess)
+    tune.header_fit(ear.rate_notes(samples, start, tune.header_size))
   })
 
   best else never
@@ -193,16 +193,16 @@ fn first_pace(samples: [i16], start: Position) -> pace.Pace {
 // `first_pace` takes, by giving up on a pace once no smaller size can fit as well as the header
 // that the first pace heard.
 fn may_be_shorter(samples: [i16], start: Position, size: u8) -> Bool {
-  var first = Ear.walking(samples, start, pace.all[0])
-  header = first.rate_notes(tune.header_size)
+  var first = Ear.walking(pace.all[0])
+  header = first.rate_notes(samples, start, tune.header_size)
   if tune.read_size(header) < size { return true }
 
   bar = tune.header_fit(header)
   pace.all[1..].any(guess => {
-    var ear = Ear.walking(samples, start, guess), smaller = tune.Sizes.below(size)
+    var ear = Ear.walking(guess), smaller = tune.Sizes.below(size)
     for at in 0..tune.header_size {
       if smaller.best_possible_fit() < bar { return false }
-      smaller.hear(ear.rate_notes(1)[0], at)
+      smaller.hear(ear.rate_notes(samples, start, 1)[0], at)
     }
 
     smaller.best_possible_fit() >= bar

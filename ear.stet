@@ -40,14 +40,12 @@ pub table Gait | agility: F32 | haste: F32 {
   walking      | 10.0         | 1.0
 }
 
-// Follows one song through a recording, a note at a time.
+// Follows one song, a note at a time. It keeps no sound, so it can wait for more.
 //
 // No two toys' clocks agree exactly, and over a long song they'd drift apart by much of a note. So
 // `delay` is how many samples late the notes have lately been. A walk changes that too quickly to
 // follow, so a walking ear also learns the `speed` at which the birds are parting, and looks ahead.
 pub type Ear {
-  samples: [i16],
-  start: Position,
   gait: Gait = :standing,
   pub readonly next_note: song.Index = 0,
   delay: F32 = 0.0,
@@ -56,40 +54,51 @@ pub type Ear {
   claim is_within_reach(@delay, @next_note)
   claim -max_speed <= @speed <= max_speed
 
-// `start` is the sample at which the song's call begins.
-pub fn Ear.new(samples: [i16], start: Position) -> Ear { Ear { samples, start } }
+pub fn Ear.standing() -> Ear { Ear {} }
 
 // An ear that expects the call to have been heard at this pace, and follows any change from there.
-pub fn Ear.walking(samples: [i16], start: Position, at_first: Pace) -> Ear {
+pub fn Ear.walking(at_first: Pace) -> Ear {
   speed = F32(at_first) * F32(pace.step)
-  Ear { samples, start, gait: :walking, delay: drift(speed, song.place(0).start), speed }
+  Ear { gait: :walking, delay: drift(speed, song.place(0).start), speed }
 }
 
-// Rates the next `count` notes. One that lies outside the recording is rated as unheard.
-pub simd fn Ear.rate_notes(edit self, count: Size) -> List<NoteRatings> {
+// How many samples of the song it needs in order to rate its next note.
+pub fn Ear.reach(self) -> Int {
+  proof delay_is_small(@delay, @next_note)
+  song.place(@next_note).start + in_samples(@delay) + note_length + probe
+}
+
+// Rates the next `count` notes of the song whose call begins at `start`. One that lies outside the
+// recording is rated as unheard.
+pub simd fn Ear.rate_notes(
+  edit self,
+  samples: [i16],
+  start: Position,
+  count: Size,
+) -> List<NoteRatings> {
   require @next_note + count <= max_notes
   claim result.size == count and @next_note == old @next_note + count
   claim never panics
 
   simd512.enable()
   var ratings = List.filled(count, tune.no_ratings)
-  for edit rating in ratings { rating = @rate_note() }
+  for edit rating in ratings { rating = @rate_note(samples, start) }
 
   ratings
 }
 
-inline fn Ear.rate_note(edit self) -> NoteRatings {
+inline fn Ear.rate_note(edit self, samples: [i16], start: Position) -> NoteRatings {
   require @next_note < max_notes
   claim @next_note == old @next_note + 1
 
   proof delay_is_small(@delay, @next_note)
   place = song.place(@next_note)
-  at = @start + place.start + in_samples(@delay)
+  at = start + place.start + in_samples(@delay)
   gap = song.gap_after(@next_note)
   @next_note += 1
-  prefetch_note(@samples, at + gap)
+  prefetch_note(samples, at + gap)
 
-  spectra = spectra_around(@samples, at, place.voice, nearest_pace(@speed))
+  spectra = spectra_around(samples, at, place.voice, nearest_pace(@speed))
   late_by = lateness(spectra[0], spectra[2], loudest(spectra[1]))
   @speed = (@speed + @gait.haste * late_by).clamp(-max_speed, max_speed)
   proof small_step(@gait, late_by, @speed, gap)

@@ -9,8 +9,8 @@ test "every pitch is rated far above the rest, in every voice, loud or faint" {
   note = each(0..pitch_count)
   divisor = each(1, 1000)
   samples = song.render(List<Note>.filled(verse_size, note)).map(level => level / i16(divisor))
-  var ear = Ear.new(samples, 0)
-  for ratings in ear.rate_notes(verse_size) {
+  var ear = Ear.standing()
+  for ratings in ear.rate_notes(samples, 0, verse_size) {
     for pitch, likelihood in ratings {
       expect if pitch == note { likelihood > 120 } else { likelihood < 20 }
     }
@@ -39,21 +39,21 @@ test "the spectrum of any sound is what plain correlation gives" (seed: u32, voi
 
 test "silence, and notes outside the recording, are rated as unheard" {
   silence = List.filled(song.length(1), i16(0))
-  var ear = Ear.new(silence, each(-100_000, 0, 100_000))
-  expect ear.rate_notes(1) == [tune.no_ratings]
+  var ear = Ear.standing()
+  expect ear.rate_notes(silence, each(-100_000, 0, 100_000), 1) == [tune.no_ratings]
 }
 
 test "an ear that starts off the beat finds it within a verse" {
   error = each(-20, 20)
   samples = song.render(List<Note>.filled_by(verse_size, index => index * 7 % pitch_count))
-  var ear = Ear.new(samples, error)
-  _ = ear.rate_notes(verse_size)
+  var ear = Ear.standing()
+  _ = ear.rate_notes(samples, error, verse_size)
   expect ear.delay.is_near(F32(-error), 1.0)
 }
 
 fn agrees_with_plain(samples: [i16], start: Int, count: Size) -> Bool {
-  var ear = Ear.new(samples, start), plain = plain_ear.Ear.new(samples, start)
-  ear.rate_notes(count) == plain.rate_notes(count) and ear.delay == plain.delay
+  var ear = Ear.standing(), plain = plain_ear.Ear.new(samples, start)
+  ear.rate_notes(samples, start, count) == plain.rate_notes(count) and ear.delay == plain.delay
 }
 
 test "a noisy verse gets the plain ear's ratings, and its delay to the last bit" (
@@ -72,8 +72,8 @@ test "a walking ear learns a steady speed from a guess that's a step off, and he
   (speed, guess) = each((1.5, -2), (0.7, -2), (0.0, 1), (-1.2, 3), (-1.5, 2))
   notes = List<Note>.filled_by(verse_size, index => index * 7 % pitch_count)
   samples = Walk { speed }.hear(song.render(notes))
-  var ear = Ear.walking(samples, 0, guess)
-  for at, ratings in ear.rate_notes(verse_size) {
+  var ear = Ear.walking(guess)
+  for at, ratings in ear.rate_notes(samples, 0, verse_size) {
     if at >= 14 { expect ratings[notes[at]] > 120 }
   }
 
@@ -91,8 +91,19 @@ test "a noisy walk gets the plain ear's ratings, and its delay to the last bit" 
   samples = walk.aimless(sung.size, edit rng)
     .hear(sung)
     .map(level => level / 8 + i16(rng.between(-hiss, hiss)))
-  var ear = Ear.walking(samples, 0, guess), plain = plain_ear.Ear.walking(samples, 0, guess)
-  expect ear.rate_notes(verse_size) == plain.rate_notes(verse_size) and ear.delay == plain.delay
+  var ear = Ear.walking(guess), plain = plain_ear.Ear.walking(samples, 0, guess)
+  expect ear.rate_notes(samples, 0, verse_size) == plain.rate_notes(verse_size)
+    and ear.delay == plain.delay
+}
+
+test "an ear that's given no more sound than it asks for hears the same" (seed: u32, guess: Pace) {
+  var rng = random.new(seed), whole = Ear.walking(guess), waiting = Ear.walking(guess)
+  samples = List.filled_by(song.length(5), _ => i16.wrap(rng.next()))
+  for ratings in whole.rate_notes(samples, 0, 5) {
+    expect waiting.rate_notes(samples[..waiting.reach()], 0, 1) == [ratings]
+  }
+
+  expect waiting == whole
 }
 
 test "a note at either end of the recording gets the plain ear's ratings" {

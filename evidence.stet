@@ -90,6 +90,39 @@ fn search(
   found
 }
 
+// Measures a sound as it comes, a few blocks at a time. It keeps the fits that later calls need, so
+// it gives what `measure` does without working any out twice.
+pub type Meter { window: Window } where window.size == overlap
+
+pub const meter_blocks = fit_blocks
+
+// The evidence in some blocks depends on this many samples past their end.
+pub const reach = (last_chirp + neighbors + chirps.chirp_blocks) * block_length + band.reach
+
+// It starts as if it had heard only silence, up to `reach` samples past its first block's start.
+pub fn Meter.new() -> Meter { Meter { window: Window { first: 0, size: overlap } } }
+
+// Returns the evidence at each tick of the blocks that follow those it measured last. They begin at
+// block `first` of `samples`, which may have lost some of their start since then.
+pub simd fn Meter.measure_next(
+  edit self,
+  samples: [i16],
+  first: BlockNumber,
+) -> [F32; meter_blocks * block] {
+  simd512.enable()
+  var workspace = fft.Workspace.new(), totals = [F32(0); meter_blocks * block]
+  @window.first = first - neighbors
+  @window.fill(samples, overlap + meter_blocks, :measured, edit workspace)
+  @window.rising.weigh(overlap, @window.size)
+  @window.falling.weigh(overlap, @window.size)
+  for at in 0..meter_blocks {
+    totals.chunk(at, block).copy_from(@window.best_totals(neighbors + at, usual_walking_share))
+  }
+
+  @window.slide()
+  totals
+}
+
 // The most blocks by which a walk moves a chirp, either way.
 const sway = 2
 

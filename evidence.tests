@@ -39,6 +39,16 @@ test "a call is measured alike on either side of where the window slides" {
   expect found.filter(candidate => candidate.tick >= 9 * block) == expected
 }
 
+test "a meter that's given no more than its reach measures as if it had the whole sound" {
+  var rng = random.new(1), meter = Meter.new()
+  samples = recordings.hiss(30_000, 3000, edit rng)
+  for first in -call_blocks - meter_blocks..100 by meter_blocks {
+    end = first + meter_blocks
+    whole = measure(samples, first, end, bar: 0.0).map(candidate => candidate.least)
+    expect meter.measure_next(samples.first_items(end * block_length + reach), first)[..] == whole
+  }
+}
+
 // Whether the estimate has every tick that has enough evidence, and its bounds are all true.
 fn bounds_hold(samples: [i16], estimated: [Candidate]) -> Bool {
   totals = plain_finder.evidence_in(samples)

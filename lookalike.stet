@@ -43,6 +43,9 @@ const buzz_repeats = 6
 const clear_evidence: F32 = 60.0
 const clear_buzz_repeats = 15
 
+// `is_buzz` looks at this many samples from a call's start on.
+pub const reach = song.call_length + block_length + evidence.reach
+
 // Whether the call at `start` is just a steady buzz. The call's chirps all start on a block, so a
 // buzz that's in step with the blocks can fit all of them. But it then fits again and again, at the
 // same tick of other blocks, where a real call fits only once. A buzz that's in step with the
@@ -67,7 +70,7 @@ fn is_in_step(offset: Int, speed: Pace) -> Bool {
   (F64(offset) - period * (F64(offset) / period).round()).abs() <= F64(tick / 2)
 }
 
-fn evidence_at(samples: [i16], start: Position) -> F32 {
+pub fn evidence_at(samples: [i16], start: Position) -> F32 {
   first = start.floor_div(block_length)
   evidence_in(samples, first, first + 1)
     .sum(moment => if moment.tick * tick == start { moment.least } else { 0.0 })

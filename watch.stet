@@ -1,0 +1,50 @@
+// Finds calls in a sound as it comes. They're the ones that finder.stet finds in the whole of it.
+
+import ./band { block_length, tick }
+import ./evidence { Meter, enough }
+import ./finder { echo_length }
+import ./lookalike
+import ./song
+import ./tape { Tape, Time }
+
+pub data Call { start: Time, evidence: F32 }
+
+// It has searched up to `next`. `best` is the best call lately, which a better one may yet replace.
+pub type Watch { meter: Meter = Meter.new(), next: Time = first_time, best: Call? = none }
+
+// A meter has to start in silence, a step before any call that could be heard.
+const first_time = -song.call_length - step
+
+const step = evidence.meter_blocks * block_length
+
+// A call is chosen once the search is `echo_length` past it. The search stays this far behind the
+// sound, so that there's enough of it by then to tell the call from a buzz.
+const lag = lookalike.reach - echo_length
+
+claim lag >= evidence.reach
+
+pub fn Watch.new() -> Watch { Watch {} }
+
+// Returns the calls that no later sound can replace, in order. It has to see each of a tape's
+// pieces.
+pub fn Watch.catch_up(edit self, sound: Tape) -> List<Call> {
+  last = if sound.has_ended { sound.now() + echo_length } else { sound.now() - lag - step }
+  var chosen = List<Call>()
+  while @next <= last {
+    for at, total in @meter.measure_next(sound.samples, sound.block(@next)) {
+      start = @next + at * tick
+      if @best is some(call) and start - call.start >= echo_length {
+        chosen.push(call)
+        @best = none
+      }
+
+      if total >= enough and total > (@best?.evidence else 0.0) {
+        @best = Call { start, evidence: total }
+      }
+    }
+
+    @next += step
+  }
+
+  chosen
+}

@@ -4,14 +4,18 @@ pub module
 
 must only panic explicitly
 
-import ./ear { Ear, Gait }
+part follower
+
+import ./ear { Ear, Gait, furthest_reach }
 import ./finder
 import ./frame
 import ./lookalike
 import ./pace
 import ./plain_birdsong
 import ./song { Position }
+import ./tape { Tape, Time }
 import ./tune
+import ./watch { Call }
 
 // Sound is 16-bit mono, with this many samples a second.
 pub const sample_rate = song.sample_rate
@@ -168,14 +172,18 @@ fn rate_song(samples: [i16], start: Position, gait: Gait) -> Notes {
   claim never panics
   claim terminates
 
-  var ear = match gait {
-    :standing => Ear.standing()
-    :walking => Ear.walking(first_pace(samples, start))
-  }
-
+  var ear = first_ear(samples, start, gait)
   header = ear.rate_notes(samples, start, tune.header_size)
   body = ear.rate_notes(samples, start, tune.body_size(tune.read_size(header)))
   Notes { header, body }
+}
+
+// An ear that's ready for a song's first note.
+fn first_ear(samples: [i16], start: Position, gait: Gait) -> Ear {
+  match gait {
+    :standing => Ear.standing()
+    :walking => Ear.walking(first_pace(samples, start))
+  }
 }
 
 // The pace from which a walking ear hears the header best. The one that fit the call wouldn't do,

@@ -64,8 +64,15 @@ pub fn Ear.walking(at_first: Pace) -> Ear {
 
 // How many samples of the song it needs in order to rate its next note.
 pub fn Ear.reach(self) -> Int {
+  claim result <= furthest_reach(@next_note)
+
   proof delay_is_small(@delay, @next_note)
   song.place(@next_note).start + in_samples(@delay) + note_length + probe
+}
+
+// No sound can make an ear need more of a song than this for a note, or for those before it.
+pub fn furthest_reach(note: song.Index) -> Int {
+  song.place(note).start + 101 + 23 * note + note_length + probe
 }
 
 // Rates the next `count` notes of the song whose call begins at `start`. One that lies outside the

@@ -4,7 +4,7 @@ pub module
 
 must only panic explicitly
 
-part follower
+part follower, listener
 
 import ./ear { Ear, Gait, furthest_reach }
 import ./finder
@@ -15,7 +15,7 @@ import ./plain_birdsong
 import ./song { Position }
 import ./tape { Tape, Time }
 import ./tune
-import ./watch { Call }
+import ./watch { Call, Watch }
 
 // Sound is 16-bit mono, with this many samples a second.
 pub const sample_rate = song.sample_rate

@@ -2,7 +2,8 @@
 
 part of birdsong
 
-type Follower { call: Call, stage: Stage = :header }
+// A lookalike is a call that a buzz or an earlier song's tune explains.
+type Follower { call: Call, is_lookalike: Bool = false, stage: Stage = :header }
 
 type Stage =
   | header  // It's waiting for the whole header, which the walking ear needs to choose its pace.

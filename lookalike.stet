@@ -14,15 +14,25 @@ const call_blocks = song.call_length / block_length
 // add about a third to what a sound has by itself.
 const share: F32 = 0.75
 
-// Whether the call at `start` is just some notes of the song of `clue`, which began at `from`. A
-// few tunes sound like a call in places. Drift or an echo may move such a place by a call's length.
+// Whether the call at `start` is just some notes of the song of `clue`, which began at `from`.
 pub fn is_in_tune(samples: [i16], start: Position, clue: Str, from: Position) -> Bool {
   require clue.size <= frame.max_clue_size
   claim never panics
   claim terminates
 
+  tune_has(clue, start - from, evidence_at(samples, start))
+}
+
+// Whether the song of `clue` explains a call that was found this many samples into it, with this
+// much evidence. A few tunes sound like a call in places. Drift or an echo may move such a place by
+// a call's length.
+pub fn tune_has(clue: Str, time: Int, found: F32) -> Bool {
+  require clue.size <= frame.max_clue_size
+  claim never panics
+  claim terminates
+
   sung = song.render(tune.compose(clue))
-  place = (start - from).floor_div(block_length)
+  place = time.floor_div(block_length)
   after_own_call = finder.echo_length / block_length
   first = block_number(max(place - call_blocks, after_own_call))
 
@@ -30,8 +40,7 @@ pub fn is_in_tune(samples: [i16], start: Position, clue: Str, from: Position) ->
   // full.
   notes =
     evidence.measure(sung, first, block_number(place + call_blocks), bar: 0.0, walking_share: 1.0)
-  bar = share * evidence_at(samples, start)
-  notes.any(moment => moment.least >= bar)
+  notes.any(moment => moment.least >= share * found)
 }
 
 // A sound that repeats itself has to pass for a call this many times, counting the one that was

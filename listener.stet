@@ -1,0 +1,89 @@
+// Listens live, to a piece of sound at a time.
+
+part of birdsong
+
+// What became of one song. `start` is the sample at which its call began, counting the first that
+// the listener was given as 0. It's negative if listening began during the call.
+pub data Report { start: Int, heard: Heard }
+
+// However a sound is cut into pieces, a listener's reports are what `listen` gives for the whole of
+// it, once they're put in order of start.
+pub type Listener {
+  sound: Tape = Tape.new(),
+  watch: Watch = Watch.new(),
+  // The calls that haven't been reported or left out yet, in order.
+  followers: List<Follower> = [],
+  recent: List<Sung> = [],
+}
+
+pub fn Listener.new() -> Listener { Listener {} }
+
+// Takes the next piece of sound, of any size. Returns the reports that are ready, in order of
+// start.
+pub fn Listener.hear(edit self, piece: [i16]) -> List<Report> {
+  var reports = List<Report>()
+  for part in piece.chunks(tape.longest_piece) {
+    @sound.record(part)
+    @catch_up(edit reports)
+  }
+
+  reports.sort_by(report => report.start)
+  reports
+}
+
+// Says that the sound has ended. Returns every remaining report, in order of start. The listener
+// then starts afresh, counting from 0.
+pub fn Listener.finish(edit self) -> List<Report> {
+  var reports = List<Report>()
+  @sound.stop()
+  @catch_up(edit reports)
+  self = Listener.new()
+  reports
+}
+
+fn Listener.catch_up(edit self, edit reports: List<Report>) {
+  for call in @watch.catch_up(@sound) {
+    is_lookalike = lookalike.is_buzz(@sound.samples, @sound.position(call.start))
+      or @recent.any(sung => sung.explains(call))
+    @followers.push(Follower { call, is_lookalike })
+  }
+
+  var just_sung = List<Sung>(), waiting = List<Follower>()
+  for next in take replace(edit @followers, []) {
+    var follower = next
+    start = follower.call.start
+    if not follower.is_lookalike {
+      follower.is_lookalike = just_sung.any(sung => sung.explains(follower.call))
+    }
+
+    match follower.read_on(@sound) {
+      none => waiting.push(follower)
+      some(:clue(clue)) => {
+        just_sung.push(Sung { start, clue })
+        reports.push(Report { start, heard: :clue(clue) })
+      }
+      some(:damaged) => reports.push(Report { start, heard: :lost })
+      some(:no_tune) if follower.is_lookalike => {}
+
+      // An earlier song may yet give a clue whose tune explains this call.
+      some(:no_tune) if not waiting.is_empty() => waiting.push(follower)
+      some(:no_tune) => reports.push(Report { start, heard: :lost })
+    }
+  }
+
+  @followers = waiting
+
+  // A call is found while its start is still on the tape.
+  @recent.append(just_sung)
+  @recent.retain(sung => sung.last_note() >= @sound.now() - tape.memory)
+}
+
+// A song that gave its clue.
+type Sung { start: Time, clue: Text } where clue.size <= max_clue_size
+
+fn Sung.last_note(self) -> Int { @start + last_note_start(u8(@clue.size)) }
+
+// Whether a later call is only part of this song's tune.
+fn Sung.explains(self, call: Call) -> Bool {
+  call.start <= @last_note() and lookalike.tune_has(@clue, call.start - @start, call.evidence)
+}

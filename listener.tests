@@ -1,0 +1,123 @@
+// Listens live, as a toy does. field/live.stet has the cases that take minutes or hours of sound.
+
+import random
+import ./demo/walk { Walk }
+import ./recordings
+
+const sentence = "Look under the bench beside the red slide."
+
+fn quiet(seconds: Size) -> List<i16> { List.filled(seconds * sample_rate, i16(0)) }
+
+// A report, and how many samples had been given when it came. That's none if the sound had to end.
+data Timed { report: Report, at: Int? }
+
+fn hear_live(samples: [i16], piece_size: Size = 160) -> List<Timed> {
+  var listener = Listener.new(), all = List<Timed>(), given = 0
+  for piece in samples.chunks(piece_size) {
+    given += piece.size
+    all.extend(listener.hear(piece).map(report => Timed { report, at: given }))
+  }
+
+  all + listener.finish().map(report => Timed { report, at: none })
+}
+
+fn Timed.is_by(self, heard: Heard, start: Int, deadline: Int) -> Bool {
+  @report.heard == heard
+    and (@report.start - start).abs() <= 8
+    and @at is some(given)
+    and given <= deadline.round_up(160)
+}
+
+// Whether a listener gives what the whole recording does, at the starts that the finder does.
+fn agrees_with_whole(samples: [i16], piece_size: Size) -> Bool {
+  reports = hear_live(samples, piece_size).map(timed => timed.report).sorted_by(each => each.start)
+  starts = finder.find_songs(samples)
+  reports.map(report => report.heard) == listen(samples)
+    and reports.all(report => starts.has(report.start))
+}
+
+test "a clue comes within half a second of its song's end, however the sound is cut" {
+  set_time_limit(120s)
+  samples = quiet(1) + sing(sentence) + quiet(1)
+  [only] = hear_live(samples) else panic("there's one song")
+  expect only.is_by(:clue(sentence), 16_000, 226_176)
+
+  var listener = Listener.new(), reports = List<Report>()
+  for piece in samples.chunks(each(1, 7001, samples.size)) {
+    reports.append(listener.hear(piece))
+    expect listener.hear([]).is_empty()
+  }
+
+  expect reports == [only.report] and listener.finish().is_empty()
+}
+
+test "a song with a wrong checksum is lost as soon as it ends" {
+  spoiled = recordings.spoiled_song("Dig by the oak", 1)
+  samples = sing("one") + quiet(2) + spoiled + quiet(2) + sing("two") + quiet(1)
+  [first, second, third] = hear_live(samples) else panic("there are three songs")
+  expect first.is_by(:clue("one"), 0, 76_064)
+  expect second.is_by(:lost, 100_064, 212_384)
+  expect third.is_by(:clue("two"), 236_384, 312_448)
+}
+
+test "a clue doesn't wait for a song that broke off, but one piece's reports are in order" {
+  set_time_limit(120s)
+  samples = sing("x".repeat(255))[..80_000] + sing("two") + quiet(70)
+  [first, second] = hear_live(samples) else panic("there are two songs")
+  expect first.is_by(:clue("two"), 80_000, 156_064)
+  expect second.is_by(:lost, 0, 1_040_000)
+  expect hear_live(samples, samples.size).map(timed => timed.report)
+    == [second.report, first.report]
+}
+
+test "ending the sound gives what's left, and starts the count again" {
+  var listener = Listener.new()
+  expect listener.hear(sing(sentence)[..96_000]).is_empty()
+  expect listener.finish() == [Report { start: 0, heard: :lost }]
+  expect listener.hear(sing(sentence)[8000..]) + listener.finish()
+    == [Report { start: -8000, heard: :clue(sentence) }]
+  expect listener.finish().is_empty()
+}
+
+test "a clue comes within half a second at a walk too" {
+  set_time_limit(120s)
+  (clue, speed) = each((sentence, 1.5), ("x".repeat(255), -1.5))
+  heard = Walk { speed }.hear(sing(clue))
+  [only] = hear_live(heard + quiet(1)) else panic("there's one song")
+  expect only.report.heard == :clue(clue)
+  expect only.at is some(given) and given <= heard.size + 8000
+}
+
+test "a tune that's like a call isn't a lost song, and a real call in it is" {
+  set_time_limit(120s)
+  clue = "zucdaimnplorgtdbkamrnyndghbyoozutopvssqkvy"
+  var samples = sing(clue).map(level => level / 2) + quiet(3)
+  [_, place] = finder.find_songs(samples) else panic("the tune is like a call in one place")
+  expect hear_live(samples).map(timed => timed.report.heard) == [:clue(clue)]
+
+  recordings.mix_in(edit samples, song.render([0]), place, 4)
+  expect listen(samples) == [:clue(clue), :lost] and agrees_with_whole(samples, 160)
+}
+
+test "a buzz is left out, and a song that's cut off in it isn't" {
+  var rng = random.new(52)
+  var samples = recordings.hiss(64, 4000, edit rng).repeat(1300)
+  expect hear_live(samples).is_empty()
+
+  recordings.mix_in(edit samples, song.render([0]), 22_001, 8)
+  expect listen(samples) == [:lost] and agrees_with_whole(samples, 160)
+}
+
+test "where each ear reads a clue of its own, it gives the one that the whole recording does" {
+  (standing, walking) = each(("Dig here", "Hop"), ("Hop", "Dig here"), ("Dig", "Hop"))
+  expect agrees_with_whole(recordings.duet(sing(standing), sing(walking)), 160)
+}
+
+test "however songs overlap, stop or are cut into pieces, it agrees with the whole recording" (
+  seed: u32,
+) {
+  set_time_limit(120s)
+  var rng = random.new(seed), samples = recordings.scene(rng.between(0, 70_000), edit rng)
+  recordings.mix_in(edit samples, sing("a"), rng.between(-15_000, 20_000), rng.between(1, 20))
+  expect agrees_with_whole(samples, [160, 4999, 100_000][rng.below(3)])
+}

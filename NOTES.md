@@ -21,4 +21,4 @@ None.
 - If the standing and the walking ear pass the checksum with different clues, the shorter clue wins, since a listener can't wait for the longer one. The standing ear's wins if they're the same size.
 - A song ends where its header says that it does. So the clue of a song that breaks off, and can still be mended, is due half a second after the whole song would have ended.
 - A song is under way from about 2.3 seconds after its start. A call that's taken for a buzz or for part of a tune counts only once an audible header has followed it.
-- A song that gave its clue stays under way until its last note would have ended at the slowest walk, which is up to a third of a second after the clue.
+- A song that gave its clue stays under way until its last note would have ended if the child had walked away throughout, which is up to about half a second after the clue.

@@ -3,7 +3,12 @@
 part of birdsong
 
 // A lookalike is a call that a buzz or an earlier song's tune explains.
-type Follower { call: Call, is_lookalike: Bool = false, stage: Stage = :header }
+type Follower {
+  call: Call,
+  is_lookalike: Bool = false,
+  has_audible_header: Bool = false,
+  stage: Stage = :header,
+}
 
 type Stage =
   | header  // It's waiting for the whole header, which the walking ear needs to choose its pace.
@@ -20,6 +25,8 @@ fn Follower.read_on(edit self, sound: Tape) -> Reading? {
   if @stage is :header and sound.reaches(start + furthest_reach(tune.header_size)) {
     standing = Track.new(sound, start, :standing)
     walking = Track.new(sound, start, :walking)
+    @has_audible_header =
+      tune.is_audible_header(standing.notes.header) or tune.is_audible_header(walking.notes.header)
     @stage = if walking.notes.outranks(standing.notes) {
       :body(walking, standing)
     } else {
@@ -41,6 +48,9 @@ fn Follower.read_on(edit self, sound: Tape) -> Reading? {
 
   if @stage is :done(reading) { reading } else { none }
 }
+
+// Whether it seems so far to be following a song, and not just a sound that's like a call.
+fn Follower.has_song(self) -> Bool { @has_audible_header or not @is_lookalike }
 
 fn Track.new(sound: Tape, start: Time, gait: Gait) -> Track {
   at = sound.position(start)

@@ -41,6 +41,14 @@ pub fn Listener.finish(edit self) -> List<Report> {
   reports
 }
 
+// Whether another bird is singing, so that this one should wait its turn. It takes up to 2.5
+// seconds to notice a song. One that breaks off or is drowned may count until it's reported as
+// lost.
+pub fn Listener.is_song_under_way(self) -> Bool {
+  @followers.any(follower => follower.has_song())
+    or @recent.any(sung => sung.may_be_sounding(@sound.now()))
+}
+
 fn Listener.catch_up(edit self, edit reports: List<Report>) {
   for call in @watch.catch_up(@sound) {
     is_lookalike = lookalike.is_buzz(@sound.samples, @sound.position(call.start))
@@ -82,6 +90,13 @@ fn Listener.catch_up(edit self, edit reports: List<Report>) {
 type Sung { start: Time, clue: Text } where clue.size <= max_clue_size
 
 fn Sung.last_note(self) -> Int { @start + last_note_start(u8(@clue.size)) }
+
+// If the child sets off late in a song, the standing ear can run ahead of it and still mend the
+// clue. So the song is only sure to be over once it would be at a full walk away from the singer.
+fn Sung.may_be_sounding(self, now: Time) -> Bool {
+  length = last_note_start(u8(@clue.size)) + song.note_length
+  F64(now - @start) < F64(length) * (1.0 + pace.stretch(pace.fastest))
+}
 
 // Whether a later call is only part of this song's tune.
 fn Sung.explains(self, call: Call) -> Bool {

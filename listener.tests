@@ -1,7 +1,7 @@
 // Listens live, as a toy does. field/live.stet has the cases that take minutes or hours of sound.
 
 import random
-import ./demo/walk { Walk }
+import ./demo/walk { Change, Walk }
 import ./recordings
 
 const sentence = "Look under the bench beside the red slide."
@@ -120,4 +120,64 @@ test "however songs overlap, stop or are cut into pieces, it agrees with the who
   var rng = random.new(seed), samples = recordings.scene(rng.between(0, 70_000), edit rng)
   recordings.mix_in(edit samples, sing("a"), rng.between(-15_000, 20_000), rng.between(1, 20))
   expect agrees_with_whole(samples, [160, 4999, 100_000][rng.below(3)])
+}
+
+// The stretches in which a song is under way, each from its first yes to the next no.
+fn turns_taken(samples: [i16]) -> List<(Int, Int?)> {
+  var listener = Listener.new(), turns = List<(Int, Int?)>(), given = 0, was_under_way = false
+  expect not listener.is_song_under_way()
+  for piece in samples.chunks(160) {
+    _ = listener.hear(piece)
+    given += piece.size
+    if listener.is_song_under_way() == was_under_way { continue }
+    was_under_way = not was_under_way
+    if was_under_way { turns.push((given, none)) } else { turns[turns.size - 1].1 = given }
+  }
+
+  _ = listener.finish()
+  expect not listener.is_song_under_way()
+  turns
+}
+
+test "a song is under way from 2.5 seconds in until its last note, and not half a second after" {
+  [(from, some(to))] = turns_taken(quiet(1) + sing(sentence) + quiet(1)) else panic("it's one turn")
+  expect 16_000 < from <= 56_000 and 216_000 < to <= 226_176
+}
+
+test "that's so at a walk, and when a tune is like a call" {
+  set_time_limit(120s)
+  (clue, way) = each(
+    ("", Walk { speed: 1.5 }),
+    ("zucdaimnplorgtdbkamrnyndghbyoozutopvssqkvy", Walk { speed: 0.0 }),
+
+    // The standing ear has this clue before its last note has begun.
+    ("x".repeat(255), Walk { speed: 0.0, changes: [Change { at: 47.0, speed: -1.5 }] }),
+  )
+
+  heard = way.hear(sing(clue))
+  [(from, some(to))] = turns_taken(heard + quiet(3)) else panic("it's one turn")
+  expect from <= 40_000 and heard.size - 1700 < to <= heard.size + 8000
+}
+
+test "no song is under way in silence, hiss or a buzz that passes for a call" {
+  var rng = random.new(52)
+  buzz = recordings.hiss(64, 4000, edit rng).repeat(1300)
+  expect turns_taken(each(quiet(4), recordings.hiss(60_000, 4000, edit rng), buzz)).is_empty()
+}
+
+test "a song whose echoes make a buzz of its call is under way once its header is heard" {
+  var rng = random.new(1), samples = recordings.hiss(100_000, 15_000, edit rng)
+  for n in 0..6 {
+    recordings.mix_in(edit samples, sing("Dig"), 1000 + n * 640, 12)
+  }
+
+  expect finder.find_songs(samples).all(start => lookalike.is_buzz(samples, start))
+  [(from, some(to))] = turns_taken(samples) else panic("it's one turn")
+  expect from < 48_000 and to > sing("Dig").size
+}
+
+test "a song that breaks off is under way until it's lost" {
+  samples = sing("Dig")[..45_000] + quiet(3)
+  [lost] = hear_live(samples) else panic("there's one song")
+  expect turns_taken(samples).map(turn => turn.1) == [lost.at]
 }

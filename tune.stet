@@ -119,6 +119,20 @@ pub fn is_audible(header: [NoteRatings], body: [NoteRatings]) -> Bool {
   bytes = read_frame(body)
   body_lead = fit(body, to_notes(bytes), header_size) - F64(8 * bytes.size)
 
+  // Either part may be cut off or drowned, which isn't held against the other.
+  max(header_lead(header), 0.0) + max(body_lead, 0.0) >= audible_lead
+}
+
+// Whether this header makes its tune audible, whatever its body turns out to be.
+pub fn is_audible_header(header: [NoteRatings]) -> Bool {
+  require header.size == header_size
+
+  header_lead(header) >= audible_lead
+}
+
+fn header_lead(header: [NoteRatings]) -> F64 {
+  require header.size == header_size
+
   // A buzz has one pitch for note after note, and so do a few sizes' headers. That's no sign of a
   // tune.
   notes = header_notes(header)
@@ -127,10 +141,7 @@ pub fn is_audible(header: [NoteRatings], body: [NoteRatings]) -> Bool {
     if vary(notes[at], at) == vary(notes[at - 1], at - 1) { held += 1 }
   }
 
-  header_lead = fit(header, notes, 0) - chance_fit - F64(held)
-
-  // Either part may be cut off or drowned, which isn't held against the other.
-  max(header_lead, 0.0) + max(body_lead, 0.0) >= audible_lead
+  fit(header, notes, 0) - chance_fit - F64(held)
 }
 
 // In bits. Of 600,000 readings of buzzes, none fit a header better than this, apart from its held

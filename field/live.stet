@@ -1,0 +1,207 @@
+// Gives a listener more sound than a test has time for: songs of every size, crowded playgrounds,
+// and hours on end.
+
+import parallel
+import random { Rng }
+import ../birdsong { Heard, Listener, Report, sample_rate }
+import ../demo/walk { Change, Walk }
+import ../finder
+import ../plain_tune
+import ../song
+import ../tune
+
+const minute = 60 * sample_rate
+
+fn main() {
+  parallel.each_index(5, trial => match trial {
+    0 => forty_hours_of_silence()
+    1 => three_thousand_broken_songs()
+    2 => noise_is_never_under_way()
+    3 => any_part_of_a_call_gives_its_start()
+    else => the_clue_may_come_before_the_last_note()
+  })
+
+  parallel.each_index(birdsong.max_clue_size + 1, size => one_bird_is_on_time(size))
+  parallel.each_index(200, seed => a_crowd_is_heard_as_a_whole(seed))
+}
+
+fn forty_hours_of_silence() {
+  var listener = Listener.new()
+  silence = quiet(minute)
+  for _ in 0..40 * 60 {
+    if not listener.hear(silence).is_empty() { panic("silence gave a report") }
+  }
+
+  reports = listener.hear(sung("one") + quiet(sample_rate))
+  if reports != [Report { start: 2_304_000_000, heard: :clue("one") }] {
+    panic("after forty hours, a song gave {reports}")
+  }
+}
+
+fn three_thousand_broken_songs() {
+  reports = listen_live(sung("")[..17_032].repeat(3000)).reports.map(timed => timed.0)
+  if reports != List.filled_by(3000, n => Report { start: n * 17_032, heard: :lost }) {
+    panic("3,000 broken songs gave {reports.size} reports, or the wrong ones")
+  }
+}
+
+fn noise_is_never_under_way() {
+  // The buzz of seed 52 passes for a call.
+  for seed in 50..55 {
+    var rng = random.new(seed)
+    for noise in [
+      hiss(64, 4000, edit rng).repeat(10 * minute / 64),
+      hiss(10 * minute, 4000, edit rng),
+    ] {
+      run = listen_live(noise)
+      if not run.reports.is_empty() or not run.turns.is_empty() { panic("noise {seed} gave {run}") }
+    }
+  }
+}
+
+fn any_part_of_a_call_gives_its_start() {
+  whole = sung("") + quiet(sample_rate)
+  for missed in 0..song.call_length by 13 {
+    run = listen_live(whole[missed..])
+    if run.reports.map(timed => timed.0.heard) != birdsong.listen(whole[missed..])
+        or run.reports.any(timed => (timed.0.start + missed).abs() > 8) {
+      panic("missing {missed} samples of a call gave {run}")
+    }
+  }
+}
+
+// If the child sets off late, the standing ear runs ahead of the song.
+fn the_clue_may_come_before_the_last_note() {
+  clue = "x".repeat(255)
+  heard = Walk { speed: 0.0, changes: [Change { at: 47.0, speed: -1.5 }] }.hear(sung(clue))
+  [(_, time)] = listen_live(heard, 8).reports else panic("there's one song")
+  if time >= heard.size - last_note_to_end { panic("this trial no longer shows an early clue") }
+  expect_on_time(heard, :clue(clue), 0, start_error: 8)
+}
+
+fn one_bird_is_on_time(size: Size) {
+  var rng = random.new(size), clue = ""
+  for _ in 0..size { clue.push_char(Char(u8(rng.below(128)))) }
+  samples = sung(clue)
+  expect_on_time(samples, :clue(clue), rng.below(20_000), start_error: 8)
+  expect_on_time(spoiled(clue), :lost, rng.below(20_000), start_error: 8)
+
+  steady = Walk { speed: [walk.top_speed, -walk.top_speed][size % 2] }
+  for way in [steady, walk.aimless(samples.size, edit rng)] {
+    expect_on_time(way.hear(samples), :clue(clue), rng.below(20_000), start_error: 100)
+  }
+}
+
+// A song ends with its last note and a breath.
+const last_note_to_end = song.length(1) - song.place(0).start
+
+fn expect_on_time(samples: [i16], heard: Heard, start: Size, start_error: Size) {
+  run = listen_live(quiet(start) + samples + quiet(2 * sample_rate))
+  end = start + samples.size
+  is_right = run.reports is [(report, time)]
+    and report.heard == heard
+    and (report.start - start).abs() <= start_error
+    and time <= end + 8000
+    and run.turns is [yes, no]
+    and start < yes <= start + 40_000
+    and end - last_note_to_end < no <= end + 8000
+  if not is_right {
+    panic("a song from {start} to {end} gave {run}, and not {heard}")
+  }
+}
+
+fn a_crowd_is_heard_as_a_whole(seed: Int) {
+  var rng = random.new(seed)
+  samples = crowd(rng.between(minute, 3 * minute), edit rng)
+  run = listen_live(samples)
+  if run.reports.any(((report, time)) => time > report.start + 65 * sample_rate) {
+    panic("a report of crowd {seed} was late")
+  }
+
+  reports = run.reports.map(timed => timed.0).sorted_by(report => report.start)
+  starts = finder.find_songs(samples)
+  if reports.map(report => report.heard) != birdsong.listen(samples)
+      or not reports.all(report => starts.has(song.Position(report.start))) {
+    panic("a listener and the whole recording differ on crowd {seed}")
+  }
+
+  var listener = Listener.new(), cut_otherwise = List<Report>(), at = 0
+  while at < samples.size {
+    piece = samples[at..].first_items(rng.below(1 << rng.below(21)))
+    cut_otherwise.append(listener.hear(piece))
+    at += piece.size
+  }
+
+  cut_otherwise.append(listener.finish())
+  if cut_otherwise.sorted_by(report => report.start) != reports {
+    panic("the pieces made a difference to crowd {seed}")
+  }
+}
+
+// Songs that overlap, start together, break off, walk, echo or sound like a call, among buzzes.
+fn crowd(size: Size, edit rng: Rng) -> List<i16> {
+  var samples = hiss(size, [0, 300, 4000][rng.below(3)], edit rng)
+  for _ in 0..rng.between(1, 16) {
+    (start, divisor) = (rng.between(-song.call_length, size), rng.between(3, 20))
+    clue = "?".repeat(rng.below(1 << rng.below(9)))
+    var sound = match rng.below(6) {
+      0 => spoiled(clue)
+      1 => sung("zucdaimnplorgtdbkamrnyndghbyoozutopvssqkvy")
+      2 => sung("")[..song.note_length].first_items(64 * rng.between(1, 8)).repeat(200)
+      else => sung(clue)
+    }
+
+    if rng.chance(0.3) { sound.truncate(rng.below(sound.size)) }
+    if rng.chance(0.3) { sound = walk.aimless(sound.size, edit rng).hear(sound) }
+    for n in 0..[1, 1, 2, 8][rng.below(4)] { mix_in(edit samples, sound, start + 640 * n, divisor) }
+    if rng.chance(0.3) {
+      other = Walk { speed: walk.top_speed }.hear(sung("!".repeat(rng.below(20))))
+      mix_in(edit samples, other, start + rng.between(-20, 20), divisor - rng.below(2))
+    }
+  }
+
+  samples
+}
+
+// Each report with how many samples had been given when it came, and the same for each change of
+// whether a song is under way.
+data Run { reports: List<(Report, Int)> = [], turns: List<Int> = [] }
+
+fn listen_live(samples: [i16], piece_size: Size = 160) -> Run {
+  var listener = Listener.new(), run = Run {}, given = 0
+  for piece in samples.chunks(piece_size) {
+    given += piece.size
+    run.reports.extend(listener.hear(piece).map(report => (report, given)))
+    if listener.is_song_under_way() != (run.turns.size % 2 == 1) { run.turns.push(given) }
+  }
+
+  run.reports.extend(listener.finish().map(report => (report, given)))
+  run
+}
+
+fn sung(clue: Str) -> List<i16> {
+  birdsong.sing(clue) catch _ { panic("every clue here fits") }
+}
+
+// A song with the last bit of its checksum flipped. The code is linear, so that flips its notes by
+// that bit's own notes.
+fn spoiled(clue: Str) -> List<i16> {
+  var notes = tune.compose(clue)
+  for at, note in plain_tune.to_notes(List.filled(clue.size + 3, u8(0)) + [1]) {
+    notes[tune.header_size + at] ^= note
+  }
+
+  song.render(notes)
+}
+
+fn quiet(size: Size) -> List<i16> { List.filled(size, i16(0)) }
+
+fn hiss(size: Size, loudness: Int, edit rng: Rng) -> List<i16> {
+  List.filled_by(size, _ => i16(rng.between(-loudness, loudness)))
+}
+
+fn mix_in(edit samples: [i16], sound: [i16], start: Int, divisor: Int) {
+  for at in max(start, 0)..min(start + sound.size, samples.size) {
+    samples[at] = i16((Int(samples[at]) + Int(sound[at - start]) / divisor).clamp(-32_768, 32_767))
+  }
+}

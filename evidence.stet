@@ -116,7 +116,8 @@ pub simd fn Meter.measure_next(
   @window.rising.weigh(overlap, @window.size)
   @window.falling.weigh(overlap, @window.size)
   for at in 0..meter_blocks {
-    totals.chunk(at, block).copy_from(@window.best_totals(neighbors + at, usual_walking_share))
+    totals.chunk(at, block)
+      .copy_from(@window.best_totals<pace.count>(neighbors + at, usual_walking_share))
   }
 
   @window.slide()
@@ -137,6 +138,9 @@ const lags: List<List<Lag>> = song.call.map(chirp => {
       else panic("a walk moves no chirp further")
   })
 })
+
+// For each chirp, the most blocks by which a walk moves it.
+const sways: List<Size> = lags.map(late => late.map(lag => lag.abs().ceil_div(block)).max() else 0)
 
 type Lag = Int where -sway * block <= it <= sway * block
 
@@ -245,8 +249,8 @@ simd fn Window.weigh_estimates(edit self, fresh: WindowSize) -> Bool {
 
   simd512.enable()
   (from, to) = (max(fresh - neighbors, neighbors), @size - neighbors)
-  @rising.add_up_blocks(fresh, @size)
-  @falling.add_up_blocks(fresh, @size)
+  fold_blocks(@rising.ticks, fresh, @size, edit @rising.sums, (a, b) => a + b)
+  fold_blocks(@falling.ticks, fresh, @size, edit @falling.sums, (a, b) => a + b)
 
   var up: ByBlock = [0.0; room], down: ByBlock = [0.0; room]
   if not @rising.find_usual(@errors, from, to, edit up) { return false }
@@ -269,21 +273,28 @@ simd fn Window.weigh_estimates(edit self, fresh: WindowSize) -> Bool {
   true
 }
 
-// Adds up 16 blocks at a time, halving their number until each has become one lane.
-inline fn Fits.add_up_blocks(edit self, from: WindowSize, to: WindowSize) {
+// Joins each block's ticks into one number. It does 16 blocks at a time, halving their number until
+// each has become one lane.
+inline fn fold_blocks(
+  all_ticks: [F32; room * block],
+  from: WindowSize,
+  to: WindowSize,
+  edit folded: ByBlock,
+  join: pure fn(F32, F32) -> F32,
+) {
   for first in from..to by block {
-    ticks = @ticks[first * block..][..block * block]
+    ticks = all_ticks[first * block..][..block * block]
     var parts = [[F32(0); block]; block]
     for at in 0..block { parts[at].copy_from(ticks.chunk(at, block)) }
     for level in 1..=4 {
       for at in 0..block >> level {
         even = rows.every_other(parts[2 * at], parts[2 * at + 1], 0)
         odd = rows.every_other(parts[2 * at], parts[2 * at + 1], 1)
-        for k in 0..block { parts[at][k] = even[k] + odd[k] }
+        for k in 0..block { parts[at][k] = join(even[k], odd[k]) }
       }
     }
 
-    @sums[first..][..block].copy_from(parts[0])
+    folded[first..][..block].copy_from(parts[0])
   }
 }
 
@@ -345,9 +356,17 @@ simd fn Window.add_up_calls(self, bar: F32, walking_share: F32, edit found: List
     }
   }
 
+  ceilings = @ceilings()
   for at in neighbors..end {
-    totals = @best_totals(at, walking_share)
+    // In noise, no walk can reach the bar in most blocks, and then it's enough to try standing
+    // still.
     doubt = doubts[at]
+    totals = if walking_share * ceilings[at] + doubt < bar {
+      @best_totals<1>(at, walking_share)
+    } else {
+      @best_totals<pace.count>(at, walking_share)
+    }
+
     var lanes = u64(masks.bitmask_x16(k => totals[k] + doubt >= bar))
     while lanes != 0 {
       k = masks.first_set_bit(lanes)
@@ -358,14 +377,38 @@ simd fn Window.add_up_calls(self, bar: F32, walking_share: F32, edit found: List
   }
 }
 
-// The evidence for a call at each tick of a block, at the pace that gives it the most.
-inline fn Window.best_totals(self, at: Size, walking_share: F32) -> Block {
+// For each block, the evidence that a call would have if each chirp had the best fit of the blocks
+// that a walk can move it to. It's added up in the order that a call's is, so however that rounds,
+// no pace gives more.
+inline fn Window.ceilings(self) -> ByBlock {
+  var up: ByBlock = [0.0; room], down: ByBlock = [0.0; room], ceilings: ByBlock = [0.0; room]
+  fold_blocks(@rising.ticks, 0, @size, edit up, (a, b) => max(a, b))
+  fold_blocks(@falling.ticks, 0, @size, edit down, (a, b) => max(a, b))
+  for n, chirp in song.call {
+    peaks = if chirp.is_rising { up[..] } else { down[..] }
+    (place, farthest) = (chirp.start / block_length, sways[n])
+    for at in neighbors..@size - neighbors - last_chirp {
+      var peak = F32(0)
+      for offset in 0..2 * sway + 1 {
+        peak = max(peak, peaks[at + place + (offset - sway).clamp(-farthest, farthest)])
+      }
+
+      ceilings[at] += peak
+    }
+  }
+
+  ceilings
+}
+
+// The evidence for a call at each tick of a block, at whichever of the first few paces gives it the
+// most.
+inline fn Window.best_totals<paces>(self, at: Size, walking_share: F32) -> Block {
   require neighbors <= at < capacity - last_chirp
 
-  var by_pace = [[F32(0); block]; pace.count]
+  var by_pace = [[F32(0); block]; paces]
   for n, chirp in song.call {
     ticks = if chirp.is_rising { @rising.ticks[..] } else { @falling.ticks[..] }
-    for row in 0..pace.count {
+    for row in 0..paces {
       fits = ticks[at * block + chirp.start / band.tick + lags[n][row]..][..block]
       for k in 0..block { by_pace[row][k] += fits[k] }
     }
@@ -373,7 +416,7 @@ inline fn Window.best_totals(self, at: Size, walking_share: F32) -> Block {
 
   // The first pace is standing still.
   var best = copy by_pace[0]
-  for row in 1..pace.count {
+  for row in 1..paces {
     for k in 0..block { best[k] = max(best[k], walking_share * by_pace[row][k]) }
   }
 

@@ -170,6 +170,16 @@ test "a call's doubt covers each block that a walk can move a chirp to" {
   expect call.most - call.least == 2.0
 }
 
+test "a call's ceiling counts each tick that a walk can move a chirp to" {
+  (n, speed) = (each(0..song.call.size), each(0..pace.count))
+  var window = Window { first: -neighbors, size: overlap + 1 }
+  chirp = song.call[n]
+  edit fits = if chirp.is_rising { window.rising } else { window.falling }
+  fits.ticks[neighbors * block + chirp.start / band.tick + lags[n][speed] + each(0, block - 1)] =
+    7.0
+  expect window.ceilings()[neighbors] >= 7.0
+}
+
 test "each block keeps its own piece's error and its own doubts, as the window slides" {
   var rng = random.new(1), window = Window { first: 0 }, workspace = fft.Workspace.new()
   samples = recordings.hiss(capacity * block_length, 3000, edit rng)

@@ -176,11 +176,13 @@ fn follow(samples: [i16], piece_size: Size) -> (Reading?, Time) {
   var follower = Follower { call: Call { start: 0, evidence: 100.0 } }, sound = Tape.new()
   for piece in samples.chunks(piece_size) {
     sound.record(piece)
-    if follower.read_on(sound) is some(reading) { return (reading, sound.now()) }
+    follower.read_on(sound)
+    if follower.reading is some(reading) { return (reading, sound.now()) }
   }
 
   sound.stop()
-  (follower.read_on(sound), sound.now())
+  follower.read_on(sound)
+  (follower.reading, sound.now())
 }
 
 test "a follower reads what read_song does, however faint the song is and wherever it stops" (

@@ -2,51 +2,59 @@
 
 part of birdsong
 
-// A lookalike is a call that a buzz or an earlier song's tune explains.
+// A lookalike is a call that a buzz or an earlier song's tune explains. The tracks begin once the
+// whole header has come, which the walking ear needs to choose its pace. The first outranks the
+// second.
 type Follower {
   call: Call,
   is_lookalike: Bool = false,
   has_audible_header: Bool = false,
-  stage: Stage = :header,
+  tracks: (Track, Track)? = none,
+  reading: Reading? = none,
 }
-
-type Stage =
-  | header  // It's waiting for the whole header, which the walking ear needs to choose its pace.
-  | body(Track, Track)  // The first outranks the second.
-  | done(Reading)
+  // A child is only given a clue that one of the ears decoded along with its checksum.
+  claim if @reading is some(:clue(clue)) {
+    @tracks is some((first, second))
+      and (is_frame(first.notes, clue) or is_frame(second.notes, clue))
+  }
 
 // An ear, and the notes that it has rated so far.
 type Track { ear: Ear, notes: Notes } where ear.next_note >= tune.header_size
 
-// Reads as far as the tape goes, which it has to do after each piece. Returns the reading, once
-// that's sure.
-fn Follower.read_on(edit self, sound: Tape) -> Reading? {
+// No song takes longer than this to read, whatever its header says.
+const longest_wait = 65 * sample_rate
+
+// Reads as far as the tape goes, which it has to do after each piece, until it has its reading.
+fn Follower.read_on(edit self, sound: Tape) {
+  claim if sound.reaches(@call.start + longest_wait) { @reading is not none }
+  claim @call.start == old @call.start
+
+  if @reading is not none { return }
   start = @call.start
-  if @stage is :header and sound.reaches(start + furthest_reach(tune.header_size)) {
+  if @tracks is none and sound.reaches(start + furthest_reach(tune.header_size)) {
     standing = Track.new(sound, start, :standing)
     walking = Track.new(sound, start, :walking)
     @has_audible_header =
       tune.is_audible_header(standing.notes.header) or tune.is_audible_header(walking.notes.header)
-    @stage = if walking.notes.outranks(standing.notes) {
-      :body(walking, standing)
+    @tracks = if walking.notes.outranks(standing.notes) {
+      (walking, standing)
     } else {
-      :body(standing, walking)
+      (standing, walking)
     }
   }
 
-  // The second ear may have misread the size, and go on for a minute. A clue doesn't wait for it.
-  if edit @stage is :body(first, second) {
+  if edit @tracks is some((first, second)) {
     was_reading = not first.is_done()
     first.read_on(sound, start)
     second.read_on(sound, start)
     if first.is_done() and second.is_done() {
-      @stage = :done(judge(first.notes, second.notes))
+      @reading = judge(first.notes, second.notes)
     } else if was_reading and first.is_done() and first.notes.clue() is some(clue) {
-      @stage = :done(:clue(clue))
+      // The second ear may have misread the size, and go on for a minute. A clue doesn't wait for
+      // it.
+      @reading = :clue(clue)
     }
   }
-
-  if @stage is :done(reading) { reading } else { none }
 }
 
 // Whether it seems so far to be following a song, and not just a sound that's like a call.
@@ -63,7 +71,11 @@ fn Track.new(sound: Tape, start: Time, gait: Gait) -> Track {
 fn Track.is_done(self) -> Bool { @ear.next_note >= tune.header_size + @notes.body.size }
 
 fn Track.read_on(edit self, sound: Tape, start: Time) {
+  claim if sound.reaches(start + longest_wait) { @is_done() }
+
   while not @is_done() and sound.reaches(start + @ear.reach()) {
+    decreases tune.max_notes - @ear.next_note
+
     at = @ear.next_note - tune.header_size
     @notes.body[at] = @ear.rate_notes(sound.samples, sound.position(start), 1)[0]
   }

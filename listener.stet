@@ -21,6 +21,9 @@ pub fn Listener.new() -> Listener { Listener {} }
 // Takes the next piece of sound, of any size. Returns the reports that are ready, in order of
 // start.
 pub fn Listener.hear(edit self, piece: [i16]) -> List<Report> {
+  claim never panics except [tape.out_of_time]
+  claim terminates
+
   var reports = List<Report>()
   for part in piece.chunks(tape.longest_piece) {
     @sound.record(part)
@@ -34,6 +37,9 @@ pub fn Listener.hear(edit self, piece: [i16]) -> List<Report> {
 // Says that the sound has ended. Returns every remaining report, in order of start. The listener
 // then starts afresh, counting from 0.
 pub fn Listener.finish(edit self) -> List<Report> {
+  claim never panics
+  claim terminates
+
   var reports = List<Report>()
   @sound.stop()
   @catch_up(edit reports)
@@ -45,6 +51,8 @@ pub fn Listener.finish(edit self) -> List<Report> {
 // seconds to notice a song. One that breaks off or is drowned may count until it's reported as
 // lost.
 pub fn Listener.is_song_under_way(self) -> Bool {
+  claim never panics
+
   @followers.any(follower => follower.has_song())
     or @recent.any(sung => sung.may_be_sounding(@sound.now()))
 }
@@ -64,7 +72,8 @@ fn Listener.catch_up(edit self, edit reports: List<Report>) {
       follower.is_lookalike = just_sung.any(sung => sung.explains(follower.call))
     }
 
-    match follower.read_on(@sound) {
+    follower.read_on(@sound)
+    match follower.reading {
       none => waiting.push(follower)
       some(:clue(clue)) => {
         just_sung.push(Sung { start, clue })

@@ -186,6 +186,7 @@ fn sung(clue: Str) -> List<i16> {
 // A song with the last bit of its checksum flipped. The code is linear, so that flips its notes by
 // that bit's own notes.
 fn spoiled(clue: Str) -> List<i16> {
+  if clue.size > birdsong.max_clue_size { panic("every clue here fits") }
   var notes = tune.compose(clue)
   for at, note in plain_tune.to_notes(List.filled(clue.size + 3, u8(0)) + [1]) {
     notes[tune.header_size + at] ^= note

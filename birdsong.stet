@@ -7,7 +7,7 @@ must only panic explicitly
 part follower, listener
 
 import ./ear { Ear, Gait, furthest_reach }
-import ./finder
+import ./finder { echo_length }
 import ./frame
 import ./lookalike
 import ./pace
@@ -15,7 +15,7 @@ import ./plain_birdsong
 import ./song { Position }
 import ./tape { Tape, Time }
 import ./tune
-import ./watch { Call, Watch }
+import ./watch { Call, Watch, are_apart }
 
 // Sound is 16-bit mono, with this many samples a second.
 pub const sample_rate = song.sample_rate

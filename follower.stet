@@ -27,7 +27,7 @@ const longest_wait = 65 * sample_rate
 // Reads as far as the tape goes, which it has to do after each piece, until it has its reading.
 fn Follower.read_on(edit self, sound: Tape) {
   claim if sound.reaches(@call.start + longest_wait) { @reading is not none }
-  claim @call.start == old @call.start
+  claim identical(@call, old @call)
 
   if @reading is not none { return }
   start = @call.start

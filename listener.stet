@@ -15,6 +15,15 @@ pub type Listener {
   followers: List<Follower> = [],
   recent: List<Sung> = [],
 }
+  // No call waits 65 seconds to be reported or left out, and none is left once the sound has ended.
+  claim every follower in @followers { not @sound.reaches(follower.call.start + 65 * sample_rate) }
+
+  // Calls are a second apart, so that limits its memory too. A follower has under 35 KB of ratings.
+  claim @followers.size <= 65
+  claim are_apart(calls_of(@followers), @watch.earliest())
+  claim @sound.has_ended or @watch.next <= @sound.now()
+
+spec fn calls_of(followers: [Follower]) -> [Call] { followers.map(follower => follower.call) }
 
 pub fn Listener.new() -> Listener { Listener {} }
 
@@ -25,10 +34,7 @@ pub fn Listener.hear(edit self, piece: [i16]) -> List<Report> {
   claim terminates
 
   var reports = List<Report>()
-  for part in piece.chunks(tape.longest_piece) {
-    @sound.record(part)
-    @catch_up(edit reports)
-  }
+  for part in piece.chunks(tape.longest_piece) { @take_in(part, edit reports) }
 
   reports.sort_by(report => report.start)
   reports
@@ -37,12 +43,11 @@ pub fn Listener.hear(edit self, piece: [i16]) -> List<Report> {
 // Says that the sound has ended. Returns every remaining report, in order of start. The listener
 // then starts afresh, counting from 0.
 pub fn Listener.finish(edit self) -> List<Report> {
-  claim never panics
+  claim never panics except [tape.out_of_time]
   claim terminates
 
   var reports = List<Report>()
-  @sound.stop()
-  @catch_up(edit reports)
+  @take_in(none, edit reports)
   self = Listener.new()
   reports
 }
@@ -57,22 +62,63 @@ pub fn Listener.is_song_under_way(self) -> Bool {
     or @recent.any(sung => sung.may_be_sounding(@sound.now()))
 }
 
-fn Listener.catch_up(edit self, edit reports: List<Report>) {
-  for call in @watch.catch_up(@sound) {
+// `piece` is none if the sound has ended.
+fn Listener.take_in(edit self, piece: [i16]?, edit reports: List<Report>) {
+  require if piece is some(samples) { samples.size <= tape.longest_piece }
+
+  if piece is some(samples) { @sound.record(samples) } else { @sound.stop() }
+
+  spec earlier = calls_of(@followers)
+  calls = @watch.catch_up(@sound)
+  prove are_apart(earlier + calls, @watch.earliest())
+  for at, call in calls {
+    invariant identical(calls_of(@followers), earlier + calls[..at])
+
     is_lookalike = lookalike.is_buzz(@sound.samples, @sound.position(call.start))
       or @recent.any(sung => sung.explains(call))
     @followers.push(Follower { call, is_lookalike })
   }
 
-  var just_sung = List<Sung>(), waiting = List<Follower>()
-  for next in take replace(edit @followers, []) {
+  (waiting, just_sung) =
+    follow_all(replace(edit @followers, []), @sound, edit reports, proof_only(@watch.earliest()))
+  @followers = waiting
+
+  // A call is found while its start is still on the tape.
+  @recent.append(just_sung)
+  @recent.retain(sung => sung.last_note() >= @sound.now() - tape.memory)
+}
+
+// Reads on, and reports what's ready. Returns the followers that have to wait, and the songs that
+// gave their clues.
+fn follow_all(
+  take followers: List<Follower>,
+  sound: Tape,
+  edit reports: List<Report>,
+  until: ProofOnly<Int>,
+) -> (List<Follower>, List<Sung>) {
+  spec calls = calls_of(old followers)
+  proved require are_apart(calls_of(followers), until)
+  claim are_apart(calls_of(result.0), until)
+  claim every follower in result.0 { not sound.reaches(follower.call.start + longest_wait) }
+  claim if result.0.first() is some(first) {
+    first.call.start + result.0.size * echo_length <= until
+  }
+
+  var waiting = List<Follower>(), just_sung = List<Sung>()
+  for at, next in take followers {
+    invariant are_apart(calls_of(waiting), calls.get(at)?.start else until)
+    invariant every follower in waiting { not sound.reaches(follower.call.start + longest_wait) }
+    invariant if waiting.first() is some(first) {
+      first.call.start + waiting.size * echo_length <= (calls.get(at)?.start else until)
+    }
+
     var follower = next
     start = follower.call.start
     if not follower.is_lookalike {
       follower.is_lookalike = just_sung.any(sung => sung.explains(follower.call))
     }
 
-    follower.read_on(@sound)
+    follower.read_on(sound)
     match follower.reading {
       none => waiting.push(follower)
       some(:clue(clue)) => {
@@ -88,11 +134,7 @@ fn Listener.catch_up(edit self, edit reports: List<Report>) {
     }
   }
 
-  @followers = waiting
-
-  // A call is found while its start is still on the tape.
-  @recent.append(just_sung)
-  @recent.retain(sung => sung.last_note() >= @sound.now() - tape.memory)
+  (waiting, just_sung)
 }
 
 // A song that gave its clue.

@@ -10,7 +10,26 @@ import ./tape { Tape, Time }
 pub data Call { start: Time, evidence: F32 }
 
 // It has searched up to `next`. `best` is the best call lately, which a better one may yet replace.
-pub type Watch { meter: Meter = Meter.new(), next: Time = first_time, best: Call? = none }
+pub type Watch {
+  meter: Meter = Meter.new(),
+  pub readonly next: Time = first_time,
+  best: Call? = none,
+}
+  claim if @best is some(call) { call.start <= @next }
+
+// No call that's still to be chosen starts before this.
+pub spec fn Watch.earliest(self) -> Int {
+  claim result <= @next
+
+  @best?.start else @next
+}
+
+// Whether each call starts at least `echo_length` before the next, and the last before `until`.
+pub spec fn are_apart(calls: [Call], until: Int) -> Bool {
+  every at in 0..calls.size {
+    calls[at].start + echo_length <= if at + 1 < calls.size { calls[at + 1].start } else { until }
+  }
+}
 
 // A meter has to start in silence, a step before any call that could be heard.
 const first_time = -song.call_length - step
@@ -28,10 +47,24 @@ pub fn Watch.new() -> Watch { Watch {} }
 // Returns the calls that no later sound can replace, in order. It has to see each of a tape's
 // pieces.
 pub fn Watch.catch_up(edit self, sound: Tape) -> List<Call> {
+  claim are_apart(result, @earliest())
+  claim (old self).earliest() <= (result.first()?.start else @earliest())
+  claim if not sound.has_ended { @next <= max(old @next, sound.now()) }
+
+  spec from = @earliest()
   last = if sound.has_ended { sound.now() + echo_length } else { sound.now() - lag - step }
   var chosen = List<Call>()
   while @next <= last {
+    invariant if @best is some(call) { call.start <= @next }
+    invariant are_apart(chosen, @best?.start else @next)
+    invariant from <= (chosen.first()?.start else @best?.start else @next)
+    invariant @next <= max(old @next, last + step)
+
     for at, total in @meter.measure_next(sound.samples, sound.block(@next)) {
+      invariant if @best is some(call) { call.start <= @next + at * tick }
+      invariant are_apart(chosen, @best?.start else (@next + at * tick))
+      invariant from <= (chosen.first()?.start else @best?.start else (@next + at * tick))
+
       start = @next + at * tick
       if @best is some(call) and start - call.start >= echo_length {
         chosen.push(call)

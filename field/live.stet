@@ -23,6 +23,7 @@ fn main() {
 
   parallel.each_index(birdsong.max_clue_size + 1, size => one_bird_is_on_time(size))
   parallel.each_index(200, seed => a_crowd_is_heard_as_a_whole(seed))
+  parallel.each_index(400, seed => a_duet_is_heard_as_a_whole(seed))
 }
 
 fn forty_hours_of_silence() {
@@ -135,6 +136,18 @@ fn a_crowd_is_heard_as_a_whole(seed: Int) {
   cut_otherwise.append(listener.finish())
   if cut_otherwise.sorted_by(report => report.start) != reports {
     panic("the pieces made a difference to crowd {seed}")
+  }
+}
+
+// Each ear may follow a bird of its own, and then `listen` mustn't skip the walking ear's clue.
+fn a_duet_is_heard_as_a_whole(seed: Int) {
+  var rng = random.new(seed), samples = hiss(100_000, 6000 * rng.below(3), edit rng)
+  walked =
+    Walk { speed: walk.top_speed * (2.0 * rng.float() - 1.0) }.hear(sung("!".repeat(rng.below(8))))
+  mix_in(edit samples, sung("?".repeat(rng.below(8))), 100, 6)
+  mix_in(edit samples, walked, rng.between(50, 150), rng.between(4, 7))
+  if listen_live(samples).reports.map(timed => timed.0.heard) != birdsong.listen(samples) {
+    panic("a listener and the whole recording differ on duet {seed}")
   }
 }
 

@@ -1,5 +1,5 @@
-// Compares `listen` and the finder with the plain code on playground recordings, from noise that
-// every song survives to noise in which most are missed, standing and walking. Run what
+// Compares `listen`, a listener and the finder with the plain code on playground recordings, from
+// noise that every song survives to noise in which most are missed, standing and walking. Run what
 // `stet build` makes of it.
 
 import parallel
@@ -28,7 +28,13 @@ fn compare(samples: [i16], name: Str) {
     panic("the finders differ on {name}")
   }
 
-  if birdsong.listen(samples) != plain_birdsong.listen(samples) {
-    panic("what's heard differs on {name}")
+  heard = birdsong.listen(samples)
+  if heard != plain_birdsong.listen(samples) { panic("what's heard differs on {name}") }
+
+  var listener = birdsong.Listener.new(), reports = List<birdsong.Report>()
+  for piece in samples.chunks(160) { reports.append(listener.hear(piece)) }
+  reports.append(listener.finish())
+  if reports.sorted_by(report => report.start).map(report => report.heard) != heard {
+    panic("a listener differs on {name}")
   }
 }

@@ -1,6 +1,6 @@
 # birdsong
 
-A Stet package that lets one toy bird sing a treasure-hunt clue to another across a playground. It turns a clue into chirps and trills, and turns a noisy recording back into the clue.
+A Stet package that lets one toy bird sing a treasure-hunt clue to another across a playground. It turns a clue into chirps and trills, and turns noisy sound back into the clue, live or from a recording.
 
 ## Using it
 Add it to your project with `stet add PATH/TO/THIS/FOLDER toys/birdsong`, and then:
@@ -25,13 +25,61 @@ fn main() {
 |-|-|
 | `sing(clue)` | Returns the song. It fails with `ClueTooLong` above 255 bytes of UTF-8. The clue above takes 12 seconds to sing, and the longest 58. |
 | `listen(samples)` | Returns `:clue(text)` or `:lost` for each song in a recording, in order, and an empty list if it finds none. |
+| `Listener.new()` | Returns a listener, which a toy keeps and feeds. |
+| `listener.hear(piece)` | Takes the next piece of sound, of any size, and returns the reports that are ready, in order of start. You needn't keep the piece. |
+| `listener.finish()` | Says that the sound has ended, and returns every remaining report. The listener then starts afresh, counting from 0. |
+| `listener.is_song_under_way()` | Says whether another bird is singing. Asking changes nothing. |
 
 The package touches no device: you play and record. A song may start anywhere in a recording and be of any loudness. Either bird may be carried at a walk, and you needn't say how fast.
 
+### Listening live
+```stet
+import toys/birdsong
+
+fn main() {
+  // This stands in for a microphone, which gives 10 ms of sound at a time.
+  second = List.filled(birdsong.sample_rate, i16(0))
+  sound = second + birdsong.sing("Look under the bench beside the red slide.") + second
+
+  var listener = birdsong.Listener.new(), is_waiting = false
+  for piece in sound.chunks(160) {
+    for report in listener.hear(piece) { show(report) }
+
+    if listener.is_song_under_way() != is_waiting {
+      is_waiting = not is_waiting
+      Console.print(if is_waiting { "Hush, a bird is singing." } else { "It's my turn." })
+    }
+  }
+
+  // The toy is switched off.
+  for report in listener.finish() { show(report) }
+}
+
+fn show(report: birdsong.Report) {
+  match report.heard {
+    :clue(clue) => Console.print("From sample {report.start}: {clue}")
+    :lost => Console.print("Please sing that again!")
+  }
+}
+```
+```text
+Hush, a bird is singing.
+From sample 16000: Look under the bench beside the red slide.
+It's my turn.
+```
+A report's `start` is the sample at which the song's call began, counting the first sample given as 0. It's negative if listening began during the call, and it's right to within 8 samples for a standing bird with no noise. However the sound is cut, the reports are what `listen` gives for the whole of it, once they're put in order of start.
+
+Time here means sound given, and never a clock.
+- **A clue comes within half a second of its song's end,** standing or walking. It waits for no other song, so it may come before an earlier song's `:lost`.
+- **`:lost` comes within 65 seconds of its start.** For one standing bird with no noise, whose song has only a wrong checksum, it comes within half a second of the song's end.
+- **A song is under way** from 2.5 seconds after its start until its last note begins, and no longer half a second after it ends. That's for one bird with no noise, standing or walking. Silence, hiss and a steady buzz aren't songs.
+
 ### Limits
+These all apply to a listener too.
 - **A clue has at most 255 bytes,** and sound is 16-bit mono at 16,000 samples a second.
 - **Walk, don't run.** The birds may near or part at up to 1.5 m/s, if their clocks match. The child may set off, stop or turn back at any moment, even during the call, taking at least half a second to set off or stop and a second to turn. Any faster, and a song may be heard, lost or missed, but it isn't garbled. Birds that stand still may have clocks that differ by 0.1%.
-- **Have birds take turns.** Of two songs that start within a second of each other, only one is reported, even if it's one bird that starts again.
+- **Have birds take turns.** Of two songs that start within a second of each other, only one is reported, even if it's one bird that starts again. If they start together and both can be read, the shorter clue wins.
+- **A song that breaks off or is drowned may stay under way until its `:lost`,** which is up to 65 seconds after its start. And a song isn't noticed at once, so two birds that both wait for quiet can still start within 2.5 seconds of each other.
 - **Give `listen` the whole song.** It's found by the call in its first second, so a recording that missed the call gives nothing for that song.
 - **A stray `:lost` can come beside a good clue,** since that's better than silence about a drowned bird. An echo over a second late counts as a song, so a loud one gives the clue twice.
 - **A call with too few audible notes after it may be taken for a buzz,** and then gives nothing. 15 clear notes are enough to tell, which is the first three quarters of a second after the call. It takes more of them the more that echoes or noise blur them.
@@ -103,6 +151,7 @@ The decibels compare the average power of all the noise, including the wind's ru
 | finder.stet | Searches stretches of a recording on every core, and chooses the calls. Where the FFT's bounds leave a choice open, it measures exactly. |
 | lookalike.stet | Tells a call from other sounds that pass for one, so that those aren't reported as lost songs. |
 | ear.stet | Keeps time with the singer, and rates how likely each pitch is for each note. A standing ear tries first, and then a walking one, which also follows the speed. |
+| listener.stet | Listens live. tape.stet keeps the last few seconds, watch.stet finds the calls in them, and follower.stet rates a song's notes as they come, with both ears. |
 | viterbi.stet | Adds, compares and selects 64 scores in SIMD lanes. The 16-bit scores wrap, and only their differences, which stay small, are compared. |
 | plain_*.stet | The slow and obvious versions, which say what the tuned code has to give. No toy runs them. |
 
@@ -112,12 +161,24 @@ bench/day.stet times a day of treasure hunts, one call after another. These are 
 | | Before tuning | One core | Four cores |
 |-|-|-|-|
 | Sing 1,000 clues | 2,830 ms | 70 ms | 70 ms |
-| Listen to each in its own noisy recording | 2,100 ms | 1,300 ms | 720 ms |
-| Listen to three hours with 180 songs | 1,320 ms | 540 ms | 150 ms |
+| Listen to each in its own noisy recording | 2,100 ms | 1,250 ms | 720 ms |
+| Listen to three hours with 180 songs | 1,320 ms | 420 ms | 135 ms |
 
-The first column is from before `listen` followed a walk, which takes it about a third longer.
+The first column is from before `listen` followed a walk.
 
 `listen` uses every core, unless `STET_CORES` limits the program. Its search takes about 150 KB of stack on each, however long the recording is. It gains less where there's dead silence beside a loud sound, as in a song with no noise, since that's measured exactly. The worst sound found is a buzz made of the call's chirps, which on one core takes 80 ms a minute, about as long as with the plain code. bench/odd.stet times those.
+
+bench/live.stet times an hour of the playground with a song each minute, on one core. A listener starts no threads.
+
+| | |
+|-|-|
+| That hour as a whole recording | 140 ms |
+| That hour in pieces of 160 samples | 430 ms |
+| Its slowest piece | 0.8 ms |
+| Memory kept between pieces, in the playground | 0.3 MB |
+| The same at the worst, with a call and the longest clue's header every second | 2.2 MB |
+
+The memory is what each of a hundred listeners added to a process. During a piece, checking a call against an earlier song's tune borrows up to 2 MB more.
 
 The decoder takes 7 to 10 ns a step, and is 60 to 100 times as fast as plain_viterbi.stet, which bench/main.stet shows. To run a benchmark, run what `stet build bench/NAME.stet` makes.
 
@@ -125,7 +186,10 @@ The decoder takes 7 to 10 ns a step, and is 60 to 100 times as fast as plain_vit
 - `listen` gives a clue only if a song decodes to exactly that clue's bytes and their checksum, by the standing ear or the walking one. It reports each other song that it finds as lost, always if a tune is audible after the call. A call with no audible tune is left out only if it's taken for a steady buzz, or for part of the tune of a song that gave its clue. Finding the songs, rating their notes, judging a tune audible and telling those two from a real call are only tested.
 - A tune gives back its size and its clue, if each note's own pitch is rated above the others. The rest of the way from `sing` to `listen` is only tested: that this tune is the one sung, that all of its notes are read, and that the ear rates them so when there's no noise.
 - The SIMD decoder chooses the same bits as the plain one, ties included, for any ratings of any length. No message agrees with the ratings better than the one that it chooses, so its wrapping scores never lead to a wrong choice.
-- No clue makes `sing` panic or hang, and no sound makes `listen` do so, unless memory or stack runs out. The seven calls of `panic` that are left are in the plain code, or run only during the build.
+- No clue makes `sing` panic or hang, and no sound makes `listen` do so, unless memory or stack runs out. The other calls of `panic` are in the plain code, or run only during the build, but for the listener's one below.
+- A listener gives a clue only if one of its ears' ratings decode to exactly that clue's bytes and their checksum.
+- No sound makes a listener hang or panic, unless memory or stack runs out, or it goes on for 35,000 years without `finish`.
+- Once a listener has found a call, it reports it or leaves it out within 65 seconds of its start, or when the sound ends. It keeps at most 8 seconds of sound, and the ratings of at most 65 songs. What that comes to in bytes is only measured, along with the few recent clues that it keeps.
 - `sing` refuses a clue exactly when it's over 255 bytes.
 - The tuned code composes, renders and reads a tune exactly as the plain code does. The two share the checksum, the encoder, the voices and the notes' places, so those are only pinned by tests.
 
@@ -137,6 +201,9 @@ trellis.stet, shuffle.stet and tune_model.stet are the models that the claims na
 - The checksum catches damage.
 - Where a song gives its clue, the same song with a wrong checksum gives `:lost`, among generated echoes and buzzes. Of 25,000 harsher recordings, with up to 14 copies, a buzz that drowns part of the song or a walk besides, 4 gave nothing.
 - `listen` finds and hears what the plain code does. The tests compare them on generated recordings, and slow/agree.stet on 10,000 from the playground. The search counts on bounds on the FFT's rounding. chirps.stet and evidence.stet argue why they hold for every sound, but those arguments aren't proved. The tests try the doubts on the worst estimates that the bounds allow.
+- A listener's reports are the whole recording's, however the sound is cut. field/live.stet compares them on 200 crowded playgrounds and 400 duets, and slow/agree.stet on its 10,000 recordings.
+- A listener's starts, its deadlines of half a second, and when a song is under way. field/live.stet tries those at every size, standing and walking, and gives it forty hours of silence. test/readme_loop.sh runs the loop above.
+- When both ears pass the checksum, `listen` gives the shorter clue. It skips the walking ear by a bound on how well a smaller size could fit, and that bound isn't proved.
 - The song is the one that sold birds know: sold_birds.tests pins its frame, its notes at every size, and all 66 of its sounds.
 - Songs are heard through noise, echo, clipping and clock drift. test/demo_table.sh checks the demo's tables above.
 - Two songs that start over a second apart are both reported when they overlap, unless one's call is drowned. A standing bird that breaks off and starts again is heard, which field/restart.stet tries at every sample of the call.

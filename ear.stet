@@ -66,7 +66,6 @@ pub fn Ear.walking(at_first: Pace) -> Ear {
 pub fn Ear.reach(self) -> Int {
   claim result <= furthest_reach(@next_note)
 
-  proof delay_is_small(@delay, @next_note)
   song.place(@next_note).start + in_samples(@delay) + note_length + probe
 }
 

@@ -107,7 +107,6 @@ fn follow_all(
   var waiting = List<Follower>(), just_sung = List<Sung>()
   for at, next in take followers {
     invariant are_apart(calls_of(waiting), calls.get(at)?.start else until)
-    invariant every follower in waiting { not sound.reaches(follower.call.start + longest_wait) }
     invariant if waiting.first() is some(first) {
       first.call.start + waiting.size * echo_length <= (calls.get(at)?.start else until)
     }

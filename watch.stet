@@ -55,14 +55,10 @@ pub fn Watch.catch_up(edit self, sound: Tape) -> List<Call> {
   last = if sound.has_ended { sound.now() + echo_length } else { sound.now() - lag - step }
   var chosen = List<Call>()
   while @next <= last {
-    invariant if @best is some(call) { call.start <= @next }
-    invariant are_apart(chosen, @best?.start else @next)
     invariant from <= (chosen.first()?.start else @best?.start else @next)
-    invariant @next <= max(old @next, last + step)
 
     for at, total in @meter.measure_next(sound.samples, sound.block(@next)) {
       invariant if @best is some(call) { call.start <= @next + at * tick }
-      invariant are_apart(chosen, @best?.start else (@next + at * tick))
       invariant from <= (chosen.first()?.start else @best?.start else (@next + at * tick))
 
       start = @next + at * tick

@@ -187,9 +187,9 @@ The decoder takes 7 to 10 ns a step, and is 60 to 100 times as fast as plain_vit
 - A tune gives back its size and its clue, if each note's own pitch is rated above the others. The rest of the way from `sing` to `listen` is only tested: that this tune is the one sung, that all of its notes are read, and that the ear rates them so when there's no noise.
 - The SIMD decoder chooses the same bits as the plain one, ties included, for any ratings of any length. No message agrees with the ratings better than the one that it chooses, so its wrapping scores never lead to a wrong choice.
 - No clue makes `sing` panic or hang, and no sound makes `listen` do so, unless memory or stack runs out. The other calls of `panic` are in the plain code, or run only during the build, but for the listener's one below.
-- A listener gives a clue only if one of its ears' ratings decode to exactly that clue's bytes and their checksum.
+- A listener reads a song as a clue only if one of its ears' ratings decode to exactly that clue's bytes and their checksum. Turning those readings into reports is only tested.
 - No sound makes a listener hang or panic, unless memory or stack runs out, or it goes on for 35,000 years without `finish`.
-- Once a listener has found a call, it reports it or leaves it out within 65 seconds of its start, or when the sound ends. It keeps at most 8 seconds of sound, and the ratings of at most 65 songs. What that comes to in bytes is only measured, along with the few recent clues that it keeps.
+- Once a listener has found a call, it's done with it within 65 seconds of its start, or when the sound ends. That it reports the right ones is only tested. It keeps at most 8 seconds of sound, and the ratings of at most 65 songs. What that comes to in bytes is only measured, along with the few recent clues that it keeps.
 - `sing` refuses a clue exactly when it's over 255 bytes.
 - The tuned code composes, renders and reads a tune exactly as the plain code does. The two share the checksum, the encoder, the voices and the notes' places, so those are only pinned by tests.
 

@@ -22,3 +22,4 @@ None.
 - A song ends where its header says that it does. So the clue of a song that breaks off, and can still be mended, is due half a second after the whole song would have ended.
 - A song is under way from about 2.3 seconds after its start. A call that's taken for a buzz or for part of a tune counts only once an audible header has followed it.
 - A song that gave its clue stays under way until its last note would have ended if the child had walked away throughout, which is up to about half a second after the clue.
+- If a song with a wrong checksum has a tune that sounds like a call, that call gives a second `lost`, as in a whole recording. Only the song's own is due half a second after its end. The other has the usual 65 seconds.

@@ -13,13 +13,15 @@ None.
 7. A clue's song never changes, by a single sample. Birds that are already sold have to understand new ones.
 8. However the sound is cut into pieces, a listener's reports have the same starts, and in order of start they're exactly what `listen` gives for the whole recording.
 9. No sound, however long, crashes a listener, hangs it, or makes it keep over 4 MB between pieces.
+10. With one bird and no noise, a listener gives a clue of 20 bytes or more, exactly as it was sent, by three quarters of its song as it's heard, standing or walking.
 
 ## Other rules
 - A few tunes sound like a call in places. A call with no audible tune after it isn't reported if it starts inside a song whose clue was heard, and that song's own notes have three quarters of its evidence at some pace, within about a second of there.
 - A steady buzz can pass for a call. A call with no audible tune after it isn't reported if five other moments (14 if it's a clear call), within about a second and a multiple of 64 samples away (or of what a walk stretches that to), have three quarters of its evidence.
 - Of two calls that start within a second of each other, only the clearer is followed. The other is taken for its echo. A call that fits a walk counts for four fifths of its evidence, there and in being noticed at all.
-- If the standing and the walking ear pass the checksum with different clues, the shorter clue wins, since a listener can't wait for the longer one. The standing ear's wins if they're the same size.
+- Each ear tries a clue of 20 bytes or more once early, from the notes that end in the first 72% of its song, and again from all of them. An early clue that passes its checksum stands, whatever is sung after it. By rule 8, that goes for `listen` too.
+- If the standing and the walking ear pass the checksum with different clues, the shorter clue wins, since a listener can't wait for the longer one. But an early clue only waits for a shorter song whose header is audible. Between clues of the same size, an early one wins, and then the standing ear's.
 - A song ends where its header says that it does. So the clue of a song that breaks off, and can still be mended, is due half a second after the whole song would have ended.
 - A song is under way from about 2.3 seconds after its start. A call that's taken for a buzz or for part of a tune counts only once an audible header has followed it.
-- A song that gave its clue stays under way until its last note would have ended if the child had walked away throughout, which is up to about half a second after the clue.
+- A song that gave its clue stays under way until its last note would have ended if the child had walked away throughout. That's so even if it breaks off after an early clue.
 - If a song with a wrong checksum has a tune that sounds like a call, that call gives a second `lost`, as in a whole recording. Only the song's own is due half a second after its end. The other has the usual 65 seconds.

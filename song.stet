@@ -139,6 +139,15 @@ pub fn length(note_count: Size) -> Size {
   place(note_count - 1).start + note_length + breath
 }
 
+// How many of a tune's notes have ended this many samples into its song, if it has enough of them.
+pub fn notes_ended_by(time: Size) -> Size {
+  require time >= call_length + note_length
+
+  latest = time - call_length - note_length
+  latest / verse.length * verse.places.size
+    + verse.places.count(within => within.start <= latest % verse.length)
+}
+
 pub fn render(notes: [Note]) -> List<i16> {
   require 0 < notes.size <= max_notes
   claim same as plain_song.render

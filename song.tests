@@ -32,3 +32,10 @@ test "every pitch in every voice has the samples that its sine gives" {
   notes = List<Note>.filled(verse.places.size + 1, each(0..pitch_count))
   expect render(notes) == plain_song.render(notes)
 }
+
+test "a note has ended with its last sample" {
+  for index in 0..max_notes {
+    end = place(index).start + note_length
+    expect notes_ended_by(end - 1) == index and notes_ended_by(end) == index + 1
+  }
+}

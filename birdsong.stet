@@ -7,6 +7,7 @@ must only panic explicitly
 part follower, listener
 
 import ./ear { Ear, Gait, furthest_reach }
+import ./early
 import ./finder { echo_length }
 import ./frame
 import ./lookalike
@@ -105,15 +106,17 @@ fn read_songs(samples: [i16]) -> List<Song> {
 }
 
 fn read_song(samples: [i16], start: Position) -> Reading {
-  // It gives a clue exactly when either ear's likeliest frame is a clue and its checksum.
+  // It gives a clue exactly when either ear's likeliest frame is a clue and its checksum, early or
+  // at the end.
   claim if result is :clue(clue) {
     clue.size <= max_clue_size and has_frame(samples, start, clue)
   }
 
-  // The standing ear's clue gives way only to a shorter one.
+  // The standing ear's clue gives way only to a shorter one, or to an early one.
   claim every clue: Text {
     if is_frame(rate_song(samples, start, :standing), clue) {
-      result is :clue(given) and (given == clue or given.size < clue.size)
+      result is :clue(given)
+        and (given == clue or given.size < clue.size or has_early_frame(samples, start, given))
     }
   }
 
@@ -126,7 +129,7 @@ fn read_song(samples: [i16], start: Position) -> Reading {
 
   // Most songs need no other ear than the standing one.
   standing = rate_song(samples, start, :standing)
-  if standing.clue() is some(clue) and not may_be_shorter(samples, start, u8(clue.size)) {
+  if standing.soonest_clue() is some(clue) and not may_be_shorter(samples, start, u8(clue.size)) {
     return :clue(clue)
   }
 
@@ -136,9 +139,35 @@ fn read_song(samples: [i16], start: Position) -> Reading {
 
 // What two ears make of a song, if the first outranks the second.
 fn judge(first: Notes, second: Notes) -> Reading {
-  if first.clue() is some(clue) { return :clue(clue) }
-  if second.clue() is some(clue) { return :clue(clue) }
+  for attempt in attempts(first, second) {
+    notes = if attempt.is_by_first { first } else { second }
+    if notes.clue_at(attempt) is some(clue) { return :clue(clue) }
+  }
+
+  failure(first, second)
+}
+
+// What two ears make of a song that gave no clue.
+fn failure(first: Notes, second: Notes) -> Reading {
   if first.are_audible() or second.are_audible() { :damaged } else { :no_tune }
+}
+
+// Each ear tries for a long clue early, and for any clue at the end.
+table Attempt  | is_by_first: Bool | is_early: Bool {
+  first_early  | true              | true
+  first_whole  | true              | false
+  second_early | false             | true
+  second_whole | false             | false
+}
+
+// The order of the attempts, which the headers alone decide. A listener can't take a clue back, so
+// the first to pass wins, in a whole recording too.
+fn attempts(first: Notes, second: Notes) -> [Attempt; 4] {
+  if second.overtakes(first) {
+    [:first_early, :second_early, :first_whole, :second_whole]
+  } else {
+    [:first_early, :first_whole, :second_early, :second_whole]
+  }
 }
 
 // The ratings of a song's notes.
@@ -161,9 +190,37 @@ fn Notes.clue(self) -> Text? {
   tune.read_clue(@body)
 }
 
+// What an ear has for its early try, with the later notes unheard. It's none for a short clue.
+fn Notes.early(self) -> Notes? {
+  count = try early.note_count(@body.size)
+  var body = List.filled(@body.size, tune.no_ratings)
+  for at, heard in @body.first_items(count - tune.header_size) { body[at] = heard }
+  Notes { header: @header, body }
+}
+
+fn Notes.clue_at(self, attempt: Attempt) -> Text? {
+  if attempt.is_early { (try @early()).clue() } else { @clue() }
+}
+
+// The clue of this ear's first try, unless an ear that it outranks could overtake that.
+fn Notes.soonest_clue(self) -> Text? {
+  if @early() is some(notes) { return notes.clue() }
+  if @has_audible_header() { @clue() } else { none }
+}
+
 // Two birds that start together can give each ear a clue of its own. The shorter one wins, since a
 // toy that listens live has to give it out before the longer one has been sung.
 fn Notes.outranks(self, other: Notes) -> Bool { @body.size < other.body.size }
+
+// Whether this ear's early try goes before the other's last. An ear that has lost track of a walk
+// may read any size, so only an audible header is taken for a shorter song that's worth the wait.
+fn Notes.overtakes(self, other: Notes) -> Bool {
+  count = early.note_count(@body.size) else return false
+  count < tune.header_size + other.body.size
+    and not (other.outranks(self) and other.has_audible_header())
+}
+
+fn Notes.has_audible_header(self) -> Bool { tune.is_audible_header(@header) }
 
 fn Notes.are_audible(self) -> Bool { tune.is_audible(@header, @body) }
 
@@ -236,6 +293,16 @@ fn last_note_start(clue_size: u8) -> Size {
 spec fn has_frame(samples: [i16], start: Position, clue: Str) -> Bool {
   is_frame(rate_song(samples, start, :standing), clue)
     or is_frame(rate_song(samples, start, :walking), clue)
+    or has_early_frame(samples, start, clue)
+}
+
+spec fn has_early_frame(samples: [i16], start: Position, clue: Str) -> Bool {
+  is_early_frame(rate_song(samples, start, :standing), clue)
+    or is_early_frame(rate_song(samples, start, :walking), clue)
+}
+
+spec fn is_early_frame(notes: Notes, clue: Str) -> Bool {
+  notes.early() is some(heard) and is_frame(heard, clue)
 }
 
 spec fn is_frame(notes: Notes, clue: Str) -> Bool {

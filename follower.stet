@@ -10,12 +10,12 @@ type Follower {
   is_lookalike: Bool = false,
   has_audible_header: Bool = false,
   tracks: (Track, Track)? = none,
+  untried: List<Attempt> = [],
   reading: Reading? = none,
 }
   // A child is only given a clue that one of the ears decoded along with its checksum.
   claim if @reading is some(:clue(clue)) {
-    @tracks is some((first, second))
-      and (is_frame(first.notes, clue) or is_frame(second.notes, clue))
+    @tracks is some((first, second)) and (first.has_frame(clue) or second.has_frame(clue))
   }
 
 // An ear, and the notes that it has rated so far.
@@ -34,26 +34,36 @@ fn Follower.read_on(edit self, sound: Tape) {
   if @tracks is none and sound.reaches(start + furthest_reach(tune.header_size)) {
     standing = Track.new(sound, start, :standing)
     walking = Track.new(sound, start, :walking)
-    @has_audible_header =
-      tune.is_audible_header(standing.notes.header) or tune.is_audible_header(walking.notes.header)
-    @tracks = if walking.notes.outranks(standing.notes) {
+    @has_audible_header = standing.notes.has_audible_header() or walking.notes.has_audible_header()
+    (first, second) = if walking.notes.outranks(standing.notes) {
       (walking, standing)
     } else {
       (standing, walking)
     }
+
+    @untried = copy attempts(first.notes, second.notes)[..]
+    @tracks = (first, second)
   }
 
   if edit @tracks is some((first, second)) {
-    was_reading = not first.is_done()
     first.read_on(sound, start)
     second.read_on(sound, start)
-    if first.is_done() and second.is_done() {
-      @reading = judge(first.notes, second.notes)
-    } else if was_reading and first.is_done() and first.notes.clue() is some(clue) {
-      // The second ear may have misread the size, and go on for a minute. A clue doesn't wait for
-      // it.
-      @reading = :clue(clue)
+
+    // The second ear may have misread the size, and go on for a minute. A clue doesn't wait for it.
+    while @untried.first() is some(attempt) {
+      decreases @untried.size
+
+      track = if attempt.is_by_first { first } else { second }
+      if not track.is_ready_for(attempt) { return }
+      if track.notes.clue_at(attempt) is some(clue) {
+        @reading = :clue(clue)
+        return
+      }
+
+      _ = @untried.remove(0)
     }
+
+    @reading = failure(first.notes, second.notes)
   }
 }
 
@@ -69,6 +79,15 @@ fn Track.new(sound: Tape, start: Time, gait: Gait) -> Track {
 }
 
 fn Track.is_done(self) -> Bool { @ear.next_note >= tune.header_size + @notes.body.size }
+
+fn Track.is_ready_for(self, attempt: Attempt) -> Bool {
+  if @is_done() { return true }
+  attempt.is_early and @ear.next_note >= (early.note_count(@notes.body.size) else 0)
+}
+
+spec fn Track.has_frame(self, clue: Str) -> Bool {
+  is_frame(@notes, clue) or is_early_frame(@notes, clue)
+}
 
 fn Track.read_on(edit self, sound: Tape, start: Time) {
   claim if sound.reaches(start + longest_wait) { @is_done() }

@@ -36,11 +36,11 @@ fn agrees_with_whole(samples: [i16], piece_size: Size) -> Bool {
     and reports.all(report => starts.has(report.start))
 }
 
-test "a clue comes within half a second of its song's end, however the sound is cut" {
+test "a long clue comes once, by three quarters of its song, however the sound is cut" {
   set_time_limit(120s)
   samples = quiet(1) + sing(sentence) + quiet(1)
   [only] = hear_live(samples) else panic("there's one song")
-  expect only.is_by(:clue(sentence), 16_000, 226_176)
+  expect only.is_by(:clue(sentence), 16_000, 167_632)
 
   var listener = Listener.new(), reports = List<Report>()
   for piece in samples.chunks(each(1, 7001, samples.size)) {
@@ -49,6 +49,45 @@ test "a clue comes within half a second of its song's end, however the sound is 
   }
 
   expect reports == [only.report] and listener.finish().is_empty()
+}
+
+test "so do the shortest and the longest of the long clues" {
+  set_time_limit(120s)
+  (clue, deadline) = each(("Look under the slide", 95_328), ("x".repeat(255), 696_816))
+  [only] = hear_live(sing(clue) + quiet(1)) else panic("there's one song")
+  expect only.is_by(:clue(clue), 0, deadline)
+}
+
+test "songs with no pause between them each meet their own deadline" {
+  set_time_limit(120s)
+  longer = "Dig ten steps from the mossy oak tree for the map."
+  samples = sing(sentence) + sing(longer) + sing("one") + quiet(1)
+  [first, second, third] = hear_live(samples) else panic("there are three songs")
+  expect first.is_by(:clue(sentence), 0, 151_632)
+  expect second.is_by(:clue(longer), 202_176, 374_592)
+  expect third.is_by(:clue("one"), 432_064, 508_128)
+}
+
+test "a long clue with a wrong checksum isn't given early" {
+  samples = recordings.spoiled_song(sentence, 1) + quiet(1)
+  [only] = hear_live(samples) else panic("there's one song")
+  expect only.is_by(:lost, 0, 210_176)
+}
+
+test "an early clue stands whatever follows it, in the whole recording too" {
+  set_time_limit(120s)
+  samples = sing("Look under the slide")[..95_328] + sing("Hop over the sandpit")[95_328..]
+  expect rate_song(samples, 0, each(Gait.all)).clue() is none
+  expect listen(samples) == [:clue("Look under the slide")] and agrees_with_whole(samples, 160)
+}
+
+test "a long clue whose early try fails still comes at the end" {
+  set_time_limit(120s)
+  var samples = sing(sentence) + quiet(1)
+  samples[60_000..100_000].fill(0)
+  [only] = hear_live(samples) else panic("there's one song")
+  expect only.is_by(:clue(sentence), 0, 210_176) and not only.is_by(:clue(sentence), 0, 151_632)
+  expect agrees_with_whole(samples, 160)
 }
 
 test "a song with a wrong checksum is lost as soon as it ends" {
@@ -79,13 +118,13 @@ test "ending the sound gives what's left, and starts the count again" {
   expect listener.finish().is_empty()
 }
 
-test "a clue comes within half a second at a walk too" {
+test "a long clue comes early at a walk too" {
   set_time_limit(120s)
-  (clue, speed) = each((sentence, 1.5), ("x".repeat(255), -1.5))
+  (clue, speed, deadline) = each((sentence, 1.5, 151_000), ("x".repeat(255), -1.5, 700_000))
   heard = Walk { speed }.hear(sing(clue))
   [only] = hear_live(heard + quiet(1)) else panic("there's one song")
   expect only.report.heard == :clue(clue)
-  expect only.at is some(given) and given <= heard.size + 8000
+  expect only.at is some(given) and given <= deadline
 }
 
 test "a tune that's like a call isn't a lost song, and a real call in it is" {
@@ -111,6 +150,17 @@ test "a buzz is left out, and a song that's cut off in it isn't" {
 test "where each ear reads a clue of its own, it gives the one that the whole recording does" {
   (standing, walking) = each(("Dig here", "Hop"), ("Hop", "Dig here"), ("Dig", "Hop"))
   expect agrees_with_whole(recordings.duet(sing(standing), sing(walking)), 160)
+}
+
+test "an early clue waits for a shorter song that started with it" {
+  set_time_limit(120s)
+  (short, long) = ("Hop over the puddle", "Look under the slide")
+  (standing, walking) = each((short, long), (long, short))
+  samples = recordings.duet(sing(standing), sing(walking))
+  [start] = finder.find_songs(samples) else panic("the calls are taken for one")
+  expect Gait.all.any(gait => rate_song(samples, start, gait).clue_at(:first_early) == long)
+  expect listen(samples) == [:clue(short)] and agrees_with_whole(samples, 160)
+  expect plain_birdsong.listen(samples) == [:clue(short)]
 }
 
 test "however songs overlap, stop or are cut into pieces, it agrees with the whole recording" (
@@ -150,7 +200,7 @@ test "that's so at a walk, and when a tune is like a call" {
     ("", Walk { speed: 1.5 }),
     ("zucdaimnplorgtdbkamrnyndghbyoozutopvssqkvy", Walk { speed: 0.0 }),
 
-    // The standing ear has this clue before its last note has begun.
+    // The child sets off after the clue has come, which makes the rest of the song late.
     ("x".repeat(255), Walk { speed: 0.0, changes: [Change { at: 47.0, speed: -1.5 }] }),
   )
 

@@ -31,12 +31,55 @@ pub fn listen(samples: [i16]) -> List<Heard> {
   heard
 }
 
+// Of the tries that pass the checksum, the one that waits for the fewest notes wins, or else an
+// earlier one in this list.
 fn read_song(samples: [i16], start: Position) -> Text? {
   claim if result is some(clue) { clue.size <= 255 }
 
-  walking = plain_tune.read_clue(rate_song(walking_ear(samples, start)).1)
-  standing = plain_tune.read_clue(rate_song(Ear.new(samples, start)).1) else return walking
-  if walking is some(clue) and clue.size < standing.size { clue } else { standing }
+  (standing, walking) = (rate_song(Ear.new(samples, start)), rate_song(walking_ear(samples, start)))
+  (shorter, longer) = if walking.1.size < standing.1.size {
+    (walking, standing)
+  } else {
+    (standing, walking)
+  }
+
+  // An early clue waits for a shorter song whose header is audible.
+  has_rival = shorter.1.size < longer.1.size and plain_tune.is_audible_header(shorter.0)
+  tries = [
+    (early_count(shorter.1), early_clue(shorter.1)),
+    (shorter.1.size, plain_tune.read_clue(shorter.1)),
+    (max(early_count(longer.1), if has_rival { shorter.1.size } else { 0 }), early_clue(longer.1)),
+    (longer.1.size, plain_tune.read_clue(longer.1)),
+  ]
+
+  for (_, passed) in tries.sorted_by(each => each.0) {
+    if passed is some(clue) { return Clue(clue) }
+  }
+
+  none
+}
+
+// How many of a body's notes end in the first 72% of its song.
+fn early_count(body: [NoteRatings]) -> Size {
+  require body.size <= tune.max_body_size
+
+  length = song.length(tune.header_size + body.size)
+  List
+    .filled_by(body.size, at => song.place(tune.header_size + at).start + song.note_length)
+    .count(end => 100 * end <= 72 * length)
+}
+
+// A clue of 20 bytes or more can be read from just those notes.
+fn early_clue(body: [NoteRatings]) -> Text? {
+  require body.size <= tune.max_body_size, body.size % 4 == 3
+
+  if body.size < tune.body_size(20) { return none }
+  count = early_count(body)
+  plain_tune.read_clue(List.filled_by(body.size, at => if at < count {
+    body[at]
+  } else {
+    tune.no_ratings
+  }))
 }
 
 fn has_tune(samples: [i16], start: Position) -> Bool {

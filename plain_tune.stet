@@ -82,10 +82,23 @@ pub fn is_audible(header: [NoteRatings], body: [NoteRatings]) -> Bool {
   ratings = unvary(body, header_size)
   bytes = from_ratings(ratings)
   body_lead = fit(ratings, to_notes(bytes)) - 8.0 * F64(bytes.size)
+  max(header_lead(header), 0.0) + max(body_lead, 0.0) >= 6.0
+}
+
+// Whether the header has those 6 bits to spare by itself.
+pub fn is_audible_header(header: [NoteRatings]) -> Bool {
+  require header.size == header_size
+
+  header_lead(header) >= 6.0
+}
+
+fn header_lead(header: [NoteRatings]) -> F64 {
+  require header.size == header_size
+
   size = to_notes([read_size(header)])
   sung = List.filled_by(header_size, at => vary(size[at % size_notes], at))
   held = List.filled_by(header_size - 1, at => sung[at] == sung[at + 1]).count(is_held => is_held)
-  max(header_fit(header) - 25.0 - F64(held), 0.0) + max(body_lead, 0.0) >= 6.0
+  header_fit(header) - 25.0 - F64(held)
 }
 
 pub fn header_fit(header: [NoteRatings]) -> F64 {

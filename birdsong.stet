@@ -127,12 +127,14 @@ fn read_song(samples: [i16], start: Position) -> Reading {
   // Only `:no_tune` can go unreported, so this keeps a failed song from being taken for a buzz.
   claim if result is :no_tune { not has_tune(samples, start) }
 
-  // Most songs need no other ear than the standing one.
-  standing = rate_song(samples, start, :standing)
-  if standing.soonest_clue() is some(clue) and not may_be_shorter(samples, start, u8(clue.size)) {
+  // Most songs need only the standing ear's first try.
+  begun = begin_song(samples, start, :standing)
+  if begun.notes.soonest_clue() is some(clue)
+      and not may_be_shorter(samples, start, u8(clue.size)) {
     return :clue(clue)
   }
 
+  standing = begun.rate_rest(samples, start)
   walking = rate_song(samples, start, :walking)
   if walking.outranks(standing) { judge(walking, standing) } else { judge(standing, walking) }
 }
@@ -229,10 +231,25 @@ fn rate_song(samples: [i16], start: Position, gait: Gait) -> Notes {
   claim never panics
   claim terminates
 
+  begin_song(samples, start, gait).rate_rest(samples, start)
+}
+
+// Rates the notes that an ear's first try needs.
+fn begin_song(samples: [i16], start: Position, gait: Gait) -> Track {
   var ear = first_ear(samples, start, gait)
   header = ear.rate_notes(samples, start, tune.header_size)
-  body = ear.rate_notes(samples, start, tune.body_size(tune.read_size(header)))
-  Notes { header, body }
+  size = tune.body_size(tune.read_size(header))
+  count = early.note_count(size) else (tune.header_size + size)
+  var body = ear.rate_notes(samples, start, count - tune.header_size)
+  body.grow_to(size, tune.no_ratings)
+  Track { ear, notes: Notes { header, body } }
+}
+
+fn Track.rate_rest(take self, samples: [i16], start: Position) -> Notes {
+  done = @ear.next_note - tune.header_size
+  rest = @ear.rate_notes(samples, start, @notes.body.size - done)
+  @notes.body[done..].copy_from(rest)
+  @notes
 }
 
 // An ear that's ready for a song's first note.

@@ -13,11 +13,12 @@ import ../tune
 const minute = 60 * sample_rate
 
 fn main() {
-  parallel.each_index(5, trial => match trial {
+  parallel.each_index(6, trial => match trial {
     0 => forty_hours_of_silence()
     1 => three_thousand_broken_songs()
     2 => noise_is_never_under_way()
     3 => any_part_of_a_call_gives_its_start()
+    4 => hiss_seldom_delays_a_long_clue()
     else => the_clue_may_come_before_the_last_note()
   })
 
@@ -71,13 +72,40 @@ fn any_part_of_a_call_gives_its_start() {
   }
 }
 
-// If the child sets off late, the standing ear runs ahead of the song.
+// A walk that begins after the clue has come moves the song's end, and the listener can't tell.
 fn the_clue_may_come_before_the_last_note() {
   clue = "x".repeat(255)
-  heard = Walk { speed: 0.0, changes: [Change { at: 47.0, speed: -1.5 }] }.hear(sung(clue))
-  [(_, time)] = listen_live(heard, 8).reports else panic("there's one song")
-  if time >= heard.size - last_note_to_end { panic("this trial no longer shows an early clue") }
-  expect_on_time(heard, :clue(clue), 0, start_error: 8)
+  for speed in [walk.top_speed, -walk.top_speed] {
+    heard = Walk { speed: 0.0, changes: [Change { at: 47.0, speed }] }.hear(sung(clue))
+    [(_, time)] = listen_live(heard, 8).reports else panic("there's one song")
+    if time >= heard.size - last_note_to_end { panic("this trial no longer shows an early clue") }
+    expect_on_time(heard, :clue(clue), 0, start_error: 8)
+  }
+}
+
+fn hiss_seldom_delays_a_long_clue() {
+  sentence = "Look under the bench beside the red slide."
+  standing = sung(sentence)
+  var rng = random.new(1)
+  for samples in [standing, walk.aimless(standing.size, edit rng).hear(standing)] {
+    // Even hiss has a third of the power of its peak, and the song is at a quarter of its level.
+    power = samples.sum(level => (F64(level) / 4.0).powi(2)) / F64(samples.size)
+    loudness = (3.0 * power).sqrt().ceil().to_int() else panic("a power is finite")
+    var early = 0
+    for seed in 0..100 {
+      var noisy = hiss(samples.size, loudness, edit rng)
+      mix_in(edit noisy, samples, 0, 4)
+      run = listen_live(noisy + quiet(sample_rate))
+      [(report, time)] = run.reports else panic("hiss {seed} gave {run}")
+      if report.heard != :clue(sentence) or time > samples.size + 8000 {
+        panic("hiss {seed} gave {run}")
+      }
+
+      if time <= samples.size * 3 / 4 { early += 1 }
+    }
+
+    if early < 95 { panic("only {early} clues of 100 came early in hiss") }
+  }
 }
 
 fn one_bird_is_on_time(size: Size) {
@@ -99,10 +127,16 @@ const last_note_to_end = song.length(1) - song.place(0).start
 fn expect_on_time(samples: [i16], heard: Heard, start: Size, start_error: Size) {
   run = listen_live(quiet(start) + samples + quiet(2 * sample_rate))
   end = start + samples.size
+  due = if heard is :clue(clue) and clue.size >= 20 {
+    start + samples.size * 3 / 4
+  } else {
+    end + 8000
+  }
+
   is_right = run.reports is [(report, time)]
     and report.heard == heard
     and (report.start - start).abs() <= start_error
-    and time <= end + 8000
+    and time <= due
     and run.turns is [yes, no]
     and start < yes <= start + 40_000
     and end - last_note_to_end < no <= end + 8000

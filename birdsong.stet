@@ -68,12 +68,19 @@ pub fn listen(samples: [i16]) -> List<Heard> {
   var heard = List<Heard>(), sung_until = Int.min_value()
   for at, (start, reading) in songs {
     invariant is_report(samples, heard, songs[..at])
+    invariant every entry in heard {
+      if entry is :clue(clue) {
+        any from: Position { has_frame(samples, from, clue) }
+      }
+    }
+
     invariant every (from, earlier) in songs[..at] {
       if earlier is :clue(clue) { from + last_note_start(u8(clue.size)) <= sung_until }
     }
 
     match reading {
       :clue(clue) => {
+        prove has_frame(samples, start, clue)
         sung_until = max(sung_until, start + last_note_start(u8(clue.size)))
         heard.push(:clue(clue))
       }
@@ -114,9 +121,21 @@ fn read_song(samples: [i16], start: Position) -> Reading {
 
   // The standing ear's clue gives way only to a shorter one, or to an early one.
   claim every clue: Text {
-    if is_frame(rate_song(samples, start, :standing), clue) {
+    if rate_song(samples, start, :standing) returns notes and is_frame(notes, clue) {
       result is :clue(given)
-        and (given == clue or given.size < clue.size or has_early_frame(samples, start, given))
+        and (given == clue
+          or given.size < clue.size
+          or is_early_frame(notes, given)
+          or is_early_frame(rate_song(samples, start, :walking), given))
+    }
+  }
+
+  // It never gives way to a longer one if its header is audible.
+  claim every clue: Text {
+    if rate_song(samples, start, :standing) returns notes
+        and notes.has_frame(clue)
+        and notes.has_audible_header() {
+      result is :clue(given) and given.size <= clue.size
     }
   }
 
@@ -131,16 +150,35 @@ fn read_song(samples: [i16], start: Position) -> Reading {
   begun = begin_song(samples, start, :standing)
   if begun.notes.soonest_clue() is some(clue)
       and not may_be_shorter(samples, start, u8(clue.size)) {
+    prove if rate_song(samples, start, :standing) returns whole { whole.has_first_frame(clue) }
     return :clue(clue)
   }
 
   standing = begun.rate_rest(samples, start)
+  prove identical(standing, rate_song(samples, start, :standing))
   walking = rate_song(samples, start, :walking)
   if walking.outranks(standing) { judge(walking, standing) } else { judge(standing, walking) }
 }
 
 // What two ears make of a song, if the first outranks the second.
 fn judge(first: Notes, second: Notes) -> Reading {
+  claim if result is :clue(clue) { first.has_frame(clue) or second.has_frame(clue) }
+  claim every clue: Text {
+    if first.has_frame(clue) or second.has_frame(clue) { result is :clue(_) }
+  }
+
+  // The second ear's clue beats the first's only if it's early, and overtakes it.
+  claim every clue: Text {
+    if first.has_frame(clue) {
+      result is :clue(given)
+        and (given == clue
+          or is_early_frame(first, given)
+          or (second.overtakes(first) and is_early_frame(second, given)))
+    }
+  }
+
+  claim if result is :no_tune { not first.are_audible() and not second.are_audible() }
+
   for attempt in attempts(first, second) {
     notes = if attempt.is_by_first { first } else { second }
     if notes.clue_at(attempt) is some(clue) { return :clue(clue) }
@@ -194,6 +232,13 @@ fn Notes.clue(self) -> Text? {
 
 // What an ear has for its early try, with the later notes unheard. It's none for a short clue.
 fn Notes.early(self) -> Notes? {
+  claim (result is none) == (early.note_count(@body.size) is none)
+  claim if result is some(notes) and early.note_count(@body.size) is some(count) {
+    notes.header == @header and notes.body.size == @body.size and every at in 0..@body.size {
+      notes.body[at] == if tune.header_size + at < count { @body[at] } else { tune.no_ratings }
+    }
+  }
+
   count = try early.note_count(@body.size)
   var body = List.filled(@body.size, tune.no_ratings)
   for at, heard in @body.first_items(count - tune.header_size) { body[at] = heard }
@@ -201,11 +246,20 @@ fn Notes.early(self) -> Notes? {
 }
 
 fn Notes.clue_at(self, attempt: Attempt) -> Text? {
+  claim every clue: Text {
+    (result == clue)
+      == if attempt.is_early { is_early_frame(self, clue) } else { is_frame(self, clue) }
+  }
+
   if attempt.is_early { (try @early()).clue() } else { @clue() }
 }
 
 // The clue of this ear's first try, unless an ear that it outranks could overtake that.
 fn Notes.soonest_clue(self) -> Text? {
+  claim if result is some(clue) {
+    every other: Text { @has_first_frame(other) == (other == clue) }
+  }
+
   if @early() is some(notes) { return notes.clue() }
   if @has_audible_header() { @clue() } else { none }
 }
@@ -228,14 +282,21 @@ fn Notes.are_audible(self) -> Bool { tune.is_audible(@header, @body) }
 
 // Rates a song's header, and then as many notes as that says there are.
 fn rate_song(samples: [i16], start: Position, gait: Gait) -> Notes {
-  claim never panics
-  claim terminates
+  // The later notes make no difference to the first try.
+  spec begun = begin_song(samples, start, gait).notes
+  claim result.header == begun.header and result.body.size == begun.body.size
+  claim every clue: Text { result.has_first_frame(clue) == begun.has_first_frame(clue) }
 
   begin_song(samples, start, gait).rate_rest(samples, start)
 }
 
 // Rates the notes that an ear's first try needs.
 fn begin_song(samples: [i16], start: Position, gait: Gait) -> Track {
+  claim result.ear.next_note
+    == (early.note_count(result.notes.body.size) else (tune.header_size + result.notes.body.size))
+  claim never panics
+  claim terminates
+
   var ear = first_ear(samples, start, gait)
   header = ear.rate_notes(samples, start, tune.header_size)
   size = tune.body_size(tune.read_size(header))
@@ -246,6 +307,19 @@ fn begin_song(samples: [i16], start: Position, gait: Gait) -> Track {
 }
 
 fn Track.rate_rest(take self, samples: [i16], start: Position) -> Notes {
+  proved require @ear.next_note <= tune.header_size + @notes.body.size
+
+  spec before = old @notes
+  spec count = old @ear.next_note - tune.header_size
+  claim result.header == before.header and result.body.size == before.body.size
+  claim if count == before.body.size { identical(result, before) }
+  claim if early.note_count(before.body.size) == tune.header_size + count {
+    identical(result.early(), before.early())
+  }
+
+  claim never panics
+  claim terminates
+
   done = @ear.next_note - tune.header_size
   rest = @ear.rate_notes(samples, start, @notes.body.size - done)
   @notes.body[done..].copy_from(rest)
@@ -308,14 +382,21 @@ fn last_note_start(clue_size: u8) -> Size {
 
 // Whether the song at `start` decodes to a clue's bytes and their checksum, by either ear.
 spec fn has_frame(samples: [i16], start: Position, clue: Str) -> Bool {
-  is_frame(rate_song(samples, start, :standing), clue)
-    or is_frame(rate_song(samples, start, :walking), clue)
-    or has_early_frame(samples, start, clue)
+  begin_song(samples, start, :standing).notes.has_first_frame(clue)
+    or rate_song(samples, start, :standing).has_frame(clue)
+    or rate_song(samples, start, :walking).has_frame(clue)
 }
 
-spec fn has_early_frame(samples: [i16], start: Position, clue: Str) -> Bool {
-  is_early_frame(rate_song(samples, start, :standing), clue)
-    or is_early_frame(rate_song(samples, start, :walking), clue)
+spec fn Notes.has_frame(self, clue: Str) -> Bool {
+  is_frame(self, clue) or is_early_frame(self, clue)
+}
+
+spec fn Notes.has_first_frame(self, clue: Str) -> Bool {
+  if early.note_count(@body.size) is none {
+    is_frame(self, clue)
+  } else {
+    is_early_frame(self, clue)
+  }
 }
 
 spec fn is_early_frame(notes: Notes, clue: Str) -> Bool {
@@ -323,6 +404,12 @@ spec fn is_early_frame(notes: Notes, clue: Str) -> Bool {
 }
 
 spec fn is_frame(notes: Notes, clue: Str) -> Bool {
+  opaque
+
+  claim if result {
+    clue.size <= max_clue_size and notes.body.size == tune.body_size(u8(clue.size))
+  }
+
   clue.size <= max_clue_size and tune.is_likeliest(tune.body_bits(notes.body), frame.pack(clue))
 }
 

@@ -15,6 +15,8 @@ const percent = 72
 // frame to pass its checksum.
 pub fn note_count(body_size: Size) -> Size? {
   require body_size <= tune.max_body_size
+  claim (result is none) == (body_size < tune.body_size(least_clue_size))
+  claim if result is some(count) { tune.header_size <= count <= tune.header_size + body_size }
 
   if body_size < tune.body_size(least_clue_size) { return none }
   song.notes_ended_by(song.length(tune.header_size + body_size) * percent / 100)

@@ -15,7 +15,8 @@ type Follower {
 }
   // A child is only given a clue that one of the ears decoded along with its checksum.
   claim if @reading is some(:clue(clue)) {
-    @tracks is some((first, second)) and (first.has_frame(clue) or second.has_frame(clue))
+    @tracks is some((first, second))
+      and (first.notes.has_frame(clue) or second.notes.has_frame(clue))
   }
 
 // An ear, and the notes that it has rated so far.
@@ -83,10 +84,6 @@ fn Track.is_done(self) -> Bool { @ear.next_note >= tune.header_size + @notes.bod
 fn Track.is_ready_for(self, attempt: Attempt) -> Bool {
   if @is_done() { return true }
   attempt.is_early and @ear.next_note >= (early.note_count(@notes.body.size) else 0)
-}
-
-spec fn Track.has_frame(self, clue: Str) -> Bool {
-  is_frame(@notes, clue) or is_early_frame(@notes, clue)
 }
 
 fn Track.read_on(edit self, sound: Tape, start: Time) {

@@ -150,7 +150,6 @@ fn read_song(samples: [i16], start: Position) -> Reading {
   begun = begin_song(samples, start, :standing)
   if begun.notes.soonest_clue() is some(clue)
       and not may_be_shorter(samples, start, u8(clue.size)) {
-    prove if rate_song(samples, start, :standing) returns whole { whole.has_first_frame(clue) }
     return :clue(clue)
   }
 

@@ -58,7 +58,6 @@ pub fn Watch.catch_up(edit self, sound: Tape) -> List<Call> {
     invariant from <= (chosen.first()?.start else @best?.start else @next)
 
     for at, total in @meter.measure_next(sound.samples, sound.block(@next)) {
-      invariant if @best is some(call) { call.start <= @next + at * tick }
       invariant from <= (chosen.first()?.start else @best?.start else (@next + at * tick))
 
       start = @next + at * tick

@@ -129,7 +129,13 @@ test "a long clue comes early at a walk too" {
 
 test "a tune that's like a call isn't a lost song, and a real call in it is" {
   set_time_limit(120s)
-  clue = "zucdaimnplorgtdbkamrnyndghbyoozutopvssqkvy"
+
+  // The second tune's call is found only after its clue has come.
+  clue = each(
+    "zucdaimnplorgtdbkamrnyndghbyoozutopvssqkvy",
+    "ezmqrdkjfjevnrpxqaprfjpycrqwtrcwlhgxvvrmsxzqdkno",
+  )
+
   var samples = sing(clue).map(level => level / 2) + quiet(3)
   [_, place] = finder.find_songs(samples) else panic("the tune is like a call in one place")
   expect hear_live(samples).map(timed => timed.report.heard) == [:clue(clue)]
@@ -199,6 +205,7 @@ test "that's so at a walk, and when a tune is like a call" {
   (clue, way) = each(
     ("", Walk { speed: 1.5 }),
     ("zucdaimnplorgtdbkamrnyndghbyoozutopvssqkvy", Walk { speed: 0.0 }),
+    ("ezmqrdkjfjevnrpxqaprfjpycrqwtrcwlhgxvvrmsxzqdkno", Walk { speed: 0.0 }),
 
     // The child sets off after the clue has come, which makes the rest of the song late.
     ("x".repeat(255), Walk { speed: 0.0, changes: [Change { at: 47.0, speed: -1.5 }] }),

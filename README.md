@@ -70,20 +70,22 @@ It's my turn.
 A report's `start` is the sample at which the song's call began, counting the first sample given as 0. It's negative if listening began during the call, and it's right to within 8 samples for a standing bird with no noise. However the sound is cut, the reports are what `listen` gives for the whole of it, once they're put in order of start.
 
 Time here means sound given, and never a clock.
-- **A clue comes within half a second of its song's end,** standing or walking. It waits for no other song, so it may come before an earlier song's `:lost`.
+- **A clue of 20 bytes or more comes by three quarters of its song,** as that's heard from its start to its end. That's for one bird with no noise, standing or walking. In steady hiss as loud as the song, at least 95 in 100 are that early. An early report is an ordinary one, and isn't given again when the song ends.
+- **Any clue comes within half a second of its song's end,** standing or walking. It waits for no other song, so it may come before an earlier song's `:lost`.
 - **`:lost` comes within 65 seconds of its start.** For one standing bird with no noise, whose song has only a wrong checksum, it comes within half a second of the song's end.
-- **A song is under way** from 2.5 seconds after its start until its last note begins, and no longer half a second after it ends. That's for one bird with no noise, standing or walking. Silence, hiss and a steady buzz aren't songs.
+- **A song is under way** from 2.5 seconds after its start until its last note begins, and no longer half a second after it ends, even if its clue came early. That's for one bird with no noise, standing or walking. Silence, hiss and a steady buzz aren't songs.
 
 ### Limits
 These all apply to a listener too.
 - **A clue has at most 255 bytes,** and sound is 16-bit mono at 16,000 samples a second.
 - **Walk, don't run.** The birds may near or part at up to 1.5 m/s, if their clocks match. The child may set off, stop or turn back at any moment, even during the call, taking at least half a second to set off or stop and a second to turn. Any faster, and a song may be heard, lost or missed, but it isn't garbled. Birds that stand still may have clocks that differ by 0.1%.
-- **Have birds take turns.** Of two songs that start within a second of each other, only one is reported, even if it's one bird that starts again. If they start together and both can be read, the shorter clue wins.
-- **A song that breaks off or is drowned may stay under way until its `:lost`,** which is up to 65 seconds after its start. And a song isn't noticed at once, so two birds that both wait for quiet can still start within 2.5 seconds of each other.
+- **Have birds take turns.** Of two songs that start within a second of each other, only one is reported, even if it's one bird that starts again. If they start together and both can be read, the shorter clue wins, unless the longer comes early and the shorter's header can hardly be heard.
+- **A song that breaks off or is drowned may stay under way until its `:lost`,** which is up to 65 seconds after its start. If it gave its clue, it stays until it would have ended. And a song isn't noticed at once, so two birds that both wait for quiet can still start within 2.5 seconds of each other.
 - **Give `listen` the whole song.** It's found by the call in its first second, so a recording that missed the call gives nothing for that song.
 - **A stray `:lost` can come beside a good clue,** since that's better than silence about a drowned bird. An echo over a second late counts as a song, so a loud one gives the clue twice.
 - **A call with too few audible notes after it may be taken for a buzz,** and then gives nothing. 15 clear notes are enough to tell, which is the first three quarters of a second after the call. It takes more of them the more that echoes or noise blur them.
-- **About one damaged song in two billion passes its checksum,** and gives a wrong clue. The checksum has 32 bits, and a song that fails it is read a second time, as if at a walk.
+- **A clue that passes its checksum early stands, whatever is sung after it.** That's so for `listen` too.
+- **About one damaged song in a billion passes its checksum,** and gives a wrong clue. The checksum has 32 bits, and a song that fails it is read a second time, as if at a walk. Both readings are also tried early. A clue of under 20 bytes has no early tries, so for it that's one in two billion.
 
 ## The demo
 ```sh
@@ -114,7 +116,7 @@ noise over song  survived    lost  missed garbled
           +6 dB       300       0       0       0  #########################
           +9 dB       300       0       0       0  #########################
          +12 dB       300       0       0       0  #########################
-         +15 dB       292       8       0       0  ########################
+         +15 dB       293       7       0       0  ########################
          +18 dB       213      84       3       0  #################
          +21 dB        78     208      14       0  ######
          +24 dB        14     233      53       0  #
@@ -127,11 +129,11 @@ noise over song  survived    lost  missed garbled
           +0 dB       300       0       0       0  #########################
           +6 dB       298       2       0       0  ########################
           +9 dB       290      10       0       0  ########################
-         +12 dB       270      30       0       0  ######################
-         +15 dB       253      47       0       0  #####################
-         +18 dB       190     110       0       0  ###############
+         +12 dB       273      27       0       0  ######################
+         +15 dB       256      44       0       0  #####################
+         +18 dB       192     108       0       0  ################
          +21 dB        70     223       7       0  #####
-         +24 dB        13     248      39       0  #
+         +24 dB        14     247      39       0  #
          +27 dB         0     194     106       0
          +30 dB         0      85     215       0
 ```
@@ -151,6 +153,7 @@ The decibels compare the average power of all the noise, including the wind's ru
 | finder.stet | Searches stretches of a recording on every core, and chooses the calls. Where the FFT's bounds leave a choice open, it measures exactly. |
 | lookalike.stet | Tells a call from other sounds that pass for one, so that those aren't reported as lost songs. |
 | ear.stet | Keeps time with the singer, and rates how likely each pitch is for each note. A standing ear tries first, and then a walking one, which also follows the speed. |
+| early.stet | Says which notes are enough for a first try at a long clue: those that end in the first 72% of its song. The rest count as unheard. |
 | listener.stet | Listens live. tape.stet keeps the last few seconds, watch.stet finds the calls in them, and follower.stet rates a song's notes as they come, with both ears. |
 | viterbi.stet | Adds, compares and selects 64 scores in SIMD lanes. The 16-bit scores wrap, and only their differences, which stay small, are compared. |
 | plain_*.stet | The slow and obvious versions, which say what the tuned code has to give. No toy runs them. |
@@ -164,7 +167,7 @@ bench/day.stet times a day of treasure hunts, one call after another. These are 
 | Listen to each in its own noisy recording | 2,100 ms | 1,250 ms | 720 ms |
 | Listen to three hours with 180 songs | 1,320 ms | 420 ms | 135 ms |
 
-The first column is from before `listen` followed a walk.
+The first column is from before `listen` followed a walk, and all three are from before it tried long clues early. On another machine, that left these times about the same, except that listening to each clue on four cores took 5 to 15% longer. A song whose early try passes is read a little sooner. One that only passes at the end takes about 0.1 ms more, since the walking ear may have had an early clue.
 
 `listen` uses every core, unless `STET_CORES` limits the program. Its search takes about 150 KB of stack on each, however long the recording is. It gains less where there's dead silence beside a loud sound, as in a song with no noise, since that's measured exactly. The worst sound found is a buzz made of the call's chirps, which on one core takes 80 ms a minute, about as long as with the plain code. bench/odd.stet times those.
 
@@ -183,11 +186,11 @@ The memory is what each of a hundred listeners added to a process. During a piec
 The decoder takes 7 to 10 ns a step, and is 60 to 100 times as fast as plain_viterbi.stet, which bench/main.stet shows. To run a benchmark, run what `stet build bench/NAME.stet` makes.
 
 ## What's proved
-- `listen` gives a clue only if a song decodes to exactly that clue's bytes and their checksum, by the standing ear or the walking one. It reports each other song that it finds as lost, always if a tune is audible after the call. A call with no audible tune is left out only if it's taken for a steady buzz, or for part of the tune of a song that gave its clue. Finding the songs, rating their notes, judging a tune audible and telling those two from a real call are only tested.
+- `listen` gives a clue only if a song decodes to exactly that clue's bytes and their checksum, by the standing ear or the walking one, from all of its notes or the early ones. It reports each other song that it finds as lost, always if a tune is audible after the call. A call with no audible tune is left out only if it's taken for a steady buzz, or for part of the tune of a song that gave its clue. Finding the songs, rating their notes, judging a tune audible and telling those two from a real call are only tested.
 - A tune gives back its size and its clue, if each note's own pitch is rated above the others. The rest of the way from `sing` to `listen` is only tested: that this tune is the one sung, that all of its notes are read, and that the ear rates them so when there's no noise.
 - The SIMD decoder chooses the same bits as the plain one, ties included, for any ratings of any length. No message agrees with the ratings better than the one that it chooses, so its wrapping scores never lead to a wrong choice.
 - No clue makes `sing` panic or hang, and no sound makes `listen` do so, unless memory or stack runs out. The other calls of `panic` are in the plain code, or run only during the build, but for the listener's one below.
-- A listener reads a song as a clue only if one of its ears' ratings decode to exactly that clue's bytes and their checksum. Turning those readings into reports is only tested.
+- A listener reads a song as a clue only if one of its ears' ratings, or the early ones among them, decode to exactly that clue's bytes and their checksum. Turning those readings into reports is only tested.
 - No sound makes a listener hang or panic, unless memory or stack runs out, or it goes on for 35,000 years without `finish`.
 - Once a listener has found a call, it's done with it within 65 seconds of its start, or when the sound ends. That it reports the right ones is only tested. It keeps at most 8 seconds of sound, and the ratings of at most 65 songs. What that comes to in bytes is only measured, along with the few recent clues that it keeps.
 - `sing` refuses a clue exactly when it's over 255 bytes.
@@ -202,8 +205,9 @@ trellis.stet, shuffle.stet and tune_model.stet are the models that the claims na
 - Where a song gives its clue, the same song with a wrong checksum gives `:lost`, among generated echoes and buzzes. Of 25,000 harsher recordings, with up to 14 copies, a buzz that drowns part of the song or a walk besides, 4 gave nothing.
 - `listen` finds and hears what the plain code does. The tests compare them on generated recordings, and slow/agree.stet on 10,000 from the playground. The search counts on bounds on the FFT's rounding. chirps.stet and evidence.stet argue why they hold for every sound, but those arguments aren't proved. The tests try the doubts on the worst estimates that the bounds allow.
 - A listener's reports are the whole recording's, however the sound is cut. field/live.stet compares them on 200 crowded playgrounds and 400 duets, and slow/agree.stet on its 10,000 recordings.
-- A listener's starts, its deadlines of half a second, and when a song is under way. field/live.stet tries those at every size, standing and walking, and gives it forty hours of silence. test/readme_loop.sh runs the loop above.
-- When both ears pass the checksum, `listen` gives the shorter clue. It skips the walking ear by a bound on how well a smaller size could fit, and that bound isn't proved.
+- A listener's starts, its deadlines of three quarters and of half a second, and when a song is under way. field/live.stet tries those at every size, standing and walking. It also tries the early deadline in 200 hisses, and gives a listener forty hours of silence. test/readme_loop.sh runs the loop above.
+- The early notes are enough. For every size from 20 to 255, early.tests works out that they tell any two frames apart, and that no ear can need over three quarters of the song to rate them. slow/early.stet tries 12,000 walks, 12,000 wrong checksums among echoes and buzzes, and 3,000 pairs of songs that start together or take over from each other.
+- When both ears pass the checksum, `listen` gives the shorter clue, within the limit above. It skips the walking ear by a bound on how well a smaller size could fit, and that bound isn't proved.
 - The song is the one that sold birds know: sold_birds.tests pins its frame, its notes at every size, and all 66 of its sounds.
 - Songs are heard through noise, echo, clipping and clock drift. test/demo_table.sh checks the demo's tables above.
 - Two songs that start over a second apart are both reported when they overlap, unless one's call is drowned. A standing bird that breaks off and starts again is heard, which field/restart.stet tries at every sample of the call.

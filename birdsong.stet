@@ -287,6 +287,9 @@ fn rate_song(samples: [i16], start: Position, gait: Gait) -> Notes {
   claim result.header == begun.header and result.body.size == begun.body.size
   claim every clue: Text { result.has_first_frame(clue) == begun.has_first_frame(clue) }
 
+  claim never panics
+  claim terminates
+
   begin_song(samples, start, gait).rate_rest(samples, start)
 }
 

@@ -186,15 +186,17 @@ The memory is what each of a hundred listeners added to a process. During a piec
 The decoder takes 7 to 10 ns a step, and is 60 to 100 times as fast as plain_viterbi.stet, which bench/main.stet shows. To run a benchmark, run what `stet build bench/NAME.stet` makes.
 
 ## What's proved
-- `listen` gives a clue only if a song decodes to exactly that clue's bytes and their checksum, by the standing ear or the walking one, from all of its notes or the early ones. It reports each other song that it finds as lost, always if a tune is audible after the call. A call with no audible tune is left out only if it's taken for a steady buzz, or for part of the tune of a song that gave its clue. Finding the songs, rating their notes, judging a tune audible and telling those two from a real call are only tested.
-- A tune gives back its size and its clue, if each note's own pitch is rated above the others. The rest of the way from `sing` to `listen` is only tested: that this tune is the one sung, that all of its notes are read, and that the ear rates them so when there's no noise.
-- The SIMD decoder chooses the same bits as the plain one, ties included, for any ratings of any length. No message agrees with the ratings better than the one that it chooses, so its wrapping scores never lead to a wrong choice.
-- No clue makes `sing` panic or hang, and no sound makes `listen` do so, unless memory or stack runs out. The other calls of `panic` are in the plain code, or run only during the build, but for the listener's one below.
-- A listener reads a song as a clue only if one of its ears' ratings, or the early ones among them, decode to exactly that clue's bytes and their checksum. Turning those readings into reports is only tested.
-- No sound makes a listener hang or panic, unless memory or stack runs out, or it goes on for 35,000 years without `finish`.
-- Once a listener has found a call, it's done with it within 65 seconds of its start, or when the sound ends. That it reports the right ones is only tested. It keeps at most 8 seconds of sound, and the ratings of at most 65 songs. What that comes to in bytes is only measured, along with the few recent clues that it keeps.
-- `sing` refuses a clue exactly when it's over 255 bytes.
-- The tuned code composes, renders and reads a tune exactly as the plain code does. The two share the checksum, the encoder, the voices and the notes' places, so those are only pinned by tests.
+A song is an opening call and then a tune, and an ear rates how likely each of the tune's notes is to be each pitch. The rules about clues start from those ratings. Finding a song in the sound, and rating its notes well, are only tested.
+
+- **No clue is given without its checksum.** `listen` gives a clue only if an ear's ratings decode to exactly that clue and its checksum, from all of the notes or the early ones. A listener reads a song by the same rule, but turning what it read into reports is only tested.
+- **`listen` reports each song that it finds,** as its clue or as lost. It leaves one out only if no tune is audible after the call, and it takes the call for a steady buzz or for part of a song that gave its clue. Those judgments are only tested.
+- **A whole, clear tune gives back its size and its clue.** Clear means that each note's own pitch is rated above the others. That's only part of the way from `sing` to `listen`, so "without noise, every clue comes back" is only tested. So is the early try, which is how a clue of 20 bytes or more usually comes.
+- **The SIMD decoder chooses the same bits as the plain one,** ties included, however long or noisy the song is. No message agrees with the ratings better than the one that it chooses, so its wrapping scores never lead to a wrong choice.
+- **`sing` refuses a clue exactly when it's over 255 bytes.**
+- **No clue or sound makes `sing`, `listen` or a listener panic or hang,** unless memory or stack runs out, or a listener hears 35,000 years of sound without `finish`.
+- **A listener is done with each song that it finds within 65 seconds of its start,** or when the sound ends. That it gives the right report, and its shorter deadlines, are only tested.
+- **A listener keeps at most 8 seconds of sound, and the ratings of at most 65 songs.** It also keeps a few recent clues. What it all comes to in bytes is only measured.
+- **The tuned code sings exactly what the plain code does, and decodes a tune's ratings to the same size and clue.** The two share the checksum, the encoder, the voices and the notes' timing, so those are only pinned by tests.
 
 trellis.stet, shuffle.stet and tune_model.stet are the models that the claims name. proved.stet has the rules that take several calls to state, and proofs/ has the longer lemmas.
 

@@ -27,3 +27,38 @@ README.md names each of these, so they aren't counted as bugs.
 - 38,000 hums and buzzes and 5,000 sirens. None gave a report or was under way.
 - Pieces from 0 samples to the whole sound, `finish` twice, and reuse after it, compared with `listen` and the plain code.
 - The demo on three cores and with bad arguments, its WAV file, bench/odd.stet and bench/live.stet. Memory wasn't measured.
+
+## 2027-01-07, a second look, at be7dcc9
+Two more bugs, and the first can cost a child a clue. No clue was garbled, and nothing panicked or hung. The code hasn't changed, so the bug above still stands. Pieces, walks and the sentence are as above.
+
+### Bug 1: at a walk, one faint echo from a wall can lose the clue
+- **Input.** The child walks toward the singer past a wall, so the song is heard at a walk and its echo isn't. With `mix_in` from field/live.stet, `song` the sentence's, and no noise:
+  ```stet
+  var samples = quiet(240_000)
+  mix_in(edit samples, Walk { speed: 1.5 }.hear(song), 0, 2)
+  mix_in(edit samples, song, 340, 20)  // a tenth of the amplitude, and 21 ms late
+  ```
+- **Right answer.** The sentence, from about sample 0. README.md says that either bird may be carried at a walk, and that songs are heard through echo. This echo has a hundredth of the song's power, and the same walk gave its clue 100 times of 100 in hiss over 10 dB louder than the song.
+- **What it did.** `listen` gave `[:lost]`. A listener gave `:lost` with start 340, which is the echo's. The clue comes without the echo, or if the child stands, or if the echo has the walk's pace too.
+- **How often.** Of the 600 delays from 200 to 799 samples, 46 failed, all from 320 to 382. With an echo of a quarter of the amplitude, 241 did, and at 0.75 m/s, 382. Light hiss doesn't cure it, though hiss about as loud as the song does.
+- **It happens with a real layout.** I worked out both paths for a singer, one flat wall 2 to 20 m from it, and a straight, steady walk of 0.5 to 1.5 m/s in any direction. Of 2,364 walks, 44 failed if the wall gave back 0.3 of the amplitude, and 61 if it gave back 0.8. None of 594 standing did, and none of 235 walks with no wall. The demo's tables have no echo, so they don't show it.
+
+### Bug 2, a very small one: with clocks 0.1% apart, a start is off by more than 8 samples
+- **Input.** 16,001 samples of silence, and then the sentence through `Walk { speed: -0.343 }`, which is just what a standing bird hears if its clock is 0.1% fast.
+- **Right answer.** A start from 15,993 to 16,009. README.md says that it's "right to within 8 samples for a standing bird with no noise", and that standing birds' clocks may differ by 0.1%.
+- **What it did.** The clue came on time, with start 16,012. Of 1,024 songs at 0.1% either way, 750 were off by 9 to 11. None was off by over 8 at 0.07% or less.
+
+### Gaps for the owner to decide
+1. **One dropped piece of sound usually loses the clue, and README.md doesn't warn of it.** The sentence without samples 64,000 to 64,159 gives `:lost`, as did 325 of 400 clues with such a cut in their first half. Cutting 32 samples there is enough. Zeros in place of a tenth of all the pieces lost none of 400, so a toy whose microphone overruns should fill the hole with zeros.
+2. **Heavy clipping now and then loses a clue at a change of pace.** The sentence through `Walk { speed: -1.5, changes: [Change { at: 2.895, speed: 1.5 }] }`, times 10 and clipped, gives `:lost`. That was 2 of 7,200 such walks, and about 1 in 1,000 aimless ones at 4 times or more. Unclipped, none was lost.
+3. **A far bird can silence a near one.** "Dig by the oak" at a third of the amplitude, from sample 4,544, and the sentence from 20,046 give only "Dig by the oak". README.md says that only one of two such songs is reported, but not that it may be the fainter.
+4. **Another bird's trill can give a `:lost`.** A sweep from 2,800 to 5,200 Hz in 512 samples, sung 30 times 528 samples apart, does. README.md allows that for the call's own chirps. But in light hiss, so did 2 of 40,000 trills of other sweeps, such as 2,500 to 5,800 Hz in 717 samples, sung 35 times 1,539 apart.
+
+### What else was tried, with nothing found
+- Memory: each of 50 listeners added 2.2 MB at the worst, as README.md says. One listener didn't grow in 3.6 hours of calls or of a buzz, or in 11 of silence. The slowest piece took 19 ms, with a call every second during the longest song.
+- A search of 144,000 steps for the worst allowed walk, with no noise. The call always kept twice the evidence that it needs, and the notes stayed clear.
+- Clocks 0.01% to 0.1% apart at every size: clues, wrong checksums, deadlines and when a song is under way. A bird that starts again near the 1-second mark, with such clocks or in hiss.
+- Single echoes of up to a second, standing or at the song's own pace. In 1,800 made-up halls, a song gave its clue or `:lost`, and one with a wrong checksum always gave `:lost`.
+- Coarse samples, distortion, a ringing speaker, wrapped and unsigned samples, and a loudness that swings. Each gave the clue or `:lost`, and a listener agreed with `listen`.
+- 48,000 tunes of beeps and bells, buzzes that go on and off, clicks and held voices. None gave a report.
+- `stet add` into a new project, and README.md's first example there.

@@ -127,6 +127,18 @@ test "a long clue comes early at a walk too" {
   expect only.at is some(given) and given <= deadline
 }
 
+test "a faint, standing echo doesn't cost a walking child the clue, or mend a wrong checksum" {
+  set_time_limit(120s)
+  (sung, heard, deadline) = each(
+    (sing(sentence), Heard.clue(sentence), 210_516),
+    (recordings.spoiled_song(sentence, 1), Heard.lost, 1_040_000),
+  )
+
+  samples = recordings.beside_wall(Walk { speed: 1.5 }.hear(sung), sung, 340, 10) + quiet(70)
+  [only] = hear_live(samples) else panic("there's one song")
+  expect only.is_by(heard, 0, deadline) and listen(samples) == [heard]
+}
+
 test "a tune that's like a call isn't a lost song, and a real call in it is" {
   set_time_limit(120s)
 

@@ -27,6 +27,14 @@ pub fn echoing(sound: [i16], copies: Size, gap: Size) -> List<i16> {
   samples
 }
 
+// A sound at half its level, and its echo from `delay` on, at 1 / `divisor` of that.
+pub fn beside_wall(direct: [i16], echo: [i16], delay: Size, divisor: Int) -> List<i16> {
+  var samples = List.filled(max(direct.size, delay + echo.size), i16(0))
+  mix_in(edit samples, direct, 0, 2)
+  mix_in(edit samples, echo, delay, 2 * divisor)
+  samples
+}
+
 // The song of a clue, with these bits of its checksum flipped before it's encoded.
 pub fn spoiled_song(clue: Str, flipped: u32) -> List<i16> {
   require clue.size <= frame.max_clue_size

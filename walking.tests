@@ -35,6 +35,11 @@ test "a song with a wrong checksum is lost at a walk" {
   expect listen(Walk { speed: each(1.5, -1.5) }.hear(spoiled)) == [:lost]
 }
 
+test "a clue is heard at a walk though an echo comes right behind it" {
+  heard = Walk { speed: -1.5 }.hear(sing("Dig by the oak"))
+  expect listen(recordings.beside_wall(heard, heard, 16, 2)) == [:clue("Dig by the oak")]
+}
+
 // field/moving_bird.stet does the same with clues of every size.
 test "without noise, a clue comes back exactly, however the child walks" (
   text: Text,

@@ -40,6 +40,18 @@ test "a clue is heard at a walk though an echo comes right behind it" {
   expect listen(recordings.beside_wall(heard, heard, 16, 2)) == [:clue("Dig by the oak")]
 }
 
+// field/wall.stet does the same live, with clues of every size.
+test "without noise, one echo at any steady pace never costs a walking child the clue" (seed: u32) {
+  set_time_limit(120s)
+  var rng = random.new(seed)
+  clue = "Hop".first_bytes(rng.below(4))
+  direct = Walk { speed: F64(rng.between(-30, 30)) / 20.0 }.hear(sing(clue))
+  echo = Walk { speed: F64(rng.between(-30, 30) * rng.below(2)) / 20.0 }.hear(sing(clue))
+  delay = rng.between(1, [60, 1000, 15_000][rng.below(3)])
+  heard = listen(recordings.beside_wall(direct, echo, delay, rng.between(2, 10)))
+  expect heard.filter(entry => entry is :clue(_)) == [:clue(clue)]
+}
+
 // field/moving_bird.stet does the same with clues of every size.
 test "without noise, a clue comes back exactly, however the child walks" (
   text: Text,

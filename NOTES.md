@@ -18,7 +18,7 @@ None.
 ## Other rules
 - A few tunes sound like a call in places. A call with no audible tune after it isn't reported if it starts inside a song whose clue was heard, and that song's own notes have three quarters of its evidence at some pace, within about a second of there.
 - A steady buzz can pass for a call. A call with no audible tune after it isn't reported if five other moments (14 if it's a clear call), within about a second and a multiple of 64 samples away (or of what a walk stretches that to), have three quarters of its evidence.
-- Of two calls that start within a second of each other, only the clearer is followed. The other is taken for its echo. A call that fits a walk counts for four fifths of its evidence, there and in being noticed at all.
+- Of two calls that start within a second of each other, only the clearer is followed. The other is taken for its echo. But a very clear call doesn't give way to one that's at least 128 samples later and has under half its power. A call that fits a walk counts for four fifths of its evidence, there and in being noticed at all.
 - Each ear tries a clue of 20 bytes or more once early, from the notes that end in the first 72% of its song, and again from all of them. An early clue that passes its checksum stands, whatever is sung after it. By rule 8, that goes for `listen` too.
 - If the standing and the walking ear pass the checksum with different clues, the shorter clue wins, since a listener can't wait for the longer one. But an early clue only waits for a shorter song whose header is audible. Between clues of the same size, an early one wins, and then the standing ear's.
 - A song ends where its header says that it does. So the clue of a song that breaks off, and can still be mended, is due half a second after the whole song would have ended.

@@ -150,7 +150,7 @@ The decibels compare the average power of all the noise, including the wind's ru
 | band.stet | Moves the call's band down to zero hertz. |
 | chirps.stet | Fits the call's chirps to that band: exactly, or by an FFT (fft.stet, rows.stet) with a bound on its error. |
 | evidence.stet | Adds up the evidence for a call at each moment and each of seven paces, in a window that slides along the recording. |
-| finder.stet | Searches stretches of a recording on every core, and chooses the calls. Where the FFT's bounds leave a choice open, it measures exactly. |
+| finder.stet | Searches stretches of a recording on every core, and chooses the calls, by their evidence and, against an echo, by their loudness. Where the FFT's bounds leave a choice open, it measures exactly. |
 | lookalike.stet | Tells a call from other sounds that pass for one, so that those aren't reported as lost songs. |
 | ear.stet | Keeps time with the singer, and rates how likely each pitch is for each note. A standing ear tries first, and then a walking one, which also follows the speed. |
 | early.stet | Says which notes are enough for a first try at a long clue: those that end in the first 72% of its song. The rest count as unheard. |

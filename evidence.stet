@@ -90,6 +90,27 @@ fn search(
   found
 }
 
+// In ticks. Between two paces, a chirp may be this far from where the nearer one puts it.
+const slack = 3
+
+// How loud the call at `start` is, which its evidence doesn't say. It's the fit of the middling
+// chirp, at whichever pace makes that the most, so a few that fall on other sounds don't count.
+pub fn loudness(samples: [i16], start: song.Position) -> F32 {
+  var by_pace = List.filled(pace.count, List<F32>()), piece = band.silence
+  var rising = [F32(0); (2 * sway + 1) * block], falling = [F32(0); (2 * sway + 1) * block]
+  on_time = sway * block + start.floor_mod(block_length) / band.tick
+  for n, chirp in song.call {
+    band.shift_down(samples, (start + chirp.start).floor_div(block_length) - sway, edit piece)
+    chirps.measure(piece, edit rising, edit falling)
+    fits = if chirp.is_rising { rising[..] } else { falling[..] }
+    for row, edit heard in by_pace {
+      heard.push(fits[on_time + lags[n][row] - slack..][..2 * slack + 1].max() else never)
+    }
+  }
+
+  by_pace.map(heard => heard.sorted()[song.call.size / 2]).max() else never
+}
+
 // Measures a sound as it comes, a few blocks at a time. It keeps the fits that later calls need, so
 // it gives what `measure` does without working any out twice.
 pub type Meter { window: Window } where window.size == overlap

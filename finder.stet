@@ -14,6 +14,29 @@ import ./song { Position }
 pub const echo_length = song.sample_rate
 const echo_ticks = echo_length / tick
 
+// It takes this much evidence to have an echo, so that a loud tune that passes for a call can't
+// hide a faint real one. With no noise, a call at a steady walk has about 90 or more, even beside a
+// wall.
+const sure_evidence: F32 = 70.0
+
+// A chirp's evidence is weighed against the sound this near it, so a faint echo that comes any
+// sooner has less than its call.
+const soonest_echo = 128
+
+// Whether a call is only the echo of an earlier one, which has this much evidence. Evidence doesn't
+// depend on loudness, so a faint echo has more than its call if its pace fits better. An echo of
+// half the amplitude is a quarter as loud.
+pub fn is_echo(
+  samples: [i16],
+  start: Position,
+  earlier: Position,
+  evidence_of_earlier: F32,
+) -> Bool {
+  evidence_of_earlier >= sure_evidence
+    and start - earlier >= soonest_echo
+    and 2.0 * evidence.loudness(samples, start) < evidence.loudness(samples, earlier)
+}
+
 // Returns the sample at which each song starts, in order. It's negative if the recording began
 // during the call.
 pub fn find_songs(samples: [i16]) -> List<Position> {
@@ -119,17 +142,35 @@ fn choose_starts(samples: [i16], edit candidates: [Candidate]) -> List<Position>
   starts
 }
 
-// Returns the position of the first rival that has the most evidence, if that's enough.
+// Returns the position of the best rival, if it has enough evidence. Each in turn takes the place
+// of the best so far if it has more, unless it's that one's echo.
 fn best_of(samples: [i16], edit rivals: [Candidate]) -> Size? {
   var bar = enough
   for rival in rivals { bar = max(bar, rival.least) }
+  if may_have_echo(rivals) { bar = min(bar, sure_evidence) }
   first = try rivals.find_where(rival => rival.most >= bar)
   last = try rivals.find_last_where(rival => rival.most >= bar)
   if first == last and rivals[first].least >= enough { return first }
 
   settle(samples, edit rivals[first..last + 1])
-  best = try rivals.find_max_by(rival => rival.least)
+  var best = first
+  for at in first + 1..last + 1 {
+    (rival, holder) = (rivals[at], rivals[best])
+    if rival.least > holder.least
+        and not is_echo(samples, rival.tick * tick, holder.tick * tick, holder.least) {
+      best = at
+    }
+  }
+
   if rivals[best].least >= enough { best } else { none }
+}
+
+// Whether a rival could have more evidence than an earlier one, and be its echo.
+fn may_have_echo(rivals: [Candidate]) -> Bool {
+  first = rivals.first_where(rival => rival.most >= sure_evidence) else return false
+  rivals.any(
+    rival => rival.most >= sure_evidence and (rival.tick - first.tick) * tick >= soonest_echo
+  )
 }
 
 // Makes the candidates exact. One that hasn't enough evidence after all is left with none.

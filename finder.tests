@@ -29,6 +29,14 @@ test "a song and its echo are found once" {
   expect find_songs(List.filled_by(direct.size, at => direct[at] / 2 + echo[at] / 4)).size == 1
 }
 
+test "a call gives way to a clearer one that's about as loud, and not to a faint one" {
+  (divisor, start) = each((1, 5000), (2, 0), (20, 0))
+  walked = Walk { speed: 0.75 }.hear(short_song())
+  [found] = find_songs(recordings.beside_wall(walked, short_song(), 5000, divisor))
+    else panic("the calls are taken for one")
+  expect (found - start).abs() <= 4 * tick
+}
+
 test "a song is found under hiss that's louder than it" {
   var rng = random.new(1)
   quiet = silence(8000) + short_song()
@@ -67,8 +75,21 @@ test "the stretches cover a recording with no gap" (size: u32) {
 
 test "however wide the candidates' bounds are, the same songs are chosen" (seed: u32) {
   set_time_limit(120s)
-  var rng = random.new(seed), candidates = List<Candidate>()
+  var rng = random.new(seed)
   samples = recordings.scene(rng.between(0, 40_000), edit rng)
+  expect chosen_in_doubt(samples, edit rng) == plain_finder.find_songs(samples)
+}
+
+test "among echoes too, it finds what the plain finder does, however wide the bounds" (seed: u32) {
+  set_time_limit(120s)
+  var rng = random.new(seed)
+  samples = recordings.echoed_call(edit rng)
+  starts = plain_finder.find_songs(samples)
+  expect find_songs(samples) == starts and chosen_in_doubt(samples, edit rng) == starts
+}
+
+fn chosen_in_doubt(samples: [i16], edit rng: random.Rng) -> List<Position> {
+  var candidates = List<Candidate>()
   doubt = F32([0.1, 3.0, 30.0][rng.below(3)])
   for at, total in plain_finder.evidence_in(samples) {
     (below, above) = rng.float32_pair()
@@ -78,7 +99,7 @@ test "however wide the candidates' bounds are, the same songs are chosen" (seed:
     }
   }
 
-  expect choose_starts(samples, edit candidates) == plain_finder.find_songs(samples)
+  choose_starts(samples, edit candidates)
 }
 
 fn chosen_ticks(exact: [(Int, F32)]) -> List<Int> {

@@ -31,15 +31,13 @@ const enough_evidence: F32 = 38.0
 // Returns the sample at which each song starts, in order. It's negative if the recording began
 // during the call.
 pub fn find_songs(samples: [i16]) -> List<song.Position> {
-  peaks(evidence_in(samples)).map(at => (at - call_ticks) * tick)
+  peaks(evidence_in(samples), matches_in(samples)).map(at => (at - call_ticks) * tick)
 }
 
 // Returns the evidence for a call at each tick, from a call's length before the recording. A call
 // that fits a walk counts for only a share of its evidence.
 pub fn evidence_in(samples: [i16], walking_share: F32 = 0.8) -> List<F32> {
-  // There's a call's worth of silence at each end, so that part of a call counts too.
-  ticks = (call_ticks + samples.size / tick + call_ticks).round_up(block)
-  var matches = match_chirps(shift_down(samples, ticks + chirp_ticks), ticks)
+  var matches = matches_in(samples)
   weigh(edit matches.rising)
   weigh(edit matches.falling)
 
@@ -51,6 +49,12 @@ pub fn evidence_in(samples: [i16], walking_share: F32 = 0.8) -> List<F32> {
   }
 
   best
+}
+
+fn matches_in(samples: [i16]) -> Matches {
+  // There's a call's worth of silence at each end, so that part of a call counts too.
+  ticks = (call_ticks + samples.size / tick + call_ticks).round_up(block)
+  match_chirps(shift_down(samples, ticks + chirp_ticks), ticks)
 }
 
 // Complex numbers, with their two parts apart so that each fills vectors.
@@ -188,25 +192,53 @@ simd fn add_up_calls(evidence: Matches, speed: Pace) -> List<F32> {
   var totals = List.filled(evidence.rising.size - call_ticks, F32(0))
   for chirp in song.call {
     fits = if chirp.is_rising { evidence.rising[..] } else { evidence.falling[..] }
-    lag = (pace.lag(chirp, speed) / F64(tick)).round()
-    first = (F64(chirp.start / tick) + lag).to_int(0, call_ticks) else panic("it's within the call")
-    later = fits[first..][..totals.size]
+    later = fits[ticks_into_call(chirp, speed)..][..totals.size]
     for at in 0..totals.size { totals[at] += later[at] }
   }
 
   totals
 }
 
-// Returns the ticks that have enough evidence. Of those within a second of each other, such
-// as a call and its echo, only the best is kept.
-fn peaks(evidence: [F32]) -> List<Size> {
+fn ticks_into_call(chirp: song.Chirp, speed: Pace) -> Size {
+  lag = (pace.lag(chirp, speed) / F64(tick)).round()
+  (F64(chirp.start / tick) + lag).to_int(0, call_ticks) else panic("it's within the call")
+}
+
+// The most that half of a call's chirps reach at any pace, each within 3 ticks of its place.
+fn loudness(matches: Matches, at: Size) -> F32 {
+  var most = F32(0)
+  for speed in pace.all {
+    reached = song.call.map(chirp => {
+      fits = if chirp.is_rising { matches.rising[..] } else { matches.falling[..] }
+      var best = F32(0)
+      for offset in -3..=3 {
+        best = max(best, fits.get(at + ticks_into_call(chirp, speed) + offset) else 0.0)
+      }
+
+      best
+    })
+
+    most = max(most, reached.sorted()[8])
+  }
+
+  most
+}
+
+// Returns the ticks that have enough evidence. Of those within a second of each other, only the
+// best is kept. But a call with an evidence of 70 keeps its place against an echo, which is one
+// that's at least 128 samples later and under half as loud.
+fn peaks(evidence: [F32], matches: Matches) -> List<Size> {
   claim every at in result { at < evidence.size }
 
   var found = List<Size>()
   for at, total in evidence {
     if total < enough_evidence { continue }
     if found.last() is some(last) and at - last < song.sample_rate / tick {
-      if total > evidence[last] { found[found.size - 1] = at }
+      if total <= evidence[last] { continue }
+      is_echo = evidence[last] >= 70.0
+        and (at - last) * tick >= 128
+        and 2.0 * loudness(matches, at) < loudness(matches, last)
+      if not is_echo { found[found.size - 1] = at }
     } else {
       found.push(at)
     }

@@ -71,3 +71,17 @@ pub fn scene(size: Size, edit rng: Rng) -> List<i16> {
   mix_in(edit samples, hiss(rng.below(500), 32_767, edit rng), rng.between(0, size), 1)
   samples
 }
+
+// A call at a walk and two standing ones after it, in some hiss. They're from twice as loud as the
+// first to far fainter, and many are near the limits of what's taken for its echo.
+pub fn echoed_call(edit rng: Rng) -> List<i16> {
+  call = song.render([0])
+  var samples = hiss(36_000, [0, 300, rng.below(9000)][rng.below(3)], edit rng)
+  start = rng.below(1000)
+  mix_in(edit samples, walk.Walk { speed: 3.0 * rng.float() - 1.5 }.hear(call), start, 8)
+  for latest in [400, 17_000] {
+    mix_in(edit samples, call, start + rng.below(latest), rng.between(4, [16, 80][rng.below(2)]))
+  }
+
+  samples
+}

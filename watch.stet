@@ -66,7 +66,7 @@ pub fn Watch.catch_up(edit self, sound: Tape) -> List<Call> {
         @best = none
       }
 
-      if total >= enough and total > (@best?.evidence else 0.0) {
+      if total >= enough and @would_give_way(Call { start, evidence: total }, sound) {
         @best = Call { start, evidence: total }
       }
     }
@@ -75,4 +75,15 @@ pub fn Watch.catch_up(edit self, sound: Tape) -> List<Call> {
   }
 
   chosen
+}
+
+fn Watch.would_give_way(self, later: Call, sound: Tape) -> Bool {
+  best = @best else return true
+  later.evidence > best.evidence
+    and not finder.is_echo(
+      sound.samples,
+      sound.position(later.start),
+      sound.position(best.start),
+      best.evidence,
+    )
 }

@@ -24,6 +24,14 @@ test "it finds the calls that the finder does, with their evidence to the last b
   }
 }
 
+test "it tells a call from its echoes as the finder does" (seed: u32) {
+  set_time_limit(120s)
+  var rng = random.new(seed)
+  samples = recordings.echoed_call(edit rng)
+  expect watch_in_pieces(samples, rng.between(100, tape.longest_piece)).map(found => found.0.start)
+    == finder.find_songs(samples)
+}
+
 test "it finds them in a buzz that ties at every block, and after the tape has moved on" {
   var samples = List.filled(200_000, i16(0))
   call = song.render([0])

@@ -14,6 +14,7 @@ None.
 8. However the sound is cut into pieces, a listener's reports have the same starts, and in order of start they're exactly what `listen` gives for the whole recording.
 9. No sound, however long, crashes a listener, hangs it, or makes it keep over 4 MB between pieces.
 10. With one bird and no noise, a listener gives a clue of 20 bytes or more, exactly as it was sent, by three quarters of its song as it's heard, standing or walking.
+11. With no noise, one echo never costs a child the clue at a steady walk, if it has up to half the song's amplitude, is 1 to 15,000 samples late, and has any steady pace up to a full walk.
 
 ## Other rules
 - A few tunes sound like a call in places. A call with no audible tune after it isn't reported if it starts inside a song whose clue was heard, and that song's own notes have three quarters of its evidence at some pace, within about a second of there.

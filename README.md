@@ -79,6 +79,7 @@ Time here means sound given, and never a clock.
 These all apply to a listener too.
 - **A clue has at most 255 bytes,** and sound is 16-bit mono at 16,000 samples a second.
 - **Walk, don't run.** The birds may near or part at up to 1.5 m/s, if their clocks match. The child may set off, stop or turn back at any moment, even during the call, taking at least half a second to set off or stop and a second to turn. Any faster, and a song may be heard, lost or missed, but it isn't garbled. Birds that stand still may have clocks that differ by 0.1%.
+- **One wall does no harm at a steady walk.** With no noise, every clue comes with one echo of up to half its amplitude, 1 to 15,000 samples late, at any steady pace from standing to a full walk either way. It comes once, within half a second of the end of the song and its echo. Its start may be the song's or the echo's.
 - **Have birds take turns.** Of two songs that start within a second of each other, only one is reported, even if it's one bird that starts again. If they start together and both can be read, the shorter clue wins, unless the longer comes early and the shorter's header can hardly be heard.
 - **A song that breaks off or is drowned may stay under way until its `:lost`,** which is up to 65 seconds after its start. If it gave its clue, it stays until it would have ended. And a song isn't noticed at once, so two birds that both wait for quiet can still start within 2.5 seconds of each other.
 - **Give `listen` the whole song.** It's found by the call in its first second, so a recording that missed the call gives nothing for that song.
@@ -116,24 +117,24 @@ noise over song  survived    lost  missed garbled
           +6 dB       300       0       0       0  #########################
           +9 dB       300       0       0       0  #########################
          +12 dB       300       0       0       0  #########################
-         +15 dB       293       7       0       0  ########################
-         +18 dB       213      84       3       0  #################
-         +21 dB        78     208      14       0  ######
+         +15 dB       298       2       0       0  ########################
+         +18 dB       218      79       3       0  ##################
+         +21 dB        79     207      14       0  ######
          +24 dB        14     233      53       0  #
-         +27 dB         1     158     141       0
+         +27 dB         2     157     141       0
          +30 dB         0      76     224       0
 
 Setting off, stopping or turning back once during the song:
 noise over song  survived    lost  missed garbled
        no noise       300       0       0       0  #########################
           +0 dB       300       0       0       0  #########################
-          +6 dB       298       2       0       0  ########################
-          +9 dB       290      10       0       0  ########################
-         +12 dB       273      27       0       0  ######################
-         +15 dB       256      44       0       0  #####################
-         +18 dB       192     108       0       0  ################
-         +21 dB        70     223       7       0  #####
-         +24 dB        14     247      39       0  #
+          +6 dB       300       0       0       0  #########################
+          +9 dB       300       0       0       0  #########################
+         +12 dB       290      10       0       0  ########################
+         +15 dB       270      30       0       0  ######################
+         +18 dB       207      93       0       0  #################
+         +21 dB        74     219       7       0  ######
+         +24 dB        15     246      39       0  #
          +27 dB         0     194     106       0
          +30 dB         0      85     215       0
 ```
@@ -203,6 +204,7 @@ trellis.stet, shuffle.stet and tune_model.stet are the models that the claims na
 ## What's only tested
 - Without noise, a song is found and its notes are rated clearly: at every size, with every pitch in every voice, and for generated text.
 - Without noise, a walk gives just the clue: at every size, steadily, with a turn during the call, and with many changes of pace. field/moving_bird.stet tries those, and that running garbles nothing.
+- One echo doesn't cost the clue at a steady walk. field/wall.stet tries 6,000 of them, live and whole, at every size.
 - The checksum catches damage.
 - Where a song gives its clue, the same song with a wrong checksum gives `:lost`, among generated echoes and buzzes. Of 25,000 harsher recordings, with up to 14 copies, a buzz that drowns part of the song or a walk besides, 4 gave nothing.
 - `listen` finds and hears what the plain code does. The tests compare them on generated recordings, and slow/agree.stet on 10,000 from the playground. The search counts on bounds on the FFT's rounding. chirps.stet and evidence.stet argue why they hold for every sound, but those arguments aren't proved. The tests try the doubts on the worst estimates that the bounds allow.

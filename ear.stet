@@ -33,11 +33,12 @@ inline fn total_energy(spectrum: Spectrum) -> F32 {
 
 // How an ear keeps time. One note can move its delay by at most `agility` samples, and its speed by
 // at most `haste` meters a second. More would follow a sharper turn, but would wander further in
-// noise. In the falling voice, a change of speed moves the pitch so that it seems like the opposite
-// change. So `haste` has to stay small beside `agility`, or the ear swings further with each note.
+// noise or beside an echo. In the falling voice, a change of speed moves the pitch so that it seems
+// like the opposite change. So `haste` has to stay small beside `agility`, or the ear swings
+// further with each note.
 pub table Gait | agility: F32 | haste: F32 {
   standing     | 4.0          | 0.0
-  walking      | 10.0         | 1.0
+  walking      | 8.0          | 0.7
 }
 
 // Follows one song, a note at a time. It keeps no sound, so it can wait for more.
@@ -105,7 +106,11 @@ inline fn Ear.rate_note(edit self, samples: [i16], start: Position) -> NoteRatin
   prefetch_note(samples, at + gap)
 
   spectra = spectra_around(samples, at, place.voice, nearest_pace(@speed))
-  late_by = lateness(spectra[0], spectra[2], loudest(spectra[1]))
+  late_by = match @gait {
+    :standing => lateness(spectra[0], spectra[2], loudest(spectra[1]))
+    :walking => wide_lateness(spectra)
+  }
+
   @speed = (@speed + @gait.haste * late_by).clamp(-max_speed, max_speed)
   proof small_step(@gait, late_by, @speed, gap)
   step = @gait.agility * late_by + drift(@speed, gap)
@@ -153,6 +158,21 @@ inline fn lateness(early: Spectrum, late: Spectrum, pitch: Note) -> F32 {
 
   total = total_energy(early) + total_energy(late)
   if total == 0.0 { 0.0 } else { (late[pitch] - early[pitch]) / total }
+}
+
+// Like `lateness`, but it goes by each pitch's best measurement. An echo can throw a walking ear 20
+// samples off, where the wrong pitch is the loudest on time, and would lead it further away.
+inline fn wide_lateness(spectra: [Spectrum; 3]) -> F32 {
+  proved require every start in 0..3 { is_finite(spectra[start]) }
+  claim result.abs() <= 1.01
+
+  var best: Spectrum = [0.0; pitch_count]
+  for k in 0..pitch_count {
+    best[k] = max(spectra[1][k], max(spectra[0][k], spectra[2][k]))
+  }
+
+  (total, pitch) = (total_energy(best), loudest(best))
+  if total == 0.0 { 0.0 } else { (spectra[2][pitch] - spectra[0][pitch]) / total }
 }
 
 fn loudest(spectrum: Spectrum) -> Note {

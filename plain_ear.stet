@@ -55,14 +55,14 @@ fn Ear.rate_note(edit self) -> NoteRatings {
   spectrum = spectrum_at(@samples, at, voice)
   early = spectrum_at(@samples, at - probe, voice)
   late = spectrum_at(@samples, at + probe, voice)
-  late_by = lateness(early, late, loudest(spectrum))
   @next_note += 1
   if @is_walking {
-    @speed = (@speed + late_by).clamp(-1.7, 1.7)
+    late_by = wide_lateness(early, spectrum, late)
+    @speed = (@speed + 0.7 * late_by).clamp(-1.7, 1.7)
     gap = song.place(@next_note).start - place.start
-    @delay += 10.0 * late_by + @speed * (F32(gap) / 343.0)
+    @delay += 8.0 * late_by + @speed * (F32(gap) / 343.0)
   } else {
-    @delay += 4.0 * late_by
+    @delay += 4.0 * lateness(early, late, loudest(spectrum))
   }
 
   rate(spectrum)
@@ -74,6 +74,17 @@ const probe = 16
 // From -1, if a note of this pitch fits only the early measurement, to 1. Noise brings it toward 0.
 fn lateness(early: Spectrum, late: Spectrum, pitch: Note) -> F32 {
   total = math.sum(early) + math.sum(late)
+  if total == 0.0 { 0.0 } else { (late[pitch] - early[pitch]) / total }
+}
+
+// The same, by the most energy that each pitch has in any of the three measurements.
+fn wide_lateness(early: Spectrum, on_time: Spectrum, late: Spectrum) -> F32 {
+  var best = copy on_time
+  for pitch in 0..pitch_count {
+    best[pitch] = max(best[pitch], max(early[pitch], late[pitch]))
+  }
+
+  (total, pitch) = (math.sum(best), loudest(best))
   if total == 0.0 { 0.0 } else { (late[pitch] - early[pitch]) / total }
 }
 

@@ -250,3 +250,14 @@ test "a song that breaks off is under way until it's lost" {
   [lost] = hear_live(samples) else panic("there's one song")
   expect turns_taken(samples).map(turn => turn.1) == [lost.at]
 }
+
+test "at a walk, a song with a wrong checksum is under way no longer than a good one" {
+  set_time_limit(120s)
+  (speed, until, over) = each((-1.5, 201_000, 211_200), (1.5, 199_000, 209_440))
+  samples = Walk { speed }.hear(recordings.spoiled_song(sentence, 1)) + quiet(70)
+  [(from, some(to))] = turns_taken(samples) else panic("it's one turn")
+  expect from <= 40_000 and until < to <= over
+
+  [only] = hear_live(samples) else panic("there's one song")
+  expect only.is_by(:lost, 0, 1_040_000)
+}

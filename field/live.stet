@@ -24,6 +24,7 @@ fn main() {
   parallel.each_index(birdsong.max_clue_size + 1, size => one_bird_is_on_time(size))
   parallel.each_index(200, seed => a_crowd_is_heard_as_a_whole(seed))
   parallel.each_index(400, seed => a_duet_is_heard_as_a_whole(seed))
+  a_failed_tune_may_be_like_a_call()
 }
 
 fn forty_hours_of_silence() {
@@ -117,7 +118,38 @@ fn one_bird_is_on_time(size: Size) {
   steady = Walk { speed: [walk.top_speed, -walk.top_speed][size % 2] }
   for way in [steady, walk.aimless(samples.size, edit rng)] {
     expect_on_time(way.hear(samples), :clue(clue), rng.below(20_000), start_error: 100)
+    expect_failed_song_ends(way.hear(spoiled(clue)), rng.below(20_000))
   }
+}
+
+// Such a tune's call is followed too, and no clue comes to explain it.
+fn a_failed_tune_may_be_like_a_call() {
+  for (clue, speed) in [
+    ("zucdaimnplorgtdbkamrnyndghbyoozutopvssqkvy", 0.0),
+    ("ezmqrdkjfjevnrpxqaprfjpycrqwtrcwlhgxvvrmsxzqdkno", 0.0),
+    ("ptdntskncxvgiuzvhbomtmkjxactqvjgxvkyaosoyhtbzffi", 1.25),
+  ] {
+    heard = Walk { speed }.hear(spoiled(clue))
+    if finder.find_songs(heard).size < 2 { panic("this tune is no longer like a call") }
+    expect_failed_song_ends(heard, 0)
+  }
+}
+
+// Its `:lost` may take 65 seconds, but the song is under way only as long as a good one.
+fn expect_failed_song_ends(samples: [i16], start: Size) {
+  run = listen_live(quiet(start) + samples + quiet(4 * sample_rate))
+  end = start + samples.size
+  if run.reports.is_empty()
+      or run.reports.any(timed => timed.0.heard is :clue(_))
+      or not is_one_turn(run, start, end) {
+    panic("a failed song from {start} to {end} gave {run}")
+  }
+}
+
+fn is_one_turn(run: sounds.Run, start: Int, end: Int) -> Bool {
+  run.turns is [yes, no]
+    and start < yes <= start + 40_000
+    and end - last_note_to_end < no <= end + 8000
 }
 
 // A song ends with its last note and a breath.
@@ -136,9 +168,7 @@ fn expect_on_time(samples: [i16], heard: Heard, start: Size, start_error: Size) 
     and report.heard == heard
     and (report.start - start).abs() <= start_error
     and time <= due
-    and run.turns is [yes, no]
-    and start < yes <= start + 40_000
-    and end - last_note_to_end < no <= end + 8000
+    and is_one_turn(run, start, end)
   if not is_right {
     panic("a song from {start} to {end} gave {run}, and not {heard}")
   }

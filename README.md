@@ -73,7 +73,7 @@ Time here means sound given, and never a clock.
 - **A clue of 20 bytes or more comes by three quarters of its song,** as that's heard from its start to its end. That's for one bird with no noise, standing or walking. In steady hiss as loud as the song, at least 95 in 100 are that early. An early report is an ordinary one, and isn't given again when the song ends.
 - **Any clue comes within half a second of its song's end,** standing or walking. It waits for no other song, so it may come before an earlier song's `:lost`.
 - **`:lost` comes within 65 seconds of its start.** For one standing bird with no noise, whose song has only a wrong checksum, it comes within half a second of the song's end.
-- **A song is under way** from 2.5 seconds after its start until its last note begins, and no longer half a second after it ends, even if its clue came early. That's for one bird with no noise, standing or walking. Silence, hiss and a steady buzz aren't songs.
+- **A song is under way** from 2.5 seconds after its start until its last note begins, and no longer half a second after it ends, even if its clue came early or its checksum is wrong. That's for one bird with no noise, standing or walking. Silence, hiss and a steady buzz aren't songs.
 
 ### Limits
 These all apply to a listener too.

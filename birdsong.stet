@@ -278,6 +278,10 @@ fn Notes.overtakes(self, other: Notes) -> Bool {
 
 fn Notes.has_audible_header(self) -> Bool { tune.is_audible_header(@header) }
 
+fn Notes.audible_size(self) -> u8? {
+  if @has_audible_header() { tune.read_size(@header) } else { none }
+}
+
 fn Notes.are_audible(self) -> Bool { tune.is_audible(@header, @body) }
 
 // Rates a song's header, and then as many notes as that says there are.

@@ -4,11 +4,11 @@ part of birdsong
 
 // A lookalike is a call that a buzz or an earlier song's tune explains. The tracks begin once the
 // whole header has come, which the walking ear needs to choose its pace. The first outranks the
-// second.
+// second. `size` is the clue's, if an ear has heard an audible header.
 type Follower {
   call: Call,
   is_lookalike: Bool = false,
-  has_audible_header: Bool = false,
+  size: u8? = none,
   tracks: (Track, Track)? = none,
   untried: List<Attempt> = [],
   reading: Reading? = none,
@@ -35,13 +35,13 @@ fn Follower.read_on(edit self, sound: Tape) {
   if @tracks is none and sound.reaches(start + furthest_reach(tune.header_size)) {
     standing = Track.new(sound, start, :standing)
     walking = Track.new(sound, start, :walking)
-    @has_audible_header = standing.notes.has_audible_header() or walking.notes.has_audible_header()
     (first, second) = if walking.notes.outranks(standing.notes) {
       (walking, standing)
     } else {
       (standing, walking)
     }
 
+    @size = second.notes.audible_size() else first.notes.audible_size()
     @untried = copy attempts(first.notes, second.notes)[..]
     @tracks = (first, second)
   }
@@ -68,8 +68,11 @@ fn Follower.read_on(edit self, sound: Tape) {
   }
 }
 
-// Whether it seems so far to be following a song, and not just a sound that's like a call.
-fn Follower.has_song(self) -> Bool { @has_audible_header or not @is_lookalike }
+// Whether it seems so far to be following a song, and not just a sound that's like a call. An
+// ear that has misread the size goes on long after the song, so that doesn't count.
+fn Follower.has_song(self, now: Time) -> Bool {
+  if @size is some(size) { may_be_sounding(@call.start, size, now) } else { not @is_lookalike }
+}
 
 fn Track.new(sound: Tape, start: Time, gait: Gait) -> Track {
   at = sound.position(start)

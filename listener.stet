@@ -58,8 +58,8 @@ pub fn Listener.finish(edit self) -> List<Report> {
 pub fn Listener.is_song_under_way(self) -> Bool {
   claim never panics
 
-  @followers.any(follower => follower.has_song())
-    or @recent.any(sung => sung.may_be_sounding(@sound.now()))
+  @followers.any(follower => follower.has_song(@sound.now()))
+    or @recent.any(sung => may_be_sounding(sung.start, u8(sung.clue.size), @sound.now()))
 }
 
 // `piece` is none if the sound has ended.
@@ -143,9 +143,9 @@ fn Sung.last_note(self) -> Int { @start + last_note_start(u8(@clue.size)) }
 
 // If the child sets off late in a song, the standing ear can run ahead of it and still mend the
 // clue. So the song is only sure to be over once it would be at a full walk away from the singer.
-fn Sung.may_be_sounding(self, now: Time) -> Bool {
-  length = last_note_start(u8(@clue.size)) + song.note_length
-  F64(now - @start) < F64(length) * (1.0 + pace.stretch(pace.fastest))
+fn may_be_sounding(start: Time, size: u8, now: Time) -> Bool {
+  length = last_note_start(size) + song.note_length
+  F64(now - start) < F64(length) * (1.0 + pace.stretch(pace.fastest))
 }
 
 // Whether a later call is only part of this song's tune.

@@ -261,3 +261,38 @@ test "at a walk, a song with a wrong checksum is under way no longer than a good
   [only] = hear_live(samples) else panic("there's one song")
   expect only.is_by(:lost, 0, 1_040_000)
 }
+
+test "a song that breaks off is given up within 3 seconds, and the next has its turn" {
+  set_time_limit(120s)
+  samples = sing("x".repeat(255))[..48_000] + quiet(7) + sing("two") + quiet(70)
+  [(from, some(to)), (next, some(last))] = turns_taken(samples) else panic("it's two turns")
+  expect from <= 40_000 and 48_000 < to <= 96_000
+  expect 160_000 < next <= 200_000 and 226_000 < last <= 236_064
+
+  [first, second] = hear_live(samples) else panic("there are two songs")
+  expect first.is_by(:clue("two"), 160_000, 236_064) and second.is_by(:lost, 0, 1_040_000)
+}
+
+test "so is one that breaks off at a walk" {
+  set_time_limit(120s)
+  samples = Walk { speed: -1.5 }.hear(sing(sentence))[..96_000] + quiet(70)
+  [(from, some(to))] = turns_taken(samples) else panic("it's one turn")
+  expect from <= 40_000 and 96_000 < to <= 144_000
+
+  [only] = hear_live(samples) else panic("there's one song")
+  expect only.is_by(:lost, 0, 1_040_000)
+}
+
+test "a second of silence ends neither a song nor its clue" {
+  set_time_limit(120s)
+  var samples = sing(sentence) + quiet(70)
+  samples[64_000..80_000].fill(0)
+  expect gives_sentence_in_one_turn(samples)
+}
+
+fn gives_sentence_in_one_turn(samples: [i16]) -> Bool {
+  hear_live(samples).map(timed => timed.report.heard) == [:clue(sentence)]
+    and turns_taken(samples) is [(from, some(to))]
+    and from <= 40_000
+    and to > 200_000
+}

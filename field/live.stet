@@ -7,7 +7,9 @@ import ../birdsong { Heard, Listener, Report, sample_rate }
 import ../demo/walk { Change, Walk }
 import ../finder
 import ../song
-import ./common/sounds { hiss, invent, listen_live, mix_in, quiet, spoiled, sung }
+import ./common/sounds {
+  Run, hiss, hiss_over, invent, last_note_to_end, listen_live, mix_in, quiet, spoiled, sung,
+}
 
 const minute = 60 * sample_rate
 
@@ -88,13 +90,9 @@ fn hiss_seldom_delays_a_long_clue() {
   standing = sung(sentence)
   var rng = random.new(1)
   for samples in [standing, walk.aimless(standing.size, edit rng).hear(standing)] {
-    // Even hiss has a third of the power of its peak, and the song is at a quarter of its level.
-    power = samples.sum(level => (F64(level) / 4.0).powi(2)) / F64(samples.size)
-    loudness = (3.0 * power).sqrt().ceil().to_int() else panic("a power is finite")
     var early = 0
     for seed in 0..100 {
-      var noisy = hiss(samples.size, loudness, edit rng)
-      mix_in(edit noisy, samples, 0, 4)
+      noisy = hiss_over(samples, 4, 1.0, samples.size, edit rng)
       run = listen_live(noisy + quiet(sample_rate))
       [(report, time)] = run.reports else panic("hiss {seed} gave {run}")
       if report.heard != :clue(sentence) or time > samples.size + 8000 {
@@ -146,14 +144,11 @@ fn expect_failed_song_ends(samples: [i16], start: Size) {
   }
 }
 
-fn is_one_turn(run: sounds.Run, start: Int, end: Int) -> Bool {
+fn is_one_turn(run: Run, start: Int, end: Int) -> Bool {
   run.turns is [yes, no]
     and start < yes <= start + 40_000
     and end - last_note_to_end < no <= end + 8000
 }
-
-// A song ends with its last note and a breath.
-const last_note_to_end = song.length(1) - song.place(0).start
 
 fn expect_on_time(samples: [i16], heard: Heard, start: Size, start_error: Size) {
   run = listen_live(quiet(start) + samples + quiet(2 * sample_rate))

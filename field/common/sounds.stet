@@ -6,6 +6,9 @@ import ../../plain_tune
 import ../../song
 import ../../tune
 
+// A song ends with its last note and a breath.
+pub const last_note_to_end = song.length(1) - song.place(0).start
+
 // A clue of any ASCII characters.
 pub fn invent(size: Size, edit rng: Rng) -> Text {
   var clue = ""
@@ -16,6 +19,16 @@ pub fn invent(size: Size, edit rng: Rng) -> Text {
 // Each report with how many samples had been given when it came, and the same for each change of
 // whether a song is under way.
 pub data Run { reports: List<(Report, Int)> = [], turns: List<Int> = [] }
+
+// Whether a song was under way after every piece that ended between these times.
+pub fn Run.is_under_way(self, from: Int, to: Int) -> Bool { @is_always(true, from, to) }
+
+pub fn Run.is_quiet(self, from: Int, to: Int) -> Bool { @is_always(false, from, to) }
+
+fn Run.is_always(self, is_under_way: Bool, from: Int, to: Int) -> Bool {
+  changes = @turns.count(time => time <= from)
+  from > to or ((changes % 2 == 1) == is_under_way and changes == @turns.count(time => time <= to))
+}
 
 pub fn listen_live(samples: [i16], piece_size: Size = 160) -> Run {
   var listener = Listener.new(), run = Run {}, given = 0
@@ -49,6 +62,16 @@ pub fn quiet(size: Size) -> List<i16> { List.filled(size, i16(0)) }
 
 pub fn hiss(size: Size, loudness: Int, edit rng: Rng) -> List<i16> {
   List.filled_by(size, _ => i16(rng.between(-loudness, loudness)))
+}
+
+// A sound at 1 / `divisor` of its level, in `size` samples of hiss with this many times its power.
+pub fn hiss_over(sound: [i16], divisor: Int, times: F64, size: Size, edit rng: Rng) -> List<i16> {
+  // Even hiss has a third of the power of its peak.
+  power = sound.sum(level => (F64(level) / F64(divisor)).powi(2)) / F64(sound.size)
+  loudness = (3.0 * times * power).sqrt().ceil().to_int() else panic("a power is finite")
+  var samples = hiss(size, loudness, edit rng)
+  mix_in(edit samples, sound, 0, divisor)
+  samples
 }
 
 pub fn mix_in(edit samples: [i16], sound: [i16], start: Int, divisor: Int) {

@@ -1,0 +1,133 @@
+// Checks when a song is under way, if it breaks off, has a gap, or is sung in loud hiss. A song
+// that counts for too long keeps the other birds mute, and one that stops counting is sung over.
+
+import parallel
+import random { Rng }
+import ../birdsong { sample_rate }
+import ../demo/walk { Walk }
+import ../song
+import ./common/sounds {
+  Run, hiss_over, invent, last_note_to_end, listen_live, quiet, spoiled, sung,
+}
+
+const sentence = "Look under the bench beside the red slide."
+
+fn main() {
+  parallel.each_index(1000, seed => {
+    a_broken_song_is_given_up(seed)
+    a_gap_ends_no_song(seed)
+  })
+
+  parallel.each_index(200, seed => a_broken_song_ends_with_the_next(seed))
+  broken_songs_are_given_up_in_hiss()
+  whole_songs_last_in_loud_hiss()
+}
+
+fn a_broken_song_is_given_up(seed: Int) {
+  var rng = random.new(seed)
+  heard = any_walk(sung(any_clue(edit rng)), edit rng)
+  stop = rng.below([60_000, heard.size][rng.below(2)])
+  run = listen_live(heard.first_items(stop) + quiet(heard.size + 4 * sample_rate))
+  if not is_given_up(run, stop)
+      or not run.is_under_way(40_000, min(stop, heard.size - last_note_to_end)) {
+    panic("song {seed}, which stops at {stop}, gave {run}")
+  }
+}
+
+// Whether no song is under way from 3 seconds after `stop`, until any clue.
+fn is_given_up(run: Run, stop: Int) -> Bool {
+  clue_at = run.reports.first_where(timed => timed.0.heard is :clue(_))?.1
+  run.is_quiet(stop + 3 * sample_rate, (clue_at else Int.max_value()) - 1)
+}
+
+// A gap in the header can make both ears misread the size, and a turn in one puts them off the
+// beat.
+fn a_gap_ends_no_song(seed: Int) {
+  var rng = random.new(seed)
+  clue = any_clue(edit rng)
+  var heard = any_walk(if rng.chance(0.5) { sung(clue) } else { spoiled(clue) }, edit rng)
+  var from = song.call_length + 100 + rng.below([25_000, heard.size][rng.below(2)])
+  while from < heard.size {
+    to = min(from + [sample_rate, rng.below(sample_rate)][rng.below(2)], heard.size)
+    heard[from..to].fill(0)
+    from = to + rng.between(sample_rate / 2, 2 * heard.size)
+  }
+
+  // A gap at the very end is where the song breaks off.
+  last_sound = heard.find_last_where(level => level != 0) else panic("there's a call")
+  run = listen_live(heard + quiet(4 * sample_rate))
+  if not run.is_under_way(40_000, last_sound - song.note_length)
+      or not run.is_quiet(heard.size + 3 * sample_rate, Int.max_value()) {
+    panic("song {seed}, which has gaps, gave {run}")
+  }
+}
+
+// The bird starts again before its first song is given up, and then it's someone else's turn.
+fn a_broken_song_ends_with_the_next(seed: Int) {
+  var rng = random.new(seed)
+  broken = sung("x".repeat(255))[..rng.between(20_000, 100_000)] + quiet(rng.below(3 * sample_rate))
+  clue = invent(rng.below(30), edit rng)
+  heard = any_walk(broken + if rng.chance(0.5) { sung(clue) } else { spoiled(clue) }, edit rng)
+  run = listen_live(heard + quiet(4 * sample_rate))
+  if not run.is_under_way(broken.size + 40_000, heard.size - last_note_to_end)
+      or not run.is_quiet(heard.size + 8000, Int.max_value()) {
+    panic("restart {seed} gave {run}")
+  }
+}
+
+fn broken_songs_are_given_up_in_hiss() {
+  expect_95_in_100("the longest song is given up", (edit rng) => {
+    samples = hiss_over(sung("x".repeat(255))[..48_000], 4, 1.0, 70 * sample_rate, edit rng)
+    listen_live(samples).is_quiet(96_000, Int.max_value())
+  })
+
+  expect_95_in_100("any song is given up", (edit rng) => {
+    heard = any_walk(sung(any_clue(edit rng)), edit rng)
+    stop = rng.between(song.call_length, heard.size)
+    samples = hiss_over(heard[..stop], 4, 1.0, heard.size + 4 * sample_rate, edit rng)
+    is_given_up(listen_live(samples), stop)
+  })
+}
+
+fn whole_songs_last_in_loud_hiss() {
+  expect_95_in_100("the sentence lasts", (edit rng) => {
+    whole = sung(sentence)
+    listen_live(hiss_over(whole, 16, 16.0, whole.size + sample_rate, edit rng))
+      .is_under_way(40_000, 200_000)
+  })
+
+  expect_95_in_100("any song lasts", (edit rng) => {
+    lasts_in_loud_hiss(any_walk(sung(any_clue(edit rng)), edit rng), edit rng)
+  })
+
+  // No clue comes to keep this one under way, and the ears have the most time to lose the beat.
+  expect_95_in_100("the longest song lasts with a wrong checksum", (edit rng) => {
+    longest = spoiled(invent(255, edit rng))
+    lasts_in_loud_hiss(walk.aimless(longest.size, edit rng).hear(longest), edit rng)
+  })
+}
+
+fn lasts_in_loud_hiss(heard: [i16], edit rng: Rng) -> Bool {
+  listen_live(hiss_over(heard, 16, 16.0, heard.size + sample_rate, edit rng))
+    .is_under_way(40_000, heard.size - last_note_to_end)
+}
+
+fn expect_95_in_100(name: Str, passes: pure fn(edit Rng) -> Bool) {
+  passed = parallel
+    .filled_by(100, seed => {
+      var rng = random.new(seed)
+      passes(edit rng)
+    })
+    .count(has_passed => has_passed)
+  if passed < 95 { panic("{name} only {passed} times in 100") }
+}
+
+fn any_clue(edit rng: Rng) -> Text { invent(rng.below(1 << rng.between(3, 8)), edit rng) }
+
+fn any_walk(sound: [i16], edit rng: Rng) -> List<i16> {
+  match rng.below(3) {
+    0 => copy sound
+    1 => Walk { speed: [walk.top_speed, -walk.top_speed][rng.below(2)] }.hear(sound)
+    else => walk.aimless(sound.size, edit rng).hear(sound)
+  }
+}

@@ -74,6 +74,8 @@ Time here means sound given, and never a clock.
 - **Any clue comes within half a second of its song's end,** standing or walking. It waits for no other song, so it may come before an earlier song's `:lost`.
 - **`:lost` comes within 65 seconds of its start.** For one standing bird with no noise, whose song has only a wrong checksum, it comes within half a second of the song's end.
 - **A song is under way** from 2.5 seconds after its start until its last note begins, and no longer half a second after it ends, even if its clue came early or its checksum is wrong. That's for one bird with no noise, standing or walking. Silence, hiss and a steady buzz aren't songs.
+- **After the call, a silent gap of up to a second doesn't end a song.** In steady hiss up to 12 dB louder than the song, at least 95 whole songs in 100 stay under way until their last note begins. Both are for one bird, standing or walking.
+- **A song that breaks off isn't under way from 3 seconds after it stops,** until it gives its clue. For one bird, standing or walking, that's always so with no noise, and at least 95 times in 100 in steady hiss as loud as the song. Its `:lost` may come much later.
 
 ### Limits
 These all apply to a listener too.
@@ -81,7 +83,7 @@ These all apply to a listener too.
 - **Walk, don't run.** The birds may near or part at up to 1.5 m/s, if their clocks match. The child may set off, stop or turn back at any moment, even during the call, taking at least half a second to set off or stop and a second to turn. Any faster, and a song may be heard, lost or missed, but it isn't garbled. Birds that stand still may have clocks that differ by 0.1%.
 - **One wall does no harm at a steady walk.** With no noise, every clue comes with one echo of up to half its amplitude, 1 to 15,000 samples late, at any steady pace from standing to a full walk either way. It comes once, within half a second of the end of the song and its echo. Its start may be the song's or the echo's.
 - **Have birds take turns.** Of two songs that start within a second of each other, only one is reported, even if it's one bird that starts again. If they start together and both can be read, the shorter clue wins, unless the longer comes early and the shorter's header can hardly be heard.
-- **A song that breaks off or is drowned may stay under way until its `:lost`,** which is up to 65 seconds after its start. If it gave its clue, it stays until it would have ended. And a song isn't noticed at once, so two birds that both wait for quiet can still start within 2.5 seconds of each other.
+- **Noise can blur whether a song is under way.** Squeaks and other birds can pass for its notes, so one that's drowned, or breaks off among them, may count until its `:lost`, which is up to 65 seconds after its start. So may one that's too blurred for its notes to stand out. A clear one that can't be heard for 2.5 seconds stops counting, until any clue comes. If a song gave its clue, it stays until it would have ended. And a song isn't noticed at once, so two birds that both wait for quiet can still start within 2.5 seconds of each other.
 - **Give `listen` the whole song.** It's found by the call in its first second, so a recording that missed the call gives nothing for that song.
 - **A stray `:lost` can come beside a good clue,** since that's better than silence about a drowned bird. An echo over a second late counts as a song, so a loud one gives the clue twice.
 - **A call with too few audible notes after it may be taken for a buzz,** and then gives nothing. 15 clear notes are enough to tell, which is the first three quarters of a second after the call. It takes more of them the more that echoes or noise blur them.
@@ -156,6 +158,7 @@ The decibels compare the average power of all the noise, including the wind's ru
 | ear.stet | Keeps time with the singer, and rates how likely each pitch is for each note. A standing ear tries first, and then a walking one, which also follows the speed. |
 | early.stet | Says which notes are enough for a first try at a long clue: those that end in the first 72% of its song. The rest count as unheard. |
 | listener.stet | Listens live. tape.stet keeps the last few seconds, watch.stet finds the calls in them, and follower.stet rates a song's notes as they come, with both ears. |
+| turns.stet | Says which songs are under way. A song's turn ends where its header says, or once no notes have been heard for a while. |
 | viterbi.stet | Adds, compares and selects 64 scores in SIMD lanes. The 16-bit scores wrap, and only their differences, which stay small, are compared. |
 | plain_*.stet | The slow and obvious versions, which say what the tuned code has to give. No toy runs them. |
 
@@ -210,6 +213,7 @@ trellis.stet, shuffle.stet and tune_model.stet are the models that the claims na
 - `listen` finds and hears what the plain code does. The tests compare them on generated recordings, and slow/agree.stet on 10,000 from the playground. The search counts on bounds on the FFT's rounding. chirps.stet and evidence.stet argue why they hold for every sound, but those arguments aren't proved. The tests try the doubts on the worst estimates that the bounds allow.
 - A listener's reports are the whole recording's, however the sound is cut. field/live.stet compares them on 200 crowded playgrounds and 400 duets, and slow/agree.stet on its 10,000 recordings.
 - A listener's starts, its deadlines of three quarters and of half a second, and when a song is under way. field/live.stet tries those at every size, standing and walking. It also tries the early deadline in 200 hisses, and gives a listener forty hours of silence. test/readme_loop.sh runs the loop above.
+- A song that breaks off is given up, and a gap or loud hiss doesn't end one. field/turns.stet tries 1,000 breaks, 1,000 songs with gaps, 200 restarts and 500 hisses, standing and walking, and 300 blurred songs.
 - The early notes are enough. For every size from 20 to 255, early.tests works out that they tell any two frames apart, and that no ear can need over three quarters of the song to rate them. slow/early.stet tries 12,000 walks, 12,000 wrong checksums among echoes and buzzes, and 3,000 pairs of songs that start together or take over from each other.
 - When both ears pass the checksum, `listen` gives the shorter clue, within the limit above. It skips the walking ear by a bound on how well a smaller size could fit, and that bound isn't proved.
 - The song is the one that sold birds know: sold_birds.tests pins its frame, its notes at every size, and all 66 of its sounds.

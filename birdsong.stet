@@ -4,7 +4,7 @@ pub module
 
 must only panic explicitly
 
-part follower, listener
+part follower, listener, turns
 
 import ./ear { Ear, Gait, furthest_reach }
 import ./early

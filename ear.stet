@@ -119,6 +119,13 @@ inline fn Ear.rate_note(edit self, samples: [i16], start: Position) -> NoteRatin
   rate(spectra[1])
 }
 
+// Rates a note of this voice at any sample, without keeping time.
+pub fn rate_at(samples: [i16], at: Int, voice: Voice) -> NoteRatings {
+  claim never panics
+
+  rate(spectrum_at(samples, at, voice, 0))
+}
+
 // A little over a walk. An ear that noise has led astray is then never far from the truth.
 const max_speed: F32 = 1.7
 

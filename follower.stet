@@ -4,11 +4,10 @@ part of birdsong
 
 // A lookalike is a call that a buzz or an earlier song's tune explains. The tracks begin once the
 // whole header has come, which the walking ear needs to choose its pace. The first outranks the
-// second. `size` is the clue's, if an ear has heard an audible header.
+// second.
 type Follower {
   call: Call,
   is_lookalike: Bool = false,
-  size: u8? = none,
   tracks: (Track, Track)? = none,
   untried: List<Attempt> = [],
   reading: Reading? = none,
@@ -19,8 +18,8 @@ type Follower {
       and (first.notes.has_frame(clue) or second.notes.has_frame(clue))
   }
 
-// An ear, and the notes that it has rated so far.
-type Track { ear: Ear, notes: Notes } where ear.next_note >= tune.header_size
+// An ear, and the notes that it has rated so far. Live, it also says when it last heard a tune.
+type Track { ear: Ear, notes: Notes, heard_at: Time = 0 } where ear.next_note >= tune.header_size
 
 // No song takes longer than this to read, whatever its header says.
 const longest_wait = 65 * sample_rate
@@ -41,7 +40,6 @@ fn Follower.read_on(edit self, sound: Tape) {
       (standing, walking)
     }
 
-    @size = second.notes.audible_size() else first.notes.audible_size()
     @untried = copy attempts(first.notes, second.notes)[..]
     @tracks = (first, second)
   }
@@ -68,12 +66,6 @@ fn Follower.read_on(edit self, sound: Tape) {
   }
 }
 
-// Whether it seems so far to be following a song, and not just a sound that's like a call. An
-// ear that has misread the size goes on long after the song, so that doesn't count.
-fn Follower.has_song(self, now: Time) -> Bool {
-  if @size is some(size) { may_be_sounding(@call.start, size, now) } else { not @is_lookalike }
-}
-
 fn Track.new(sound: Tape, start: Time, gait: Gait) -> Track {
   at = sound.position(start)
   var ear = first_ear(sound.samples, at, gait)
@@ -96,6 +88,10 @@ fn Track.read_on(edit self, sound: Tape, start: Time) {
     decreases tune.max_notes - @ear.next_note
 
     at = @ear.next_note - tune.header_size
+    time = start + @ear.reach() - song.note_length
     @notes.body[at] = @ear.rate_notes(sound.samples, sound.position(start), 1)[0]
+    if at > 0 and tune.are_two_notes(@notes.body[at - 1], @notes.body[at]) {
+      @heard_at = Time(time)
+    }
   }
 }

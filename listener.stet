@@ -14,6 +14,7 @@ pub type Listener {
   // The calls that haven't been reported or left out yet, in order.
   followers: List<Follower> = [],
   recent: List<Sung> = [],
+  turns: Turns = Turns {},
 }
   // No call waits 65 seconds to be reported or left out, and none is left once the sound has ended.
   claim every follower in @followers { not @sound.reaches(follower.call.start + 65 * sample_rate) }
@@ -53,13 +54,11 @@ pub fn Listener.finish(edit self) -> List<Report> {
 }
 
 // Whether another bird is singing, so that this one should wait its turn. It takes up to 2.5
-// seconds to notice a song. One that breaks off or is drowned may count until it's reported as
-// lost.
+// seconds to notice a song, and up to 3 to notice that one has broken off.
 pub fn Listener.is_song_under_way(self) -> Bool {
   claim never panics
 
-  @followers.any(follower => follower.has_song(@sound.now()))
-    or @recent.any(sung => may_be_sounding(sung.start, u8(sung.clue.size), @sound.now()))
+  not @turns.open.is_empty()
 }
 
 // `piece` is none if the sound has ended.
@@ -77,11 +76,18 @@ fn Listener.take_in(edit self, piece: [i16]?, edit reports: List<Report>) {
     is_lookalike = lookalike.is_buzz(@sound.samples, @sound.position(call.start))
       or @recent.any(sung => sung.explains(call))
     @followers.push(Follower { call, is_lookalike })
+    if not is_lookalike { @turns.put(Turn { start: call.start }) }
   }
 
-  (waiting, just_sung) =
-    follow_all(replace(edit @followers, []), @sound, edit reports, proof_only(@watch.earliest()))
+  (waiting, just_sung) = follow_all(
+    replace(edit @followers, []),
+    @sound,
+    edit reports,
+    edit @turns,
+    proof_only(@watch.earliest()),
+  )
   @followers = waiting
+  @turns.catch_up(@sound)
 
   // A call is found while its start is still on the tape.
   @recent.append(just_sung)
@@ -94,6 +100,7 @@ fn follow_all(
   take followers: List<Follower>,
   sound: Tape,
   edit reports: List<Report>,
+  edit turns: Turns,
   until: ProofOnly<Int>,
 ) -> (List<Follower>, List<Sung>) {
   spec calls = calls_of(old followers)
@@ -117,14 +124,24 @@ fn follow_all(
       follower.is_lookalike = just_sung.any(sung => sung.explains(follower.call))
     }
 
+    had_header = follower.tracks is not none
     follower.read_on(sound)
+    if follower.tracks is some((first, second)) {
+      if not had_header { turns.hear_header(start, first.notes, second.notes) }
+      turns.hear(max(first.heard_at, second.heard_at))
+    }
+
     match follower.reading {
       none => waiting.push(follower)
       some(:clue(clue)) => {
+        turns.put(Turn { start, size: u8(clue.size), is_held: true })
         just_sung.push(Sung { start, clue })
         reports.push(Report { start, heard: :clue(clue) })
       }
-      some(:damaged) => reports.push(Report { start, heard: :lost })
+      some(:damaged) => {
+        turns.lose(start)
+        reports.push(Report { start, heard: :lost })
+      }
       some(:no_tune) if follower.is_lookalike => {}
 
       // An earlier song may yet give a clue whose tune explains this call.
@@ -140,13 +157,6 @@ fn follow_all(
 type Sung { start: Time, clue: Text } where clue.size <= max_clue_size
 
 fn Sung.last_note(self) -> Int { @start + last_note_start(u8(@clue.size)) }
-
-// If the child sets off late in a song, the standing ear can run ahead of it and still mend the
-// clue. So the song is only sure to be over once it would be at a full walk away from the singer.
-fn may_be_sounding(start: Time, size: u8, now: Time) -> Bool {
-  length = last_note_start(size) + song.note_length
-  F64(now - start) < F64(length) * (1.0 + pace.stretch(pace.fastest))
-}
 
 // Whether a later call is only part of this song's tune.
 fn Sung.explains(self, call: Call) -> Bool {

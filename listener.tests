@@ -245,7 +245,7 @@ test "a song whose echoes make a buzz of its call is under way once its header i
   expect from < 48_000 and to > sing("Dig").size
 }
 
-test "a song that breaks off is under way until it's lost" {
+test "a song that breaks off just before its end is under way until it's lost" {
   samples = sing("Dig")[..45_000] + quiet(3)
   [lost] = hear_live(samples) else panic("there's one song")
   expect turns_taken(samples).map(turn => turn.1) == [lost.at]

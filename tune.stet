@@ -182,6 +182,23 @@ fn fit(ratings: [NoteRatings], notes: [Note], place: Size) -> F64 {
 // in ten is allowed to be any pitch, so that a few drowned ones can't outweigh the rest.
 fn odds(share: F64) -> F64 { 0.9 * F64(pitch_count) * share + 0.1 }
 
+// The pitch that has half of a note's sound, if one does. Hiss gives one to 1 note in 2,000.
+pub fn clear_pitch(heard: NoteRatings) -> Note? { heard.find_where(likelihood => likelihood >= 90) }
+
+// Whether much of a header's fit comes from notes that have no clear pitch, as it does among echoes
+// or in loud noise. A clear note gives under 4 bits.
+pub fn is_blurred(header: [NoteRatings]) -> Bool {
+  require header.size == header_size
+
+  header_fit(header) > 6.0 * F64(header.count(heard => clear_pitch(heard) is not none))
+}
+
+// Whether two sounds, a beat apart, seem to be notes of a tune. A squeak or a buzz may have a clear
+// pitch too, but it doesn't leap.
+pub fn are_two_notes(first: NoteRatings, second: NoteRatings) -> Bool {
+  clear_pitch(first) is some(from) and clear_pitch(second) is some(to) and (to - from).abs() > 1
+}
+
 // The smallest few sizes, while a header is heard a note at a time. For each, it has the odds that
 // its header would end with, if every note that's still to come fit perfectly.
 pub type Sizes { best_odds: List<F64> } where best_odds.size <= frame.max_clue_size

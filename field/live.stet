@@ -125,7 +125,7 @@ fn a_failed_tune_may_be_like_a_call() {
   for (clue, speed) in [
     ("zucdaimnplorgtdbkamrnyndghbyoozutopvssqkvy", 0.0),
     ("ezmqrdkjfjevnrpxqaprfjpycrqwtrcwlhgxvvrmsxzqdkno", 0.0),
-    ("ptdntskncxvgiuzvhbomtmkjxactqvjgxvkyaosoyhtbzffi", 1.25),
+    ("ezmqrdkjfjevnrpxqaprfjpycrqwtrcwlhgxvvrmsxzqdkno", 1.5),
   ] {
     heard = Walk { speed }.hear(spoiled(clue))
     if finder.find_songs(heard).size < 2 { panic("this tune is no longer like a call") }

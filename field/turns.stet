@@ -7,7 +7,7 @@ import ../birdsong { sample_rate }
 import ../demo/walk { Walk }
 import ../song
 import ./common/sounds {
-  Run, hiss_over, invent, last_note_to_end, listen_live, quiet, spoiled, sung,
+  Run, hiss_over, invent, last_note_to_end, listen_live, mix_in, quiet, spoiled, sung,
 }
 
 const sentence = "Look under the bench beside the red slide."
@@ -19,6 +19,8 @@ fn main() {
   })
 
   parallel.each_index(200, seed => a_broken_song_ends_with_the_next(seed))
+  parallel.each_index(40, n => a_late_call_ends_with_a_failed_song(19_000 + 1000 * n))
+  parallel.each_index(300, seed => a_blurred_song_lasts(seed))
   broken_songs_are_given_up_in_hiss()
   whole_songs_last_in_loud_hiss()
 }
@@ -75,6 +77,19 @@ fn a_broken_song_ends_with_the_next(seed: Int) {
   }
 }
 
+// The call stands in for a tune's last notes that sound like one. It may be found after the song
+// ends.
+fn a_late_call_ends_with_a_failed_song(before_end: Size) {
+  failed = spoiled("Dig by the oak").map(level => level / 2)
+  var samples = failed + quiet(4 * sample_rate)
+  mix_in(edit samples, failed[..song.call_length], failed.size - before_end, 2)
+  run = listen_live(samples)
+  if not run.is_under_way(40_000, failed.size - last_note_to_end)
+      or not run.is_quiet(failed.size + 8000, Int.max_value()) {
+    panic("a call {before_end} samples before the end gave {run}")
+  }
+}
+
 fn broken_songs_are_given_up_in_hiss() {
   expect_95_in_100("the longest song is given up", (edit rng) => {
     samples = hiss_over(sung("x".repeat(255))[..48_000], 4, 1.0, 70 * sample_rate, edit rng)
@@ -105,6 +120,25 @@ fn whole_songs_last_in_loud_hiss() {
     longest = spoiled(invent(255, edit rng))
     lasts_in_loud_hiss(walk.aimless(longest.size, edit rng).hear(longest), edit rng)
   })
+}
+
+// Among echoes, or in hiss of +15 to +18 dB, hardly a note may be clear in a song that gives its
+// clue.
+fn a_blurred_song_lasts(seed: Int) {
+  var rng = random.new(seed)
+  whole = sung(invent(rng.between(3, 60), edit rng))
+  is_echoing = seed % 2 == 0
+  loudness = if is_echoing { 8.0 * rng.float() } else { 32.0 + 32.0 * rng.float() }
+  var samples = hiss_over(whole, 32, loudness, whole.size + sample_rate, edit rng)
+  for _ in 0..if is_echoing { rng.between(1, 10) } else { 0 } {
+    mix_in(edit samples, whole, rng.below(4000), 32)
+  }
+
+  run = listen_live(samples)
+  if run.reports.any(timed => timed.0.heard is :clue(_))
+      and not run.is_under_way(48_000, whole.size - last_note_to_end) {
+    panic("blurred song {seed} gave {run}")
+  }
 }
 
 fn lasts_in_loud_hiss(heard: [i16], edit rng: Rng) -> Bool {

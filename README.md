@@ -26,7 +26,7 @@ fn main() {
 | `sing(clue)` | Returns the song. It fails with `ClueTooLong` above 255 bytes of UTF-8. The clue above takes 12 seconds to sing, and the longest 58. |
 | `listen(samples)` | Returns `:clue(text)` or `:lost` for each song in a recording, in order, and an empty list if it finds none. |
 | `Listener.new()` | Returns a listener, which a toy keeps and feeds. |
-| `listener.hear(piece)` | Takes the next piece of sound, of any size, and returns the reports that are ready, in order of start. You needn't keep the piece. |
+| `listener.hear(piece)` | Takes the next piece of sound, of any size, and returns the reports that are ready, in order of start. You needn't keep the piece. Never leave out a sample: give as much silence in place of any that were dropped. |
 | `listener.finish()` | Says that the sound has ended, and returns every remaining report. The listener then starts afresh, counting from 0. |
 | `listener.is_song_under_way()` | Says whether another bird is singing. Asking changes nothing. |
 
@@ -80,6 +80,7 @@ Time here means sound given, and never a clock.
 ### Limits
 These all apply to a listener too.
 - **A clue has at most 255 bytes,** and sound is 16-bit mono at 16,000 samples a second.
+- **No sample may be left out.** Notes are read by their timing, so leaving out even one piece of 160 samples can lose the clue. If a microphone drops any samples, put as much silence in their place.
 - **Walk, don't run.** The birds may near or part at up to 1.5 m/s, if their clocks match. The child may set off, stop or turn back at any moment, even during the call, taking at least half a second to set off or stop and a second to turn. Any faster, and a song may be heard, lost or missed, but it isn't garbled. Birds that stand still may have clocks that differ by 0.1%.
 - **One wall does no harm at a steady walk.** With no noise, every clue comes with one echo of up to half its amplitude, 1 to 15,000 samples late, at any steady pace from standing to a full walk either way. It comes once, within half a second of the end of the song and its echo. Its start may be the song's or the echo's.
 - **Have birds take turns.** Of two songs that start within a second of each other, only one is reported, even if it's one bird that starts again. If they start together and both can be read, the shorter clue wins, unless the longer comes early and the shorter's header can hardly be heard.

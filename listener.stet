@@ -29,7 +29,7 @@ spec fn calls_of(followers: [Follower]) -> [Call] { followers.map(follower => fo
 pub fn Listener.new() -> Listener { Listener {} }
 
 // Takes the next piece of sound, of any size. Returns the reports that are ready, in order of
-// start.
+// start. No sample may be left out, so give as much silence in place of any that were dropped.
 pub fn Listener.hear(edit self, piece: [i16]) -> List<Report> {
   claim never panics except [tape.out_of_time]
   claim terminates

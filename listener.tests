@@ -290,6 +290,13 @@ test "a second of silence ends neither a song nor its clue" {
   expect gives_sentence_in_one_turn(samples)
 }
 
+test "silence in place of every tenth piece does no harm" {
+  set_time_limit(120s)
+  var samples = sing(sentence) + quiet(70)
+  for start in 0..samples.size - 160 by 1600 { samples[start..start + 160].fill(0) }
+  expect gives_sentence_in_one_turn(samples)
+}
+
 fn gives_sentence_in_one_turn(samples: [i16]) -> Bool {
   hear_live(samples).map(timed => timed.report.heard) == [:clue(sentence)]
     and turns_taken(samples) is [(from, some(to))]

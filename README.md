@@ -67,7 +67,7 @@ Hush, a bird is singing.
 From sample 16000: Look under the bench beside the red slide.
 It's my turn.
 ```
-A report's `start` is the sample at which the song's call began, counting the first sample given as 0. It's negative if listening began during the call, and it's right to within 8 samples for a standing bird with no noise. However the sound is cut, the reports are what `listen` gives for the whole of it, once they're put in order of start.
+A report's `start` is the sample at which the song's call began, counting the first sample given as 0. It's negative if listening began during the call, and for a standing bird with no noise it's right to within 8 samples if the clocks match, and 16 if they're up to 0.1% apart. With such clocks, missing over two thirds of the call can make that 18. However the sound is cut, the reports are what `listen` gives for the whole of it, once they're put in order of start.
 
 Time here means sound given, and never a clock.
 - **A clue of 20 bytes or more comes by three quarters of its song,** as that's heard from its start to its end. That's for one bird with no noise, standing or walking. In steady hiss as loud as the song, at least 95 in 100 are that early. An early report is an ordinary one, and isn't given again when the song ends.
@@ -213,7 +213,7 @@ trellis.stet, shuffle.stet and tune_model.stet are the models that the claims na
 - Where a song gives its clue, the same song with a wrong checksum gives `:lost`, among generated echoes and buzzes. Of 25,000 harsher recordings, with up to 14 copies, a buzz that drowns part of the song or a walk besides, 4 gave nothing.
 - `listen` finds and hears what the plain code does. The tests compare them on generated recordings, and slow/agree.stet on 10,000 from the playground. The search counts on bounds on the FFT's rounding. chirps.stet and evidence.stet argue why they hold for every sound, but those arguments aren't proved. The tests try the doubts on the worst estimates that the bounds allow.
 - A listener's reports are the whole recording's, however the sound is cut. field/live.stet compares them on 200 crowded playgrounds and 400 duets, and slow/agree.stet on its 10,000 recordings.
-- A listener's starts, its deadlines of three quarters and of half a second, and when a song is under way. field/live.stet tries those at every size, standing and walking. It also tries the early deadline in 200 hisses, and gives a listener forty hours of silence. test/readme_loop.sh runs the loop above.
+- A listener's starts, its deadlines of three quarters and of half a second, and when a song is under way. field/live.stet tries those at every size: standing, with clocks apart, and walking. It also tries the early deadline in 200 hisses, and gives a listener forty hours of silence. test/readme_loop.sh runs the loop above.
 - A song that breaks off is given up, and a gap or loud hiss doesn't end one. field/turns.stet tries 1,000 breaks, 1,000 songs with gaps, 200 restarts and 500 hisses, standing and walking, and 300 blurred songs.
 - The early notes are enough. For every size from 20 to 255, early.tests works out that they tell any two frames apart, and that no ear can need over three quarters of the song to rate them. slow/early.stet tries 12,000 walks, 12,000 wrong checksums among echoes and buzzes, and 3,000 pairs of songs that start together or take over from each other.
 - When both ears pass the checksum, `listen` gives the shorter clue, within the limit above. It skips the walking ear by a bound on how well a smaller size could fit, and that bound isn't proved.

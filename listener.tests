@@ -118,6 +118,13 @@ test "ending the sound gives what's left, and starts the count again" {
   expect listener.finish().is_empty()
 }
 
+test "a start is right to within 16 samples, with clocks 0.1% apart" {
+  set_time_limit(120s)
+  heard = Walk { speed: each(-0.343, 0.343) }.hear(sing(sentence))
+  [only] = hear_live(List.filled(16_001, i16(0)) + heard + quiet(70)) else panic("there's one song")
+  expect only.report.heard == :clue(sentence) and 15_985 <= only.report.start <= 16_017
+}
+
 test "a long clue comes early at a walk too" {
   set_time_limit(120s)
   (clue, speed, deadline) = each((sentence, 1.5, 151_000), ("x".repeat(255), -1.5, 700_000))

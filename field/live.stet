@@ -113,6 +113,11 @@ fn one_bird_is_on_time(size: Size) {
   expect_on_time(samples, :clue(clue), rng.below(20_000), start_error: 8)
   expect_on_time(spoiled(clue), :lost, rng.below(20_000), start_error: 8)
 
+  // Clocks 0.1% apart sound like a walk of 0.343 m/s.
+  for speed in [0.343 * [1.0, -1.0][size % 2], 0.343 * (2.0 * rng.float() - 1.0)] {
+    expect_on_time(Walk { speed }.hear(samples), :clue(clue), rng.below(20_000), start_error: 16)
+  }
+
   steady = Walk { speed: [walk.top_speed, -walk.top_speed][size % 2] }
   for way in [steady, walk.aimless(samples.size, edit rng)] {
     expect_on_time(way.hear(samples), :clue(clue), rng.below(20_000), start_error: 100)

@@ -65,7 +65,7 @@ pub fn Ear.walking(at_first: Pace) -> Ear {
 
 // How many samples of the song it needs in order to rate its next note.
 pub fn Ear.reach(self) -> Int {
-  claim result <= furthest_reach(@next_note)
+  claim -2 * max_delay <= result <= furthest_reach(@next_note)
 
   song.place(@next_note).start + in_samples(@delay) + note_length + probe
 }

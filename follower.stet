@@ -19,7 +19,8 @@ type Follower {
   }
 
 // An ear, and the notes that it has rated so far. Live, it also says when it last heard a tune.
-type Track { ear: Ear, notes: Notes, heard_at: Time = 0 } where ear.next_note >= tune.header_size
+type Track { ear: Ear, notes: Notes, heard_at: Position = 0 }
+  where ear.next_note >= tune.header_size
 
 // No song takes longer than this to read, whatever its header says.
 const longest_wait = 65 * sample_rate
@@ -90,8 +91,6 @@ fn Track.read_on(edit self, sound: Tape, start: Time) {
     at = @ear.next_note - tune.header_size
     time = start + @ear.reach() - song.note_length
     @notes.body[at] = @ear.rate_notes(sound.samples, sound.position(start), 1)[0]
-    if at > 0 and tune.are_two_notes(@notes.body[at - 1], @notes.body[at]) {
-      @heard_at = Time(time)
-    }
+    if at > 0 and tune.are_two_notes(@notes.body[at - 1], @notes.body[at]) { @heard_at = time }
   }
 }

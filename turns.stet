@@ -9,14 +9,14 @@ type Turn { start: Time, size: u8? = none, is_held: Bool = false }
 
 // A song is only sure to be over once it would be at a full walk away from the singer. No ear can
 // say better, since one that's off the beat may run ahead.
-fn Turn.is_over_by(self, time: Int) -> Bool {
+fn Turn.is_over_by(self, time: Position) -> Bool {
   length = last_note_start(@size else max_clue_size) + song.note_length
   F64(time - @start) >= F64(length) * (1.0 + pace.stretch(pace.fastest))
 }
 
 // `heard_at` is when any bird was last heard singing. `finished` is the latest song that was heard
 // out to the end that its size gives it.
-type Turns { open: List<Turn> = [], finished: Turn? = none, heard_at: Time = 0 }
+type Turns { open: List<Turn> = [], finished: Turn? = none, heard_at: Position = 0 }
 
 // How long a song is waited for after its last sound. A gap of a second and the breaths beside it
 // take well under this, which leaves time to pick its notes out of loud hiss.
@@ -31,7 +31,7 @@ fn Turns.put(edit self, turn: Turn) {
   @open.push(turn)
 
   // A call can be found from only its first half.
-  @hear(Time(turn.start + song.call_length / 2))
+  @hear(turn.start + song.call_length / 2)
 }
 
 // Takes what two ears made of a song's header, if the first outranks the second.
@@ -44,7 +44,7 @@ fn Turns.hear_header(edit self, start: Time, first: Notes, second: Notes) {
 }
 
 // Says that a bird was singing at this time.
-fn Turns.hear(edit self, time: Time) { @heard_at = max(@heard_at, time) }
+fn Turns.hear(edit self, time: Position) { @heard_at = max(@heard_at, time) }
 
 // Says that both ears have come to the end of a song, and it gave no clue.
 fn Turns.lose(edit self, start: Time) {

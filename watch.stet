@@ -66,7 +66,7 @@ pub fn Watch.catch_up(edit self, sound: Tape) -> List<Call> {
         @best = none
       }
 
-      if total >= enough and @would_give_way(Call { start, evidence: total }, sound) {
+      if total >= enough and replaces(Call { start, evidence: total }, @best, sound) {
         @best = Call { start, evidence: total }
       }
     }
@@ -77,13 +77,9 @@ pub fn Watch.catch_up(edit self, sound: Tape) -> List<Call> {
   chosen
 }
 
-fn Watch.would_give_way(self, later: Call, sound: Tape) -> Bool {
-  best = @best else return true
+fn replaces(later: Call, rival: Call?, sound: Tape) -> Bool {
+  best = rival else return true
+  (start, earlier) = (sound.position(later.start), sound.position(best.start))
   later.evidence > best.evidence
-    and not finder.is_echo(
-      sound.samples,
-      sound.position(later.start),
-      sound.position(best.start),
-      best.evidence,
-    )
+    and not finder.is_echo(sound.samples, start, earlier, best.evidence)
 }

@@ -183,6 +183,7 @@ bench/live.stet times an hour of the playground with a song each minute, on one 
 | That hour as a whole recording | 140 ms |
 | That hour in pieces of 160 samples | 430 ms |
 | Its slowest piece | 0.8 ms |
+| The piece in which a song that broke off is given up | 0.9 ms |
 | Memory kept between pieces, in the playground | 0.3 MB |
 | The same at the worst, with a call and the longest clue's header every second | 2.2 MB |
 
@@ -200,7 +201,7 @@ A song is an opening call and then a tune, and an ear rates how likely each of t
 - **`sing` refuses a clue exactly when it's over 255 bytes.**
 - **No clue or sound makes `sing`, `listen` or a listener panic or hang,** unless memory or stack runs out, or a listener hears 35,000 years of sound without `finish`.
 - **A listener is done with each song that it finds within 65 seconds of its start,** or when the sound ends. That it gives the right report, and its shorter deadlines, are only tested.
-- **A listener keeps at most 8 seconds of sound, and the ratings of at most 65 songs.** It also keeps a few recent clues. What it all comes to in bytes is only measured.
+- **A listener keeps at most 8 seconds of sound, and the ratings of at most 65 songs.** It also keeps a few recent clues, and which songs are under way. What it all comes to in bytes is only measured.
 - **The tuned code sings exactly what the plain code does, and decodes a tune's ratings to the same size and clue.** The two share the checksum, the encoder, the voices and the notes' timing, so those are only pinned by tests.
 
 trellis.stet, shuffle.stet and tune_model.stet are the models that the claims name. proved.stet has the rules that take several calls to state, and proofs/ has the longer lemmas.
@@ -214,7 +215,7 @@ trellis.stet, shuffle.stet and tune_model.stet are the models that the claims na
 - `listen` finds and hears what the plain code does. The tests compare them on generated recordings, and slow/agree.stet on 10,000 from the playground. The search counts on bounds on the FFT's rounding. chirps.stet and evidence.stet argue why they hold for every sound, but those arguments aren't proved. The tests try the doubts on the worst estimates that the bounds allow.
 - A listener's reports are the whole recording's, however the sound is cut. field/live.stet compares them on 200 crowded playgrounds and 400 duets, and slow/agree.stet on its 10,000 recordings.
 - A listener's starts, its deadlines of three quarters and of half a second, and when a song is under way. field/live.stet tries those at every size: standing, with clocks apart, and walking. It also tries the early deadline in 200 hisses, and gives a listener forty hours of silence. test/readme_loop.sh runs the loop above.
-- A song that breaks off is given up, and a gap or loud hiss doesn't end one. field/turns.stet tries 1,000 breaks, 1,000 songs with gaps, 200 restarts and 500 hisses, standing and walking, and 300 blurred songs.
+- A song that breaks off is given up, and a gap or loud hiss doesn't end one. field/turns.stet tries 1,000 breaks, 1,000 songs with gaps, 200 restarts and 500 hisses, standing and walking, and 400 blurred or drowned songs.
 - The early notes are enough. For every size from 20 to 255, early.tests works out that they tell any two frames apart, and that no ear can need over three quarters of the song to rate them. slow/early.stet tries 12,000 walks, 12,000 wrong checksums among echoes and buzzes, and 3,000 pairs of songs that start together or take over from each other.
 - When both ears pass the checksum, `listen` gives the shorter clue, within the limit above. It skips the walking ear by a bound on how well a smaller size could fit, and that bound isn't proved.
 - The song is the one that sold birds know: sold_birds.tests pins its frame, its notes at every size, and all 66 of its sounds.

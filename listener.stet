@@ -129,6 +129,7 @@ fn follow_all(
     if follower.tracks is some((first, second)) {
       if not had_header { turns.hear_header(start, first.notes, second.notes) }
       turns.hear(max(first.heard_at, second.heard_at))
+      if follower.reading is some(:damaged | :no_tune) { turns.lose(start, first.notes) }
     }
 
     match follower.reading {
@@ -138,10 +139,7 @@ fn follow_all(
         just_sung.push(Sung { start, clue })
         reports.push(Report { start, heard: :clue(clue) })
       }
-      some(:damaged) => {
-        turns.lose(start)
-        reports.push(Report { start, heard: :lost })
-      }
+      some(:damaged) => reports.push(Report { start, heard: :lost })
       some(:no_tune) if follower.is_lookalike => {}
 
       // An earlier song may yet give a clue whose tune explains this call.

@@ -46,11 +46,16 @@ fn Turns.hear_header(edit self, start: Time, first: Notes, second: Notes) {
 // Says that a bird was singing at this time.
 fn Turns.hear(edit self, time: Position) { @heard_at = max(@heard_at, time) }
 
-// Says that both ears have come to the end of a song, and it gave no clue.
-fn Turns.lose(edit self, start: Time) {
-  edit turn = @open.first_where(each => each.start == start and each.size is not none) else return
-  turn.is_held = false
-  @finished = turn
+// Says that both ears have come to the end of a song, and it gave no clue. `notes` are either's.
+fn Turns.lose(edit self, start: Time, notes: Notes) {
+  at = @open.find_where(turn => turn.start == start) else return
+  if @open[at].size is not none {
+    @open[at].is_held = false
+    @finished = @open[at]
+  } else if not notes.header.has(tune.no_ratings) {
+    // It was drowned. If a silent gap hid its header, it may be far from its end.
+    _ = @open.remove(at)
+  }
 }
 
 // Drops the songs that are over, or have broken off.

@@ -4,6 +4,7 @@
 import parallel
 import random { Rng }
 import ../birdsong { sample_rate }
+import ../demo/playground
 import ../demo/walk { Walk }
 import ../song
 import ./common/sounds {
@@ -21,6 +22,7 @@ fn main() {
   parallel.each_index(200, seed => a_broken_song_ends_with_the_next(seed))
   parallel.each_index(40, n => a_late_call_ends_with_a_failed_song(19_000 + 1000 * n))
   parallel.each_index(300, seed => a_blurred_song_lasts(seed))
+  parallel.each_index(100, seed => a_drowned_song_ends_when_lost(seed))
   broken_songs_are_given_up_in_hiss()
   whole_songs_last_in_loud_hiss()
 }
@@ -138,6 +140,19 @@ fn a_blurred_song_lasts(seed: Int) {
   if run.reports.any(timed => timed.0.heard is :clue(_))
       and not run.is_under_way(48_000, whole.size - last_note_to_end) {
     panic("blurred song {seed} gave {run}")
+  }
+}
+
+// Squeaks can pass for notes, and mustn't keep a drowned song under way after its `:lost`.
+fn a_drowned_song_ends_when_lost(seed: Int) {
+  var rng = random.new(seed)
+  var samples = playground.noise(66 * sample_rate, edit rng)
+    .map(level => i16((4000.0 * level).to_int_clamped(-32_768, 32_767)))
+  mix_in(edit samples, sung(sentence), 0, rng.between(40, 70))
+  run = listen_live(samples)
+  (_, time) = run.reports.last() else return
+  if not run.is_quiet(max(time, sung(sentence).size) + 8000, Int.max_value()) {
+    panic("drowned song {seed} gave {run}")
   }
 }
 

@@ -1,7 +1,7 @@
 # Notes
 
 ## Open questions
-None.
+- Should a start be within 16 samples even if listening began in the last third of the call? With clocks a full 0.1% apart, it can then be off by 18, and README.md says so.
 
 ## Rules that must always hold
 1. Without noise, every clue comes back exactly as it was sent, standing or walking. A walk is any speed up to 1.5 m/s with matching clocks, and may set off, stop or turn back at any moment.
@@ -26,6 +26,6 @@ None.
 - A song is under way from about 2.3 seconds after its start. A call that's taken for a buzz or for part of a tune counts only once an audible header has followed it.
 - A song whose size is known, from its clue or an audible header, is under way at most until its last note would have ended if the child had walked away throughout. One that gave its clue stays until then, even if it breaks off. One whose header is audible but blurred, with over about a third of its notes unclear, counts as drowned, and stays until then or until its `lost`.
 - Any other song is given up 2.5 seconds after any bird's notes were last heard. It doesn't count again unless it gives its clue. Notes are heard where two sounds, a beat apart, each have one clear pitch, and the two pitches aren't alike or neighbors.
-- Once a song has come to the end that its size gives it, half a second without notes is enough to give up it, any earlier song, and any call with no audible header. That lasts until a later note is heard.
+- Once a song has come to the end that its size gives it, half a second without notes is enough to give up on that song, on any earlier one, and on any call with no audible header. That lasts until a later note is heard.
 - If a silent gap hides a song's header, its `lost` may come while it's still being sung. It then stays under way while notes are heard, for no longer than the longest song.
 - If a song with a wrong checksum has a tune that sounds like a call, that call gives a second `lost`, as in a whole recording. Only the song's own is due half a second after its end. The other has the usual 65 seconds.

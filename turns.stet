@@ -30,7 +30,7 @@ fn Turns.put(edit self, turn: Turn) {
   @open.retain(other => other.start != turn.start)
   @open.push(turn)
 
-  // A call can be found from only its first half.
+  // Part of a call is enough to find it, so the bird may have stopped before its end.
   @hear(turn.start + song.call_length / 2)
 }
 

@@ -1,12 +1,9 @@
 import random
-import ./recordings
-
-const bench_clue = "Look under the bench beside the red slide."
-
-fn silence(size: Size) -> List<i16> { List.filled(size, i16(0)) }
+import ./testing/clues { sentence }
+import ./testing/sounds { silence }
 
 test "a sentence takes about twelve seconds to sing" {
-  expect sing(bench_clue).size / sample_rate == 12
+  expect sing(sentence).size / sample_rate == 12
 }
 
 test "a clue that doesn't fit is refused, and its size is counted in bytes" {
@@ -35,7 +32,7 @@ test "a faint, a clipped or an upside-down song is heard" {
 }
 
 test "a song that's cut short is lost, and doesn't spoil the next" {
-  whole = sing(bench_clue)
+  whole = sing(sentence)
   cut = whole[..each(song.call_length, whole.size / 3)] + silence(song.call_length)
   expect listen(cut) == [:lost]
   expect listen(cut + sing("Dig")) == [:lost, :clue("Dig")]
@@ -79,7 +76,7 @@ test "the harshest sounds give nothing" {
 
 test "a steady buzz of 250 Hz gives nothing" {
   var rng = random.new(52)
-  expect listen(recordings.hiss(64, 4000, edit rng).repeat(750)).is_empty()
+  expect listen(sounds.hiss(64, 4000, edit rng).repeat(750)).is_empty()
 }
 
 test "no sound that repeats itself is a song, and a song beside it is heard just once" (seed: u32) {
@@ -88,9 +85,9 @@ test "no sound that repeats itself is a song, and a song beside it is heard just
 
   // Half of the periods are in step with the call's chirps, as the sounds most like a call are.
   period = if rng.below(2) == 0 { 32 * rng.between(1, 6) } else { rng.between(1, 1000) }
-  buzz = recordings.hiss(period, 4000, edit rng).repeat(rng.between(1000, 50_000) / period)
-  var samples = recordings.hiss(70_000, 300 * rng.below(2), edit rng)
-  recordings.mix_in(edit samples, buzz, rng.between(-1000, 20_000), 1)
+  buzz = sounds.hiss(period, 4000, edit rng).repeat(rng.between(1000, 50_000) / period)
+  var samples = sounds.hiss(70_000, 300 * rng.below(2), edit rng)
+  sounds.mix_in(edit samples, buzz, rng.between(-1000, 20_000), 1)
   expect listen(samples).is_empty()
 
   expect listen(samples + sing("")) == [:clue("")]
@@ -103,13 +100,12 @@ fn drifted(samples: [i16], parts_per_million: Int) -> List<i16> {
 }
 
 test "the longest clue is heard though the two birds' clocks differ by 0.1%" {
-  clue = "Follow the fence. ".repeat(14) + "Dig"
+  clue = clues.longest
   expect listen(drifted(sing(clue), each(-1000, 1000))) == [:clue(clue)]
 }
 
 test "notes that happen to sound like a call aren't reported as a lost song" {
-  // A search for the worst case found this.
-  clue = "ezmqrdkjfjevnrpxqaprfjpycrqwtrcwlhgxvvrmsxzqdkno"
+  clue = clues.call_like_late
   samples = sing(clue)
   expect finder.find_songs(samples).size > 1
   expect listen(samples) == [:clue(clue)]
@@ -120,27 +116,27 @@ test "a lost song is reported even straight after a good one" {
 }
 
 test "a lost song is reported after one that was cut short and still gave its clue" {
-  whole = sing(bench_clue)
+  whole = sing(sentence)
   cut = whole[..whole.size * 3 / 4] + silence(8000)
-  expect listen(cut + sing("Dig")[..30_000]) == [:clue(bench_clue), :lost]
+  expect listen(cut + sing("Dig")[..30_000]) == [:clue(sentence), :lost]
 }
 
 test "a far bird's song is reported as lost when a near one drowns it" {
   var samples = sing("Dig by the oak")
-  recordings.mix_in(edit samples, sing("Hop"), 30_000, 10)
+  sounds.mix_in(edit samples, sing("Hop"), 30_000, 10)
   expect listen(samples) == [:clue("Dig by the oak"), :lost]
 }
 
 test "each of two songs is reported, however they overlap and wherever they stop" (seed: u32) {
   set_time_limit(120s)
-  var rng = random.new(seed), samples = recordings.hiss(120_000, 30 * rng.below(2), edit rng)
+  var rng = random.new(seed), samples = sounds.hiss(120_000, 30 * rng.below(2), edit rng)
   first_start = rng.below(1000)
   second_start = first_start + rng.between(song.call_length + 100, 70_000)
   clues = ["{rng.below(1000)}", "go"]
   for at, start in [first_start, second_start] {
     sung = sing(clues[at])
     sung_size = rng.between(song.call_length, 2 * sung.size)
-    recordings.mix_in(edit samples, sung.first_items(sung_size), start, rng.between(2, 4))
+    sounds.mix_in(edit samples, sung.first_items(sung_size), start, rng.between(2, 4))
   }
 
   heard = listen(samples)
@@ -156,7 +152,7 @@ test "a song that starts before another has ended is heard too" {
 test "where each ear reads a clue of its own, the shorter wins, or else the standing ear's" {
   (standing, walking, winner) =
     each(("Dig here", "Hop", "Hop"), ("Hop", "Dig here", "Hop"), ("Dig", "Hop", "Dig"))
-  samples = recordings.duet(sing(standing), sing(walking))
+  samples = sounds.duet(sing(standing), sing(walking))
   [start] = finder.find_songs(samples) else panic("the calls are taken for one")
   expect rate_song(samples, start, :standing).clue() == standing
   expect rate_song(samples, start, :walking).clue() == walking
@@ -182,7 +178,7 @@ test "an early clue doesn't wait for an ear that has misread the size" {
   expect judge(unheard, long) == :clue("Look under the slide")
 
   // Nor does a short clue wait for an early one that's due after it.
-  expect judge(unheard, clear_notes(bench_clue)) == :clue("Hop over the puddle")
+  expect judge(unheard, clear_notes(sentence)) == :clue("Hop over the puddle")
 }
 
 test "between clues of one size, an early one wins, and then the standing ear's" {
@@ -198,8 +194,8 @@ test "between clues of one size, an early one wins, and then the standing ear's"
 test "a shorter reading is ruled out for one bird, and not for two" {
   expect not may_be_shorter(sing("Hop"), 0, 3)
   expect may_be_shorter(sing("Hop"), 0, 4)
-  expect may_be_shorter(recordings.duet(sing("Dig!"), sing("Hop")), 0, 4)
-  expect not may_be_shorter(recordings.duet(sing("Dig"), sing("Hop!")), 0, 3)
+  expect may_be_shorter(sounds.duet(sing("Dig!"), sing("Hop")), 0, 4)
+  expect not may_be_shorter(sounds.duet(sing("Dig"), sing("Hop!")), 0, 3)
 }
 
 // Follows the song at the very start of a sound, and says how much of it that took.
@@ -220,14 +216,14 @@ test "a follower reads what read_song does, however faint the song is and wherev
   seed: u32,
 ) {
   set_time_limit(120s)
-  var rng = random.new(seed), samples = recordings.hiss(rng.between(30_000, 70_000), 3000, edit rng)
-  recordings.mix_in(edit samples, sing("a"), rng.between(-30, 30), rng.between(5, 50))
+  var rng = random.new(seed), samples = sounds.hiss(rng.between(30_000, 70_000), 3000, edit rng)
+  sounds.mix_in(edit samples, sing("a"), rng.between(-30, 30), rng.between(5, 50))
   expect follow(samples, rng.between(1, 5000)).0 == read_song(samples, 0)
 }
 
 test "a follower has a clue as soon as its last note ends, though the other ear goes on" {
   short = sing("Hop")
-  samples = each(short, recordings.duet(sing("Dig by the oak"), short))
+  samples = each(short, sounds.duet(sing("Dig by the oak"), short))
   (reading, time) = follow(samples, 160)
   expect reading == :clue("Hop") and time < short.size
 }
@@ -242,14 +238,14 @@ test "a song is heard over its echo from a wall" {
 
 test "between two hard walls, a song gives its clue, and is lost if its checksum is wrong" {
   (copies, gap) = each((6, 640), (8, 320))
-  (good, spoiled) = (sing("Dig by the oak"), recordings.spoiled_song("Dig by the oak", 1))
-  expect listen(recordings.echoing(good, copies, gap)) == [:clue("Dig by the oak")]
-  expect listen(recordings.echoing(spoiled, copies, gap)) == [:lost]
+  (good, spoiled) = (sing("Dig by the oak"), sounds.spoiled("Dig by the oak"))
+  expect listen(sounds.echoing(good, copies, gap)) == [:clue("Dig by the oak")]
+  expect listen(sounds.echoing(spoiled, copies, gap)) == [:lost]
 }
 
 test "between two hard walls, half of a song is lost" {
   whole = sing("Dig by the oak")
-  expect listen(recordings.echoing(whole[..whole.size / 2], 6, 640)) == [:lost]
+  expect listen(sounds.echoing(whole[..whole.size / 2], 6, 640)) == [:lost]
 }
 
 test "15 notes are enough to hear that a tune follows a call" {
@@ -258,18 +254,15 @@ test "15 notes are enough to hear that a tune follows a call" {
   expect read_song(sung[..song.call_length], 0) == :no_tune
 }
 
-// Makes a song faint, and adds echoes, a buzz and some hiss, or only some of those. The gaps and
-// the period are often in step with the call's chirps, where they're most like a call.
+// Makes a song faint, and adds echoes, a buzz and some hiss, or only some of those. The gaps are
+// often in step with the call's chirps, where they're most like a call.
 fn among_echoes_and_buzz(sung: [i16], seed: u32) -> List<i16> {
   var rng = random.new(seed)
   (copies, gap) = (rng.between(1, 10), [1, 32, 64][rng.below(3)] * rng.between(1, 25))
-  var samples = recordings.hiss(sung.size + 2000 + copies * gap, 300 * rng.below(2), edit rng)
-  echoes = recordings.echoing(sung, copies, gap)
-  recordings.mix_in(edit samples, echoes, rng.below(2000), rng.between(1, 4))
-
-  period = [1, 64][rng.below(2)] * rng.between(1, 5) + rng.below(2) * rng.below(200)
-  buzz = recordings.hiss(period, 2000 * rng.below(3), edit rng).repeat(samples.size / period)
-  recordings.mix_in(edit samples, buzz, 0, 1)
+  var samples = sounds.hiss(sung.size + 2000 + copies * gap, 300 * rng.below(2), edit rng)
+  echoes = sounds.echoing(sung, copies, gap)
+  sounds.mix_in(edit samples, echoes, rng.below(2000), rng.between(1, 4))
+  sounds.mix_in(edit samples, sounds.any_buzz(samples.size, edit rng), 0, 1)
   samples
 }
 
@@ -279,7 +272,7 @@ test "wherever a song gives its clue, it's lost if its checksum is wrong" (
 ) {
   set_time_limit(120s)
   clue = "Hop".first_bytes(seed % 4)
-  heard = listen(among_echoes_and_buzz(recordings.spoiled_song(clue, max(flipped, 1)), seed))
+  heard = listen(among_echoes_and_buzz(sounds.spoiled(clue, max(flipped, 1)), seed))
   expect heard.all(entry => entry is :lost)
   expect not heard.is_empty()
     or not listen(among_echoes_and_buzz(sing(clue), seed)).has(:clue(clue))
@@ -287,10 +280,10 @@ test "wherever a song gives its clue, it's lost if its checksum is wrong" (
 
 test "songs on the edge of being lost are heard as the plain code hears them" (seed: u32) {
   set_time_limit(120s)
-  var rng = random.new(seed), samples = recordings.hiss(90_000, 10_000, edit rng)
+  var rng = random.new(seed), samples = sounds.hiss(90_000, 10_000, edit rng)
   for clue in ["a", "Dig"] {
     start = rng.between(-10_000, 40_000)
-    recordings.mix_in(edit samples, sing(clue), start, rng.between(6, 20))
+    sounds.mix_in(edit samples, sing(clue), start, rng.between(6, 20))
   }
 
   expect listen(samples) == plain_birdsong.listen(samples)

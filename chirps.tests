@@ -1,5 +1,5 @@
 import random
-import ./recordings
+import ./testing/sounds
 
 test "a chirp's taps have the norm that the bound on the error counts on" {
   energy = 2.0 * half_chirp.sum(((cos, sin)) => F64(cos * cos + sin * sin))
@@ -27,7 +27,7 @@ fn share_of_bound(samples: [i16]) -> F32 {
 
 test "estimates of any scene are well within their bound" (seed: u32) {
   var rng = random.new(seed)
-  expect share_of_bound(recordings.scene(piece_size * tick, edit rng)) < 0.05
+  expect share_of_bound(sounds.scene(piece_size * tick, edit rng)) < 0.05
 }
 
 test "estimates of the harshest sounds are well within their bound" {
@@ -38,14 +38,14 @@ test "estimates of the harshest sounds are well within their bound" {
 
 test "estimates of a lone click or chirp, or of silence, are well within their bound" {
   var samples = List.filled(5000, i16(0))
-  recordings.mix_in(edit samples, song.render([0])[100..100 + each(0, 1, 400)], 2000, 1)
+  sounds.mix_in(edit samples, song.render([0])[100..100 + each(0, 1, 400)], 2000, 1)
   expect share_of_bound(samples) < 0.05
 }
 
 test "an estimate's bound is no less than the argument for it needs" (seed: u32) {
   var rng = random.new(seed), piece = band.silence, workspace = fft.Workspace.new()
   var rising = no_fits, falling = no_fits
-  band.shift_down(recordings.scene(piece_size * tick, edit rng), 0, edit piece)
+  band.shift_down(sounds.scene(piece_size * tick, edit rng), 0, edit piece)
   energy = piece.real.sum(x => F64(x).powi(2)) + piece.imaginary.sum(y => F64(y).powi(2))
   bound = estimate(piece, edit workspace, edit rising, edit falling)
   expect F64(bound) >= 188.0 * 8.0 * energy.sqrt() / F64(1 << 24)

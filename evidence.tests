@@ -1,6 +1,6 @@
 import random
 import ./plain_finder
-import ./recordings
+import ./testing/sounds
 
 const call_blocks = song.call_length / block_length
 
@@ -23,7 +23,7 @@ fn plain_candidates(samples: [i16]) -> List<Candidate> {
 test "the evidence is the plain finder's to the last bit, wherever a stretch ends" (seed: u32) {
   set_time_limit(120s)
   var rng = random.new(seed)
-  samples = recordings.scene(rng.between(0, 40_000), edit rng)
+  samples = sounds.scene(rng.between(0, 40_000), edit rng)
   end = chirps.audible_end(samples.size)
   cut = rng.between(-call_blocks, end)
   found = measure(samples, -call_blocks, cut) + measure(samples, cut, end)
@@ -31,8 +31,8 @@ test "the evidence is the plain finder's to the last bit, wherever a stretch end
 }
 
 test "a call is measured alike on either side of where the window slides" {
-  var rng = random.new(1), samples = recordings.hiss(20_000, 3000, edit rng)
-  recordings.mix_in(edit samples, song.render([0]), 10 * block_length, 4)
+  var rng = random.new(1), samples = sounds.hiss(20_000, 3000, edit rng)
+  sounds.mix_in(edit samples, song.render([0]), 10 * block_length, 4)
   expected = measure(samples, 9, 12)
   expect not expected.is_empty()
   found = measure(samples, each(9..13) - stride, 12)
@@ -41,7 +41,7 @@ test "a call is measured alike on either side of where the window slides" {
 
 test "a meter that's given no more than its reach measures as if it had the whole sound" {
   var rng = random.new(1), meter = Meter.new()
-  samples = recordings.hiss(30_000, 3000, edit rng)
+  samples = sounds.hiss(30_000, 3000, edit rng)
   for first in -call_blocks - meter_blocks..100 by meter_blocks {
     end = first + meter_blocks
     whole = measure(samples, first, end, bar: 0.0).map(candidate => candidate.least)
@@ -64,14 +64,14 @@ fn estimate_all(samples: [i16]) -> List<Candidate>? {
 test "an estimate misses no tick, and its bounds are true" (seed: u32) {
   set_time_limit(120s)
   var rng = random.new(seed)
-  samples = recordings.scene(rng.between(0, 40_000), edit rng)
+  samples = sounds.scene(rng.between(0, 40_000), edit rng)
   expect estimate_all(samples).map(estimated => bounds_hold(samples, estimated)) else true
 }
 
 test "a call in hiss is estimated closely, however loud they are" {
   divisor = each(3, 3000)
-  var rng = random.new(1), samples = recordings.hiss(40_000, 30_000 / divisor, edit rng)
-  recordings.mix_in(edit samples, song.render([0]), 15_000, divisor)
+  var rng = random.new(1), samples = sounds.hiss(40_000, 30_000 / divisor, edit rng)
+  sounds.mix_in(edit samples, song.render([0]), 15_000, divisor)
   estimated = estimate_all(samples) else panic("hiss is never silent")
   expect not estimated.is_empty() and bounds_hold(samples, estimated)
   expect estimated.all(candidate => candidate.most - candidate.least < 0.5)
@@ -182,7 +182,7 @@ test "a call's ceiling counts each tick that a walk can move a chirp to" {
 
 test "each block keeps its own piece's error and its own doubts, as the window slides" {
   var rng = random.new(1), window = Window { first: 0 }, workspace = fft.Workspace.new()
-  samples = recordings.hiss(capacity * block_length, 3000, edit rng)
+  samples = sounds.hiss(capacity * block_length, 3000, edit rng)
   window.fill(samples, capacity, :estimated, edit workspace)
   expect window.weigh_estimates(0)
 

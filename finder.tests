@@ -1,10 +1,8 @@
 import random
 import ./demo/walk { Walk }
-import ./recordings
+import ./testing/sounds { silence }
 
 fn short_song() -> List<i16> { song.render([3, 14, 15, 9]) }
-
-fn silence(size: Size) -> List<i16> { List.filled(size, i16(0)) }
 
 test "a song is found to within two samples, wherever it starts" {
   start = each(0, 1, 2, 3, 61, 20_000)
@@ -32,7 +30,7 @@ test "a song and its echo are found once" {
 test "a call gives way to a clearer one that's about as loud, and not to a faint one" {
   (divisor, start) = each((1, 5000), (2, 0), (20, 0))
   walked = Walk { speed: 0.75 }.hear(short_song())
-  [found] = find_songs(recordings.beside_wall(walked, short_song(), 5000, divisor))
+  [found] = find_songs(sounds.beside_wall(walked, short_song(), 5000, divisor))
     else panic("the calls are taken for one")
   expect (found - start).abs() <= 4 * tick
 }
@@ -54,7 +52,7 @@ test "silence has no song" { expect find_songs(silence(each(0, 1, 5000))).is_emp
 test "it finds what the plain finder does" (seed: u32) {
   set_time_limit(120s)
   var rng = random.new(seed)
-  samples = recordings.scene(rng.between(0, 50_000), edit rng)
+  samples = sounds.scene(rng.between(0, 50_000), edit rng)
   expect find_songs(samples) == plain_finder.find_songs(samples)
 }
 
@@ -76,14 +74,14 @@ test "the stretches cover a recording with no gap" (size: u32) {
 test "however wide the candidates' bounds are, the same songs are chosen" (seed: u32) {
   set_time_limit(120s)
   var rng = random.new(seed)
-  samples = recordings.scene(rng.between(0, 40_000), edit rng)
+  samples = sounds.scene(rng.between(0, 40_000), edit rng)
   expect chosen_in_doubt(samples, edit rng) == plain_finder.find_songs(samples)
 }
 
 test "among echoes too, it finds what the plain finder does, however wide the bounds" (seed: u32) {
   set_time_limit(120s)
   var rng = random.new(seed)
-  samples = recordings.echoed_call(edit rng)
+  samples = sounds.echoed_call(edit rng)
   starts = plain_finder.find_songs(samples)
   expect find_songs(samples) == starts and chosen_in_doubt(samples, edit rng) == starts
 }
@@ -119,7 +117,7 @@ test "a buzz that ties at every block is searched as the plain finder does" {
   // A chirp starts at every block.
   var buzz = silence(40_000)
   chirp = copy short_song()[..song.note_length]
-  for start in 0..buzz.size by block_length { recordings.mix_in(edit buzz, chirp, start, 8) }
+  for start in 0..buzz.size by block_length { sounds.mix_in(edit buzz, chirp, start, 8) }
 
   expect evidence.measure(buzz, 100, 200).size >= 100
   expect find_songs(buzz) == plain_finder.find_songs(buzz)
@@ -127,20 +125,20 @@ test "a buzz that ties at every block is searched as the plain finder does" {
 
 test "a call that's best in its own stretch is read, and dropped for a better one in the next" {
   edge = shortest_stretch * block_length
-  var rng = random.new(1), samples = recordings.hiss(edge + 25_000, 3000, edit rng)
-  recordings.mix_in(edit samples, short_song(), edge - 3000, 12)
+  var rng = random.new(1), samples = sounds.hiss(edge + 25_000, 3000, edit rng)
+  sounds.mix_in(edit samples, short_song(), edge - 3000, 12)
   expect find_songs(samples) == [edge - 3000]
-  recordings.mix_in(edit samples, short_song(), edge + 3000, 3)
+  sounds.mix_in(edit samples, short_song(), edge + 3000, 3)
   expect read_songs(samples, start => "{start}") == [(edge + 3000, "{edge + 3000}")]
 }
 
 test "a call that's chosen only once the stretches are joined is read too" {
   // The second call hides the third from its own stretch, but is itself taken for the first's echo.
   edge = shortest_stretch * block_length
-  var rng = random.new(1), samples = recordings.hiss(edge + 35_000, 3000, edit rng)
+  var rng = random.new(1), samples = sounds.hiss(edge + 35_000, 3000, edit rng)
   starts = [edge - 9000, edge + 1000, edge + 12_000]
   for at, divisor in [3, 6, 12] {
-    recordings.mix_in(edit samples, short_song(), starts[at], divisor)
+    sounds.mix_in(edit samples, short_song(), starts[at], divisor)
   }
 
   found = read_songs(samples, start => start + 1)

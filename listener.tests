@@ -2,11 +2,8 @@
 
 import random
 import ./demo/walk { Change, Walk }
-import ./recordings
-
-const sentence = "Look under the bench beside the red slide."
-
-fn quiet(seconds: Size) -> List<i16> { List.filled(seconds * sample_rate, i16(0)) }
+import ./testing/clues { sentence }
+import ./testing/sounds { silence }
 
 // A report, and how many samples had been given when it came. That's none if the sound had to end.
 data Timed { report: Report, at: Int? }
@@ -38,7 +35,7 @@ fn agrees_with_whole(samples: [i16], piece_size: Size) -> Bool {
 
 test "a long clue comes once, by three quarters of its song, however the sound is cut" {
   set_time_limit(120s)
-  samples = quiet(1) + sing(sentence) + quiet(1)
+  samples = silence(sample_rate) + sing(sentence) + silence(sample_rate)
   [only] = hear_live(samples) else panic("there's one song")
   expect only.is_by(:clue(sentence), 16_000, 167_632)
 
@@ -54,14 +51,14 @@ test "a long clue comes once, by three quarters of its song, however the sound i
 test "so do the shortest and the longest of the long clues" {
   set_time_limit(120s)
   (clue, deadline) = each(("Look under the slide", 95_328), ("x".repeat(255), 696_816))
-  [only] = hear_live(sing(clue) + quiet(1)) else panic("there's one song")
+  [only] = hear_live(sing(clue) + silence(sample_rate)) else panic("there's one song")
   expect only.is_by(:clue(clue), 0, deadline)
 }
 
 test "songs with no pause between them each meet their own deadline" {
   set_time_limit(120s)
   longer = "Dig ten steps from the mossy oak tree for the map."
-  samples = sing(sentence) + sing(longer) + sing("one") + quiet(1)
+  samples = sing(sentence) + sing(longer) + sing("one") + silence(sample_rate)
   [first, second, third] = hear_live(samples) else panic("there are three songs")
   expect first.is_by(:clue(sentence), 0, 151_632)
   expect second.is_by(:clue(longer), 202_176, 374_592)
@@ -69,7 +66,7 @@ test "songs with no pause between them each meet their own deadline" {
 }
 
 test "a long clue with a wrong checksum isn't given early" {
-  samples = recordings.spoiled_song(sentence, 1) + quiet(1)
+  samples = sounds.spoiled(sentence) + silence(sample_rate)
   [only] = hear_live(samples) else panic("there's one song")
   expect only.is_by(:lost, 0, 210_176)
 }
@@ -83,7 +80,7 @@ test "an early clue stands whatever follows it, in the whole recording too" {
 
 test "a long clue whose early try fails still comes at the end" {
   set_time_limit(120s)
-  var samples = sing(sentence) + quiet(1)
+  var samples = sing(sentence) + silence(sample_rate)
   samples[60_000..100_000].fill(0)
   [only] = hear_live(samples) else panic("there's one song")
   expect only.is_by(:clue(sentence), 0, 210_176) and not only.is_by(:clue(sentence), 0, 151_632)
@@ -91,8 +88,13 @@ test "a long clue whose early try fails still comes at the end" {
 }
 
 test "a song with a wrong checksum is lost as soon as it ends" {
-  spoiled = recordings.spoiled_song("Dig by the oak", 1)
-  samples = sing("one") + quiet(2) + spoiled + quiet(2) + sing("two") + quiet(1)
+  spoiled = sounds.spoiled("Dig by the oak")
+  samples = sing("one")
+    + silence(2 * sample_rate)
+    + spoiled
+    + silence(2 * sample_rate)
+    + sing("two")
+    + silence(sample_rate)
   [first, second, third] = hear_live(samples) else panic("there are three songs")
   expect first.is_by(:clue("one"), 0, 76_064)
   expect second.is_by(:lost, 100_064, 212_384)
@@ -101,7 +103,7 @@ test "a song with a wrong checksum is lost as soon as it ends" {
 
 test "a clue doesn't wait for a song that broke off, but one piece's reports are in order" {
   set_time_limit(120s)
-  samples = sing("x".repeat(255))[..80_000] + sing("two") + quiet(70)
+  samples = sing("x".repeat(255))[..80_000] + sing("two") + silence(70 * sample_rate)
   [first, second] = hear_live(samples) else panic("there are two songs")
   expect first.is_by(:clue("two"), 80_000, 156_064)
   expect second.is_by(:lost, 0, 1_040_000)
@@ -121,7 +123,8 @@ test "ending the sound gives what's left, and starts the count again" {
 test "a start is right to within 16 samples, with clocks 0.1% apart" {
   set_time_limit(120s)
   heard = Walk { speed: each(-0.343, 0.343) }.hear(sing(sentence))
-  [only] = hear_live(List.filled(16_001, i16(0)) + heard + quiet(70)) else panic("there's one song")
+  [only] =
+    hear_live(silence(16_001) + heard + silence(70 * sample_rate)) else panic("there's one song")
   expect only.report.heard == :clue(sentence) and 15_985 <= only.report.start <= 16_017
 }
 
@@ -129,7 +132,7 @@ test "a long clue comes early at a walk too" {
   set_time_limit(120s)
   (clue, speed, deadline) = each((sentence, 1.5, 151_000), ("x".repeat(255), -1.5, 700_000))
   heard = Walk { speed }.hear(sing(clue))
-  [only] = hear_live(heard + quiet(1)) else panic("there's one song")
+  [only] = hear_live(heard + silence(sample_rate)) else panic("there's one song")
   expect only.report.heard == :clue(clue)
   expect only.at is some(given) and given <= deadline
 }
@@ -138,50 +141,46 @@ test "a faint, standing echo doesn't cost a walking child the clue, or mend a wr
   set_time_limit(120s)
   (sung, heard, deadline) = each(
     (sing(sentence), Heard.clue(sentence), 210_516),
-    (recordings.spoiled_song(sentence, 1), Heard.lost, 1_040_000),
+    (sounds.spoiled(sentence), Heard.lost, 1_040_000),
   )
 
-  samples = recordings.beside_wall(Walk { speed: 1.5 }.hear(sung), sung, 340, 10) + quiet(70)
+  samples =
+    sounds.beside_wall(Walk { speed: 1.5 }.hear(sung), sung, 340, 10) + silence(70 * sample_rate)
   [only] = hear_live(samples) else panic("there's one song")
   expect only.is_by(heard, 0, deadline) and listen(samples) == [heard]
 }
 
 test "a tune that's like a call isn't a lost song, and a real call in it is" {
   set_time_limit(120s)
+  clue = each(clues.call_like_early, clues.call_like_late)
 
-  // The second tune's call is found only after its clue has come.
-  clue = each(
-    "zucdaimnplorgtdbkamrnyndghbyoozutopvssqkvy",
-    "ezmqrdkjfjevnrpxqaprfjpycrqwtrcwlhgxvvrmsxzqdkno",
-  )
-
-  var samples = sing(clue).map(level => level / 2) + quiet(3)
+  var samples = sing(clue).map(level => level / 2) + silence(3 * sample_rate)
   [_, place] = finder.find_songs(samples) else panic("the tune is like a call in one place")
   expect hear_live(samples).map(timed => timed.report.heard) == [:clue(clue)]
 
-  recordings.mix_in(edit samples, song.render([0]), place, 4)
+  sounds.mix_in(edit samples, song.render([0]), place, 4)
   expect listen(samples) == [:clue(clue), :lost] and agrees_with_whole(samples, 160)
 }
 
 test "a buzz is left out, and a song that's cut off in it isn't" {
   var rng = random.new(52)
-  var samples = recordings.hiss(64, 4000, edit rng).repeat(1300)
+  var samples = sounds.hiss(64, 4000, edit rng).repeat(1300)
   expect hear_live(samples).is_empty()
 
-  recordings.mix_in(edit samples, song.render([0]), 22_001, 8)
+  sounds.mix_in(edit samples, song.render([0]), 22_001, 8)
   expect listen(samples) == [:lost] and agrees_with_whole(samples, 160)
 }
 
 test "where each ear reads a clue of its own, it gives the one that the whole recording does" {
   (standing, walking) = each(("Dig here", "Hop"), ("Hop", "Dig here"), ("Dig", "Hop"))
-  expect agrees_with_whole(recordings.duet(sing(standing), sing(walking)), 160)
+  expect agrees_with_whole(sounds.duet(sing(standing), sing(walking)), 160)
 }
 
 test "an early clue waits for a shorter song that started with it" {
   set_time_limit(120s)
   (short, long) = ("Hop over the puddle", "Look under the slide")
   (standing, walking) = each((short, long), (long, short))
-  samples = recordings.duet(sing(standing), sing(walking))
+  samples = sounds.duet(sing(standing), sing(walking))
   [start] = finder.find_songs(samples) else panic("the calls are taken for one")
   expect Gait.all.any(gait => rate_song(samples, start, gait).clue_at(:first_early) == long)
   expect listen(samples) == [:clue(short)] and agrees_with_whole(samples, 160)
@@ -192,8 +191,8 @@ test "however songs overlap, stop or are cut into pieces, it agrees with the who
   seed: u32,
 ) {
   set_time_limit(120s)
-  var rng = random.new(seed), samples = recordings.scene(rng.between(0, 70_000), edit rng)
-  recordings.mix_in(edit samples, sing("a"), rng.between(-15_000, 20_000), rng.between(1, 20))
+  var rng = random.new(seed), samples = sounds.scene(rng.between(0, 70_000), edit rng)
+  sounds.mix_in(edit samples, sing("a"), rng.between(-15_000, 20_000), rng.between(1, 20))
   expect agrees_with_whole(samples, [160, 4999, 100_000][rng.below(3)])
 }
 
@@ -215,7 +214,8 @@ fn turns_taken(samples: [i16]) -> List<(Int, Int?)> {
 }
 
 test "a song is under way from 2.5 seconds in until its last note, and not half a second after" {
-  [(from, some(to))] = turns_taken(quiet(1) + sing(sentence) + quiet(1)) else panic("it's one turn")
+  [(from, some(to))] = turns_taken(silence(sample_rate) + sing(sentence) + silence(sample_rate))
+    else panic("it's one turn")
   expect 16_000 < from <= 56_000 and 216_000 < to <= 226_176
 }
 
@@ -223,29 +223,28 @@ test "that's so at a walk, and when a tune is like a call" {
   set_time_limit(120s)
   (clue, way) = each(
     ("", Walk { speed: 1.5 }),
-    ("zucdaimnplorgtdbkamrnyndghbyoozutopvssqkvy", Walk { speed: 0.0 }),
-    ("ezmqrdkjfjevnrpxqaprfjpycrqwtrcwlhgxvvrmsxzqdkno", Walk { speed: 0.0 }),
+    (clues.call_like_early, Walk { speed: 0.0 }),
+    (clues.call_like_late, Walk { speed: 0.0 }),
 
     // The child sets off after the clue has come, which makes the rest of the song late.
     ("x".repeat(255), Walk { speed: 0.0, changes: [Change { at: 47.0, speed: -1.5 }] }),
   )
 
   heard = way.hear(sing(clue))
-  [(from, some(to))] = turns_taken(heard + quiet(3)) else panic("it's one turn")
+  [(from, some(to))] = turns_taken(heard + silence(3 * sample_rate)) else panic("it's one turn")
   expect from <= 40_000 and heard.size - 1700 < to <= heard.size + 8000
 }
 
 test "no song is under way in silence, hiss or a buzz that passes for a call" {
   var rng = random.new(52)
-  buzz = recordings.hiss(64, 4000, edit rng).repeat(1300)
-  expect turns_taken(each(quiet(4), recordings.hiss(60_000, 4000, edit rng), buzz)).is_empty()
+  buzz = sounds.hiss(64, 4000, edit rng).repeat(1300)
+  expect turns_taken(each(silence(4 * sample_rate), sounds.hiss(60_000, 4000, edit rng), buzz))
+    .is_empty()
 }
 
 test "a song whose echoes make a buzz of its call is under way once its header is heard" {
-  var rng = random.new(1), samples = recordings.hiss(100_000, 15_000, edit rng)
-  for n in 0..6 {
-    recordings.mix_in(edit samples, sing("Dig"), 1000 + n * 640, 12)
-  }
+  var rng = random.new(1), samples = sounds.hiss(100_000, 15_000, edit rng)
+  for n in 0..6 { sounds.mix_in(edit samples, sing("Dig"), 1000 + n * 640, 12) }
 
   expect finder.find_songs(samples).all(start => lookalike.is_buzz(samples, start))
   [(from, some(to))] = turns_taken(samples) else panic("it's one turn")
@@ -253,7 +252,7 @@ test "a song whose echoes make a buzz of its call is under way once its header i
 }
 
 test "a song that breaks off just before its end is under way until it's lost" {
-  samples = sing("Dig")[..45_000] + quiet(3)
+  samples = sing("Dig")[..45_000] + silence(3 * sample_rate)
   [lost] = hear_live(samples) else panic("there's one song")
   expect turns_taken(samples).map(turn => turn.1) == [lost.at]
 }
@@ -261,7 +260,7 @@ test "a song that breaks off just before its end is under way until it's lost" {
 test "at a walk, a song with a wrong checksum is under way no longer than a good one" {
   set_time_limit(120s)
   (speed, until, over) = each((-1.5, 201_000, 211_200), (1.5, 199_000, 209_440))
-  samples = Walk { speed }.hear(recordings.spoiled_song(sentence, 1)) + quiet(70)
+  samples = Walk { speed }.hear(sounds.spoiled(sentence)) + silence(70 * sample_rate)
   [(from, some(to))] = turns_taken(samples) else panic("it's one turn")
   expect from <= 40_000 and until < to <= over
 
@@ -271,7 +270,10 @@ test "at a walk, a song with a wrong checksum is under way no longer than a good
 
 test "a song that breaks off is given up within 3 seconds, and the next has its turn" {
   set_time_limit(120s)
-  samples = sing("x".repeat(255))[..48_000] + quiet(7) + sing("two") + quiet(70)
+  samples = sing("x".repeat(255))[..48_000]
+    + silence(7 * sample_rate)
+    + sing("two")
+    + silence(70 * sample_rate)
   [(from, some(to)), (next, some(last))] = turns_taken(samples) else panic("it's two turns")
   expect from <= 40_000 and 48_000 < to <= 96_000
   expect 160_000 < next <= 200_000 and 226_000 < last <= 236_064
@@ -282,7 +284,7 @@ test "a song that breaks off is given up within 3 seconds, and the next has its 
 
 test "so is one that breaks off at a walk" {
   set_time_limit(120s)
-  samples = Walk { speed: -1.5 }.hear(sing(sentence))[..96_000] + quiet(70)
+  samples = Walk { speed: -1.5 }.hear(sing(sentence))[..96_000] + silence(70 * sample_rate)
   [(from, some(to))] = turns_taken(samples) else panic("it's one turn")
   expect from <= 40_000 and 96_000 < to <= 144_000
 
@@ -292,14 +294,14 @@ test "so is one that breaks off at a walk" {
 
 test "a second of silence ends neither a song nor its clue" {
   set_time_limit(120s)
-  var samples = sing(sentence) + quiet(70)
+  var samples = sing(sentence) + silence(70 * sample_rate)
   samples[64_000..80_000].fill(0)
   expect gives_sentence_in_one_turn(samples)
 }
 
 test "silence in place of every tenth piece does no harm" {
   set_time_limit(120s)
-  var samples = sing(sentence) + quiet(70)
+  var samples = sing(sentence) + silence(70 * sample_rate)
   for start in 0..samples.size - 160 by 1600 { samples[start..start + 160].fill(0) }
   expect gives_sentence_in_one_turn(samples)
 }

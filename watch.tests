@@ -1,5 +1,5 @@
 import random
-import ./recordings
+import ./testing/sounds { silence }
 
 // Each call, with how many samples had been given when it was found.
 fn watch_in_pieces(samples: [i16], piece_size: Size) -> List<(Call, Time)> {
@@ -16,7 +16,7 @@ fn watch_in_pieces(samples: [i16], piece_size: Size) -> List<(Call, Time)> {
 test "it finds the calls that the finder does, with their evidence to the last bit" (seed: u32) {
   set_time_limit(120s)
   var rng = random.new(seed)
-  samples = recordings.scene(rng.between(0, 50_000), edit rng)
+  samples = sounds.scene(rng.between(0, 50_000), edit rng)
   calls = watch_in_pieces(samples, rng.between(100, tape.longest_piece)).map(found => found.0)
   expect calls.map(call => call.start) == finder.find_songs(samples)
   for call in calls {
@@ -27,19 +27,19 @@ test "it finds the calls that the finder does, with their evidence to the last b
 test "it tells a call from its echoes as the finder does" (seed: u32) {
   set_time_limit(120s)
   var rng = random.new(seed)
-  samples = recordings.echoed_call(edit rng)
+  samples = sounds.echoed_call(edit rng)
   expect watch_in_pieces(samples, rng.between(100, tape.longest_piece)).map(found => found.0.start)
     == finder.find_songs(samples)
 }
 
 test "it finds them in a buzz that ties at every block, and after the tape has moved on" {
-  var samples = List.filled(200_000, i16(0))
+  var samples = silence(200_000)
   call = song.render([0])
   for start in 0..40_000 by block_length {
-    recordings.mix_in(edit samples, call[..song.note_length], start, 8)
+    sounds.mix_in(edit samples, call[..song.note_length], start, 8)
   }
 
-  for start in [110_001, 150_002, 190_003] { recordings.mix_in(edit samples, call, start, 2) }
+  for start in [110_001, 150_002, 190_003] { sounds.mix_in(edit samples, call, start, 2) }
   expect watch_in_pieces(samples, each(160, tape.longest_piece)).map(found => found.0.start)
     == finder.find_songs(samples)
 }
@@ -47,7 +47,7 @@ test "it finds them in a buzz that ties at every block, and after the tape has m
 test "a call is found within 2.4 seconds, but not before it can be told from a buzz" {
   // These are the last and the first ticks of a step, once the call's echoes have been searched.
   start = (first_time - echo_length).floor_mod(step) + each(-tick, 0)
-  samples = List.filled(start, i16(0)) + song.render([0]) + List.filled(30_000, i16(0))
+  samples = silence(start) + song.render([0]) + silence(30_000)
   [(call, time)] = watch_in_pieces(samples, 2) else panic("there's one call")
   expect call.start == start
   expect lookalike.reach <= time - start <= 38_400

@@ -4,15 +4,17 @@ import random
 import extra/timing
 import ../birdsong { sample_rate }
 import ../plain_birdsong
+import ../testing/clues
+import ../testing/sounds { silence }
 
 fn main() {
   var rng = random.new(1)
   minute = 60 * sample_rate
-  song = birdsong.sing("Look under the bench beside the red slide.")
+  song = birdsong.sing(clues.sentence)
   compare("no sound", [])
   compare("10 ms of hiss", List.filled_by(160, _ => i16.wrap(rng.next())))
   compare("a song with no noise", song)
-  compare("a minute of silence", List.filled(minute, i16(0)))
+  compare("a minute of silence", silence(minute))
   compare("a minute of calls", song[..18_000].repeat(minute / 18_000))
 
   // A chirp every 64 samples has the same evidence for a call each time, so estimates can't choose.

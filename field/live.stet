@@ -7,9 +7,9 @@ import ../birdsong { Heard, Listener, Report, sample_rate }
 import ../demo/walk { Change, Walk }
 import ../finder
 import ../song
-import ./common/sounds {
-  Run, hiss, hiss_over, invent, last_note_to_end, listen_live, mix_in, quiet, spoiled, sung,
-}
+import ../testing/clues { sentence }
+import ../testing/listening { Run, listen_live }
+import ../testing/sounds { hiss, hiss_over, last_note_to_end, mix_in, silence, spoiled, sung }
 
 const minute = 60 * sample_rate
 
@@ -31,12 +31,12 @@ fn main() {
 
 fn forty_hours_of_silence() {
   var listener = Listener.new()
-  silence = quiet(minute)
+  piece = silence(minute)
   for _ in 0..40 * 60 {
-    if not listener.hear(silence).is_empty() { panic("silence gave a report") }
+    if not listener.hear(piece).is_empty() { panic("silence gave a report") }
   }
 
-  reports = listener.hear(sung("one") + quiet(sample_rate))
+  reports = listener.hear(sung("one") + silence(sample_rate))
   if reports != [Report { start: 2_304_000_000, heard: :clue("one") }] {
     panic("after forty hours, a song gave {reports}")
   }
@@ -64,7 +64,7 @@ fn noise_is_never_under_way() {
 }
 
 fn any_part_of_a_call_gives_its_start() {
-  whole = sung("") + quiet(sample_rate)
+  whole = sung("") + silence(sample_rate)
   for missed in 0..song.call_length by 13 {
     run = listen_live(whole[missed..])
     if run.reports.map(timed => timed.0.heard) != birdsong.listen(whole[missed..])
@@ -86,14 +86,13 @@ fn the_clue_may_come_before_the_last_note() {
 }
 
 fn hiss_seldom_delays_a_long_clue() {
-  sentence = "Look under the bench beside the red slide."
   standing = sung(sentence)
   var rng = random.new(1)
   for samples in [standing, walk.aimless(standing.size, edit rng).hear(standing)] {
     var early = 0
     for seed in 0..100 {
       noisy = hiss_over(samples, 4, 1.0, samples.size, edit rng)
-      run = listen_live(noisy + quiet(sample_rate))
+      run = listen_live(noisy + silence(sample_rate))
       [(report, time)] = run.reports else panic("hiss {seed} gave {run}")
       if report.heard != :clue(sentence) or time > samples.size + 8000 {
         panic("hiss {seed} gave {run}")
@@ -108,7 +107,7 @@ fn hiss_seldom_delays_a_long_clue() {
 
 fn one_bird_is_on_time(size: Size) {
   var rng = random.new(size)
-  clue = invent(size, edit rng)
+  clue = clues.invent(size, edit rng)
   samples = sung(clue)
   expect_on_time(samples, :clue(clue), rng.below(20_000), start_error: 8)
   expect_on_time(spoiled(clue), :lost, rng.below(20_000), start_error: 8)
@@ -128,9 +127,9 @@ fn one_bird_is_on_time(size: Size) {
 // Such a tune's call is followed too, and no clue comes to explain it.
 fn a_failed_tune_may_be_like_a_call() {
   for (clue, speed) in [
-    ("zucdaimnplorgtdbkamrnyndghbyoozutopvssqkvy", 0.0),
-    ("ezmqrdkjfjevnrpxqaprfjpycrqwtrcwlhgxvvrmsxzqdkno", 0.0),
-    ("ezmqrdkjfjevnrpxqaprfjpycrqwtrcwlhgxvvrmsxzqdkno", 1.5),
+    (clues.call_like_early, 0.0),
+    (clues.call_like_late, 0.0),
+    (clues.call_like_late, 1.5),
   ] {
     heard = Walk { speed }.hear(spoiled(clue))
     if finder.find_songs(heard).size < 2 { panic("this tune is no longer like a call") }
@@ -140,7 +139,7 @@ fn a_failed_tune_may_be_like_a_call() {
 
 // Its `:lost` may take 65 seconds, but the song is under way only as long as a good one.
 fn expect_failed_song_ends(samples: [i16], start: Size) {
-  run = listen_live(quiet(start) + samples + quiet(4 * sample_rate))
+  run = listen_live(silence(start) + samples + silence(4 * sample_rate))
   end = start + samples.size
   if run.reports.is_empty()
       or run.reports.any(timed => timed.0.heard is :clue(_))
@@ -156,7 +155,7 @@ fn is_one_turn(run: Run, start: Int, end: Int) -> Bool {
 }
 
 fn expect_on_time(samples: [i16], heard: Heard, start: Size, start_error: Size) {
-  run = listen_live(quiet(start) + samples + quiet(2 * sample_rate))
+  run = listen_live(silence(start) + samples + silence(2 * sample_rate))
   end = start + samples.size
   due = if heard is :clue(clue) and clue.size >= 20 {
     start + samples.size * 3 / 4
@@ -222,7 +221,7 @@ fn crowd(size: Size, edit rng: Rng) -> List<i16> {
     clue = "?".repeat(rng.below(1 << rng.below(9)))
     var sound = match rng.below(6) {
       0 => spoiled(clue)
-      1 => sung("zucdaimnplorgtdbkamrnyndghbyoozutopvssqkvy")
+      1 => sung(clues.call_like_early)
       2 => sung("")[..song.note_length].first_items(64 * rng.between(1, 8)).repeat(200)
       else => sung(clue)
     }

@@ -5,18 +5,17 @@ import parallel
 import random { Rng }
 import ../birdsong
 import ../demo/playground
+import ../testing/sounds { hiss }
 
 const minute = 60 * birdsong.sample_rate
 
 fn main() {
   // Hiss is the noise most like a call. One of these minutes has an evidence of 37.3, and a call
   // needs 38.
-  expect_nothing("hiss", 30 * 60, (edit rng) => {
-    List.filled_by(minute, _ => i16(rng.between(-4000, 4000)))
-  })
+  expect_nothing("hiss", 30 * 60, (edit rng) => hiss(minute, 4000, edit rng))
 
   var hour_rng = random.new(1)
-  hour = List.filled_by(60 * minute, _ => i16(hour_rng.between(-4000, 4000)))
+  hour = hiss(60 * minute, 4000, edit hour_rng)
   if not birdsong.listen(hour).is_empty() { panic("an hour of hiss in one piece gave a song") }
 
   expect_nothing("the playground", 2 * 60, (edit rng) => {

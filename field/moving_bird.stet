@@ -5,6 +5,7 @@ import random
 import ../birdsong
 import ../demo/trial { Motion, Trial }
 import ../demo/walk { Walk }
+import ../testing/clues
 
 fn main() {
   every_size_comes_back()
@@ -21,8 +22,8 @@ fn main() {
 
 fn every_size_comes_back() {
   parallel.each_index(birdsong.max_clue_size + 1, size => {
-    var rng = random.new(size), clue = ""
-    for _ in 0..size { clue.push_char(Char(u8(rng.below(128)))) }
+    var rng = random.new(size)
+    clue = clues.invent(size, edit rng)
     sung = birdsong.sing(clue)
     steady = Walk { speed: [walk.top_speed, -walk.top_speed][size % 2] }
     turn_in_call = walk.with_one_change(birdsong.sample_rate, edit rng)

@@ -7,11 +7,9 @@ import ../birdsong { sample_rate }
 import ../demo/playground
 import ../demo/walk { Walk }
 import ../song
-import ./common/sounds {
-  Run, hiss_over, invent, last_note_to_end, listen_live, mix_in, quiet, spoiled, sung,
-}
-
-const sentence = "Look under the bench beside the red slide."
+import ../testing/clues { sentence }
+import ../testing/listening { Run, listen_live }
+import ../testing/sounds { hiss_over, last_note_to_end, mix_in, silence, spoiled, sung }
 
 fn main() {
   parallel.each_index(1000, seed => {
@@ -31,7 +29,7 @@ fn a_broken_song_is_given_up(seed: Int) {
   var rng = random.new(seed)
   heard = any_walk(sung(any_clue(edit rng)), edit rng)
   stop = rng.below([60_000, heard.size][rng.below(2)])
-  run = listen_live(heard.first_items(stop) + quiet(heard.size + 4 * sample_rate))
+  run = listen_live(heard.first_items(stop) + silence(heard.size + 4 * sample_rate))
   if not is_given_up(run, stop)
       or not run.is_under_way(40_000, min(stop, heard.size - last_note_to_end)) {
     panic("song {seed}, which stops at {stop}, gave {run}")
@@ -59,7 +57,7 @@ fn a_gap_ends_no_song(seed: Int) {
 
   // A gap at the very end is where the song breaks off.
   last_sound = heard.find_last_where(level => level != 0) else panic("there's a call")
-  run = listen_live(heard + quiet(4 * sample_rate))
+  run = listen_live(heard + silence(4 * sample_rate))
   if not run.is_under_way(40_000, last_sound - song.note_length)
       or not run.is_quiet(heard.size + 3 * sample_rate, Int.max_value()) {
     panic("song {seed}, which has gaps, gave {run}")
@@ -69,10 +67,11 @@ fn a_gap_ends_no_song(seed: Int) {
 // The bird starts again before its first song is given up, and then it's someone else's turn.
 fn a_broken_song_ends_with_the_next(seed: Int) {
   var rng = random.new(seed)
-  broken = sung("x".repeat(255))[..rng.between(20_000, 100_000)] + quiet(rng.below(3 * sample_rate))
-  clue = invent(rng.below(30), edit rng)
+  broken =
+    sung("x".repeat(255))[..rng.between(20_000, 100_000)] + silence(rng.below(3 * sample_rate))
+  clue = clues.invent(rng.below(30), edit rng)
   heard = any_walk(broken + if rng.chance(0.5) { sung(clue) } else { spoiled(clue) }, edit rng)
-  run = listen_live(heard + quiet(4 * sample_rate))
+  run = listen_live(heard + silence(4 * sample_rate))
   if not run.is_under_way(broken.size + 40_000, heard.size - last_note_to_end)
       or not run.is_quiet(heard.size + 8000, Int.max_value()) {
     panic("restart {seed} gave {run}")
@@ -83,7 +82,7 @@ fn a_broken_song_ends_with_the_next(seed: Int) {
 // ends.
 fn a_late_call_ends_with_a_failed_song(before_end: Size) {
   failed = spoiled("Dig by the oak").map(level => level / 2)
-  var samples = failed + quiet(4 * sample_rate)
+  var samples = failed + silence(4 * sample_rate)
   mix_in(edit samples, failed[..song.call_length], failed.size - before_end, 2)
   run = listen_live(samples)
   if not run.is_under_way(40_000, failed.size - last_note_to_end)
@@ -119,7 +118,7 @@ fn whole_songs_last_in_loud_hiss() {
 
   // No clue comes to keep this one under way, and the ears have the most time to lose the beat.
   expect_95_in_100("the longest song lasts with a wrong checksum", (edit rng) => {
-    longest = spoiled(invent(255, edit rng))
+    longest = spoiled(clues.invent(255, edit rng))
     lasts_in_loud_hiss(walk.aimless(longest.size, edit rng).hear(longest), edit rng)
   })
 }
@@ -128,7 +127,7 @@ fn whole_songs_last_in_loud_hiss() {
 // clue.
 fn a_blurred_song_lasts(seed: Int) {
   var rng = random.new(seed)
-  whole = sung(invent(rng.between(3, 60), edit rng))
+  whole = sung(clues.invent(rng.between(3, 60), edit rng))
   is_echoing = seed % 2 == 0
   loudness = if is_echoing { 8.0 * rng.float() } else { 32.0 + 32.0 * rng.float() }
   var samples = hiss_over(whole, 32, loudness, whole.size + sample_rate, edit rng)
@@ -171,7 +170,7 @@ fn expect_95_in_100(name: Str, passes: pure fn(edit Rng) -> Bool) {
   if passed < 95 { panic("{name} only {passed} times in 100") }
 }
 
-fn any_clue(edit rng: Rng) -> Text { invent(rng.below(1 << rng.between(3, 8)), edit rng) }
+fn any_clue(edit rng: Rng) -> Text { clues.invent(rng.below(1 << rng.between(3, 8)), edit rng) }
 
 fn any_walk(sound: [i16], edit rng: Rng) -> List<i16> {
   match rng.below(3) {

@@ -5,7 +5,9 @@ import parallel
 import random { Rng }
 import ../birdsong
 import ../demo/walk { Walk }
-import ./common/sounds { invent, listen_live, mix_in, quiet, sung }
+import ../testing/clues { sentence }
+import ../testing/listening { listen_live }
+import ../testing/sounds { beside_wall, silence, sung }
 
 fn main() {
   a_standing_echo_at_each_delay(speed: 0.75)
@@ -16,7 +18,6 @@ fn main() {
 }
 
 fn a_standing_echo_at_each_delay(speed: F64) {
-  sentence = "Look under the bench beside the red slide."
   echo = sung(sentence)
   direct = Walk { speed }.hear(echo)
   parallel.each_index(600, n => expect_clue(sentence, direct, echo, 200 + n, 4, "at {speed} m/s"))
@@ -24,7 +25,7 @@ fn a_standing_echo_at_each_delay(speed: F64) {
 
 fn any_echo(seed: Int, size: Size) {
   var rng = random.new(seed)
-  clue = invent(size, edit rng)
+  clue = clues.invent(size, edit rng)
   direct = Walk { speed: any_speed(edit rng) }.hear(sung(clue))
   echo = Walk { speed: any_speed(edit rng) }.hear(sung(clue))
   for latest in [60, 1000, 15_000] {
@@ -42,7 +43,7 @@ fn any_speed(edit rng: Rng) -> F64 {
 // Such an echo makes each note seem early or late, depending on its pitch, for the whole song.
 fn an_echo_stays_right_behind(seed: Int) {
   var rng = random.new(seed)
-  clue = invent(birdsong.max_clue_size, edit rng)
+  clue = clues.invent(birdsong.max_clue_size, edit rng)
   heard = Walk { speed: walk.top_speed * (2.0 * rng.float() - 1.0) }.hear(sung(clue))
   for _ in 0..10 {
     expect_clue(clue, heard, heard, rng.between(1, 60), 2, "of walk {seed}")
@@ -52,10 +53,7 @@ fn an_echo_stays_right_behind(seed: Int) {
 // The echo has 1 / `divisor` of the song's amplitude. A stray `:lost` may come beside the clue.
 fn expect_clue(clue: Str, direct: [i16], echo: [i16], delay: Size, divisor: Int, name: Str) {
   end = max(direct.size, delay + echo.size)
-  var samples = quiet(end + birdsong.sample_rate)
-  mix_in(edit samples, direct, 0, 2)
-  mix_in(edit samples, echo, delay, 2 * divisor)
-
+  samples = beside_wall(direct, echo, delay, divisor) + silence(birdsong.sample_rate)
   run = listen_live(samples)
   is_right = run.reports.filter(timed => timed.0.heard is :clue(_)) is [(report, time)]
     and report.heard == :clue(clue)

@@ -6,8 +6,9 @@ import random { Rng }
 import ../birdsong { Heard, Listener, Report }
 import ../demo/walk { Walk }
 import ../plain_birdsong
-import ../plain_tune
 import ../song
+import ../testing/clues
+import ../testing/sounds { any_buzz, hiss, mix_in, silence, spoiled, sung }
 import ../tune
 
 fn main() {
@@ -20,7 +21,7 @@ fn main() {
 // Half of the clues are near 20 bytes, where the deadline is nearest to the header.
 fn every_walk_is_early(seed: Int) {
   var rng = random.new(seed)
-  clue = invent(20 + seed / 2 % [236, 8][seed % 2], edit rng)
+  clue = clues.invent(20 + seed / 2 % [236, 8][seed % 2], edit rng)
   samples = sung(clue)
   way = match rng.below(3) {
     0 => walk.aimless(samples.size, edit rng)
@@ -32,7 +33,7 @@ fn every_walk_is_early(seed: Int) {
 
   heard = way.hear(samples)
   var listener = Listener.new()
-  _ = listener.hear(List.filled(rng.below(1000), i16(0)))
+  _ = listener.hear(silence(rng.below(1000)))
   due = heard.size * 3 / 4
   if outcomes(listener.hear(heard[..due])) != [:clue(clue)]
       or not (listener.hear(heard[due..]) + listener.finish()).is_empty() {
@@ -44,12 +45,9 @@ fn every_walk_is_early(seed: Int) {
 // wrong. The echoes, the buzz and the hiss go from none to more than a song survives.
 fn a_wrong_checksum_is_lost(seed: Int) {
   var rng = random.new(seed)
-  clue = invent(rng.between(20, 40), edit rng)
-  var notes = tune.compose(clue), damage = List.filled(clue.size, u8(0))
-  damage.put_be32(u32(rng.between(1, 15)) << rng.below(29))
-  for at, note in plain_tune.to_notes(damage) { notes[tune.header_size + at] ^= note }
-
-  heard = birdsong.listen(among_noise(song.render(notes), seed))
+  clue = clues.invent(rng.between(20, 40), edit rng)
+  flipped = u32(rng.between(1, 15)) << rng.below(29)
+  heard = birdsong.listen(among_noise(spoiled(clue, flipped), seed))
   is_right = if heard.is_empty() {
     not birdsong.listen(among_noise(sung(clue), seed)).has(:clue(clue))
   } else {
@@ -64,10 +62,7 @@ fn among_noise(sound: [i16], seed: Int) -> List<i16> {
   var samples = hiss(sound.size + 20_000, [0, 300, rng.below(20_000)][rng.below(3)], edit rng)
   gap = [1, 32, 64][rng.below(3)] * rng.between(1, 25)
   for n in 0..rng.between(1, 10) { mix_in(edit samples, sound, n * gap, 8) }
-
-  period = [1, 64][rng.below(2)] * rng.between(1, 5) + rng.below(2) * rng.below(200)
-  buzz = hiss(period, 2000 * rng.below(3), edit rng).repeat(samples.size / period)
-  mix_in(edit samples, buzz, 0, 1)
+  mix_in(edit samples, any_buzz(samples.size, edit rng), 0, 1)
   samples
 }
 
@@ -75,8 +70,8 @@ fn among_noise(sound: [i16], seed: Int) -> List<i16> {
 fn two_songs_are_heard_alike(seed: Int) {
   var rng = random.new(seed)
   size = rng.between(12, 34)
-  first = sung(invent(size, edit rng))
-  second = sung(invent(size + rng.below(2) * rng.between(-12, 12), edit rng))
+  first = sung(clues.invent(size, edit rng))
+  second = sung(clues.invent(size + rng.below(2) * rng.between(-12, 12), edit rng))
   var samples = hiss(220_000, 6000 * rng.below(3), edit rng)
   if seed % 3 == 0 {
     cut = rng.between(first.size / 2, first.size)
@@ -101,23 +96,3 @@ fn two_songs_are_heard_alike(seed: Int) {
 }
 
 fn outcomes(reports: [Report]) -> List<Heard> { reports.map(report => report.heard) }
-
-fn invent(size: Size, edit rng: Rng) -> Text {
-  var clue = ""
-  for _ in 0..size { clue.push_char(Char(u8(rng.below(128)))) }
-  clue
-}
-
-fn sung(clue: Str) -> List<i16> {
-  birdsong.sing(clue) catch _ { panic("every clue here fits") }
-}
-
-fn hiss(size: Size, loudness: Int, edit rng: Rng) -> List<i16> {
-  List.filled_by(size, _ => i16(rng.between(-loudness, loudness)))
-}
-
-fn mix_in(edit samples: [i16], sound: [i16], start: Size, divisor: Int) {
-  for at in start..min(start + sound.size, samples.size) {
-    samples[at] = i16((Int(samples[at]) + Int(sound[at - start]) / divisor).clamp(-32_768, 32_767))
-  }
-}

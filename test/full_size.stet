@@ -7,6 +7,8 @@ import ../convolution
 import ../demo/walk
 import ../plain_birdsong
 import ../plain_viterbi
+import ../testing/clues
+import ../testing/sounds { silence }
 import ../viterbi
 
 fn main() {
@@ -30,9 +32,8 @@ fn decoders_agree(edit rng: Rng) {
 
 fn every_size_comes_back(edit rng: Rng) {
   for size in 0..=birdsong.max_clue_size {
-    var clue = ""
-    for _ in 0..size { clue.push_char(Char(u8(rng.below(128)))) }
-    recording = List.filled(rng.below(1000), i16(0)) + birdsong.sing(clue)
+    clue = clues.invent(size, edit rng)
+    recording = silence(rng.below(1000)) + birdsong.sing(clue)
     if birdsong.listen(recording) != [:clue(clue)] { panic("a clue of {size} bytes didn't return") }
   }
 }
@@ -40,7 +41,7 @@ fn every_size_comes_back(edit rng: Rng) {
 // This song takes too many steps for a test to compare it by `listen`'s claim. The listener's clock
 // is 0.1% off, with and without hiss, and then the child walks.
 fn listeners_agree(edit rng: Rng) {
-  sung = birdsong.sing("Follow the fence. ".repeat(14) + "Dig")
+  sung = birdsong.sing(clues.longest)
   for (rate, hiss) in [(999, 0), (1001, 0), (999, 6000), (1001, 12_000)] {
     recording = List.filled_by(sung.size * rate / 1000, at => {
       sung[at * 1000 / rate] / 8 + i16(rng.between(-hiss, hiss))

@@ -3,55 +3,34 @@
 import random
 import ./demo/walk { Change, Walk }
 import ./testing/clues { sentence }
+import ./testing/listening { Run, listen_live }
 import ./testing/sounds { silence }
-
-// A report, and how many samples had been given when it came. That's none if the sound had to end.
-data Timed { report: Report, at: Int? }
-
-fn hear_live(samples: [i16], piece_size: Size = 160) -> List<Timed> {
-  var listener = Listener.new(), all = List<Timed>(), given = 0
-  for piece in samples.chunks(piece_size) {
-    given += piece.size
-    all.extend(listener.hear(piece).map(report => Timed { report, at: given }))
-  }
-
-  all + listener.finish().map(report => Timed { report, at: none })
-}
-
-fn Timed.is_by(self, heard: Heard, start: Int, deadline: Int) -> Bool {
-  @report.heard == heard
-    and (@report.start - start).abs() <= 8
-    and @at is some(given)
-    and given <= deadline.round_up(160)
-}
 
 // Whether a listener gives what the whole recording does, at the starts that the finder does.
 fn agrees_with_whole(samples: [i16], piece_size: Size) -> Bool {
-  reports = hear_live(samples, piece_size).map(timed => timed.report).sorted_by(each => each.start)
-  starts = finder.find_songs(samples)
-  reports.map(report => report.heard) == listen(samples)
-    and reports.all(report => starts.has(report.start))
+  (run, starts) = (listen_live(samples, piece_size), finder.find_songs(samples))
+  run.heard_by_start() == listen(samples) and run.by_start().all(report => starts.has(report.start))
 }
 
 test "a long clue comes once, by three quarters of its song, however the sound is cut" {
   set_time_limit(120s)
   samples = silence(sample_rate) + sing(sentence) + silence(sample_rate)
-  [only] = hear_live(samples) else panic("there's one song")
+  [only] = listen_live(samples).reports else panic("there's one song")
   expect only.is_by(:clue(sentence), 16_000, 167_632)
 
-  var listener = Listener.new(), reports = List<Report>()
+  var listener = Listener.new(), run = Run {}
   for piece in samples.chunks(each(1, 7001, samples.size)) {
-    reports.append(listener.hear(piece))
+    run.feed(edit listener, piece)
     expect listener.hear([]).is_empty()
   }
 
-  expect reports == [only.report] and listener.finish().is_empty()
+  expect run.by_start() == [only.report] and listener.finish().is_empty()
 }
 
 test "so do the shortest and the longest of the long clues" {
   set_time_limit(120s)
   (clue, deadline) = each(("Look under the slide", 95_328), ("x".repeat(255), 696_816))
-  [only] = hear_live(sing(clue) + silence(sample_rate)) else panic("there's one song")
+  [only] = listen_live(sing(clue) + silence(sample_rate)).reports else panic("there's one song")
   expect only.is_by(:clue(clue), 0, deadline)
 }
 
@@ -59,7 +38,7 @@ test "songs with no pause between them each meet their own deadline" {
   set_time_limit(120s)
   longer = "Dig ten steps from the mossy oak tree for the map."
   samples = sing(sentence) + sing(longer) + sing("one") + silence(sample_rate)
-  [first, second, third] = hear_live(samples) else panic("there are three songs")
+  [first, second, third] = listen_live(samples).reports else panic("there are three songs")
   expect first.is_by(:clue(sentence), 0, 151_632)
   expect second.is_by(:clue(longer), 202_176, 374_592)
   expect third.is_by(:clue("one"), 432_064, 508_128)
@@ -67,7 +46,7 @@ test "songs with no pause between them each meet their own deadline" {
 
 test "a long clue with a wrong checksum isn't given early" {
   samples = sounds.spoiled(sentence) + silence(sample_rate)
-  [only] = hear_live(samples) else panic("there's one song")
+  [only] = listen_live(samples).reports else panic("there's one song")
   expect only.is_by(:lost, 0, 210_176)
 }
 
@@ -82,7 +61,7 @@ test "a long clue whose early try fails still comes at the end" {
   set_time_limit(120s)
   var samples = sing(sentence) + silence(sample_rate)
   samples[60_000..100_000].fill(0)
-  [only] = hear_live(samples) else panic("there's one song")
+  [only] = listen_live(samples).reports else panic("there's one song")
   expect only.is_by(:clue(sentence), 0, 210_176) and not only.is_by(:clue(sentence), 0, 151_632)
   expect agrees_with_whole(samples, 160)
 }
@@ -95,7 +74,7 @@ test "a song with a wrong checksum is lost as soon as it ends" {
     + silence(2 * sample_rate)
     + sing("two")
     + silence(sample_rate)
-  [first, second, third] = hear_live(samples) else panic("there are three songs")
+  [first, second, third] = listen_live(samples).reports else panic("there are three songs")
   expect first.is_by(:clue("one"), 0, 76_064)
   expect second.is_by(:lost, 100_064, 212_384)
   expect third.is_by(:clue("two"), 236_384, 312_448)
@@ -104,10 +83,10 @@ test "a song with a wrong checksum is lost as soon as it ends" {
 test "a clue doesn't wait for a song that broke off, but one piece's reports are in order" {
   set_time_limit(120s)
   samples = sing("x".repeat(255))[..80_000] + sing("two") + silence(70 * sample_rate)
-  [first, second] = hear_live(samples) else panic("there are two songs")
+  [first, second] = listen_live(samples).reports else panic("there are two songs")
   expect first.is_by(:clue("two"), 80_000, 156_064)
   expect second.is_by(:lost, 0, 1_040_000)
-  expect hear_live(samples, samples.size).map(timed => timed.report)
+  expect listen_live(samples, samples.size).reports.map(timed => timed.report)
     == [second.report, first.report]
 }
 
@@ -123,8 +102,8 @@ test "ending the sound gives what's left, and starts the count again" {
 test "a start is right to within 16 samples, with clocks 0.1% apart" {
   set_time_limit(120s)
   heard = Walk { speed: each(-0.343, 0.343) }.hear(sing(sentence))
-  [only] =
-    hear_live(silence(16_001) + heard + silence(70 * sample_rate)) else panic("there's one song")
+  [only] = listen_live(silence(16_001) + heard + silence(70 * sample_rate)).reports
+    else panic("there's one song")
   expect only.report.heard == :clue(sentence) and 15_985 <= only.report.start <= 16_017
 }
 
@@ -132,9 +111,9 @@ test "a long clue comes early at a walk too" {
   set_time_limit(120s)
   (clue, speed, deadline) = each((sentence, 1.5, 151_000), ("x".repeat(255), -1.5, 700_000))
   heard = Walk { speed }.hear(sing(clue))
-  [only] = hear_live(heard + silence(sample_rate)) else panic("there's one song")
+  [only] = listen_live(heard + silence(sample_rate)).reports else panic("there's one song")
   expect only.report.heard == :clue(clue)
-  expect only.at is some(given) and given <= deadline
+  expect not only.needed_finish and only.at <= deadline
 }
 
 test "a faint, standing echo doesn't cost a walking child the clue, or mend a wrong checksum" {
@@ -146,7 +125,7 @@ test "a faint, standing echo doesn't cost a walking child the clue, or mend a wr
 
   samples =
     sounds.beside_wall(Walk { speed: 1.5 }.hear(sung), sung, 340, 10) + silence(70 * sample_rate)
-  [only] = hear_live(samples) else panic("there's one song")
+  [only] = listen_live(samples).reports else panic("there's one song")
   expect only.is_by(heard, 0, deadline) and listen(samples) == [heard]
 }
 
@@ -156,7 +135,7 @@ test "a tune that's like a call isn't a lost song, and a real call in it is" {
 
   var samples = sing(clue).map(level => level / 2) + silence(3 * sample_rate)
   [_, place] = finder.find_songs(samples) else panic("the tune is like a call in one place")
-  expect hear_live(samples).map(timed => timed.report.heard) == [:clue(clue)]
+  expect listen_live(samples).heard() == [:clue(clue)]
 
   sounds.mix_in(edit samples, song.render([0]), place, 4)
   expect listen(samples) == [:clue(clue), :lost] and agrees_with_whole(samples, 160)
@@ -165,7 +144,7 @@ test "a tune that's like a call isn't a lost song, and a real call in it is" {
 test "a buzz is left out, and a song that's cut off in it isn't" {
   var rng = random.new(52)
   var samples = sounds.hiss(64, 4000, edit rng).repeat(1300)
-  expect hear_live(samples).is_empty()
+  expect listen_live(samples).reports.is_empty()
 
   sounds.mix_in(edit samples, song.render([0]), 22_001, 8)
   expect listen(samples) == [:lost] and agrees_with_whole(samples, 160)
@@ -196,25 +175,8 @@ test "however songs overlap, stop or are cut into pieces, it agrees with the who
   expect agrees_with_whole(samples, [160, 4999, 100_000][rng.below(3)])
 }
 
-// The stretches in which a song is under way, each from its first yes to the next no.
-fn turns_taken(samples: [i16]) -> List<(Int, Int?)> {
-  var listener = Listener.new(), turns = List<(Int, Int?)>(), given = 0, was_under_way = false
-  expect not listener.is_song_under_way()
-  for piece in samples.chunks(160) {
-    _ = listener.hear(piece)
-    given += piece.size
-    if listener.is_song_under_way() == was_under_way { continue }
-    was_under_way = not was_under_way
-    if was_under_way { turns.push((given, none)) } else { turns[turns.size - 1].1 = given }
-  }
-
-  _ = listener.finish()
-  expect not listener.is_song_under_way()
-  turns
-}
-
 test "a song is under way from 2.5 seconds in until its last note, and not half a second after" {
-  [(from, some(to))] = turns_taken(silence(sample_rate) + sing(sentence) + silence(sample_rate))
+  [from, to] = listen_live(silence(sample_rate) + sing(sentence) + silence(sample_rate)).turns
     else panic("it's one turn")
   expect 16_000 < from <= 56_000 and 216_000 < to <= 226_176
 }
@@ -231,15 +193,15 @@ test "that's so at a walk, and when a tune is like a call" {
   )
 
   heard = way.hear(sing(clue))
-  [(from, some(to))] = turns_taken(heard + silence(3 * sample_rate)) else panic("it's one turn")
+  [from, to] = listen_live(heard + silence(3 * sample_rate)).turns else panic("it's one turn")
   expect from <= 40_000 and heard.size - 1700 < to <= heard.size + 8000
 }
 
 test "no song is under way in silence, hiss or a buzz that passes for a call" {
   var rng = random.new(52)
   buzz = sounds.hiss(64, 4000, edit rng).repeat(1300)
-  expect turns_taken(each(silence(4 * sample_rate), sounds.hiss(60_000, 4000, edit rng), buzz))
-    .is_empty()
+  samples = each(silence(4 * sample_rate), sounds.hiss(60_000, 4000, edit rng), buzz)
+  expect listen_live(samples).turns.is_empty()
 }
 
 test "a song whose echoes make a buzz of its call is under way once its header is heard" {
@@ -247,24 +209,26 @@ test "a song whose echoes make a buzz of its call is under way once its header i
   for n in 0..6 { sounds.mix_in(edit samples, sing("Dig"), 1000 + n * 640, 12) }
 
   expect finder.find_songs(samples).all(start => lookalike.is_buzz(samples, start))
-  [(from, some(to))] = turns_taken(samples) else panic("it's one turn")
+  [from, to] = listen_live(samples).turns else panic("it's one turn")
   expect from < 48_000 and to > sing("Dig").size
 }
 
 test "a song that breaks off just before its end is under way until it's lost" {
   samples = sing("Dig")[..45_000] + silence(3 * sample_rate)
-  [lost] = hear_live(samples) else panic("there's one song")
-  expect turns_taken(samples).map(turn => turn.1) == [lost.at]
+  run = listen_live(samples)
+  [lost] = run.reports else panic("there's one song")
+  expect run.turns is [_, to] and to == lost.at
 }
 
 test "at a walk, a song with a wrong checksum is under way no longer than a good one" {
   set_time_limit(120s)
   (speed, until, over) = each((-1.5, 201_000, 211_200), (1.5, 199_000, 209_440))
   samples = Walk { speed }.hear(sounds.spoiled(sentence)) + silence(70 * sample_rate)
-  [(from, some(to))] = turns_taken(samples) else panic("it's one turn")
+  run = listen_live(samples)
+  [from, to] = run.turns else panic("it's one turn")
   expect from <= 40_000 and until < to <= over
 
-  [only] = hear_live(samples) else panic("there's one song")
+  [only] = run.reports else panic("there's one song")
   expect only.is_by(:lost, 0, 1_040_000)
 }
 
@@ -274,21 +238,23 @@ test "a song that breaks off is given up within 3 seconds, and the next has its 
     + silence(7 * sample_rate)
     + sing("two")
     + silence(70 * sample_rate)
-  [(from, some(to)), (next, some(last))] = turns_taken(samples) else panic("it's two turns")
+  run = listen_live(samples)
+  [from, to, next, last] = run.turns else panic("it's two turns")
   expect from <= 40_000 and 48_000 < to <= 96_000
   expect 160_000 < next <= 200_000 and 226_000 < last <= 236_064
 
-  [first, second] = hear_live(samples) else panic("there are two songs")
+  [first, second] = run.reports else panic("there are two songs")
   expect first.is_by(:clue("two"), 160_000, 236_064) and second.is_by(:lost, 0, 1_040_000)
 }
 
 test "so is one that breaks off at a walk" {
   set_time_limit(120s)
   samples = Walk { speed: -1.5 }.hear(sing(sentence))[..96_000] + silence(70 * sample_rate)
-  [(from, some(to))] = turns_taken(samples) else panic("it's one turn")
+  run = listen_live(samples)
+  [from, to] = run.turns else panic("it's one turn")
   expect from <= 40_000 and 96_000 < to <= 144_000
 
-  [only] = hear_live(samples) else panic("there's one song")
+  [only] = run.reports else panic("there's one song")
   expect only.is_by(:lost, 0, 1_040_000)
 }
 
@@ -307,8 +273,6 @@ test "silence in place of every tenth piece does no harm" {
 }
 
 fn gives_sentence_in_one_turn(samples: [i16]) -> Bool {
-  hear_live(samples).map(timed => timed.report.heard) == [:clue(sentence)]
-    and turns_taken(samples) is [(from, some(to))]
-    and from <= 40_000
-    and to > 200_000
+  run = listen_live(samples)
+  run.heard() == [:clue(sentence)] and run.turns is [from, to] and from <= 40_000 and to > 200_000
 }

@@ -8,7 +8,7 @@ import ../demo/walk { Change, Walk }
 import ../finder
 import ../song
 import ../testing/clues { sentence }
-import ../testing/listening { Run, listen_live }
+import ../testing/listening { Run, Timed, listen_live }
 import ../testing/sounds { hiss, hiss_over, last_note_to_end, mix_in, silence, spoiled, sung }
 
 const minute = 60 * sample_rate
@@ -43,7 +43,7 @@ fn forty_hours_of_silence() {
 }
 
 fn three_thousand_broken_songs() {
-  reports = listen_live(sung("")[..17_032].repeat(3000)).reports.map(timed => timed.0)
+  reports = listen_live(sung("")[..17_032].repeat(3000)).reports.map(timed => timed.report)
   if reports != List.filled_by(3000, n => Report { start: n * 17_032, heard: :lost }) {
     panic("3,000 broken songs gave {reports.size} reports, or the wrong ones")
   }
@@ -67,8 +67,8 @@ fn any_part_of_a_call_gives_its_start() {
   whole = sung("") + silence(sample_rate)
   for missed in 0..song.call_length by 13 {
     run = listen_live(whole[missed..])
-    if run.reports.map(timed => timed.0.heard) != birdsong.listen(whole[missed..])
-        or run.reports.any(timed => (timed.0.start + missed).abs() > 8) {
+    if run.heard() != birdsong.listen(whole[missed..])
+        or run.reports.any(timed => (timed.report.start + missed).abs() > 8) {
       panic("missing {missed} samples of a call gave {run}")
     }
   }
@@ -79,8 +79,11 @@ fn the_clue_may_come_before_the_last_note() {
   clue = "x".repeat(255)
   for speed in [walk.top_speed, -walk.top_speed] {
     heard = Walk { speed: 0.0, changes: [Change { at: 47.0, speed }] }.hear(sung(clue))
-    [(_, time)] = listen_live(heard, 8).reports else panic("there's one song")
-    if time >= heard.size - last_note_to_end { panic("this trial no longer shows an early clue") }
+    [only] = listen_live(heard, 8).reports else panic("there's one song")
+    if only.at >= heard.size - last_note_to_end {
+      panic("this trial no longer shows an early clue")
+    }
+
     expect_on_time(heard, :clue(clue), 0, start_error: 8)
   }
 }
@@ -93,12 +96,12 @@ fn hiss_seldom_delays_a_long_clue() {
     for seed in 0..100 {
       noisy = hiss_over(samples, 4, 1.0, samples.size, edit rng)
       run = listen_live(noisy + silence(sample_rate))
-      [(report, time)] = run.reports else panic("hiss {seed} gave {run}")
-      if report.heard != :clue(sentence) or time > samples.size + 8000 {
+      [Timed { report, at, .. }] = run.reports else panic("hiss {seed} gave {run}")
+      if report.heard != :clue(sentence) or at > samples.size + 8000 {
         panic("hiss {seed} gave {run}")
       }
 
-      if time <= samples.size * 3 / 4 { early += 1 }
+      if at <= samples.size * 3 / 4 { early += 1 }
     }
 
     if early < 95 { panic("only {early} clues of 100 came early in hiss") }
@@ -141,9 +144,7 @@ fn a_failed_tune_may_be_like_a_call() {
 fn expect_failed_song_ends(samples: [i16], start: Size) {
   run = listen_live(silence(start) + samples + silence(4 * sample_rate))
   end = start + samples.size
-  if run.reports.is_empty()
-      or run.reports.any(timed => timed.0.heard is :clue(_))
-      or not is_one_turn(run, start, end) {
+  if run.reports.is_empty() or not run.clues().is_empty() or not is_one_turn(run, start, end) {
     panic("a failed song from {start} to {end} gave {run}")
   }
 }
@@ -163,10 +164,10 @@ fn expect_on_time(samples: [i16], heard: Heard, start: Size, start_error: Size) 
     end + 8000
   }
 
-  is_right = run.reports is [(report, time)]
+  is_right = run.reports is [Timed { report, at, .. }]
     and report.heard == heard
     and (report.start - start).abs() <= start_error
-    and time <= due
+    and at <= due
     and is_one_turn(run, start, end)
   if not is_right {
     panic("a song from {start} to {end} gave {run}, and not {heard}")
@@ -177,26 +178,24 @@ fn a_crowd_is_heard_as_a_whole(seed: Int) {
   var rng = random.new(seed)
   samples = crowd(rng.between(minute, 3 * minute), edit rng)
   run = listen_live(samples)
-  if run.reports.any(((report, time)) => time > report.start + 65 * sample_rate) {
+  if run.reports.any(timed => timed.at > timed.report.start + 65 * sample_rate) {
     panic("a report of crowd {seed} was late")
   }
 
-  reports = run.reports.map(timed => timed.0).sorted_by(report => report.start)
   starts = finder.find_songs(samples)
-  if reports.map(report => report.heard) != birdsong.listen(samples)
-      or not reports.all(report => starts.has(song.Position(report.start))) {
+  if run.heard_by_start() != birdsong.listen(samples)
+      or not run.by_start().all(report => starts.has(song.Position(report.start))) {
     panic("a listener and the whole recording differ on crowd {seed}")
   }
 
-  var listener = Listener.new(), cut_otherwise = List<Report>(), at = 0
-  while at < samples.size {
-    piece = samples[at..].first_items(rng.below(1 << rng.below(21)))
-    cut_otherwise.append(listener.hear(piece))
-    at += piece.size
+  var listener = Listener.new(), cut_otherwise = Run {}
+  while cut_otherwise.given < samples.size {
+    piece = samples[cut_otherwise.given..].first_items(rng.below(1 << rng.below(21)))
+    cut_otherwise.feed(edit listener, piece)
   }
 
-  cut_otherwise.append(listener.finish())
-  if cut_otherwise.sorted_by(report => report.start) != reports {
+  cut_otherwise.finish(edit listener)
+  if cut_otherwise.by_start() != run.by_start() {
     panic("the pieces made a difference to crowd {seed}")
   }
 }
@@ -208,7 +207,7 @@ fn a_duet_is_heard_as_a_whole(seed: Int) {
     Walk { speed: walk.top_speed * (2.0 * rng.float() - 1.0) }.hear(sung("!".repeat(rng.below(8))))
   mix_in(edit samples, sung("?".repeat(rng.below(8))), 100, 6)
   mix_in(edit samples, walked, rng.between(50, 150), rng.between(4, 7))
-  if listen_live(samples).reports.map(timed => timed.0.heard) != birdsong.listen(samples) {
+  if listen_live(samples).heard() != birdsong.listen(samples) {
     panic("a listener and the whole recording differ on duet {seed}")
   }
 }

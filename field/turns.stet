@@ -38,7 +38,7 @@ fn a_broken_song_is_given_up(seed: Int) {
 
 // Whether no song is under way from 3 seconds after `stop`, until any clue.
 fn is_given_up(run: Run, stop: Int) -> Bool {
-  clue_at = run.reports.first_where(timed => timed.0.heard is :clue(_))?.1
+  clue_at = run.clues().first()?.at
   run.is_quiet(stop + 3 * sample_rate, (clue_at else Int.max_value()) - 1)
 }
 
@@ -136,8 +136,7 @@ fn a_blurred_song_lasts(seed: Int) {
   }
 
   run = listen_live(samples)
-  if run.reports.any(timed => timed.0.heard is :clue(_))
-      and not run.is_under_way(48_000, whole.size - last_note_to_end) {
+  if not run.clues().is_empty() and not run.is_under_way(48_000, whole.size - last_note_to_end) {
     panic("blurred song {seed} gave {run}")
   }
 }
@@ -149,7 +148,7 @@ fn a_drowned_song_ends_when_lost(seed: Int) {
     .map(level => i16((4000.0 * level).to_int_clamped(-32_768, 32_767)))
   mix_in(edit samples, sung(sentence), 0, rng.between(40, 70))
   run = listen_live(samples)
-  (_, time) = run.reports.last() else return
+  time = run.reports.last()?.at else return
   if not run.is_quiet(max(time, sung(sentence).size) + 8000, Int.max_value()) {
     panic("drowned song {seed} gave {run}")
   }

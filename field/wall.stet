@@ -6,7 +6,7 @@ import random { Rng }
 import ../birdsong
 import ../demo/walk { Walk }
 import ../testing/clues { sentence }
-import ../testing/listening { listen_live }
+import ../testing/listening { Timed, listen_live }
 import ../testing/sounds { beside_wall, silence, sung }
 
 fn main() {
@@ -55,14 +55,13 @@ fn expect_clue(clue: Str, direct: [i16], echo: [i16], delay: Size, divisor: Int,
   end = max(direct.size, delay + echo.size)
   samples = beside_wall(direct, echo, delay, divisor) + silence(birdsong.sample_rate)
   run = listen_live(samples)
-  is_right = run.reports.filter(timed => timed.0.heard is :clue(_)) is [(report, time)]
+  is_right = run.clues() is [Timed { report, at, .. }]
     and report.heard == :clue(clue)
     and min(report.start.abs(), (report.start - delay).abs()) <= 100
-    and time <= end + 8000
+    and at <= end + 8000
   if not is_right { panic("the echo {name}, {delay} samples late, gave {run}") }
 
-  reports = run.reports.map(timed => timed.0).sorted_by(report => report.start)
-  if reports.map(report => report.heard) != birdsong.listen(samples) {
+  if run.heard_by_start() != birdsong.listen(samples) {
     panic("a listener and the whole recording differ on the echo {name}, {delay} samples late")
   }
 }

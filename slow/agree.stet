@@ -8,6 +8,7 @@ import ../demo/trial { Motion, Trial }
 import ../finder
 import ../plain_birdsong
 import ../plain_finder
+import ../testing/listening { listen_live }
 
 const trial_count = 1000
 const levels: List<Int?> = [none, 0, 9, 15, 17, 19, 21, 24, 27, 30]
@@ -30,11 +31,5 @@ fn compare(samples: [i16], name: Str) {
 
   heard = birdsong.listen(samples)
   if heard != plain_birdsong.listen(samples) { panic("what's heard differs on {name}") }
-
-  var listener = birdsong.Listener.new(), reports = List<birdsong.Report>()
-  for piece in samples.chunks(160) { reports.append(listener.hear(piece)) }
-  reports.append(listener.finish())
-  if reports.sorted_by(report => report.start).map(report => report.heard) != heard {
-    panic("a listener differs on {name}")
-  }
+  if listen_live(samples).heard_by_start() != heard { panic("a listener differs on {name}") }
 }

@@ -3,11 +3,12 @@
 
 import parallel
 import random { Rng }
-import ../birdsong { Heard, Listener, Report }
+import ../birdsong { Listener }
 import ../demo/walk { Walk }
 import ../plain_birdsong
 import ../song
 import ../testing/clues
+import ../testing/listening { listen_live }
 import ../testing/sounds { any_buzz, hiss, mix_in, silence, spoiled, sung }
 import ../tune
 
@@ -35,7 +36,7 @@ fn every_walk_is_early(seed: Int) {
   var listener = Listener.new()
   _ = listener.hear(silence(rng.below(1000)))
   due = heard.size * 3 / 4
-  if outcomes(listener.hear(heard[..due])) != [:clue(clue)]
+  if listener.hear(heard[..due]).map(report => report.heard) != [:clue(clue)]
       or not (listener.hear(heard[due..]) + listener.finish()).is_empty() {
     panic("a clue of {clue.size} bytes wasn't given once and early, on {way}")
   }
@@ -82,17 +83,9 @@ fn two_songs_are_heard_alike(seed: Int) {
     mix_in(edit samples, walked, rng.between(50, 150), rng.between(4, 7))
   }
 
-  var listener = Listener.new(), reports = List<Report>()
-  for piece in samples.chunks([160, 7001, 100_000][rng.below(3)]) {
-    reports.append(listener.hear(piece))
-  }
-
-  reports.append(listener.finish())
+  run = listen_live(samples, [160, 7001, 100_000][rng.below(3)])
   whole = birdsong.listen(samples)
-  if outcomes(reports.sorted_by(report => report.start)) != whole
-      or plain_birdsong.listen(samples) != whole {
+  if run.heard_by_start() != whole or plain_birdsong.listen(samples) != whole {
     panic("a listener, the whole recording and the plain code differ on pair {seed}")
   }
 }
-
-fn outcomes(reports: [Report]) -> List<Heard> { reports.map(report => report.heard) }

@@ -3,8 +3,8 @@
 import random
 import ./demo/walk { Change, Walk }
 import ./testing/clues { sentence }
-import ./testing/listening { Run, listen_live }
-import ./testing/sounds { silence }
+import ./testing/listening { Run, listen_live, usual_piece }
+import ./testing/sounds { silence, then_silence, with_gap }
 
 // Whether a listener gives what the whole recording does, at the starts that the finder does.
 fn agrees_with_whole(samples: [i16], piece_size: Size) -> Bool {
@@ -59,8 +59,7 @@ test "an early clue stands whatever follows it, in the whole recording too" {
 
 test "a long clue whose early try fails still comes at the end" {
   set_time_limit(120s)
-  var samples = sing(sentence) + silence(sample_rate)
-  samples[60_000..100_000].fill(0)
+  samples = with_gap(sing(sentence), 60_000, 100_000) + silence(sample_rate)
   [only] = listen_live(samples).reports else panic("there's one song")
   expect only.is_by(:clue(sentence), 0, 210_176) and not only.is_by(:clue(sentence), 0, 151_632)
   expect agrees_with_whole(samples, 160)
@@ -82,7 +81,7 @@ test "a song with a wrong checksum is lost as soon as it ends" {
 
 test "a clue doesn't wait for a song that broke off, but one piece's reports are in order" {
   set_time_limit(120s)
-  samples = sing("x".repeat(255))[..80_000] + sing("two") + silence(70 * sample_rate)
+  samples = then_silence(sing("x".repeat(255))[..80_000] + sing("two"))
   [first, second] = listen_live(samples).reports else panic("there are two songs")
   expect first.is_by(:clue("two"), 80_000, 156_064)
   expect second.is_by(:lost, 0, 1_040_000)
@@ -102,8 +101,7 @@ test "ending the sound gives what's left, and starts the count again" {
 test "a start is right to within 16 samples, with clocks 0.1% apart" {
   set_time_limit(120s)
   heard = Walk { speed: each(-0.343, 0.343) }.hear(sing(sentence))
-  [only] = listen_live(silence(16_001) + heard + silence(70 * sample_rate)).reports
-    else panic("there's one song")
+  [only] = listen_live(then_silence(silence(16_001) + heard)).reports else panic("there's one song")
   expect only.report.heard == :clue(sentence) and 15_985 <= only.report.start <= 16_017
 }
 
@@ -123,8 +121,7 @@ test "a faint, standing echo doesn't cost a walking child the clue, or mend a wr
     (sounds.spoiled(sentence), Heard.lost, 1_040_000),
   )
 
-  samples =
-    sounds.beside_wall(Walk { speed: 1.5 }.hear(sung), sung, 340, 10) + silence(70 * sample_rate)
+  samples = then_silence(sounds.beside_wall(Walk { speed: 1.5 }.hear(sung), sung, 340, 10))
   [only] = listen_live(samples).reports else panic("there's one song")
   expect only.is_by(heard, 0, deadline) and listen(samples) == [heard]
 }
@@ -223,7 +220,7 @@ test "a song that breaks off just before its end is under way until it's lost" {
 test "at a walk, a song with a wrong checksum is under way no longer than a good one" {
   set_time_limit(120s)
   (speed, until, over) = each((-1.5, 201_000, 211_200), (1.5, 199_000, 209_440))
-  samples = Walk { speed }.hear(sounds.spoiled(sentence)) + silence(70 * sample_rate)
+  samples = then_silence(Walk { speed }.hear(sounds.spoiled(sentence)))
   run = listen_live(samples)
   [from, to] = run.turns else panic("it's one turn")
   expect from <= 40_000 and until < to <= over
@@ -234,10 +231,7 @@ test "at a walk, a song with a wrong checksum is under way no longer than a good
 
 test "a song that breaks off is given up within 3 seconds, and the next has its turn" {
   set_time_limit(120s)
-  samples = sing("x".repeat(255))[..48_000]
-    + silence(7 * sample_rate)
-    + sing("two")
-    + silence(70 * sample_rate)
+  samples = then_silence(sing("x".repeat(255))[..48_000] + silence(7 * sample_rate) + sing("two"))
   run = listen_live(samples)
   [from, to, next, last] = run.turns else panic("it's two turns")
   expect from <= 40_000 and 48_000 < to <= 96_000
@@ -249,7 +243,7 @@ test "a song that breaks off is given up within 3 seconds, and the next has its 
 
 test "so is one that breaks off at a walk" {
   set_time_limit(120s)
-  samples = Walk { speed: -1.5 }.hear(sing(sentence))[..96_000] + silence(70 * sample_rate)
+  samples = then_silence(Walk { speed: -1.5 }.hear(sing(sentence))[..96_000])
   run = listen_live(samples)
   [from, to] = run.turns else panic("it's one turn")
   expect from <= 40_000 and 96_000 < to <= 144_000
@@ -260,14 +254,12 @@ test "so is one that breaks off at a walk" {
 
 test "a second of silence ends neither a song nor its clue" {
   set_time_limit(120s)
-  var samples = sing(sentence) + silence(70 * sample_rate)
-  samples[64_000..80_000].fill(0)
-  expect gives_sentence_in_one_turn(samples)
+  expect gives_sentence_in_one_turn(then_silence(with_gap(sing(sentence), 64_000, 80_000)))
 }
 
 test "silence in place of every tenth piece does no harm" {
   set_time_limit(120s)
-  var samples = sing(sentence) + silence(70 * sample_rate)
+  var samples = then_silence(sing(sentence))
   for start in 0..samples.size - 160 by 1600 { samples[start..start + 160].fill(0) }
   expect gives_sentence_in_one_turn(samples)
 }
@@ -275,4 +267,81 @@ test "silence in place of every tenth piece does no harm" {
 fn gives_sentence_in_one_turn(samples: [i16]) -> Bool {
   run = listen_live(samples)
   run.heard() == [:clue(sentence)] and run.turns is [from, to] and from <= 40_000 and to > 200_000
+}
+
+test "a tune's call that can't be read waits for the clue that explains it, and isn't lost" {
+  set_time_limit(120s)
+  clue = clues.call_like_early
+  samples = then_silence(with_gap(sing(clue), 94_000, 118_000))
+  expect finder.find_songs(samples) == [0, 77_032]
+  expect listen_live(samples).by_start() == [Report { start: 0, heard: :clue(clue) }]
+  expect listen(samples) == [:clue(clue)]
+}
+
+test "a listener keeps no clue ten seconds after its song, however many it hears" {
+  set_time_limit(120s)
+  round = sing("one") + silence(10 * sample_rate)
+  samples = then_silence(round.repeat(100))
+  var listener = Listener.new(), run = Run {}
+  for piece in samples.chunks(usual_piece) {
+    run.feed(edit listener, piece)
+    if run.given % round.size < usual_piece { expect listener.recent.is_empty() }
+  }
+
+  run.finish(edit listener)
+  expect run.by_start()
+    == List.filled_by(100, n => Report { start: n * 228_064, heard: :clue("one") })
+  expect listen(samples) == run.heard()
+}
+
+test "of two songs that start within a second, the one that's reported may be the fainter" {
+  set_time_limit(120s)
+  var samples = then_silence(silence(20_046 + sing(sentence).size))
+  sounds.mix_in(edit samples, sing("Dig by the oak"), 4544, 6)
+  sounds.mix_in(edit samples, sing(sentence), 20_046, 2)
+  expect listen_live(samples).by_start() == [Report { start: 4544, heard: :clue("Dig by the oak") }]
+  expect listen(samples) == [:clue("Dig by the oak")]
+}
+
+test "a loud echo that's over a second late gives the clue twice" {
+  set_time_limit(120s)
+  samples = then_silence(sounds.beside_wall(sing(sentence), sing(sentence), 17_000, 2))
+  expect listen_live(samples).by_start()
+    == [0, 17_000].map(start => Report { start, heard: :clue(sentence) })
+  expect listen(samples) == [:clue(sentence), :clue(sentence)]
+}
+
+test "leaving out two pieces loses the clue, and silence in their place doesn't" {
+  set_time_limit(120s)
+  whole = sing(sentence)
+  (sound, heard) = each(
+    (whole[..64_000] + whole[64_320..], Heard.lost),
+    (with_gap(whole, 64_000, 64_320), Heard.clue(sentence)),
+  )
+
+  samples = then_silence(sound)
+  expect listen_live(samples).by_start() == [Report { start: 0, heard }]
+  expect listen(samples) == [heard]
+}
+
+test "a song that's given up in a long gap is under way again once it gives its clue" {
+  set_time_limit(120s)
+  clue = "x".repeat(255)
+  samples = then_silence(with_gap(sing(clue), 100_000, 164_000))
+  run = listen_live(samples)
+  [only] = run.reports else panic("there's one song")
+  expect only.report.heard == :clue(clue) and only.at == 668_000
+  expect run.is_under_way(40_000, 139_000) and run.is_quiet(140_000, 667_000)
+  expect run.is_under_way(668_000, 931_000) and run.is_quiet(932_000, samples.size)
+  expect listen(samples) == [:clue(clue)]
+}
+
+test "a song whose header falls in a gap stays under way after it's lost, until it stops" {
+  set_time_limit(120s)
+  samples = then_silence(with_gap(sing(sentence), 18_000, 42_000))
+  run = listen_live(samples)
+  [only] = run.reports else panic("there's one song")
+  expect only.report == Report { start: 0, heard: :lost } and only.at == 54_720
+  expect run.is_under_way(40_000, 240_000) and run.is_quiet(241_000, samples.size)
+  expect listen(samples) == [:lost]
 }

@@ -27,6 +27,15 @@ pub fn spoiled(clue: Str, flipped: u32 = 1) -> List<i16> {
 
 pub fn silence(size: Size) -> List<i16> { List.filled(size, i16(0)) }
 
+// A sound, and then enough silence for a listener to be done with it.
+pub fn then_silence(sound: [i16]) -> List<i16> { sound + silence(70 * song.sample_rate) }
+
+// A sound with silence in place of its samples from `from` up to `to`.
+pub fn with_gap(take sound: List<i16>, from: Size, to: Size) -> List<i16> {
+  sound[from..to].fill(0)
+  sound
+}
+
 pub fn hiss(size: Size, peak: Int, edit rng: Rng) -> List<i16> {
   List.filled_by(size, _ => i16(rng.between(-peak, peak)))
 }

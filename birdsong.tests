@@ -16,7 +16,7 @@ test "without noise, a clue comes back exactly" (text: Text, delay: u8) {
   expect listen(silence(delay) + sing(clue)) == [:clue(clue)]
 }
 
-test "odd clues come back exactly too" {
+test "odd clues come back exactly" {
   clue = each("", " ", "\0\0\0\0", "a\r\nb ", "宝は木の下 🐦", "~".repeat(max_clue_size))
   expect listen(sing(clue)) == [:clue(clue)]
 }
@@ -196,36 +196,6 @@ test "a shorter reading is ruled out for one bird, and not for two" {
   expect may_be_shorter(sing("Hop"), 0, 4)
   expect may_be_shorter(sounds.duet(sing("Dig!"), sing("Hop")), 0, 4)
   expect not may_be_shorter(sounds.duet(sing("Dig"), sing("Hop!")), 0, 3)
-}
-
-// Follows the song at the very start of a sound, and says how much of it that took.
-fn follow(samples: [i16], piece_size: Size) -> (Reading?, Time) {
-  var follower = Follower { call: Call { start: 0, evidence: 100.0 } }, sound = Tape.new()
-  for piece in samples.chunks(piece_size) {
-    sound.record(piece)
-    follower.read_on(sound)
-    if follower.reading is some(reading) { return (reading, sound.now()) }
-  }
-
-  sound.stop()
-  follower.read_on(sound)
-  (follower.reading, sound.now())
-}
-
-test "a follower reads what read_song does, however faint the song is and wherever it stops" (
-  seed: u32,
-) {
-  set_time_limit(120s)
-  var rng = random.new(seed), samples = sounds.hiss(rng.between(30_000, 70_000), 3000, edit rng)
-  sounds.mix_in(edit samples, sing("a"), rng.between(-30, 30), rng.between(5, 50))
-  expect follow(samples, rng.between(1, 5000)).0 == read_song(samples, 0)
-}
-
-test "a follower has a clue as soon as its last note ends, though the other ear goes on" {
-  short = sing("Hop")
-  samples = each(short, sounds.duet(sing("Dig by the oak"), short))
-  (reading, time) = follow(samples, 160)
-  expect reading == :clue("Hop") and time < short.size
 }
 
 test "a song is heard over its echo from a wall" {

@@ -143,7 +143,7 @@ test "the doubts cover the worst estimates that the errors allow" {
   expect share_of_doubt(F32(each(1.9, 2.3, 3.0, 10.0)), F32(each(-1.0, 1.0)), errors) < 1.0
 }
 
-test "and those estimates need nearly all of the doubts, so a smaller doubt wouldn't pass" {
+test "the worst estimates need nearly all of the doubts, so a smaller doubt wouldn't pass" {
   expect share_of_doubt(2.3, F32(each(-1.0, 1.0)), List.filled(overlap + 1, F32(10))) > 0.85
 }
 

@@ -49,7 +49,7 @@ test "one chirp, however loud, isn't a call" {
 
 test "silence has no song" { expect find_songs(silence(each(0, 1, 5000))).is_empty() }
 
-test "it finds what the plain finder does" (seed: u32) {
+test "the finder finds what the plain finder does" (seed: u32) {
   set_time_limit(120s)
   var rng = random.new(seed)
   samples = sounds.scene(rng.between(0, 50_000), edit rng)
@@ -78,7 +78,7 @@ test "however wide the candidates' bounds are, the same songs are chosen" (seed:
   expect chosen_in_doubt(samples, edit rng) == plain_finder.find_songs(samples)
 }
 
-test "among echoes too, it finds what the plain finder does, however wide the bounds" (seed: u32) {
+test "among echoes, the finder agrees with the plain one, however wide the bounds" (seed: u32) {
   set_time_limit(120s)
   var rng = random.new(seed)
   samples = sounds.echoed_call(edit rng)

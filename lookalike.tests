@@ -76,7 +76,7 @@ fn chirping_buzz_at_a_walk(seed: u32) -> List<i16> {
   samples
 }
 
-test "a buzz that passes for a call at a walk is left out too" {
+test "a buzz that passes for a call at a walk is left out" {
   // In these, its repeats drift out of step with the blocks.
   samples = chirping_buzz_at_a_walk(each(2274, 2447, 2992, 5456, 6538))
   expect not finder.find_songs(samples).is_empty()

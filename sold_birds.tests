@@ -26,7 +26,7 @@ test "a tune has the notes that sold birds expect" {
     == "7e4fe957e4fe846f5ecb75d7cad123483f7c11c0cd7f409ccb344578929"
 }
 
-test "so does a tune of any size, though each size is shuffled in its own way" {
+test "a tune of any size has the notes that sold birds expect, in its own shuffle" {
   var notes = List<u8>()
   for size in 0..=255 {
     notes.append(tune.compose(longest_clue().first_bytes(size)).map(note => u8(note)))

@@ -3,22 +3,22 @@ import ./convolution { coded_size, encode }
 
 fn agrees_with_plain(ratings: [Rating]) -> Bool { decode(ratings) == plain_viterbi.decode(ratings) }
 
-test "it chooses the plain decoder's bits for any ratings" (ratings: [Rating; 60]) {
+test "the decoder chooses the plain decoder's bits for any ratings" (ratings: [Rating; 60]) {
   expect agrees_with_plain(ratings)
 }
 
-test "it breaks ties as the plain decoder does" (seed: u32, size: u8) {
+test "the decoder breaks ties as the plain one does" (seed: u32, size: u8) {
   // With so few values, most steps have a tie.
   var rng = random.new(seed)
   ratings = List.filled_by(coded_size(size % 24), _ => i8(rng.between(-1, 1)))
   expect agrees_with_plain(ratings)
 }
 
-test "it agrees when all the ratings are the same" {
+test "the two decoders agree when all the ratings are the same" {
   expect agrees_with_plain(List.filled(coded_size(each(0, 1, 40)), i8(each(-128, -1, 0, 1, 127))))
 }
 
-test "it agrees on the surest ratings, which spread the scores furthest" (seed: u32) {
+test "the two decoders agree on the surest ratings, which spread the scores furthest" (seed: u32) {
   var rng = random.new(seed)
   ratings = List.filled_by(coded_size(48), _ => if rng.chance(0.5) { i8(127) } else { i8(-128) })
   expect agrees_with_plain(ratings)

@@ -13,7 +13,9 @@ fn watch_in_pieces(samples: [i16], piece_size: Size) -> List<(Call, Time)> {
   found + watch.catch_up(sound).map(call => (call, sound.now()))
 }
 
-test "it finds the calls that the finder does, with their evidence to the last bit" (seed: u32) {
+test "a watch finds the calls that the finder does, with their evidence to the last bit" (
+  seed: u32,
+) {
   set_time_limit(120s)
   var rng = random.new(seed)
   samples = sounds.scene(rng.between(0, 50_000), edit rng)
@@ -24,7 +26,7 @@ test "it finds the calls that the finder does, with their evidence to the last b
   }
 }
 
-test "it tells a call from its echoes as the finder does" (seed: u32) {
+test "a watch tells a call from its echoes as the finder does" (seed: u32) {
   set_time_limit(120s)
   var rng = random.new(seed)
   samples = sounds.echoed_call(edit rng)
@@ -32,7 +34,7 @@ test "it tells a call from its echoes as the finder does" (seed: u32) {
     == finder.find_songs(samples)
 }
 
-test "it finds them in a buzz that ties at every block, and after the tape has moved on" {
+test "a watch finds calls in a buzz that ties at every block, and after the tape has moved on" {
   var samples = silence(200_000)
   call = song.render([0])
   for start in 0..40_000 by block_length {

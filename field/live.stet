@@ -9,20 +9,25 @@ import ../finder
 import ../song
 import ../testing/clues { sentence }
 import ../testing/listening { Run, Timed, listen_live }
-import ../testing/sounds { hiss, hiss_over, last_note_to_end, mix_in, silence, spoiled, sung }
+import ../testing/sounds {
+  hiss, hiss_over, last_note_to_end, mix_in, silence, spoiled, sung, then_silence,
+}
 
 const minute = 60 * sample_rate
 
-fn main() {
-  parallel.each_index(6, trial => match trial {
-    0 => forty_hours_of_silence()
-    1 => three_thousand_broken_songs()
-    2 => noise_is_never_under_way()
-    3 => any_part_of_a_call_gives_its_start()
-    4 => hiss_seldom_delays_a_long_clue()
-    else => the_clue_may_come_before_the_last_note()
-  })
+// Each of these takes one core, so they run side by side.
+const long_trials: List<fn()> = [
+  forty_hours_of_silence,
+  three_thousand_broken_songs,
+  a_hundred_songs_are_heard_as_a_whole,
+  noise_is_never_under_way,
+  any_part_of_a_call_gives_its_start,
+  hiss_seldom_delays_a_long_clue,
+  the_clue_may_come_before_the_last_note,
+]
 
+fn main() {
+  _ = parallel.map(long_trials, trial => trial())
   parallel.each_index(birdsong.max_clue_size + 1, size => one_bird_is_on_time(size))
   parallel.each_index(200, seed => a_crowd_is_heard_as_a_whole(seed))
   parallel.each_index(400, seed => a_duet_is_heard_as_a_whole(seed))
@@ -47,6 +52,11 @@ fn three_thousand_broken_songs() {
   if reports != List.filled_by(3000, n => Report { start: n * 17_032, heard: :lost }) {
     panic("3,000 broken songs gave {reports.size} reports, or the wrong ones")
   }
+}
+
+fn a_hundred_songs_are_heard_as_a_whole() {
+  heard = birdsong.listen(then_silence((sung("one") + silence(10 * sample_rate)).repeat(100)))
+  if heard != List.filled(100, Heard.clue("one")) { panic("a hundred songs gave {heard}") }
 }
 
 fn noise_is_never_under_way() {

@@ -2,6 +2,8 @@
 // it had been given.
 
 import ../birdsong { Heard, Listener, Report }
+import ../finder
+import ../song
 
 // Ten milliseconds, as a microphone might give.
 pub const usual_piece = 160
@@ -28,6 +30,13 @@ pub fn listen_live(samples: [i16], piece_size: Size = usual_piece) -> Run {
 
   run.finish(edit listener)
   run
+}
+
+// Whether a listener gives what the whole recording does, at the starts that the finder does.
+pub fn agrees_with_whole(samples: [i16], piece_size: Size = usual_piece) -> Bool {
+  (run, starts) = (listen_live(samples, piece_size), finder.find_songs(samples))
+  run.heard_by_start() == birdsong.listen(samples)
+    and run.by_start().all(report => starts.has(song.Position(report.start)))
 }
 
 pub fn Run.feed(edit self, edit listener: Listener, piece: [i16]) {

@@ -3,11 +3,14 @@
 
 import random
 import ./birdsong { Report, listen, sample_rate, sing }
+import ./ear { Gait }
 import ./finder
+import ./plain_birdsong
 import ./song
 import ./testing/clues { sentence }
 import ./testing/listening { agrees_with_whole, listen_live }
 import ./testing/sounds { silence, then_silence, with_gap }
+import ./track { rate_song }
 
 test "however songs overlap, stop or are cut into pieces, a listener agrees with `listen`" (
   seed: u32,
@@ -68,4 +71,22 @@ test "a loud echo that's over a second late gives the clue twice" {
   expect listen_live(samples).by_start()
     == [0, 17_000].map(start => Report { start, heard: :clue(sentence) })
   expect listen(samples) == [:clue(sentence), :clue(sentence)]
+}
+
+test "an early clue stands whatever follows it, in the whole recording too" {
+  set_time_limit(120s)
+  samples = sing("Look under the slide")[..95_328] + sing("Hop over the sandpit")[95_328..]
+  expect rate_song(samples, 0, each(Gait.all)).clue() is none
+  expect listen(samples) == [:clue("Look under the slide")] and agrees_with_whole(samples)
+}
+
+test "an early clue waits for a shorter song that started with it" {
+  set_time_limit(120s)
+  (short, long) = ("Hop over the puddle", "Look under the slide")
+  (standing, walking) = each((short, long), (long, short))
+  samples = sounds.duet(sing(standing), sing(walking))
+  [start] = finder.find_songs(samples) else panic("the calls are taken for one")
+  expect Gait.all.any(gait => rate_song(samples, start, gait).early()?.clue() == long)
+  expect listen(samples) == [:clue(short)] and agrees_with_whole(samples)
+  expect plain_birdsong.listen(samples) == [:clue(short)]
 }

@@ -128,7 +128,7 @@ fn follow_all(
     follower.read_on(sound)
     if follower.tracks is some((first, second)) {
       if not had_header { turns.hear_header(start, first.notes, second.notes) }
-      turns.hear(max(first.heard_at, second.heard_at))
+      turns.hear(follower.heard_at)
       if follower.reading is some(:damaged | :no_tune) { turns.lose(start, first.notes) }
     }
 

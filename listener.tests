@@ -4,15 +4,8 @@
 
 import ./demo/walk { Walk }
 import ./testing/clues { sentence }
-import ./testing/listening { Run, agrees_with_whole, listen_live, usual_piece }
+import ./testing/listening { Run, listen_live, usual_piece }
 import ./testing/sounds { silence, then_silence, with_gap }
-
-test "an early clue stands whatever follows it, in the whole recording too" {
-  set_time_limit(120s)
-  samples = sing("Look under the slide")[..95_328] + sing("Hop over the sandpit")[95_328..]
-  expect rate_song(samples, 0, each(Gait.all)).clue() is none
-  expect listen(samples) == [:clue("Look under the slide")] and agrees_with_whole(samples)
-}
 
 test "ending the sound gives what's left, and starts the count again" {
   var listener = Listener.new()
@@ -28,17 +21,6 @@ test "a start is right to within 16 samples, with clocks 0.1% apart" {
   heard = Walk { speed: each(-0.343, 0.343) }.hear(sing(sentence))
   [only] = listen_live(then_silence(silence(16_001) + heard)).reports else panic("there's one song")
   expect only.report.heard == :clue(sentence) and 15_985 <= only.report.start <= 16_017
-}
-
-test "an early clue waits for a shorter song that started with it" {
-  set_time_limit(120s)
-  (short, long) = ("Hop over the puddle", "Look under the slide")
-  (standing, walking) = each((short, long), (long, short))
-  samples = sounds.duet(sing(standing), sing(walking))
-  [start] = finder.find_songs(samples) else panic("the calls are taken for one")
-  expect Gait.all.any(gait => rate_song(samples, start, gait).clue_at(:first_early) == long)
-  expect listen(samples) == [:clue(short)] and agrees_with_whole(samples)
-  expect plain_birdsong.listen(samples) == [:clue(short)]
 }
 
 // field/live.stet gives the same sound to `listen`.

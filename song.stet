@@ -139,6 +139,13 @@ pub fn length(note_count: Size) -> Size {
   place(note_count - 1).start + note_length + breath
 }
 
+// When the last note of a clue's song starts.
+pub fn last_note_start(clue_size: u8) -> Size {
+  claim result <= latest_start
+
+  place(tune.header_size + tune.body_size(clue_size) - 1).start
+}
+
 // How many of a tune's notes have ended this many samples into its song, if it has enough of them.
 pub fn notes_ended_by(time: Size) -> Size {
   require time >= call_length + note_length

@@ -4,21 +4,20 @@ pub module
 
 must only panic explicitly
 
-part birdsong_model, follower, listener, turns
+part birdsong_model, listener
 
-import ./ear { furthest_reach }
 import ./finder { echo_length }
+import ./follower { Follower }
 import ./frame
 import ./lookalike
-import ./notes { Notes }
-import ./pace
 import ./plain_birdsong
-import ./reading { Attempt, Reading, attempts, failure, read_song }
-import ./reading_model { either_ear_gives, either_try_gives }
+import ./reading { Reading, read_song }
+import ./reading_model { either_ear_gives }
 import ./song { Position, last_note_start }
-import ./tape { Tape, Time }
-import ./track { Track, longest_wait }
+import ./tape { Tape }
+import ./track { longest_wait }
 import ./tune
+import ./turns { Turns }
 import ./watch { Call, Watch, are_apart }
 
 // Sound is 16-bit mono, with this many samples a second.

@@ -1,17 +1,21 @@
 import random
+import ./birdsong { sing }
+import ./reading { read_song }
+import ./tape { Time }
 import ./testing/sounds
 
 // Follows the song at the very start of a sound, and says how much of it that took.
 fn follow(samples: [i16], piece_size: Size) -> (Reading?, Time) {
-  var follower = Follower { call: Call { start: 0, evidence: 100.0 } }, sound = Tape.new()
+  var follower = Follower.new(Call { start: 0, evidence: 100.0 }, is_lookalike: false)
+  var sound = Tape.new()
   for piece in samples.chunks(piece_size) {
     sound.record(piece)
-    follower.read_on(sound)
+    _ = follower.read_on(sound)
     if follower.reading is some(reading) { return (reading, sound.now()) }
   }
 
   sound.stop()
-  follower.read_on(sound)
+  _ = follower.read_on(sound)
   (follower.reading, sound.now())
 }
 

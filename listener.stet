@@ -13,8 +13,7 @@ pub type Listener {
   watch: Watch = Watch.new(),
   // The calls that haven't been reported or left out yet, in order.
   followers: List<Follower> = [],
-  recent: List<Sung> = [],
-  turns: Turns = Turns {},
+  turns: Turns = Turns.new(),
 }
   // No call waits 65 seconds to be reported or left out, and none is left once the sound has ended.
   claim every follower in @followers { not @sound.reaches(follower.call.start + 65 * sample_rate) }
@@ -73,72 +72,56 @@ fn Listener.take_in(edit self, piece: [i16]?, edit reports: List<Report>) {
   for at, call in calls {
     invariant identical(calls_of(@followers), earlier + calls[..at])
 
-    is_lookalike = lookalike.is_buzz(@sound.samples, @sound.position(call.start))
-      or @recent.any(sung => sung.explains(call))
-    @followers.push(Follower { call, is_lookalike })
-    if not is_lookalike { @turns.put(Turn { start: call.start }) }
+    is_lookalike =
+      lookalike.is_buzz(@sound.samples, @sound.position(call.start)) or @turns.explains(call)
+    @followers.push(Follower.new(call, is_lookalike))
+    if not is_lookalike { @turns.hear_call(call) }
   }
 
-  (waiting, just_sung) = follow_all(
-    replace(edit @followers, []),
-    @sound,
-    edit reports,
-    edit @turns,
-    proof_only(@watch.earliest()),
-  )
-  @followers = waiting
-  @turns.catch_up(@sound)
+  for edit follower in @followers {
+    news = follower.read_on(@sound)
+    @turns.follow(follower, news)
+  }
 
-  // A call is found while its start is still on the tape.
-  @recent.append(just_sung)
-  @recent.retain(sung => sung.last_note() >= @sound.now() - tape.memory)
+  spot_lookalikes(edit @followers)
+  @followers =
+    report_ready(replace(edit @followers, []), edit reports, proof_only(@watch.earliest()))
+  @turns.catch_up(@sound)
 }
 
-// Reads on, and reports what's ready. Returns the followers that have to wait, and the songs that
-// gave their clues.
-fn follow_all(
+// Marks each call that's only part of the tune of an earlier song, which has just given its clue.
+fn spot_lookalikes(edit followers: [Follower]) {
+  for at in 0..followers.size {
+    some(:clue(clue)) = followers[at].reading else continue
+    from = followers[at].call.start
+    for edit later in followers[at + 1..] {
+      later.is_lookalike = later.is_lookalike or later.call.is_in_tune(clue, from)
+    }
+  }
+}
+
+// Reports or leaves out the songs that have been read. Returns the followers that have to wait.
+fn report_ready(
   take followers: List<Follower>,
-  sound: Tape,
   edit reports: List<Report>,
-  edit turns: Turns,
   until: ProofOnly<Int>,
-) -> (List<Follower>, List<Sung>) {
+) -> List<Follower> {
   spec calls = calls_of(old followers)
   proved require are_apart(calls_of(followers), until)
-  claim are_apart(calls_of(result.0), until)
-  claim every follower in result.0 { not sound.reaches(follower.call.start + longest_wait) }
-  claim if result.0.first() is some(first) {
-    first.call.start + result.0.size * echo_length <= until
-  }
+  claim are_apart(calls_of(result), until)
+  claim if result.first() is some(first) { first.call.start + result.size * echo_length <= until }
 
-  var waiting = List<Follower>(), just_sung = List<Sung>()
-  for at, next in take followers {
+  var waiting = List<Follower>()
+  for at, follower in take followers {
     invariant are_apart(calls_of(waiting), calls.get(at)?.start else until)
     invariant if waiting.first() is some(first) {
       first.call.start + waiting.size * echo_length <= (calls.get(at)?.start else until)
     }
 
-    var follower = next
     start = follower.call.start
-    if not follower.is_lookalike {
-      follower.is_lookalike = just_sung.any(sung => sung.explains(follower.call))
-    }
-
-    had_header = follower.tracks is not none
-    follower.read_on(sound)
-    if follower.tracks is some((first, second)) {
-      if not had_header { turns.hear_header(start, first.notes, second.notes) }
-      turns.hear(follower.heard_at)
-      if follower.reading is some(:damaged | :no_tune) { turns.lose(start, first.notes) }
-    }
-
     match follower.reading {
       none => waiting.push(follower)
-      some(:clue(clue)) => {
-        turns.put(Turn { start, size: u8(clue.size), is_held: true })
-        just_sung.push(Sung { start, clue })
-        reports.push(Report { start, heard: :clue(clue) })
-      }
+      some(:clue(clue)) => reports.push(Report { start, heard: :clue(clue) })
       some(:damaged) => reports.push(Report { start, heard: :lost })
       some(:no_tune) if follower.is_lookalike => {}
 
@@ -148,15 +131,5 @@ fn follow_all(
     }
   }
 
-  (waiting, just_sung)
-}
-
-// A song that gave its clue.
-type Sung { start: Time, clue: Text } where clue.size <= max_clue_size
-
-fn Sung.last_note(self) -> Int { @start + last_note_start(u8(@clue.size)) }
-
-// Whether a later call is only part of this song's tune.
-fn Sung.explains(self, call: Call) -> Bool {
-  call.start <= @last_note() and lookalike.tune_has(@clue, call.start - @start, call.evidence)
+  waiting
 }

@@ -31,7 +31,9 @@ test "a listener keeps no clue ten seconds after its song, however many it hears
   var listener = Listener.new(), run = Run {}
   for piece in samples.chunks(usual_piece) {
     run.feed(edit listener, piece)
-    if run.given % round.size < usual_piece { expect listener.recent.is_empty() }
+    if run.given % round.size < usual_piece {
+      expect listener.turns.open.is_empty() and listener.turns.recent.is_empty()
+    }
   }
 
   run.finish(edit listener)

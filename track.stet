@@ -102,11 +102,11 @@ pub fn Track.rate_rest(take self, samples: [i16], start: Position) -> Notes {
 pub const longest_wait = 65 * song.sample_rate
 
 // Rates the notes that are on the tape by now. Returns when the last of them that sounds like part
-// of a tune was sung.
-pub fn Track.read_on(edit self, sound: Tape, start: Time) -> Position? {
+// of a tune was sung, or else 0.
+pub fn Track.read_on(edit self, sound: Tape, start: Time) -> Position {
   claim if sound.reaches(start + longest_wait) { @is_done() }
 
-  var heard_at: Position? = none
+  var heard_at: Position = 0
   while not @is_done() and sound.reaches(start + @ear.reach()) {
     decreases tune.max_notes - @ear.next_note
 

@@ -1,7 +1,10 @@
 // Checks when a song is under way. field/turns.stet draws breaks, gaps and hiss by the thousand.
 
 import random
+import ./birdsong { listen, sing, Report }
 import ./demo/walk { Change, Walk }
+import ./finder
+import ./lookalike
 import ./testing/clues { sentence }
 import ./testing/listening { listen_live }
 import ./testing/sounds { silence, then_silence, with_gap }

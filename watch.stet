@@ -3,11 +3,20 @@
 import ./band { block_length, tick }
 import ./evidence { Meter, enough }
 import ./finder { echo_length }
+import ./frame
 import ./lookalike
 import ./song
 import ./tape { Tape, Time }
 
 pub data Call { start: Time, evidence: F32 }
+
+// Whether this call is only part of the tune of `clue`, whose song began earlier, at `from`.
+pub fn Call.is_in_tune(self, clue: Str, from: Time) -> Bool {
+  require clue.size <= frame.max_clue_size
+
+  @start <= from + song.last_note_start(u8(clue.size))
+    and lookalike.tune_has(clue, @start - from, @evidence)
+}
 
 // It has searched up to `next`. `best` is the best call lately, which a better one may yet replace.
 pub type Watch {

@@ -6,7 +6,8 @@ must only panic explicitly
 
 part birdsong_model, listener
 
-import ./finder { echo_length }
+import ./echo { echo_length }
+import ./finder
 import ./follower { Follower }
 import ./frame
 import ./lookalike

@@ -16,7 +16,7 @@ pub const fit_blocks = piece_blocks - chirp_blocks
 // is its mirror image, and a falling chirp is its conjugate.
 const half_chirp: List<(F32, F32)> = List.filled_by(chirp_ticks / 2, at => {
   middle = F64(at * tick) + F64(tick - 1) / 2.0
-  (amplitude, angle) = (song.loudness(middle), tau * song.chirp_bend(middle))
+  (amplitude, angle) = (song.swell(middle), tau * song.chirp_bend(middle))
   (F32(amplitude * angle.cos()), F32(amplitude * angle.sin()))
 })
 

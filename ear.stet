@@ -251,7 +251,7 @@ const voices: List<Wave<note_length>> = Voice.all.flat_map(voice => {
   List.filled_by(pace.count, n => {
     stretch = pace.stretch(n - pace.fastest)
     wave<note_length>(sample => {
-      (song.loudness(F64(sample)), stretch * song.tone(middle, sample) - voice.phase(sample))
+      (song.swell(F64(sample)), stretch * song.tone(middle, sample) - voice.phase(sample))
     })
   })
 })

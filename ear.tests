@@ -22,8 +22,8 @@ fn plain_energy(samples: [i16], voice: Voice, note: Note) -> F64 {
   var along = 0.0, across = 0.0
   for at, level in samples {
     angle = tau * (voice.phase(at) + F64(125 * note * at) / 16_000.0)
-    along += F64(level) * song.loudness(F64(at)) * angle.cos()
-    across += F64(level) * song.loudness(F64(at)) * angle.sin()
+    along += F64(level) * song.swell(F64(at)) * angle.cos()
+    across += F64(level) * song.swell(F64(at)) * angle.sin()
   }
 
   along * along + across * across

@@ -93,9 +93,9 @@ fn search(
 // In ticks. Between two paces, a chirp may be this far from where the nearer one puts it.
 const slack = 3
 
-// How loud the call at `start` is, which its evidence doesn't say. It's the fit of the middling
+// The power of the call at `start`, which its evidence doesn't say. It's the fit of the middling
 // chirp, at whichever pace makes that the most, so a few that fall on other sounds don't count.
-pub fn loudness(samples: [i16], start: song.Position) -> F32 {
+pub fn call_power(samples: [i16], start: song.Position) -> F32 {
   var by_pace = List.filled(pace.count, List<F32>()), piece = band.silence
   var rising = [F32(0); (2 * sway + 1) * block], falling = [F32(0); (2 * sway + 1) * block]
   on_time = sway * block + start.floor_mod(block_length) / band.tick

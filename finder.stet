@@ -4,38 +4,10 @@
 import parallel
 import ./band { BlockNumber, block, block_length, tick }
 import ./chirps
+import ./echo { Rival, echo_length, sure_evidence }
 import ./evidence { Candidate, enough }
 import ./plain_finder
 import ./song { Position }
-
-// Calls that start closer together than this are taken for one call and its echo. It ends before a
-// call's last chirp, so a call that's broken off for a new one within it is a chirp short, and so
-// is the less clear.
-pub const echo_length = song.sample_rate
-const echo_ticks = echo_length / tick
-
-// It takes this much evidence to have an echo, so that a loud tune that passes for a call can't
-// hide a faint real one. With no noise, a call at a steady walk has about 90 or more, even beside a
-// wall.
-const sure_evidence: F32 = 70.0
-
-// A chirp's evidence is weighed against the sound this near it, so a faint echo that comes any
-// sooner has less than its call.
-const soonest_echo = 128
-
-// Whether a call is only the echo of an earlier one, which has this much evidence. Evidence doesn't
-// depend on loudness, so a faint echo has more than its call if its pace fits better. An echo of
-// half the amplitude is a quarter as loud.
-pub fn is_echo(
-  samples: [i16],
-  start: Position,
-  earlier: Position,
-  evidence_of_earlier: F32,
-) -> Bool {
-  evidence_of_earlier >= sure_evidence
-    and start - earlier >= soonest_echo
-    and 2.0 * evidence.loudness(samples, start) < evidence.loudness(samples, earlier)
-}
 
 // Returns the sample at which each song starts, in order. It's negative if the recording began
 // during the call.
@@ -119,9 +91,11 @@ fn stretches(sample_count: Size) -> List<(BlockNumber, BlockNumber)> {
   found
 }
 
-// Of the candidates within `echo_length` of each other, such as a call and its echo, only the
-// best is kept. Where their bounds leave that open, they're measured, so the choice is always the
-// one that measuring everything would give.
+const echo_ticks = echo_length / tick
+
+// Of the candidates within `echo_length` of each other, only one is kept. It's the one with the
+// most evidence, unless that's an earlier one's echo. Where their bounds leave that open, they're
+// measured, so the choice is always the one that measuring everything would give.
 fn choose_starts(samples: [i16], edit candidates: [Candidate]) -> List<Position> {
   var starts = List<Position>(), at: Size = 0
   while at < candidates.size {
@@ -134,7 +108,7 @@ fn choose_starts(samples: [i16], edit candidates: [Candidate]) -> List<Position>
         at += count
       }
 
-      // One that comes within `echo_length` of this one may be better still.
+      // One that comes within `echo_length` of this one may replace it in turn.
       some(later) => at += later
     }
   }
@@ -142,12 +116,10 @@ fn choose_starts(samples: [i16], edit candidates: [Candidate]) -> List<Position>
   starts
 }
 
-// Returns the position of the best rival, if it has enough evidence. Each in turn takes the place
-// of the best so far if it has more, unless it's that one's echo.
+// Returns the position of the rival that's left once each in turn has had its chance to replace the
+// best so far. It's none if that one hasn't enough evidence.
 fn best_of(samples: [i16], edit rivals: [Candidate]) -> Size? {
-  var bar = enough
-  for rival in rivals { bar = max(bar, rival.least) }
-  if may_have_echo(rivals) { bar = min(bar, sure_evidence) }
+  bar = least_to_win(rivals)
   first = try rivals.find_where(rival => rival.most >= bar)
   last = try rivals.find_last_where(rival => rival.most >= bar)
   if first == last and rivals[first].least >= enough { return first }
@@ -155,23 +127,31 @@ fn best_of(samples: [i16], edit rivals: [Candidate]) -> Size? {
   settle(samples, edit rivals[first..last + 1])
   var best = first
   for at in first + 1..last + 1 {
-    (rival, holder) = (rivals[at], rivals[best])
-    if rival.least > holder.least
-        and not is_echo(samples, rival.tick * tick, holder.tick * tick, holder.least) {
-      best = at
-    }
+    if at_least(rivals[at]).replaces(at_least(rivals[best]), samples) { best = at }
   }
 
   if rivals[best].least >= enough { best } else { none }
 }
 
-// Whether a rival could have more evidence than an earlier one, and be its echo.
+// No rival wins with less evidence than this, so those that have less needn't be measured.
+fn least_to_win(rivals: [Candidate]) -> F32 {
+  var bar = enough
+  for rival in rivals { bar = max(bar, rival.least) }
+
+  // The one with the most may be an echo. It then loses to a call that only has to be sure.
+  if may_have_echo(rivals) { min(bar, sure_evidence) } else { bar }
+}
+
+// Whether an echo could have more evidence than its call. Both would be sure, so it's enough to try
+// the two that could be sure and are furthest apart.
 fn may_have_echo(rivals: [Candidate]) -> Bool {
   first = rivals.first_where(rival => rival.most >= sure_evidence) else return false
-  rivals.any(
-    rival => rival.most >= sure_evidence and (rival.tick - first.tick) * tick >= soonest_echo
-  )
+  last = rivals.last_where(rival => rival.most >= sure_evidence) else never
+  at_most(last).may_be_echo_of(at_most(first))
 }
+
+fn at_least(found: Candidate) -> Rival { Rival { start: found.tick * tick, evidence: found.least } }
+fn at_most(found: Candidate) -> Rival { Rival { start: found.tick * tick, evidence: found.most } }
 
 // Makes the candidates exact. One that hasn't enough evidence after all is left with none.
 fn settle(samples: [i16], edit candidates: [Candidate]) {

@@ -1,8 +1,8 @@
 // Tells a call from other sounds that pass for one, so that those aren't reported as lost songs.
 
 import ./band { BlockNumber, block_length, block_limit, tick }
+import ./echo { echo_length }
 import ./evidence { Candidate }
-import ./finder
 import ./frame
 import ./pace { Pace }
 import ./song { Position }
@@ -33,7 +33,7 @@ pub fn tune_has(clue: Str, time: Int, found: F32) -> Bool {
 
   sung = song.render(tune.compose(clue))
   place = time.floor_div(block_length)
-  after_own_call = finder.echo_length / block_length
+  after_own_call = echo_length / block_length
   first = block_number(max(place - call_blocks, after_own_call))
 
   // A walk can make a tune that fits a call at one pace fit it at another, so they all count in

@@ -1,6 +1,7 @@
 import random
 import ./birdsong
 import ./demo/walk { Walk }
+import ./finder
 import ./plain_birdsong
 import ./testing/clues { call_like_early }
 import ./testing/sounds { silence }

@@ -126,7 +126,7 @@ const voices: List<List<Wave<note_length>>> = [-3, -2, -1, 0, 1, 2, 3].map(speed
   Voice.all.map(voice => {
     wave<note_length>(sample => {
       shift = pace.stretch(speed) * song.tone(voice.lowest + 1000, sample)
-      (song.loudness(F64(sample)), shift - voice.phase(sample))
+      (song.swell(F64(sample)), shift - voice.phase(sample))
     })
   })
 })

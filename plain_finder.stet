@@ -125,7 +125,7 @@ inline fn read_padded(samples: [i16], start: Int, edit window: [i16]) {
 // The first half of a rising chirp. The second half is its mirror image, and a falling chirp is its
 // conjugate, so the same four sums give the match with both.
 const half_chirp =
-  wave(chirp_ticks / 2, at => song.loudness(middle_of(at)), at => song.chirp_bend(middle_of(at)))
+  wave(chirp_ticks / 2, at => song.swell(middle_of(at)), at => song.chirp_bend(middle_of(at)))
 
 fn middle_of(tick_index: Size) -> F64 { F64(tick_index * tick) + F64(tick - 1) / 2.0 }
 
@@ -205,7 +205,7 @@ fn ticks_into_call(chirp: song.Chirp, speed: Pace) -> Size {
 }
 
 // The most that half of a call's chirps reach at any pace, each within 3 ticks of its place.
-fn loudness(matches: Matches, at: Size) -> F32 {
+fn call_power(matches: Matches, at: Size) -> F32 {
   var most = F32(0)
   for speed in pace.all {
     reached = song.call.map(chirp => {
@@ -226,7 +226,7 @@ fn loudness(matches: Matches, at: Size) -> F32 {
 
 // Returns the ticks that have enough evidence. Of those within a second of each other, only the
 // best is kept. But a call with an evidence of 70 keeps its place against an echo, which is one
-// that's at least 128 samples later and under half as loud.
+// that's at least 128 samples later and has under half its power.
 fn peaks(evidence: [F32], matches: Matches) -> List<Size> {
   claim every at in result { at < evidence.size }
 
@@ -237,7 +237,7 @@ fn peaks(evidence: [F32], matches: Matches) -> List<Size> {
       if total <= evidence[last] { continue }
       is_echo = evidence[last] >= 70.0
         and (at - last) * tick >= 128
-        and 2.0 * loudness(matches, at) < loudness(matches, last)
+        and 2.0 * call_power(matches, at) < call_power(matches, last)
       if not is_echo { found[found.size - 1] = at }
     } else {
       found.push(at)

@@ -2,9 +2,7 @@
 // song.stet has to give, so it's obvious. No toy runs it.
 
 import math { tau }
-import ./song {
-  Place, Sound, call, call_center, chirp_bend, loudness, note_length, pitch_step, tone,
-}
+import ./song { Place, Sound, call, call_center, chirp_bend, note_length, pitch_step, swell, tone }
 import ./tune { Note, max_notes, pitch_count }
 
 const peak = 30_000.0
@@ -53,7 +51,7 @@ fn note_sound(voice: song.Voice, note: Note) -> Sound {
 fn whistle(phase: fn(Int) -> F64) -> Sound {
   var samples: Sound = [0; note_length]
   for sample in 0..samples.size {
-    level = peak * loudness(F64(sample)) * (tau * phase(sample)).sin()
+    level = peak * swell(F64(sample)) * (tau * phase(sample)).sin()
     samples[sample] =
       i16(level.round().to_int(-32_768, 32_767) else panic("a sine is from -1 to 1"))
   }

@@ -69,7 +69,7 @@ pub fn chirp_bend(sample: F64) -> F64 {
 }
 
 // Each sound swells and fades, so that it doesn't click.
-pub fn loudness(sample: F64) -> F64 { (pi * from_middle(sample)).cos() }
+pub fn swell(sample: F64) -> F64 { (pi * from_middle(sample)).cos() }
 
 // Runs from -0.5 to 0.5 over a note.
 fn from_middle(sample: F64) -> F64 { (sample + 0.5) / F64(note_length) - 0.5 }
@@ -205,7 +205,7 @@ const note_sounds: List<List<Sound>> = Voice.all.map(voice => {
 fn whistle(phase: fn(Int) -> F64) -> Sound {
   var sound: Sound = [0; note_length]
   for sample in 0..note_length {
-    level = peak * loudness(F64(sample)) * (tau * phase(sample)).sin()
+    level = peak * swell(F64(sample)) * (tau * phase(sample)).sin()
     sound[sample] = i16(level.round().to_int(-32_768, 32_767) else panic("a sine is from -1 to 1"))
   }
 

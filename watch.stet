@@ -1,8 +1,8 @@
 // Finds calls in a sound as it comes. They're the ones that finder.stet finds in the whole of it.
 
 import ./band { block_length, tick }
+import ./echo { Rival, echo_length }
 import ./evidence { Meter, enough }
-import ./finder { echo_length }
 import ./frame
 import ./lookalike
 import ./song
@@ -75,9 +75,8 @@ pub fn Watch.catch_up(edit self, sound: Tape) -> List<Call> {
         @best = none
       }
 
-      if total >= enough and replaces(Call { start, evidence: total }, @best, sound) {
-        @best = Call { start, evidence: total }
-      }
+      found = Call { start, evidence: total }
+      if total >= enough and found.replaces(@best, sound) { @best = found }
     }
 
     @next += step
@@ -86,9 +85,12 @@ pub fn Watch.catch_up(edit self, sound: Tape) -> List<Call> {
   chosen
 }
 
-fn replaces(later: Call, rival: Call?, sound: Tape) -> Bool {
-  best = rival else return true
-  (start, earlier) = (sound.position(later.start), sound.position(best.start))
-  later.evidence > best.evidence
-    and not finder.is_echo(sound.samples, start, earlier, best.evidence)
+// Whether this call takes the place of the best lately, if there is one.
+fn Call.replaces(self, best: Call?, sound: Tape) -> Bool {
+  earlier = best else return true
+  @on_tape(sound).replaces(earlier.on_tape(sound), sound.samples)
+}
+
+fn Call.on_tape(self, sound: Tape) -> Rival {
+  Rival { start: sound.position(@start), evidence: @evidence }
 }

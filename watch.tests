@@ -1,4 +1,5 @@
 import random
+import ./finder
 import ./testing/sounds { silence }
 
 // Each call, with how many samples had been given when it was found.

@@ -70,9 +70,17 @@ pub fn Ear.reach(self) -> Int {
   song.place(@next_note).start + in_samples(@delay) + note_length + probe
 }
 
+// The most samples by which a delay can be off at first, and can move with each note. A walking ear
+// starts up to 80 off, which is its drift during the call. A note moves it by up to 19, which is
+// its agility and its drift in the longest gap. proofs/ear.stet shows that these cover both.
+const most_first_delay = 100
+const most_delay_step = 23
+
 // No sound can make an ear need more of a song than this for a note, or for those before it.
 pub fn furthest_reach(note: song.Index) -> Int {
-  song.place(note).start + 101 + 23 * note + note_length + probe
+  // Rounding a delay to whole samples can add one.
+  most_delay = most_first_delay + most_delay_step * note + 1
+  song.place(note).start + most_delay + note_length + probe
 }
 
 // Rates the next `count` notes of the song whose call begins at `start`. One that lies outside the
@@ -159,6 +167,9 @@ fn in_samples(delay: F32) -> Int {
 }
 
 // From -1, if a note of this pitch fits only the early measurement, to 1. Noise brings it toward 0.
+//
+// This is enough for a standing ear, whose steps are half a walking one's, and which has no speed
+// for an echo to mislead. In the demo's noise, `wide_lateness` saved it no more clues than this.
 inline fn lateness(early: Spectrum, late: Spectrum, pitch: Note) -> F32 {
   proved require is_finite(early) and is_finite(late)
   claim result.abs() <= 1.01

@@ -1,5 +1,6 @@
 // One ear's ratings of a song's notes, and what can be told from them.
 
+import ./clarity
 import ./early
 import ./frame
 import ./reading_model { first_try_gives, whole_try_gives }
@@ -63,10 +64,10 @@ pub fn Notes.overtakes(self, other: Notes) -> Bool {
     and not (other.outranks(self) and other.has_audible_header())
 }
 
-pub fn Notes.has_audible_header(self) -> Bool { tune.is_audible_header(@header) }
+pub fn Notes.has_audible_header(self) -> Bool { clarity.is_audible_header(@header) }
 
 pub fn Notes.audible_size(self) -> u8? {
   if @has_audible_header() { tune.read_size(@header) } else { none }
 }
 
-pub fn Notes.are_audible(self) -> Bool { tune.is_audible(@header, @body) }
+pub fn Notes.are_audible(self) -> Bool { clarity.is_audible(@header, @body) }

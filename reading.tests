@@ -47,13 +47,6 @@ test "between clues of one size, an early one wins, and then the standing ear's"
   expect judge(standing, walking) == :clue("Look under the slide")
 }
 
-test "a shorter reading is ruled out for one bird, and not for two" {
-  expect not may_be_shorter(sing("Hop"), 0, 3)
-  expect may_be_shorter(sing("Hop"), 0, 4)
-  expect may_be_shorter(sounds.duet(sing("Dig!"), sing("Hop")), 0, 4)
-  expect not may_be_shorter(sounds.duet(sing("Dig"), sing("Hop!")), 0, 3)
-}
-
 test "15 notes are enough to hear that a tune follows a call" {
   sung = sing("?".repeat(each(0, 1, 14, 69, max_clue_size)))
   expect read_song(sung[..song.place(15).start], 0) == :damaged

@@ -1,5 +1,6 @@
 // Takes one ear through a song: in a whole recording, or live as far as the tape goes.
 
+import ./clarity
 import ./ear { Ear, Gait }
 import ./early
 import ./notes { Notes }
@@ -36,7 +37,7 @@ fn first_ear(samples: [i16], start: Position, gait: Gait) -> Ear {
 fn first_pace(samples: [i16], start: Position) -> pace.Pace {
   best = pace.all.max_by(guess => {
     var ear = Ear.walking(guess)
-    tune.header_fit(ear.rate_notes(samples, start, tune.header_size))
+    clarity.header_fit(ear.rate_notes(samples, start, tune.header_size))
   })
 
   best else never
@@ -113,7 +114,7 @@ pub fn Track.read_on(edit self, sound: Tape, start: Time) -> Position {
     at = @ear.next_note - tune.header_size
     time = start + @ear.reach() - song.note_length
     @rate_next(sound.samples, sound.position(start), 1)
-    if at > 0 and tune.are_two_notes(@notes.body[at - 1], @notes.body[at]) { heard_at = time }
+    if at > 0 and clarity.are_two_notes(@notes.body[at - 1], @notes.body[at]) { heard_at = time }
   }
 
   heard_at

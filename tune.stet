@@ -12,7 +12,7 @@ import ./shuffle
 import ./trellis { is_decoding }
 import ./viterbi
 
-const bits_per_note = 4
+pub const bits_per_note = 4
 pub const pitch_count = 16
 
 // A note is one of 16 pitches, counted from the lowest.
@@ -22,10 +22,11 @@ pub type Note = Int where 0 <= it < pitch_count
 // that nothing was heard.
 pub type Likelihood = u8 where it <= 127
 pub type NoteRatings = [Likelihood; pitch_count]
+pub const no_ratings: NoteRatings = [0; pitch_count]
 
 // One byte is only seven notes, which a single shout could cover, so they're repeated.
-const size_notes = note_count(1)
-const header_repeats = 4
+pub const size_notes = note_count(1)
+pub const header_repeats = 4
 pub const header_size = header_repeats * size_notes
 
 fn note_count(bytes: frame.FrameSize) -> Size { coded_size(bytes) / bits_per_note }
@@ -96,7 +97,8 @@ pub fn read_clue(body: [NoteRatings]) -> Text? {
   copy try frame.unpack(bytes)
 }
 
-fn read_frame(body: [NoteRatings]) -> List<u8> {
+// Returns the likeliest frame, whatever its checksum.
+pub fn read_frame(body: [NoteRatings]) -> List<u8> {
   require body.size <= max_body_size, convolution.is_coded_size(body.size * bits_per_note)
   claim is_likeliest(body_bits(body), result)
 
@@ -110,141 +112,17 @@ fn read_frame(body: [NoteRatings]) -> List<u8> {
   decode(ratings)
 }
 
-// Whether there's a tune in these notes, whatever its checksum.
-pub fn is_audible(header: [NoteRatings], body: [NoteRatings]) -> Bool {
-  require header.size == header_size
-  require body.size <= max_body_size, convolution.is_coded_size(body.size * bits_per_note)
-
-  // The decoder picks the best of all frames, so any sound may fit by as many bits as a frame has.
-  bytes = read_frame(body)
-  body_lead = fit(body, to_notes(bytes), header_size) - F64(8 * bytes.size)
-
-  // Either part may be cut off or drowned, which isn't held against the other.
-  max(header_lead(header), 0.0) + max(body_lead, 0.0) >= audible_lead
-}
-
-// Whether this header makes its tune audible, whatever its body turns out to be.
-pub fn is_audible_header(header: [NoteRatings]) -> Bool {
-  require header.size == header_size
-
-  header_lead(header) >= audible_lead
-}
-
-fn header_lead(header: [NoteRatings]) -> F64 {
-  require header.size == header_size
-
-  // A buzz has one pitch for note after note, and so do a few sizes' headers. That's no sign of a
-  // tune.
-  notes = header_notes(header)
-  var held = 0
-  for at in 1..header_size {
-    if vary(notes[at], at) == vary(notes[at - 1], at - 1) { held += 1 }
-  }
-
-  fit(header, notes, 0) - chance_fit - F64(held)
-}
-
-// In bits. Of 600,000 readings of buzzes, none fit a header better than this, apart from its held
-// notes, and none had a lead of over 2.
-const chance_fit = 25.0
-const audible_lead = 6.0
-
-// How well a header's notes fit those of its likeliest size, in bits.
-pub fn header_fit(header: [NoteRatings]) -> F64 {
-  require header.size == header_size
-
-  fit(header, header_notes(header), 0)
-}
-
-fn header_notes(header: [NoteRatings]) -> List<Note> {
-  require header.size == header_size
-  claim result.size == header_size
-
-  to_notes([read_size(header)]).repeat(header_repeats)
-}
-
-// How many bits better than a guess the ratings foretell these notes, which are sung from `place`
-// on. A clear note gives nearly 4, silence gives none, and noise takes some away.
-fn fit(ratings: [NoteRatings], notes: [Note], place: Size) -> F64 {
-  require ratings.size == notes.size, place <= header_size
-
-  var bits = 0.0
-  for at, heard in ratings {
-    total = heard.sum(likelihood => F64(likelihood).powi(3))
-    if total == 0.0 { continue }
-    bits += odds(F64(heard[vary(notes[at], place + at)]).powi(3) / total).log2()
-  }
-
-  bits
-}
-
-// How many times better than a guess a pitch is foretold, if it has this share of a note. One note
-// in ten is allowed to be any pitch, so that a few drowned ones can't outweigh the rest.
-fn odds(share: F64) -> F64 { 0.9 * F64(pitch_count) * share + 0.1 }
-
-// The pitch that has half of a note's sound, if one does. Hiss gives one to 1 note in 2,000.
-pub fn clear_pitch(heard: NoteRatings) -> Note? { heard.find_where(likelihood => likelihood >= 90) }
-
-// Whether much of a header's fit comes from notes that have no clear pitch, as it does among echoes
-// or in loud noise. A clear note gives under 4 bits.
-pub fn is_blurred(header: [NoteRatings]) -> Bool {
-  require header.size == header_size
-
-  header_fit(header) > 6.0 * F64(header.count(heard => clear_pitch(heard) is not none))
-}
-
-// Whether two sounds, a beat apart, seem to be notes of a tune. A squeak or a buzz may have a clear
-// pitch too, but it doesn't leap.
-pub fn are_two_notes(first: NoteRatings, second: NoteRatings) -> Bool {
-  clear_pitch(first) is some(from) and clear_pitch(second) is some(to) and (to - from).abs() > 1
-}
-
-// The smallest few sizes, while a header is heard a note at a time. For each, it has the odds that
-// its header would end with, if every note that's still to come fit perfectly.
-pub type Sizes { best_odds: List<F64> } where best_odds.size <= frame.max_clue_size
-
-pub fn Sizes.below(size: u8) -> Sizes {
-  Sizes { best_odds: List.filled(size, odds(1.0).powi(header_size)) }
-}
-
-// For each note of a header's first copy, its pitch in each size's.
-const size_pitches: List<List<Note>> = List.filled_by(size_notes, at => {
-  List.filled_by(frame.max_clue_size, size => to_notes([u8(size)])[at])
-})
-
-pub fn Sizes.hear(edit self, heard: NoteRatings, place: Size) {
-  total = heard.sum(likelihood => F64(likelihood).powi(3))
-  var kept = [1.0 / odds(1.0); pitch_count]
-  if total > 0.0 {
-    for note in 0..pitch_count {
-      kept[note] *= odds(F64(heard[vary(note, place)]).powi(3) / total)
-    }
-  }
-
-  pitches = size_pitches[place % size_notes]
-  for size, edit best in @best_odds { best *= kept[pitches[size]] }
-}
-
-// No `header_fit` is over this if the header's likeliest size is one of these. The thousandth of a
-// bit is far more than rounding can cost.
-pub fn Sizes.best_possible_fit(self) -> F64 {
-  var best = 0.0
-  for each_odds in @best_odds { best = max(best, each_odds) }
-  best.log2() + 0.001
-}
-
-pub const no_ratings: NoteRatings = [0; pitch_count]
-
 // Swaps pitches in a way that depends on the place in the tune, and undoes itself. A repeated note
 // then doesn't drone, and one squeak can't spoil every copy of the header in the same way.
-fn vary(note: Note, place: Size) -> Note {
+pub fn vary(note: Note, place: Size) -> Note {
   claim result == note ^ flips(place)
 
   mixed = u32.wrap(place + 1) *% 0x9e37_79b1
   note ^ Int((mixed *% mixed) >> 28)
 }
 
-fn to_notes(message: [u8]) -> List<Note> {
+// A message's notes, before they're varied.
+pub fn to_notes(message: [u8]) -> List<Note> {
   require message.size <= frame.max_size
   claim carries(result, message)
   claim same as plain_tune.to_notes

@@ -1,12 +1,6 @@
 import random
-
-fn sure_of(note: Note) -> NoteRatings {
-  var ratings = no_ratings
-  ratings[note] = 127
-  ratings
-}
-
-fn heard_clearly(clue: Str) -> List<NoteRatings> { compose(clue).map(sure_of) }
+import ./clarity
+import ./testing/ratings { heard_clearly }
 
 test "a tune of any size gives back its size and its clue" {
   longest = "Under the slide. ".repeat(15)
@@ -76,71 +70,10 @@ test "a tune that's barely heard is read as the plain code reads it" (seed: u32,
     ratings.push(heard)
   }
 
-  expect read_size(ratings[..header_size]) == plain_tune.read_size(ratings[..header_size])
-  expect read_clue(ratings[header_size..]) == plain_tune.read_clue(ratings[header_size..])
-  expect has_tune(ratings) == plain_tune.is_audible(ratings[..header_size], ratings[header_size..])
-}
-
-fn has_tune(ratings: [NoteRatings]) -> Bool {
-  is_audible(ratings[..header_size], ratings[header_size..])
-}
-
-test "the first 14 notes of any tune are audible, and the first 8 aren't" {
-  for size in 0..=frame.max_clue_size {
-    var ratings = heard_clearly("?".repeat(size))
-    ratings[14..].fill(no_ratings)
-    expect has_tune(ratings)
-    ratings[8..].fill(no_ratings)
-    expect not has_tune(ratings)
-  }
-}
-
-test "a header is audible though a buzz drowns the end of it" {
-  var ratings = heard_clearly("Dig by the oak")
-  ratings[20..].fill(sure_of(3))
-  expect has_tune(ratings)
-}
-
-test "a drone is no tune, though its pitches fit the start of the empty clue's" {
-  // The header's first two phrases have 6 notes and 14, and a buzz may sound different in each.
-  var ratings = List.filled(header_size + body_size(0), sure_of(each(0..pitch_count)))
-  ratings[..6].fill(sure_of(each(0..pitch_count)))
-  expect not has_tune(ratings)
-}
-
-test "a body is audible though its header is drowned" {
-  var ratings = heard_clearly("?".repeat(each(0, 1, 14, 69, 255)))
-  ratings[..header_size].fill(sure_of(3))
-  expect has_tune(ratings)
-}
-
-test "notes of random pitches are no tune" (seed: u32, size: u8) {
-  var rng = random.new(seed)
-  count = header_size + body_size(size % 8)
-  expect not has_tune(List.filled_by(count, _ => sure_of(rng.below(pitch_count))))
-}
-
-test "a header's fit is never over the best possible for its size, and ends at it" (
-  seed: u32,
-  size: u8,
-) {
-  var rng = random.new(seed), header = copy heard_clearly("?".repeat(size))[..header_size]
-  for edit heard in header {
-    if rng.chance(0.1) { heard = no_ratings }
-    if rng.chance(0.5) { heard[rng.below(pitch_count)] = u8(rng.below(100)) }
-  }
-
-  (likeliest, bits) = (read_size(header), header_fit(header))
-  if likeliest == frame.max_clue_size { return }
-  var with_it = Sizes.below(likeliest + 1), without_it = Sizes.below(likeliest)
-  for at, heard in header {
-    expect with_it.best_possible_fit() > bits
-    with_it.hear(heard, at)
-    without_it.hear(heard, at)
-  }
-
-  expect bits < with_it.best_possible_fit() < bits + 0.01
-  expect without_it.best_possible_fit() < bits
+  (header, body) = (ratings[..header_size], ratings[header_size..])
+  expect read_size(header) == plain_tune.read_size(header)
+  expect read_clue(body) == plain_tune.read_clue(body)
+  expect clarity.is_audible(header, body) == plain_tune.is_audible(header, body)
 }
 
 test "a bit is rated by the likeliest pitch on each side" (ratings: NoteRatings, flipped: Note) {

@@ -1,6 +1,7 @@
 // Keeps track of which songs are under way. That can't be left to their followers, since an ear
 // that has misread a song's size goes on long after it, or stops too soon.
 
+import ./clarity
 import ./ear
 import ./follower { Follower, News }
 import ./frame { max_clue_size }
@@ -96,11 +97,11 @@ fn Turns.hear_header(edit self, start: Time, shorter: Notes, longer: Notes) {
   // If both are audible, two birds may have started together, and the turn has to outlast both.
   size = longer.audible_size() else shorter.audible_size() else return
 
-  is_shorter_clearer = tune.header_fit(shorter.header) > tune.header_fit(longer.header)
+  is_shorter_clearer = clarity.header_fit(shorter.header) > clarity.header_fit(longer.header)
   best = if is_shorter_clearer { shorter } else { longer }
   @put(Turn {
     start,
-    stage: if tune.is_blurred(best.header) { :blurred(size) } else { :clear(size) },
+    stage: if clarity.is_blurred(best.header) { :blurred(size) } else { :clear(size) },
   })
 }
 
@@ -189,8 +190,8 @@ fn has_tune_at(sound: Tape, time: Time, voice: song.Voice) -> Bool {
   if time / voice.beat % 2 == 1 { return false }
   at = sound.position(time)
   heard = ear.rate_at(sound.samples, at, voice)
-  tune.clear_pitch(heard) is not none
+  clarity.clear_pitch(heard) is not none
     and [at - voice.beat, at + voice.beat].any(
-      beside => tune.are_two_notes(heard, ear.rate_at(sound.samples, beside, voice))
+      beside => clarity.are_two_notes(heard, ear.rate_at(sound.samples, beside, voice))
     )
 }

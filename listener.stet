@@ -84,8 +84,12 @@ fn Listener.take_in(edit self, piece: [i16]?, edit reports: List<Report>) {
   }
 
   spot_lookalikes(edit @followers)
-  @followers =
-    report_ready(replace(edit @followers, []), edit reports, proof_only(@watch.earliest()))
+  @followers = report_ready(
+    replace(edit @followers, []),
+    edit reports,
+    proof_only(@sound),
+    proof_only(@watch.earliest()),
+  )
   @turns.catch_up(@sound)
 }
 
@@ -104,11 +108,17 @@ fn spot_lookalikes(edit followers: [Follower]) {
 fn report_ready(
   take followers: List<Follower>,
   edit reports: List<Report>,
+  sound: ProofOnly<Tape>,
   until: ProofOnly<Int>,
 ) -> List<Follower> {
   spec calls = calls_of(old followers)
   proved require are_apart(calls_of(followers), until)
+  proved require every follower in followers {
+    if sound.reaches(follower.call.start + longest_wait) { follower.reading is not none }
+  }
+
   claim are_apart(calls_of(result), until)
+  claim every follower in result { not sound.reaches(follower.call.start + longest_wait) }
   claim if result.first() is some(first) { first.call.start + result.size * echo_length <= until }
 
   var waiting = List<Follower>()

@@ -1,5 +1,6 @@
 // Makes up an ear's ratings, for the tests that need no sound.
 
+import ../frame
 import ../tune { Note, NoteRatings, compose, no_ratings }
 
 pub fn sure_of(note: Note) -> NoteRatings {
@@ -8,4 +9,8 @@ pub fn sure_of(note: Note) -> NoteRatings {
   ratings
 }
 
-pub fn heard_clearly(clue: Str) -> List<NoteRatings> { compose(clue).map(sure_of) }
+pub fn heard_clearly(clue: Str) -> List<NoteRatings> {
+  require clue.size <= frame.max_clue_size
+
+  compose(clue).map(sure_of)
+}

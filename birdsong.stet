@@ -6,7 +6,6 @@ must only panic explicitly
 
 part birdsong_model, listener
 
-import ./echo { echo_length }
 import ./finder
 import ./follower { Follower }
 import ./frame

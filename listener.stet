@@ -83,13 +83,18 @@ fn Listener.take_in(edit self, piece: [i16]?, edit reports: List<Report>) {
     @turns.follow(follower, news)
   }
 
-  spot_lookalikes(edit @followers)
-  @followers = report_ready(
-    replace(edit @followers, []),
-    edit reports,
-    proof_only(@sound),
-    proof_only(@watch.earliest()),
-  )
+  // Most pieces leave every follower waiting.
+  if @followers.any(follower => follower.reading is not none) {
+    spot_lookalikes(edit @followers)
+    @followers = report_ready(
+      replace(edit @followers, []),
+      edit reports,
+      proof_only(@sound),
+      proof_only(@watch.earliest()),
+    )
+  }
+
+  proof watch.each_call_takes_a_second(calls_of(@followers), @watch.earliest())
   @turns.catch_up(@sound)
 }
 
@@ -119,14 +124,10 @@ fn report_ready(
 
   claim are_apart(calls_of(result), until)
   claim every follower in result { not sound.reaches(follower.call.start + longest_wait) }
-  claim if result.first() is some(first) { first.call.start + result.size * echo_length <= until }
 
   var waiting = List<Follower>()
   for at, follower in take followers {
     invariant are_apart(calls_of(waiting), calls.get(at)?.start else until)
-    invariant if waiting.first() is some(first) {
-      first.call.start + waiting.size * echo_length <= (calls.get(at)?.start else until)
-    }
 
     start = follower.call.start
     match follower.reading {

@@ -40,6 +40,14 @@ pub spec fn are_apart(calls: [Call], until: Int) -> Bool {
   }
 }
 
+pub proof fn each_call_takes_a_second(calls: [Call], until: Int) {
+  require are_apart(calls, until)
+  claim if calls.first() is some(first) { first.start + calls.size * echo_length <= until }
+  decreases calls.size
+
+  if calls.size > 1 { each_call_takes_a_second(calls[1..], until) }
+}
+
 // A meter has to start in silence, a step before any call that could be heard.
 const first_time = -song.call_length - step
 

@@ -47,6 +47,7 @@ fn Track.note_count(self) -> Size { tune.header_size + @notes.body.size }
 
 fn Track.rate_next(edit self, samples: [i16], start: Position, count: Size) {
   require @ear.next_note + count <= @note_count()
+  claim @ear.next_note == old @ear.next_note + count
 
   done = @ear.next_note - tune.header_size
   ratings = @ear.rate_notes(samples, start, count)
